@@ -1,0 +1,3 @@
+// What the report is made of. Every position counts symbols.
+
+pub type Symbol = letter(Char)
