@@ -45,5 +45,8 @@ pub fn goodbye(reason: Farewell) -> Text { line_of(:goodbye(Goodbye { reason }))
 fn text_of(symbols: [Symbol]) -> Text {
   Text.from_chars(symbols.map(symbol => match symbol {
     :letter(letter) => letter
+    :open(_) => '⟦'
+    :close => '⟧'
+    :placeholder => '█'
   }))
 }

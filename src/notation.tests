@@ -1,0 +1,25 @@
+// A short way for tests to write symbols. `(…)` is a passage of prices, `<…)` is a passage of
+// names, and `#` is a placeholder.
+import ./symbols { Label, Symbol }
+
+pub const price = Label(0)
+pub const names = Label(1)
+
+pub fn parse(text: Str) -> List<Symbol> {
+  text.char_list().map(letter => match letter {
+    '(' => Symbol.open(price)
+    '<' => Symbol.open(names)
+    ')' => Symbol.close
+    '#' => Symbol.placeholder
+    else => Symbol.letter(letter)
+  })
+}
+
+pub fn show(text: [Symbol]) -> Text {
+  Text.from_chars(text.map(symbol => match symbol {
+    :open(label) => if label == price { '(' } else { '<' }
+    :close => ')'
+    :placeholder => '#'
+    :letter(letter) => letter
+  }))
+}

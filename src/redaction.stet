@@ -1,0 +1,140 @@
+// What a reader sees of the report.
+//
+// The report is read from left to right with one number in hand, the *depth*. It's 0 in text that
+// the reader may see, and in hidden text it's how many passages have to close before they see any
+// more.
+import ./symbols { balanced, Label, lowest_nesting, nesting_of, Symbol }
+
+// The labels of the passages that a reader may see.
+pub type Clearance = List<Label>
+
+// What the reader sees in place of one symbol.
+pub fn shown(symbol: Symbol, clearance: Clearance, depth: Int) -> Symbol? {
+  if depth > 0 { return none }
+  if symbol is :open(label) and not clearance.has(label) { :placeholder } else { symbol }
+}
+
+pub fn next_depth(symbol: Symbol, clearance: Clearance, depth: Int) -> Int {
+  if depth > 0 { return depth + symbol.nesting() }
+  if symbol is :open(label) and not clearance.has(label) { 1 } else { 0 }
+}
+
+pub spec fn depth_after(symbols: [Symbol], clearance: Clearance, depth: Int) -> Int {
+  claim if depth >= 0 { 0 <= result <= depth + symbols.size }
+
+  last = symbols.last() else return depth
+  before = depth_after(symbols[..symbols.size - 1], clearance, depth)
+  if before > 0 { return before + last.nesting() }
+  if last is :open(label) and not clearance.has(label) { 1 } else { 0 }
+}
+
+pub spec fn view_from(symbols: [Symbol], clearance: Clearance, depth: Int) -> [Symbol] {
+  claim result.size <= symbols.size
+
+  last = symbols.last() else return []
+  rest = symbols[..symbols.size - 1]
+  before = view_from(rest, clearance, depth)
+  if depth_after(rest, clearance, depth) > 0 { return before }
+  before
+    + [if last is :open(label) and not clearance.has(label) { Symbol.placeholder } else { last }]
+}
+
+pub spec fn view_of(report: [Symbol], clearance: Clearance) -> [Symbol] {
+  view_from(report, clearance, 0)
+}
+
+pub fn view(report: [Symbol], clearance: Clearance) -> List<Symbol> {
+  claim result == view_of(report, clearance)
+
+  var seen = List<Symbol>(), depth = 0
+  for index, symbol in report {
+    invariant seen == view_of(report[..index], clearance)
+    invariant depth == depth_after(report[..index], clearance, 0)
+
+    if shown(symbol, clearance, depth) is some(visible) { seen.push(visible) }
+    depth = next_depth(symbol, clearance, depth)
+  }
+
+  seen
+}
+
+pub spec fn passage(label: Label, inside: [Symbol]) -> [Symbol] {
+  [Symbol.open(label)] + inside + [Symbol.close]
+}
+
+// **Secrecy.** Wherever a passage stands, and whatever it holds, a reader who isn't cleared for it
+// sees the report as if it were one placeholder.
+pub proof fn passage_is_one_placeholder(
+  before: [Symbol],
+  label: Label,
+  inside: [Symbol],
+  after: [Symbol],
+  clearance: Clearance,
+) {
+  require balanced(inside), not clearance.has(label)
+
+  claim view_of(before + passage(label, inside) + after, clearance)
+    == view_of(before + [Symbol.placeholder] + after, clearance)
+
+  depth = depth_after(before, clearance, 0)
+  hidden_passage(label, inside, clearance, depth)
+  joined(before, passage(label, inside), clearance, 0)
+  joined(before + passage(label, inside), after, clearance, 0)
+  joined(before, [Symbol.placeholder], clearance, 0)
+  joined(before + [Symbol.placeholder], after, clearance, 0)
+}
+
+// A reader who is cleared for every passage sees the whole report.
+pub proof fn cleared_reader_sees_all(report: [Symbol], clearance: Clearance) {
+  require every symbol in report {
+    if symbol is :open(label) { clearance.has(label) }
+  }
+
+  claim view_of(report, clearance) == report and depth_after(report, clearance, 0) == 0
+}
+
+// ## Lemmas
+
+pub proof fn joined(left: [Symbol], right: [Symbol], clearance: Clearance, depth: Int) {
+  claim depth_after(left + right, clearance, depth)
+    == depth_after(right, clearance, depth_after(left, clearance, depth))
+  claim view_from(left + right, clearance, depth)
+    == view_from(left, clearance, depth)
+      + view_from(right, clearance, depth_after(left, clearance, depth))
+
+  if right.size > 0 { joined(left, right[..right.size - 1], clearance, depth) }
+}
+
+// Text that closes no passage but its own can't lead out of hidden text.
+proof fn never_surfaces(text: [Symbol], clearance: Clearance, depth: Int) {
+  require depth >= 0, lowest_nesting(text) == 0
+
+  claim depth_after(text, clearance, depth) <= depth + nesting_of(text)
+  claim if depth > 0 {
+    depth_after(text, clearance, depth) == depth + nesting_of(text)
+      and view_from(text, clearance, depth).size == 0
+  }
+
+  if text.size > 0 { never_surfaces(text[..text.size - 1], clearance, depth) }
+}
+
+pub proof fn balanced_keeps_depth(text: [Symbol], clearance: Clearance, depth: Int) {
+  require depth >= 0, balanced(text)
+
+  claim depth_after(text, clearance, depth) == depth
+  claim if depth > 0 { view_from(text, clearance, depth).size == 0 }
+
+  never_surfaces(text, clearance, depth)
+}
+
+proof fn hidden_passage(label: Label, inside: [Symbol], clearance: Clearance, depth: Int) {
+  require depth >= 0, balanced(inside), not clearance.has(label)
+
+  claim depth_after(passage(label, inside), clearance, depth) == depth
+  claim view_from(passage(label, inside), clearance, depth)
+    == view_from([Symbol.placeholder], clearance, depth)
+
+  balanced_keeps_depth(inside, clearance, depth + 1)
+  joined([Symbol.open(label)], inside, clearance, depth)
+  joined([Symbol.open(label)] + inside, [Symbol.close], clearance, depth)
+}
