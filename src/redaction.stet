@@ -58,6 +58,25 @@ pub fn view(report: [Symbol], clearance: Clearance) -> List<Symbol> {
   seen
 }
 
+// Where a point in the report falls in a reader's view.
+pub data Place { position: Size, depth: Size }
+
+pub fn place_after(start: [Symbol], clearance: Clearance) -> Place {
+  claim result.position == view_of(start, clearance).size
+  claim result.depth == depth_after(start, clearance, 0)
+
+  var position = 0, depth = 0
+  for index, symbol in start {
+    invariant position == view_of(start[..index], clearance).size
+    invariant depth == depth_after(start[..index], clearance, 0)
+
+    if depth == 0 { position += 1 }
+    depth = next_depth(symbol, clearance, depth)
+  }
+
+  Place { position, depth }
+}
+
 pub spec fn passage(label: Label, inside: [Symbol]) -> [Symbol] {
   [Symbol.open(label)] + inside + [Symbol.close]
 }
@@ -103,6 +122,17 @@ pub proof fn joined(left: [Symbol], right: [Symbol], clearance: Clearance, depth
       + view_from(right, clearance, depth_after(left, clearance, depth))
 
   if right.size > 0 { joined(left, right[..right.size - 1], clearance, depth) }
+}
+
+pub proof fn joined_three(left: [Symbol], middle: [Symbol], right: [Symbol], clearance: Clearance) {
+  spec depth = depth_after(left, clearance, 0)
+  claim view_of(left + middle + right, clearance)
+    == view_of(left, clearance)
+      + view_from(middle, clearance, depth)
+      + view_from(right, clearance, depth_after(middle, clearance, depth))
+
+  joined(left, middle, clearance, 0)
+  joined(left + middle, right, clearance, 0)
 }
 
 // Text that closes no passage but its own can't lead out of hidden text.

@@ -1,0 +1,178 @@
+// An edit to the report, and its translation into a change to each reader's view.
+import ./redaction { Clearance, depth_after, view_from, view_of }
+import ./symbols { Symbol }
+
+// One symbol before and after an edit. It has no `before` if it's added, and no `after` if it's
+// removed.
+pub data Step { before: Symbol?, after: Symbol? }
+
+pub fn keep(symbol: Symbol) -> Step { Step { before: symbol, after: symbol } }
+pub fn add(symbol: Symbol) -> Step { Step { before: none, after: symbol } }
+pub fn remove(symbol: Symbol) -> Step { Step { before: symbol, after: none } }
+
+// An edit to the stretch of a text that begins at `at`. The text is the report or a view of it.
+pub type Patch {
+  pub readonly at: Size,
+  pub readonly before: List<Symbol> = [],
+  pub readonly after: List<Symbol> = [],
+  steps: List<Step> = [],
+}
+  claim @before == befores(@steps) and @after == afters(@steps)
+
+spec fn befores(steps: [Step]) -> [Symbol] {
+  last = steps.last() else return []
+  befores(steps[..steps.size - 1]) + listed(last.before)
+}
+
+spec fn afters(steps: [Step]) -> [Symbol] {
+  last = steps.last() else return []
+  afters(steps[..steps.size - 1]) + listed(last.after)
+}
+
+pub spec fn listed(symbol: Symbol?) -> [Symbol] {
+  if symbol is some(one) { [one] } else { [] }
+}
+
+pub fn Patch.new(at: Size) -> Patch { Patch { at } }
+
+pub fn Patch.push(edit self, step: Step) {
+  claim @at == old @at
+  claim @before == old @before + listed(step.before) and @after == old @after + listed(step.after)
+
+  if step.before is some(symbol) { @before.push(symbol) }
+  if step.after is some(symbol) { @after.push(symbol) }
+  @steps.push(step)
+}
+
+pub spec fn Patch.fits(self, text: [Symbol]) -> Bool {
+  @at + @before.size <= text.size and text[@at..@at + @before.size] == @before
+}
+
+pub spec fn Patch.applied_to(self, text: [Symbol]) -> [Symbol] {
+  if @fits(text) { text[..@at] + @after + text[@at + @before.size..] } else { text }
+}
+
+// The patch doesn't hide or expose any text that comes after it.
+pub spec fn Patch.is_contained(self, clearance: Clearance) -> Bool {
+  every depth: Size {
+    depth_after(@before, clearance, depth) == depth_after(@after, clearance, depth)
+  }
+}
+
+// One part of a change to a view. `at` is a position in the view as the earlier parts have left it.
+pub data Splice { at: Size, removed: List<Symbol>, added: List<Symbol> }
+
+// What a client's screen shows after these splices, or none if one of them doesn't fit it.
+pub spec fn spliced(screen: [Symbol], splices: [Splice]) -> [Symbol]? {
+  last = splices.last() else return screen
+  text = try spliced(screen, splices[..splices.size - 1])
+  end = last.at + last.removed.size
+  if end > text.size or text[last.at..end] != last.removed { return none }
+  text[..last.at] + last.added + text[end..]
+}
+
+// Returns the change that this patch to the report makes to one reader's view.
+pub fn Patch.change_for(self, report: [Symbol], clearance: Clearance) -> List<Splice> {
+  proved require @fits(report) and @is_contained(clearance)
+
+  // **Screens.** The change turns the reader's old view into exactly their new one.
+  claim spliced(view_of(report, clearance), result) == view_of(@applied_to(report), clearance)
+
+  // **Silence.** A reader whose view stays the same isn't sent anything.
+  claim result.is_empty() == (view_of(report, clearance) == view_of(@applied_to(report), clearance))
+
+  place = redaction.place_after(report[..@at], clearance)
+  seen = @redacted(place, clearance)
+
+  spec screen = view_of(report, clearance)
+  spec rest = report[@at + @before.size..]
+  spec start = view_of(report[..@at], clearance)
+  spec end = view_from(rest, clearance, depth_after(@before, clearance, place.depth))
+  prove report == report[..@at] + @before + rest
+  proof redaction.joined_three(report[..@at], @before, rest, clearance)
+  proof redaction.joined_three(report[..@at], @after, rest, clearance)
+  prove screen == start + seen.before + end
+  prove view_of(@applied_to(report), clearance) == start + seen.after + end
+  prove seen.fits(screen) and seen.applied_to(screen) == start + seen.after + end
+  prove (start + seen.after + end)[start.size..start.size + seen.after.size] == seen.after
+
+  if seen.before == seen.after { [] } else { seen.splices(proof_only(screen)) }
+}
+
+// Returns the same patch in a reader's positions, without what's hidden from them.
+fn Patch.redacted(self, place: redaction.Place, clearance: Clearance) -> Patch {
+  claim result.at == place.position
+  claim result.before == view_from(@before, clearance, place.depth)
+  claim result.after == view_from(@after, clearance, place.depth)
+
+  var seen = Patch(place.position), depth_before: Int = place.depth, depth_now: Int = place.depth
+  for index, step in @steps {
+    invariant seen.at == place.position
+    invariant seen.before == view_from(befores(@steps[..index]), clearance, place.depth)
+    invariant seen.after == view_from(afters(@steps[..index]), clearance, place.depth)
+    invariant depth_before == depth_after(befores(@steps[..index]), clearance, place.depth)
+    invariant depth_now == depth_after(afters(@steps[..index]), clearance, place.depth)
+
+    var visible = Step { before: none, after: none }
+    if step.before is some(symbol) {
+      visible.before = redaction.shown(symbol, clearance, depth_before)
+      depth_before = redaction.next_depth(symbol, clearance, depth_before)
+    }
+
+    if step.after is some(symbol) {
+      visible.after = redaction.shown(symbol, clearance, depth_now)
+      depth_now = redaction.next_depth(symbol, clearance, depth_now)
+    }
+
+    if visible.before is not none or visible.after is not none { seen.push(visible) }
+  }
+
+  seen
+}
+
+// Returns one splice for each run of steps that change something.
+fn Patch.splices(self, screen: ProofOnly<List<Symbol>>) -> List<Splice> {
+  proved require @fits(screen)
+  claim spliced(screen, result) == @applied_to(screen)
+
+  spec start = screen[..@at]
+  spec end = screen[@at + @before.size..]
+  var splices = List<Splice>(), position: Size = @at
+  for index, step in @steps {
+    invariant position == @at + afters(@steps[..index]).size
+    invariant spliced(screen, splices)
+      == start + afters(@steps[..index]) + befores(@steps[index..]) + end
+
+    proof first_step(@steps[index..])
+    spec left = start + afters(@steps[..index])
+    spec right = befores(@steps[index + 1..]) + end
+    if step.before != step.after { record(edit splices, position, step, screen) }
+    prove spliced(screen, splices) == left + listed(step.after) + right
+    if step.after is not none { position += 1 }
+  }
+
+  splices
+}
+
+// Adds a step to the last splice if it comes straight after it, and otherwise to a new one.
+fn record(edit splices: List<Splice>, position: Size, step: Step, screen: ProofOnly<List<Symbol>>) {
+  spec end = position + listed(step.before).size
+  claim if spliced(screen, old splices) is some(text)
+      and end <= text.size
+      and text[position..end] == listed(step.before) {
+    spliced(screen, splices) == text[..position] + listed(step.after) + text[end..]
+  }
+
+  if not (splices.last() is some(last) and last.at + last.added.size == position) {
+    splices.push(Splice { at: position, removed: [], added: [] })
+  }
+
+  edit splice = splices[splices.size - 1]
+  if step.before is some(symbol) { splice.removed.push(symbol) }
+  if step.after is some(symbol) { splice.added.push(symbol) }
+}
+
+proof fn first_step(steps: [Step]) {
+  require steps.size > 0
+  claim befores(steps) == listed(steps[0].before) + befores(steps[1..])
+}
