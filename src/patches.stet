@@ -52,9 +52,9 @@ pub spec fn Patch.applied_to(self, text: [Symbol]) -> [Symbol] {
   if @fits(text) { text[..@at] + @after + text[@at + @before.size..] } else { text }
 }
 
-// The patch doesn't hide or expose any text that comes after it.
-pub spec fn Patch.is_contained(self, clearance: Clearance) -> Bool {
-  every depth: Size {
+// The patch doesn't hide or expose any text that comes after it, for any reader.
+pub spec fn Patch.is_contained(self) -> Bool {
+  every clearance: Clearance, depth: Size {
     depth_after(@before, clearance, depth) == depth_after(@after, clearance, depth)
   }
 }
@@ -73,7 +73,7 @@ pub spec fn spliced(screen: [Symbol], splices: [Splice]) -> [Symbol]? {
 
 // Returns the change that this patch to the report makes to one reader's view.
 pub fn Patch.change_for(self, report: [Symbol], clearance: Clearance) -> List<Splice> {
-  proved require @fits(report) and @is_contained(clearance)
+  proved require @fits(report) and @is_contained()
 
   // **Screens.** The change turns the reader's old view into exactly their new one.
   claim spliced(view_of(report, clearance), result) == view_of(@applied_to(report), clearance)

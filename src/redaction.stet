@@ -3,6 +3,8 @@
 // The report is read from left to right with one number in hand, the *depth*. It's 0 in text that
 // the reader may see, and in hidden text it's how many passages have to close before they see any
 // more.
+part proofs/redaction
+
 import ./symbols { balanced, Label, lowest_nesting, nesting_of, Symbol }
 
 // The labels of the passages that a reader may see.
@@ -43,6 +45,14 @@ pub spec fn view_of(report: [Symbol], clearance: Clearance) -> [Symbol] {
   view_from(report, clearance, 0)
 }
 
+// The symbols behind a reader's placeholders, with the marks of their passages.
+pub spec fn hidden_from(symbols: [Symbol], clearance: Clearance, depth: Int) -> [Symbol] {
+  last = symbols.last() else return []
+  rest = symbols[..symbols.size - 1]
+  is_hidden = depth_after(rest, clearance, depth) > 0 or depth_after(symbols, clearance, depth) > 0
+  hidden_from(rest, clearance, depth) + if is_hidden { [last] } else { [] }
+}
+
 pub fn view(report: [Symbol], clearance: Clearance) -> List<Symbol> {
   claim result == view_of(report, clearance)
 
@@ -75,6 +85,43 @@ pub fn place_after(start: [Symbol], clearance: Clearance) -> Place {
   }
 
   Place { position, depth }
+}
+
+// Returns the index in the report of a position in a reader's view. It's never in hidden text.
+pub fn locate(report: [Symbol], clearance: Clearance, position: Size) -> Size? {
+  claim if result is some(index) {
+    index <= report.size
+      and view_of(report[..index], clearance).size == position
+      and depth_after(report[..index], clearance, 0) == 0
+  }
+
+  claim if result is none and depth_after(report, clearance, 0) == 0 {
+    position > view_of(report, clearance).size
+  }
+
+  var seen = 0, depth = 0
+  for index, symbol in report {
+    invariant seen == view_of(report[..index], clearance).size and seen <= position
+    invariant depth == depth_after(report[..index], clearance, 0)
+
+    if depth == 0 {
+      if seen == position { return index }
+      seen += 1
+    }
+
+    depth = next_depth(symbol, clearance, depth)
+  }
+
+  if depth == 0 and seen == position { report.size } else { none }
+}
+
+// The end of these symbols is inside a passage that this reader isn't cleared for.
+pub spec fn ends_in_passage_closed_to(start: [Symbol], reader: Clearance) -> Bool {
+  any index in 0..start.size {
+    start[index] is :open(label)
+      and not reader.has(label)
+      and lowest_nesting(start[index + 1..]) == 0
+  }
 }
 
 pub spec fn passage(label: Label, inside: [Symbol]) -> [Symbol] {
@@ -110,61 +157,4 @@ pub proof fn cleared_reader_sees_all(report: [Symbol], clearance: Clearance) {
   }
 
   claim view_of(report, clearance) == report and depth_after(report, clearance, 0) == 0
-}
-
-// ## Lemmas
-
-pub proof fn joined(left: [Symbol], right: [Symbol], clearance: Clearance, depth: Int) {
-  claim depth_after(left + right, clearance, depth)
-    == depth_after(right, clearance, depth_after(left, clearance, depth))
-  claim view_from(left + right, clearance, depth)
-    == view_from(left, clearance, depth)
-      + view_from(right, clearance, depth_after(left, clearance, depth))
-
-  if right.size > 0 { joined(left, right[..right.size - 1], clearance, depth) }
-}
-
-pub proof fn joined_three(left: [Symbol], middle: [Symbol], right: [Symbol], clearance: Clearance) {
-  spec depth = depth_after(left, clearance, 0)
-  claim view_of(left + middle + right, clearance)
-    == view_of(left, clearance)
-      + view_from(middle, clearance, depth)
-      + view_from(right, clearance, depth_after(middle, clearance, depth))
-
-  joined(left, middle, clearance, 0)
-  joined(left + middle, right, clearance, 0)
-}
-
-// Text that closes no passage but its own can't lead out of hidden text.
-proof fn never_surfaces(text: [Symbol], clearance: Clearance, depth: Int) {
-  require depth >= 0, lowest_nesting(text) == 0
-
-  claim depth_after(text, clearance, depth) <= depth + nesting_of(text)
-  claim if depth > 0 {
-    depth_after(text, clearance, depth) == depth + nesting_of(text)
-      and view_from(text, clearance, depth).size == 0
-  }
-
-  if text.size > 0 { never_surfaces(text[..text.size - 1], clearance, depth) }
-}
-
-pub proof fn balanced_keeps_depth(text: [Symbol], clearance: Clearance, depth: Int) {
-  require depth >= 0, balanced(text)
-
-  claim depth_after(text, clearance, depth) == depth
-  claim if depth > 0 { view_from(text, clearance, depth).size == 0 }
-
-  never_surfaces(text, clearance, depth)
-}
-
-proof fn hidden_passage(label: Label, inside: [Symbol], clearance: Clearance, depth: Int) {
-  require depth >= 0, balanced(inside), not clearance.has(label)
-
-  claim depth_after(passage(label, inside), clearance, depth) == depth
-  claim view_from(passage(label, inside), clearance, depth)
-    == view_from([Symbol.placeholder], clearance, depth)
-
-  balanced_keeps_depth(inside, clearance, depth + 1)
-  joined([Symbol.open(label)], inside, clearance, depth)
-  joined([Symbol.open(label)] + inside, [Symbol.close], clearance, depth)
 }

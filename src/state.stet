@@ -2,7 +2,8 @@
 import server/saved_state
 import server/store
 import ./blocks { Blocks }
-import ./refusal { Refusal }
+import ./edits { Edit }
+import ./redaction { Clearance }
 import ./symbols { Symbol }
 
 pub type State { blocks: Blocks = Blocks() }
@@ -15,9 +16,11 @@ pub State is saved_state.Stored {
 
 pub const database = saved_state.Database<State>.new()
 
-pub fn State.view(self) -> List<Symbol> { @blocks.joined() }
+pub fn State.view(self, reader: Clearance) -> List<Symbol> {
+  redaction.view(@blocks.joined(), reader)
+}
 
-pub fn State.insert(edit self, at: Size, text: Str) {
-  if at > @view().size { fail Refusal.out_of_range }
-  @blocks.replace(at, at, text.char_list().map(letter => Symbol.letter(letter)))
+pub fn State.apply(edit self, writer: Clearance, change: Edit) {
+  patch = edits.translate(@blocks.joined(), writer, change)
+  @blocks.replace(patch.at, patch.at + patch.before.size, patch.after)
 }

@@ -44,3 +44,13 @@ pub fn is_balanced(symbols: [Symbol]) -> Bool {
 
   nesting == 0 and lowest == 0
 }
+
+// ## Lemmas
+
+pub proof fn nesting_joined(left: [Symbol], right: [Symbol]) {
+  claim nesting_of(left + right) == nesting_of(left) + nesting_of(right)
+  claim lowest_nesting(left + right)
+    == min(lowest_nesting(left), nesting_of(left) + lowest_nesting(right))
+
+  if right.size > 0 { nesting_joined(left, right[..right.size - 1]) }
+}

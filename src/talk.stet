@@ -40,7 +40,7 @@ fn converse(edit connection: listener.Connection, tokens: config.Tokens) {
   name = sign_in(edit connection, tokens)
   connection.idle_timeout = forever  // TCP keepalive drops a client that has vanished.
   connection.send(protocol.welcome(name))
-  connection.send(protocol.view(database.state().view()))
+  connection.send(protocol.view(database.state().view([])))
   loop {
     connection.mark_idle()
     line = connection.read_line(max_request_size)
@@ -63,7 +63,7 @@ fn sign_in(edit connection: listener.Connection, tokens: config.Tokens) -> Text 
 
 fn answer(request: Request) -> Text {
   database.change(rules.no_caller(), (state, _) => match request {
-    :insert(insert) => state.insert(insert.at, insert.text)
+    :insert(insert) => state.apply([], :insert(insert.at, insert.text.char_list()))
   }) catch e {
     match e {
       Refusal(reason) => return protocol.refused(reason)

@@ -1,0 +1,107 @@
+// Lemmas about views.
+part of redaction
+
+pub proof fn joined(left: [Symbol], right: [Symbol], clearance: Clearance, depth: Int) {
+  claim depth_after(left + right, clearance, depth)
+    == depth_after(right, clearance, depth_after(left, clearance, depth))
+  claim view_from(left + right, clearance, depth)
+    == view_from(left, clearance, depth)
+      + view_from(right, clearance, depth_after(left, clearance, depth))
+  claim hidden_from(left + right, clearance, depth)
+    == hidden_from(left, clearance, depth)
+      + hidden_from(right, clearance, depth_after(left, clearance, depth))
+
+  if right.size > 0 { joined(left, right[..right.size - 1], clearance, depth) }
+}
+
+pub proof fn joined_three(left: [Symbol], middle: [Symbol], right: [Symbol], clearance: Clearance) {
+  spec depth = depth_after(left, clearance, 0)
+  claim view_of(left + middle + right, clearance)
+    == view_of(left, clearance)
+      + view_from(middle, clearance, depth)
+      + view_from(right, clearance, depth_after(middle, clearance, depth))
+  claim hidden_from(left + middle + right, clearance, 0)
+    == hidden_from(left, clearance, 0)
+      + hidden_from(middle, clearance, depth)
+      + hidden_from(right, clearance, depth_after(middle, clearance, depth))
+
+  joined(left, middle, clearance, 0)
+  joined(left + middle, right, clearance, 0)
+}
+
+// Text that closes no passage but its own can't lead out of hidden text.
+proof fn never_surfaces(text: [Symbol], clearance: Clearance, depth: Int) {
+  require depth >= 0, lowest_nesting(text) == 0
+
+  claim depth_after(text, clearance, depth) <= depth + nesting_of(text)
+  claim if depth > 0 {
+    depth_after(text, clearance, depth) == depth + nesting_of(text)
+      and view_from(text, clearance, depth).size == 0
+  }
+
+  if text.size > 0 { never_surfaces(text[..text.size - 1], clearance, depth) }
+}
+
+pub proof fn balanced_keeps_depth(text: [Symbol], clearance: Clearance, depth: Int) {
+  require depth >= 0, balanced(text)
+
+  claim depth_after(text, clearance, depth) == depth
+  claim if depth > 0 { view_from(text, clearance, depth).size == 0 }
+
+  never_surfaces(text, clearance, depth)
+}
+
+proof fn hidden_passage(label: Label, inside: [Symbol], clearance: Clearance, depth: Int) {
+  require depth >= 0, balanced(inside), not clearance.has(label)
+
+  claim depth_after(passage(label, inside), clearance, depth) == depth
+  claim view_from(passage(label, inside), clearance, depth)
+    == view_from([Symbol.placeholder], clearance, depth)
+
+  balanced_keeps_depth(inside, clearance, depth + 1)
+  joined([Symbol.open(label)], inside, clearance, depth)
+  joined([Symbol.open(label)] + inside, [Symbol.close], clearance, depth)
+}
+
+pub proof fn only_letters(text: [Symbol], clearance: Clearance, depth: Int) {
+  require depth >= 0, every symbol in text { symbol is :letter(_) }
+
+  claim depth_after(text, clearance, depth) == depth and balanced(text)
+  claim if depth == 0 {
+    view_from(text, clearance, depth) == text and hidden_from(text, clearance, depth).size == 0
+  }
+
+  if text.size > 0 { only_letters(text[..text.size - 1], clearance, depth) }
+}
+
+// A point that's hidden from a reader in the writer's view is hidden from them in the report.
+proof fn depth_through_view(start: [Symbol], writer: Clearance, reader: Clearance) {
+  spec in_view = depth_after(view_of(start, writer), reader, 0)
+  spec behind_placeholder = depth_after(start, writer, 0)
+  claim if in_view > 0 {
+    depth_after(start, reader, 0) == in_view + behind_placeholder
+  }
+
+  claim if in_view == 0 { depth_after(start, reader, 0) <= behind_placeholder }
+
+  if start.size > 0 { depth_through_view(start[..start.size - 1], writer, reader) }
+}
+
+pub proof fn passage_in_view_hides(start: [Symbol], writer: Clearance, reader: Clearance) {
+  spec seen = view_of(start, writer)
+  claim if ends_in_passage_closed_to(seen, reader) { depth_after(start, reader, 0) > 0 }
+
+  depth_through_view(start, writer, reader)
+  prove every index in 0..seen.size {
+    if seen[index] is :open(label)
+        and not reader.has(label)
+        and lowest_nesting(seen[index + 1..]) == 0 {
+      depth_after(seen, reader, 0) > 0
+    }
+  } by {
+    spec depth = depth_after(seen[..index + 1], reader, 0)
+    prove seen == seen[..index + 1] + seen[index + 1..]
+    joined(seen[..index + 1], seen[index + 1..], reader, 0)
+    if lowest_nesting(seen[index + 1..]) == 0 { never_surfaces(seen[index + 1..], reader, depth) }
+  }
+}
