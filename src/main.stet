@@ -1,28 +1,43 @@
-// TOKENS=name:token,… redactions --listen HOST:PORT [--data DIR]
+// TOKENS=name:token,… redactions --listen HOST:PORT --clearances FILE [--data DIR]
 //
 // A server for editing one report together. README.md describes its protocol.
 import cli
 import net
+import settings
 import system
 import tasks
 import server/config
 import server/listener
+import server/rules
 import server/saved_state
+import ./roster { Grants, Roster }
 import ./state { database }
 import ./talk
 
 data Options is cli.Cli {
-  listen: net.Address,  // where clients connect
-  data: cli.File?,      // the folder that holds the report (data by default)
+  listen: net.Address,   // where clients connect
+  clearances: cli.File,  // a JSON object with the list of labels that each person may see
+  data: cli.File?,       // the folder that holds the report (data by default)
 }
 
-fn serve(address: net.Address, tokens: config.Tokens) {
+fn read_grants(file: Path, tokens: config.Tokens) -> Grants {
+  grants = settings.json_file<Grants>(file)
+  for name in tokens.names() {
+    if not grants.has(name) {
+      fail settings.invalid("--clearances", "doesn't list {name}, who has a token")
+    }
+  }
+
+  grants
+}
+
+fn serve(address: net.Address, tokens: config.Tokens, roster: Roster) {
   has_listened = listener.serve(
     address.host,
     address.port,
     talk.options,
     port => Console.line("listening on {address.line_with_port(port)}"),
-    connection => talk.handle_connection(edit connection, tokens),
+    connection => talk.handle_connection(edit connection, tokens, roster),
     talk.send_goodbye,
   )
   if not has_listened { tasks.quit(1) }
@@ -34,8 +49,10 @@ fn main() {
   system.private_file_modes()  // so that this machine's other users can't read the report
   options = cli.read<Options>("redactions")
   tokens = config.tokens_from_env("TOKENS")
+  grants = read_grants(options.clearances.path(), tokens)
   data: Path = options.data?.path() else "data"
   with saved_state.Store = database.open_in(data) {
-    database.upkeep().run(() => serve(options.listen, tokens))
+    roster = database.change(rules.no_caller(), (state, _) => state.enroll(grants))
+    database.upkeep().run(() => serve(options.listen, tokens, roster))
   }
 }

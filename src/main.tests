@@ -1,13 +1,23 @@
 // These tests run the real main on a simulated network, disk and clock.
 import json
-import server/scenarios { checkpoint, power_loss, send_sigterm, start, write_bytes }
+import server/scenarios {
+  checkpoint, power_loss, run_command, send_sigterm, start, write_bytes, write_file,
+}
 
 with scenarios
 
-const tokens = "TOKENS=ann:token-of-ann-0123456789,bob:token-of-bob-0123456789"
+const clearances = `{"ann":["price","names"],"bob":["price"],"cy":[],"di":[]}`
+
+fn token_of(name: Str) -> Text { "token-of-{name}-0123456789" }
 
 fn with_server(scenario: fn()) {
-  scenarios.run(main, settings: ["--listen", "127.0.0.1:8090", tokens], scenario)
+  tokens = ["ann", "bob", "cy", "di"].map(name => "{name}:{token_of(name)}").join(",")
+  scenarios.run(
+    main,
+    settings: ["--listen", "127.0.0.1:8090", "--clearances", "people.json", "TOKENS={tokens}"],
+    files: [("people.json", clearances)],
+    scenario,
+  )
 }
 
 // Sends a line on the named connection, which stays open, and returns the lines that come back.
@@ -16,13 +26,15 @@ fn send(connection: Str, line: Str) -> List<Text> {
 }
 
 fn hello(name: Str) -> Text {
-  json.object().put("type", "hello").put("token", "token-of-{name}-0123456789").finish()
+  json.object().put("type", "hello").put("token", token_of(name)).finish()
 }
 
 test "what one person types is saved, and the next one sees it" {
   with_server(() => {
-    expect send("ann", hello("ann"))
-      == [`{"type":"welcome","name":"ann"}`, `{"type":"view","text":""}`]
+    expect send("ann", hello("ann")) == [
+      `{"type":"welcome","name":"ann","clearance":["price","names"]}`,
+      `{"type":"view","text":""}`,
+    ]
     expect send("ann", `{"type":"insert","at":0,"text":"€ offer"}`) == [`{"type":"done"}`]
     expect send("ann", `{"type":"insert","at":1,"text":"4bn"}`) == [`{"type":"done"}`]
     expect send("ann", `{"type":"insert","at":11,"text":"!"}`)
@@ -45,6 +57,15 @@ test "a client that doesn't sign in is told why, and nothing else" {
       expect reply.bytes() == `{"type":"goodbye","reason":"` + reason + "\"}\n"
       expect reply.is_closed()
     }
+  })
+}
+
+test "the server doesn't start if someone with a token has no clearance" {
+  with_server(() => {
+    write_file("few.json", `{"ann":[],"bob":[],"cy":[]}`)
+    result = run_command("--listen 127.0.0.1:8091 --clearances few.json --data other")
+    expect result.exit_code == 2
+    expect result.stderr.contains("doesn't list di, who has a token")
   })
 }
 

@@ -1,6 +1,8 @@
 // The messages, which are JSON objects, one on each line. README.md describes them.
 import json { Json }
+import ./redaction { Clearance }
 import ./refusal { Refusal }
+import ./roster { LabelNames }
 import ./symbols { Symbol }
 
 // ## From a client
@@ -28,7 +30,7 @@ pub fn parse_request(line: [u8]) -> Request { json.decode_strict<Request>(line) 
 pub type Farewell = bad_request | bad_token | try_later | too_long | outcome_unknown
 
 type Message = welcome(Welcome) | view(View) | done | refused(Refused) | goodbye(Goodbye)
-data Welcome { name: Text }
+data Welcome { name: Text, clearance: List<Text> }
 data View { text: Text }
 data Refused { reason: Refusal }
 data Goodbye { reason: Farewell }
@@ -36,7 +38,10 @@ Message is Json { tag = :member("type") }
 
 fn line_of(message: Message) -> Text { json.encode(message) + "\n" }
 
-pub fn welcome(name: Str) -> Text { line_of(:welcome(Welcome { name })) }
+pub fn welcome(name: Str, clearance: Clearance, labels: LabelNames) -> Text {
+  line_of(:welcome(Welcome { name, clearance: clearance.map(label => "{labels.name_of(label)}") }))
+}
+
 pub fn view(symbols: [Symbol]) -> Text { line_of(:view(View { text: text_of(symbols) })) }
 pub fn done() -> Text { line_of(:done) }
 pub fn refused(reason: Refusal) -> Text { line_of(:refused(Refused { reason })) }

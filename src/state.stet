@@ -4,9 +4,10 @@ import server/store
 import ./blocks { Blocks }
 import ./edits { Edit }
 import ./redaction { Clearance }
+import ./roster { Grants, LabelNames, Roster }
 import ./symbols { Symbol }
 
-pub type State { blocks: Blocks = Blocks() }
+pub type State { blocks: Blocks = Blocks(), labels: LabelNames = LabelNames() }
 
 pub State is store.Tables
 
@@ -15,6 +16,13 @@ pub State is saved_state.Stored {
 }
 
 pub const database = saved_state.Database<State>.new()
+
+// Call this at startup, before anyone signs in.
+pub fn State.enroll(edit self, grants: Grants) -> Roster {
+  roster = Roster(grants, @labels)
+  @labels = roster.labels
+  roster
+}
 
 pub fn State.view(self, reader: Clearance) -> List<Symbol> {
   redaction.view(@blocks.joined(), reader)

@@ -7,7 +7,9 @@ import server/config
 import server/listener
 import server/rules
 import ./protocol { Farewell, Request }
+import ./redaction { Clearance }
 import ./refusal { Refusal }
+import ./roster { Roster }
 import ./state { database }
 
 const max_hello_size = 1_024
@@ -21,8 +23,12 @@ pub const options: listener.Options = listener.Options {
   memory_per_connection: max_request_size,
 }
 
-pub fn handle_connection(edit connection: listener.Connection, tokens: config.Tokens) {
-  converse(edit connection, tokens) catch Farewell(reason) {
+pub fn handle_connection(
+  edit connection: listener.Connection,
+  tokens: config.Tokens,
+  roster: Roster,
+) {
+  converse(edit connection, tokens, roster) catch Farewell(reason) {
     connection.send(protocol.goodbye(reason))
   }
 }
@@ -36,16 +42,17 @@ pub fn send_goodbye(socket: net.Conn, reason: listener.EndReason) {
   }
 }
 
-fn converse(edit connection: listener.Connection, tokens: config.Tokens) {
+fn converse(edit connection: listener.Connection, tokens: config.Tokens, roster: Roster) {
   name = sign_in(edit connection, tokens)
+  clearance = roster.clearances.get(name) else panic("main checks that everyone has a clearance")
   connection.idle_timeout = forever  // TCP keepalive drops a client that has vanished.
-  connection.send(protocol.welcome(name))
-  connection.send(protocol.view(database.state().view([])))
+  connection.send(protocol.welcome(name, clearance, roster.labels))
+  connection.send(protocol.view(database.state().view(clearance)))
   loop {
     connection.mark_idle()
     line = connection.read_line(max_request_size)
     request = protocol.parse_request(line) catch _ { fail Farewell.bad_request }
-    connection.send(answer(request))
+    connection.send(answer(request, clearance))
   }
 }
 
@@ -61,9 +68,9 @@ fn sign_in(edit connection: listener.Connection, tokens: config.Tokens) -> Text 
   }
 }
 
-fn answer(request: Request) -> Text {
+fn answer(request: Request, writer: Clearance) -> Text {
   database.change(rules.no_caller(), (state, _) => match request {
-    :insert(insert) => state.apply([], :insert(insert.at, insert.text.char_list()))
+    :insert(insert) => state.apply(writer, :insert(insert.at, insert.text.char_list()))
   }) catch e {
     match e {
       Refusal(reason) => return protocol.refused(reason)
