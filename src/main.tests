@@ -1,17 +1,13 @@
 // These tests run the real main on a simulated network, disk and clock.
-import json
 import server/scenarios {
   checkpoint, power_loss, run_command, send_sigterm, start, write_bytes, write_file,
 }
+import ./helpers { clearances, hello, people, sign_in, token_of }
 
 with scenarios
 
-const clearances = `{"ann":["price","names"],"bob":["price"],"cy":[],"di":[]}`
-
-fn token_of(name: Str) -> Text { "token-of-{name}-0123456789" }
-
 fn with_server(scenario: fn()) {
-  tokens = ["ann", "bob", "cy", "di"].map(name => "{name}:{token_of(name)}").join(",")
+  tokens = people.map(name => "{name}:{token_of(name)}").join(",")
   scenarios.run(
     main,
     settings: ["--listen", "127.0.0.1:8090", "--clearances", "people.json", "TOKENS={tokens}"],
@@ -20,29 +16,65 @@ fn with_server(scenario: fn()) {
   )
 }
 
-// Sends a line on the named connection, which stays open, and returns the lines that come back.
-fn send(connection: Str, line: Str) -> List<Text> {
-  write_bytes(connection, "{line}\n", 1s).bytes().utf8_lossy().lines().map(each => "{each}")
-}
-
-fn hello(name: Str) -> Text {
-  json.object().put("type", "hello").put("token", token_of(name)).finish()
-}
-
 test "what one person types is saved, and the next one sees it" {
   with_server(() => {
-    expect send("ann", hello("ann")) == [
+    var ann = sign_in("ann")
+    expect ann.insert(0, "€ offer") == "done"
+    expect ann.insert(1, "4bn") == "done"
+    expect ann.insert(11, "!") == "out_of_range"
+    expect ann.received.lines() == [
       `{"type":"welcome","name":"ann","clearance":["price","names"]}`,
-      `{"type":"view","text":""}`,
+      `{"type":"view","revision":0,"text":"","labels":[]}`,
+      `{"type":"change","revision":1,"splices":[{"at":0,"delete":0,"text":"€ offer","labels":[]}]}`,
+      `{"type":"done","revision":1}`,
+      `{"type":"change","revision":2,"splices":[{"at":1,"delete":0,"text":"4bn","labels":[]}]}`,
+      `{"type":"done","revision":2}`,
+      `{"type":"refused","revision":2,"reason":"out_of_range"}`,
     ]
-    expect send("ann", `{"type":"insert","at":0,"text":"€ offer"}`) == [`{"type":"done"}`]
-    expect send("ann", `{"type":"insert","at":1,"text":"4bn"}`) == [`{"type":"done"}`]
-    expect send("ann", `{"type":"insert","at":11,"text":"!"}`)
-      == [`{"type":"refused","reason":"out_of_range"}`]
 
     power_loss()
     start([])
-    expect send("bob", hello("bob"))[1] == `{"type":"view","text":"€4bn offer"}`
+    var bob = sign_in("bob")
+    expect bob.look() == "€4bn offer"
+    expect bob.revision == 2
+  })
+}
+
+test "an edit reaches every open screen" {
+  with_server(() => {
+    var ann = sign_in("ann"), laptop = sign_in("ann", "laptop"), cy = sign_in("cy")
+    expect ann.insert(0, "Offer\n") == "done"
+    expect cy.look() == "Offer\n"
+    expect cy.insert(6, "🙂") == "done"
+    expect ann.look() == "Offer\n🙂"
+    expect laptop.look() == "Offer\n🙂"
+  })
+}
+
+test "an edit is refused if it didn't wait for the last answer, or names a revision to come" {
+  with_server(() => {
+    var ann = sign_in("ann")
+    expect ann.insert(0, "a") == "done"
+    ann.revision = each(0, 2)
+    expect ann.insert(0, "b") == "stale"
+    expect ann.look() == "a"
+  })
+}
+
+test "nobody can type a mark or a placeholder" {
+  with_server(() => {
+    var ann = sign_in("ann")
+    for text in ["a⟦", "⟧", "█b"] { expect ann.insert(0, text) == "reserved_character" }
+    expect ann.look() == ""
+  })
+}
+
+test "a client that stops reading holds nobody up, and then gets a whole view" {
+  with_server(() => {
+    var ann = sign_in("ann"), cy = sign_in("cy")
+    for letter in ["a", "b", "c", "d"] { expect ann.insert(0, letter.repeat(700_000)) == "done" }
+    expect cy.look() == ann.look()
+    expect cy.received.count(`"type":"view"`) == 2
   })
 }
 
@@ -71,7 +103,7 @@ test "the server doesn't start if someone with a token has no clearance" {
 
 test "a shutdown doesn't wait for an idle client" {
   with_server(() => {
-    _ = send("ann", hello("ann"))
+    _ = sign_in("ann")
     since = checkpoint()
     send_sigterm()
     expect since.exit_codes() == [0]

@@ -1,9 +1,17 @@
 // The messages, which are JSON objects, one on each line. README.md describes them.
 import json { Json }
+import ./edits { Edit }
+import ./feeds { Revision }
+import ./patches { Splice }
 import ./redaction { Clearance }
 import ./refusal { Refusal }
 import ./roster { LabelNames }
 import ./symbols { Symbol }
+
+// The characters that stand for symbols other than letters.
+const open_mark: Char = '⟦'
+const close_mark: Char = '⟧'
+const placeholder: Char = '█'
 
 // ## From a client
 
@@ -12,7 +20,7 @@ data Hello { token: Text }
 Greeting is Json { tag = :member("type") }
 
 pub type Request = insert(Insert)
-pub data Insert { at: Size, text: Text }
+pub data Insert { revision: Revision, at: Size, text: Text }
 Request is Json { tag = :member("type") }
 
 // Returns the token.
@@ -24,34 +32,89 @@ pub fn parse_hello(line: [u8]) -> Text {
 
 pub fn parse_request(line: [u8]) -> Request { json.decode_strict<Request>(line) }
 
+// Returns the edit, with the revision that its positions refer to.
+pub fn Request.to_edit(self) -> (Revision, Edit) {
+  match self {
+    :insert(insert) => (insert.revision, :insert(insert.at, letters_of(insert.text)))
+  }
+}
+
+// A typed mark would look like a passage, and a colleague might trust it with a secret.
+fn letters_of(text: Str) -> List<Char> {
+  letters = text.char_list()
+  if letters.any(letter => [open_mark, close_mark, placeholder].has(letter)) {
+    fail Refusal.reserved_character
+  }
+
+  letters
+}
+
 // ## To a client
 
 // Why the server is closing a connection.
 pub type Farewell = bad_request | bad_token | try_later | too_long | outcome_unknown
 
-type Message = welcome(Welcome) | view(View) | done | refused(Refused) | goodbye(Goodbye)
+type Message =
+  | welcome(Welcome)
+  | view(View)
+  | change(Change)
+  | done(Done)
+  | refused(Refused)
+  | goodbye(Goodbye)
+
+// `labels` has the label of each open mark in `text`, in order.
+data View { revision: Revision, text: Text, labels: List<Text> }
+data Replacement { at: Size, delete: Size, text: Text, labels: List<Text> }
+
 data Welcome { name: Text, clearance: List<Text> }
-data View { text: Text }
-data Refused { reason: Refusal }
+data Change { revision: Revision, splices: List<Replacement> }
+data Done { revision: Revision }
+data Refused { revision: Revision, reason: Refusal }
 data Goodbye { reason: Farewell }
 Message is Json { tag = :member("type") }
 
 fn line_of(message: Message) -> Text { json.encode(message) + "\n" }
 
-pub fn welcome(name: Str, clearance: Clearance, labels: LabelNames) -> Text {
-  line_of(:welcome(Welcome { name, clearance: clearance.map(label => "{labels.name_of(label)}") }))
+pub fn welcome(name: Str, clearance: Clearance, names: LabelNames) -> Text {
+  line_of(:welcome(Welcome { name, clearance: clearance.map(label => "{names.name_of(label)}") }))
 }
 
-pub fn view(symbols: [Symbol]) -> Text { line_of(:view(View { text: text_of(symbols) })) }
-pub fn done() -> Text { line_of(:done) }
-pub fn refused(reason: Refusal) -> Text { line_of(:refused(Refused { reason })) }
+pub fn view(revision: Revision, symbols: [Symbol], names: LabelNames) -> Text {
+  (text, labels) = spell(symbols, names)
+  line_of(:view(View { revision, text, labels }))
+}
+
+pub fn change(revision: Revision, splices: [Splice], names: LabelNames) -> Text {
+  replacements = splices.map(splice => {
+    (text, labels) = spell(splice.added, names)
+    Replacement { at: splice.at, delete: splice.removed.size, text, labels }
+  })
+
+  line_of(:change(Change { revision, splices: replacements }))
+}
+
+pub fn done(revision: Revision) -> Text { line_of(:done(Done { revision })) }
+
+pub fn refused(revision: Revision, reason: Refusal) -> Text {
+  line_of(:refused(Refused { revision, reason }))
+}
+
 pub fn goodbye(reason: Farewell) -> Text { line_of(:goodbye(Goodbye { reason })) }
 
-fn text_of(symbols: [Symbol]) -> Text {
-  Text.from_chars(symbols.map(symbol => match symbol {
-    :letter(letter) => letter
-    :open(_) => '⟦'
-    :close => '⟧'
-    :placeholder => '█'
-  }))
+// Returns one character for each symbol, and the labels of the open marks.
+fn spell(symbols: [Symbol], names: LabelNames) -> (Text, List<Text>) {
+  var text = Text(), labels = List<Text>()
+  for symbol in symbols {
+    match symbol {
+      :letter(letter) => text.push_char(letter)
+      :open(label) => {
+        text.push_char(open_mark)
+        labels.push(names.name_of(label))
+      }
+      :close => text.push_char(close_mark)
+      :placeholder => text.push_char(placeholder)
+    }
+  }
+
+  (text, labels)
 }

@@ -1,15 +1,22 @@
-// The stored data.
+// The stored data, and the one way in which the report changes.
 import server/saved_state
 import server/store
 import ./blocks { Blocks }
 import ./edits { Edit }
+import ./feeds { Feeds, Revision }
 import ./redaction { Clearance }
+import ./refusal { Refusal }
 import ./roster { Grants, LabelNames, Roster }
 import ./symbols { Symbol }
 
-pub type State { blocks: Blocks = Blocks(), labels: LabelNames = LabelNames() }
+// `blocks` is private, so other modules can read the report only through a view or a feed.
+pub type State {
+  blocks: Blocks = Blocks(),
+  labels: LabelNames = LabelNames(),
+  pub readonly feeds: Feeds = Feeds(),
+}
 
-pub State is store.Tables
+pub State is store.Tables { may edit }
 
 pub State is saved_state.Stored {
   fn rules(_before: State, _after: State, edit _tx: saved_state.Tx) {}
@@ -21,6 +28,7 @@ pub const database = saved_state.Database<State>.new()
 pub fn State.enroll(edit self, grants: Grants) -> Roster {
   roster = Roster(grants, @labels)
   @labels = roster.labels
+  @feeds.open_for(roster.clearances.values())
   roster
 }
 
@@ -28,7 +36,14 @@ pub fn State.view(self, reader: Clearance) -> List<Symbol> {
   redaction.view(@blocks.joined(), reader)
 }
 
-pub fn State.apply(edit self, writer: Clearance, change: Edit) {
-  patch = edits.translate(@blocks.joined(), writer, change)
+// Makes an edit whose positions are those of the writer's view at revision `base`. Returns that
+// view's revision after it.
+pub fn State.apply(edit self, writer: Clearance, base: Revision, change: Edit) -> Revision {
+  if base != @feeds.revision(writer) { fail Refusal.stale }
+
+  report = @blocks.joined()
+  patch = edits.translate(report, writer, change)
+  @feeds.publish(patch, report)
   @blocks.replace(patch.at, patch.at + patch.before.size, patch.after)
+  @feeds.revision(writer)
 }

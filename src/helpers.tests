@@ -1,0 +1,82 @@
+// For tests that run the real main on a simulated network, disk and clock.
+import json
+import server/scenarios { write_bytes }
+
+pub const people = ["ann", "bob", "cy", "di"]
+pub const clearances = `{"ann":["price","names"],"bob":["price"],"cy":[],"di":[]}`
+
+pub fn token_of(name: Str) -> Text { "token-of-{name}-0123456789" }
+
+pub fn hello(name: Str) -> Text {
+  json.object().put("type", "hello").put("token", token_of(name)).finish()
+}
+
+// A client, whose copy of the report changes only by what the server sends.
+pub data Client {
+  connection: Text,
+  screen: List<Char> = [],
+  revision: Int = 0,
+  answer: Text = "",  // "done", or the reason for a refusal or a goodbye
+  received: Text = "",
+  unfinished_line: List<u8> = [],
+}
+
+pub fn sign_in(name: Str, connection: Str = "") -> Client {
+  var client = Client { connection: if connection.is_empty() { name } else { connection } }
+  client.exchange("{hello(name)}\n")
+  client
+}
+
+// Reads what has arrived, and returns the screen.
+pub fn Client.look(edit self) -> Text {
+  @exchange("")
+  Text.from_chars(@screen)
+}
+
+// Each edit uses the positions of the screen as it was last read, and returns its answer.
+pub fn Client.insert(edit self, at: Int, text: Str) -> Text {
+  @send(@request("insert").put("at", at).put("text", text).finish())
+}
+
+fn Client.request(self, kind: Str) -> json.Writer {
+  json.object().put("type", kind).put("revision", @revision)
+}
+
+pub fn Client.send(edit self, line: Str) -> Text {
+  @answer = ""
+  @exchange("{line}\n")
+  @answer
+}
+
+fn Client.exchange(edit self, output: Str) {
+  input = @unfinished_line + write_bytes(@connection, output, 5s).bytes()
+  end = (input.find_last('\n') else -1) + 1
+  @unfinished_line = input[end..]
+  for line in input[..end].utf8_lossy().lines() {
+    @received.add("{line}\n")
+    @read(line) catch e { panic("can't read {line}: {e}") }
+  }
+}
+
+fn Client.read(edit self, line: Str) {
+  message = json.parse(line)
+  match message.at("type").text() {
+    "view" => {
+      @screen = message.at("text").text().char_list()
+      @revision = message.at("revision").int()
+    }
+    "change" => {
+      @revision += 1
+      expect message.at("revision").int() == @revision
+      for splice in message.at("splices").items() {
+        at = splice.at("at").int()
+        end = at + splice.at("delete").int()
+        @screen = @screen[..at] + splice.at("text").text().char_list() + @screen[end..]
+      }
+    }
+    "done" => @answer = "done"
+    "refused" | "goodbye" => @answer = message.at("reason").text()
+    "welcome" => {}
+    else => panic("unknown message {line}")
+  }
+}

@@ -1,0 +1,90 @@
+// A client that has signed in. It's sent each change to its view in order, and its edits are
+// answered once they're on disk. It's only ever shown what's on disk.
+import error
+import server/listener
+import server/rules
+import ./feeds { Revision }
+import ./protocol { Farewell, Request }
+import ./redaction { Clearance }
+import ./refusal { Refusal }
+import ./roster { LabelNames }
+import ./state { database }
+
+pub const max_request_size = 1 << 20
+
+type Session {
+  clearance: Clearance,
+  labels: LabelNames,
+  sent: Revision = 0,  // The revision that the client has been brought up to.
+
+  // The earliest revision that the next edit may name. A client that edits again without waiting
+  // for its answer has to guess at positions, and a wrong guess could land outside a passage.
+  earliest_base: Revision = 0,
+}
+
+pub fn run(edit connection: listener.Connection, clearance: Clearance, labels: LabelNames) {
+  var session = Session { clearance, labels }
+  session.send_view(edit connection)
+  loop {
+    session.catch_up(edit connection)
+    news = database.watch(state => state.feeds.revision(clearance) > session.sent) catch _ {
+      fail Farewell.try_later
+    }
+
+    connection.mark_idle()
+    line = connection.read_line_or(max_request_size, news.key, () => news.is_due()) else continue
+    request = protocol.parse_request(line) catch _ { fail Farewell.bad_request }
+    session.answer(edit connection, request)
+  }
+}
+
+fn Session.send_view(edit self, edit connection: listener.Connection) {
+  message = {
+    saved = database.state()
+    @sent = saved.feeds.revision(@clearance)
+    protocol.view(@sent, saved.view(@clearance), @labels)
+  }
+
+  @earliest_base = @sent
+  connection.send(message)
+}
+
+// A client that has fallen further behind than its feed goes back starts again from a whole view.
+fn Session.catch_up(edit self, edit connection: listener.Connection) {
+  changes = database.state().feeds.since(@clearance, @sent) else return @send_view(edit connection)
+  for change in changes {
+    @sent += 1
+    connection.send(protocol.change(@sent, change.value, @labels))
+  }
+}
+
+type Outcome = done(Revision) | refused(Refusal)
+
+fn Session.answer(edit self, edit connection: listener.Connection, request: Request) {
+  outcome = Outcome.done(@save(request)) catch Refusal(reason) { Outcome.refused(reason) }
+  @catch_up(edit connection)
+  match outcome {
+    :done(revision) => {
+      @earliest_base = max(@earliest_base, revision)
+      connection.send(protocol.done(revision))
+    }
+    :refused(reason) => {
+      @earliest_base = @sent
+      connection.send(protocol.refused(@sent, reason))
+    }
+  }
+}
+
+fn Session.save(self, request: Request) -> Revision {
+  (base, change) = request.to_edit()
+  if not (@earliest_base <= base <= @sent) { fail Refusal.stale }
+
+  database.change(
+    rules.no_caller(),
+    (state, _) => state.apply(@clearance, base, change),
+  ) catch error.Error(failure) {
+    Log.line("can't save an edit: {failure}")
+    if failure.had_no_effect() { fail Refusal.unavailable }
+    fail Farewell.outcome_unknown
+  }
+}
