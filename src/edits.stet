@@ -1,12 +1,13 @@
 // Translates an edit from a writer's positions into a patch to the report. Nothing here changes the
 // report, and an edit that's refused gives no patch.
 import ./patches { Patch }
-import ./redaction { Clearance, depth_after, hidden_from, view_of }
+import ./redaction { Clearance, depth_after, hidden_from, passage, view_of }
 import ./refusal { Refusal }
-import ./symbols { balanced, lowest_nesting, nesting_of, Symbol }
+import ./spans { Span }
+import ./symbols { balanced, Label, lowest_nesting, nesting_of, Symbol }
 
 // An edit, in the positions of the writer's view.
-pub type Edit = insert(at: Size, letters: List<Char>)
+pub type Edit = insert(at: Size, letters: List<Char>) | hide(span: Span, label: Label)
 
 pub fn translate(report: [Symbol], writer: Clearance, change: Edit) -> Patch {
   claim if succeeds { is_safe(result, report, writer) }
@@ -21,6 +22,7 @@ pub fn translate(report: [Symbol], writer: Clearance, change: Edit) -> Patch {
 
   patch = match change {
     :insert(at, letters) => insert(report, writer, at, letters)
+    :hide(span, label) => hide(report, writer, span, label)
   }
 
   proof safe_patch(patch, report, writer)
@@ -111,4 +113,88 @@ fn insert(report: [Symbol], writer: Clearance, at: Size, letters: [Char]) -> Pat
   }
 
   patch
+}
+
+fn hide(report: [Symbol], writer: Clearance, span: Span, label: Label) -> Patch {
+  spec screen = view_of(report, writer)
+  claim if succeeds { is_safe(result, report, writer) }
+
+  // Whether it's refused depends only on what the writer can see.
+  claim if balanced(report) {
+    succeeds
+      == (writer.has(label) and span.to <= screen.size and balanced(screen[span.from..span.to]))
+  }
+
+  // The text that the writer chose becomes a passage, and stays as it was.
+  claim if succeeds { covers(result.at, result.before, report, writer, span) }
+  claim if succeeds { result.after == passage(label, result.before) }
+
+  if not writer.has(label) { fail Refusal.not_cleared }
+  (index, chosen) = select(report, writer, span)
+  proof redaction.view_keeps_nesting(chosen, writer)
+  if not symbols.is_balanced(chosen) { fail Refusal.crosses_passage }
+
+  var patch = Patch(index)
+  patch.push(patches.add(:open(label)))
+  patch.keep_all(chosen)
+  patch.push(patches.add(:close))
+
+  proof marks_are_safe(label, chosen, writer)
+  patch
+}
+
+// Putting a pair of marks around balanced text, or taking them off, affects nothing outside them.
+proof fn marks_are_safe(label: Label, inside: [Symbol], writer: Clearance) {
+  require balanced(inside), writer.has(label)
+
+  spec whole = passage(label, inside)
+  claim balanced(whole) and hidden_from(whole, writer, 0) == hidden_from(inside, writer, 0)
+  claim depth_after(whole, writer, 0) == depth_after(inside, writer, 0)
+  claim every reader: Clearance, depth: Size {
+    depth_after(whole, reader, depth) == depth_after(inside, reader, depth)
+  } by {
+    redaction.whole_passage(label, inside, reader, depth)
+    redaction.balanced_keeps_depth(inside, reader, depth)
+  }
+
+  redaction.whole_passage(label, inside, writer, 0)
+  redaction.balanced_keeps_depth(inside, writer, 0)
+}
+
+// `text` is the stretch of the report at `index` that the writer sees as `span`.
+spec fn covers(
+  index: Size,
+  text: [Symbol],
+  report: [Symbol],
+  writer: Clearance,
+  span: Span,
+) -> Bool {
+  screen = view_of(report, writer)
+  index + text.size <= report.size
+    and report[index..index + text.size] == text
+    and depth_after(report[..index], writer, 0) == 0
+    and depth_after(text, writer, 0) == 0
+    and span.to <= screen.size
+    and view_of(report[..index], writer) == screen[..span.from]
+    and view_of(text, writer) == screen[span.from..span.to]
+    and view_of(report[index + text.size..], writer) == screen[span.to..]
+}
+
+// Returns the stretch of the report that the writer sees as this span, and its index.
+fn select(report: [Symbol], writer: Clearance, span: Span) -> (Size, [Symbol]) {
+  claim if succeeds { covers(result.0, result.1, report, writer, span) }
+  claim if balanced(report) { succeeds == (span.to <= view_of(report, writer).size) }
+
+  prove if balanced(report) { depth_after(report, writer, 0) == 0 } by {
+    redaction.balanced_keeps_depth(report, writer, 0)
+  }
+
+  index = redaction.locate(report, writer, span.from) else fail Refusal.out_of_range
+  rest = report[index..]
+  prove report == report[..index] + rest
+  proof redaction.joined(report[..index], rest, writer, 0)
+  size = redaction.locate(rest, writer, span.size()) else fail Refusal.out_of_range
+  prove rest == rest[..size] + rest[size..]
+  proof redaction.joined(rest[..size], rest[size..], writer, 0)
+  (index, rest[..size])
 }

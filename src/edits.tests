@@ -23,3 +23,26 @@ test "typing at either end of a passage, or in an empty one, lands inside it" {
 test "a position past the writer's view is refused, however long the report is" {
   expect edited("(a long passage)", [], :insert(2, ['x'])) fails :out_of_range
 }
+
+fn span(from: Size, to: Size) -> Span { Span { from, to } }
+
+test "hiding puts marks around what the writer chose, even if that's nothing" {
+  expect edited("<Acme) 4bn.", [price], :hide(span(2, 5), price)) == "<Acme) (4bn)."
+  expect edited("ab", [price], :hide(span(1, 1), price)) == "a()b"
+}
+
+test "a passage can hold placeholders and whole passages, or lie inside one" {
+  expect edited("a<b)c", [price], :hide(span(1, 2), price)) == "a(<b))c"
+  expect edited("a(b)c", [price], :hide(span(0, 5), price)) == "(a(b)c)"
+  expect edited("<abc)", [price, names], :hide(span(2, 3), price)) == "<a(b)c)"
+}
+
+test "a passage can't take in just one mark of another" {
+  chosen = each(span(0, 2), span(2, 4), span(2, 6))
+  expect edited("a(b)(c)", [price], :hide(chosen, price)) fails :crosses_passage
+}
+
+test "nobody hides text from themselves, or past the end of their view" {
+  expect edited("abc", [price], :hide(span(0, 1), names)) fails :not_cleared
+  expect edited("<abc)", [price], :hide(span(0, 2), price)) fails :out_of_range
+}

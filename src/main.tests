@@ -51,6 +51,45 @@ test "an edit reaches every open screen" {
   })
 }
 
+test "hiding reaches open screens as an ordinary change" {
+  with_server(() => {
+    var ann = sign_in("ann"), bob = sign_in("bob"), cy = sign_in("cy")
+    expect ann.insert(0, "Offer 4bn for Acme.") == "done"
+    expect ann.hide(14, 18, "names") == "done"
+    expect ann.hide(6, 9, "price") == "done"
+
+    expect ann.look() == "Offer ⟦4bn⟧ for ⟦Acme⟧."
+    expect bob.look() == "Offer ⟦4bn⟧ for █."
+    expect cy.look() == "Offer █ for █."
+    expect cy.received.ends_with(`"splices":[{"at":6,"delete":3,"text":"█","labels":[]}]}` + "\n")
+    expect bob.received.contains(`{"at":6,"delete":0,"text":"⟦","labels":["price"]}`)
+    expect sign_in("ann", "laptop").received.contains(`"labels":["price","names"]`)
+  })
+}
+
+test "words typed in a passage never reach anyone else, and each edits in their own positions" {
+  with_server(() => {
+    var bob = sign_in("bob"), cy = sign_in("cy")
+    expect bob.hide(0, 0, "price") == "done"
+    expect cy.look() == "█"
+    before = copy cy.received
+
+    for index, letter in ["4", "b", "n"] { expect bob.insert(1 + index, letter) == "done" }
+    expect cy.look() == "█"
+    expect cy.received == before
+
+    expect cy.insert(1, " in cash") == "done"
+    expect bob.look() == "⟦4bn⟧ in cash"
+  })
+}
+
+test "a label that someone lacks is refused just like one that doesn't exist" {
+  with_server(() => {
+    var bob = sign_in("bob")
+    expect bob.hide(0, 0, each("names", "weather")) == "not_cleared"
+  })
+}
+
 test "an edit is refused if it didn't wait for the last answer, or names a revision to come" {
   with_server(() => {
     var ann = sign_in("ann")

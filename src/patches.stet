@@ -44,6 +44,17 @@ pub fn Patch.push(edit self, step: Step) {
   @steps.push(step)
 }
 
+pub fn Patch.keep_all(edit self, text: [Symbol]) {
+  claim @at == old @at and @before == old @before + text and @after == old @after + text
+
+  for index, symbol in text {
+    invariant @at == old @at
+    invariant @before == old @before + text[..index] and @after == old @after + text[..index]
+
+    @push(keep(symbol))
+  }
+}
+
 pub spec fn Patch.fits(self, text: [Symbol]) -> Bool {
   @at + @before.size <= text.size and text[@at..@at + @before.size] == @before
 }

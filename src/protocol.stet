@@ -6,6 +6,7 @@ import ./patches { Splice }
 import ./redaction { Clearance }
 import ./refusal { Refusal }
 import ./roster { LabelNames }
+import ./spans { Span }
 import ./symbols { Symbol }
 
 // The characters that stand for symbols other than letters.
@@ -19,8 +20,9 @@ type Greeting = hello(Hello)
 data Hello { token: Text }
 Greeting is Json { tag = :member("type") }
 
-pub type Request = insert(Insert)
+pub type Request = insert(Insert) | hide(Hide)
 pub data Insert { revision: Revision, at: Size, text: Text }
+pub data Hide { revision: Revision, from: Size, to: Size, label: Text }
 Request is Json { tag = :member("type") }
 
 // Returns the token.
@@ -33,10 +35,19 @@ pub fn parse_hello(line: [u8]) -> Text {
 pub fn parse_request(line: [u8]) -> Request { json.decode_strict<Request>(line) }
 
 // Returns the edit, with the revision that its positions refer to.
-pub fn Request.to_edit(self) -> (Revision, Edit) {
+pub fn Request.to_edit(self, names: LabelNames) -> (Revision, Edit) {
   match self {
     :insert(insert) => (insert.revision, :insert(insert.at, letters_of(insert.text)))
+    :hide(hide) => {
+      label = names.find(hide.label) else fail Refusal.not_cleared
+      (hide.revision, :hide(span_of(hide.from, hide.to), label))
+    }
   }
+}
+
+fn span_of(from: Size, to: Size) -> Span {
+  if from > to { fail Refusal.out_of_range }
+  Span { from, to }
 }
 
 // A typed mark would look like a passage, and a colleague might trust it with a secret.

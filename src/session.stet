@@ -76,7 +76,7 @@ fn Session.answer(edit self, edit connection: listener.Connection, request: Requ
 }
 
 fn Session.save(self, request: Request) -> Revision {
-  (base, change) = request.to_edit()
+  (base, change) = request.to_edit(@labels)
   if not (@earliest_base <= base <= @sent) { fail Refusal.stale }
 
   database.change(

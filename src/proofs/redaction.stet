@@ -105,3 +105,31 @@ pub proof fn passage_in_view_hides(start: [Symbol], writer: Clearance, reader: C
     if lowest_nesting(seen[index + 1..]) == 0 { never_surfaces(seen[index + 1..], reader, depth) }
   }
 }
+
+// Hidden passages are whole, so the marks in a stretch of the report pair up exactly when they do
+// in a view of it.
+pub proof fn view_keeps_nesting(text: [Symbol], clearance: Clearance) {
+  spec seen = view_of(text, clearance)
+  claim nesting_of(text) == nesting_of(seen) + depth_after(text, clearance, 0)
+  claim lowest_nesting(text) == lowest_nesting(seen)
+
+  if text.size > 0 { view_keeps_nesting(text[..text.size - 1], clearance) }
+}
+
+// What a passage looks like from outside, with or without clearance for it.
+pub proof fn whole_passage(label: Label, inside: [Symbol], clearance: Clearance, depth: Int) {
+  require depth >= 0, balanced(inside)
+
+  spec whole = passage(label, inside)
+  claim balanced(whole) and depth_after(whole, clearance, depth) == depth
+  claim if depth == 0 and clearance.has(label) {
+    view_of(whole, clearance) == passage(label, view_of(inside, clearance))
+      and hidden_from(whole, clearance, 0) == hidden_from(inside, clearance, 0)
+  }
+
+  symbols.nesting_joined([Symbol.open(label)], inside)
+  symbols.nesting_joined([Symbol.open(label)] + inside, [Symbol.close])
+  balanced_keeps_depth(whole, clearance, depth)
+  balanced_keeps_depth(inside, clearance, 0)
+  joined_three([Symbol.open(label)], inside, [Symbol.close], clearance)
+}
