@@ -4,10 +4,13 @@ import ./patches { Patch }
 import ./redaction { Clearance, depth_after, hidden_from, passage, view_of }
 import ./refusal { Refusal }
 import ./spans { Span }
-import ./symbols { balanced, Label, lowest_nesting, nesting_of, Symbol }
+import ./symbols { balanced, is_passage, Label, lowest_nesting, nesting_of, Symbol }
 
 // An edit, in the positions of the writer's view.
-pub type Edit = insert(at: Size, letters: List<Char>) | hide(span: Span, label: Label)
+pub type Edit =
+  | insert(at: Size, letters: List<Char>)
+  | hide(span: Span, label: Label)
+  | release(span: Span)
 
 pub fn translate(report: [Symbol], writer: Clearance, change: Edit) -> Patch {
   claim if succeeds { is_safe(result, report, writer) }
@@ -23,6 +26,7 @@ pub fn translate(report: [Symbol], writer: Clearance, change: Edit) -> Patch {
   patch = match change {
     :insert(at, letters) => insert(report, writer, at, letters)
     :hide(span, label) => hide(report, writer, span, label)
+    :release(span) => release(report, writer, span)
   }
 
   proof safe_patch(patch, report, writer)
@@ -140,6 +144,40 @@ fn hide(report: [Symbol], writer: Clearance, span: Span, label: Label) -> Patch 
   patch.push(patches.add(:close))
 
   proof marks_are_safe(label, chosen, writer)
+  patch
+}
+
+fn release(report: [Symbol], writer: Clearance, span: Span) -> Patch {
+  spec screen = view_of(report, writer)
+  claim if succeeds { is_safe(result, report, writer) }
+
+  // Whether it's refused depends only on what the writer can see.
+  claim if balanced(report) {
+    succeeds == (span.to <= screen.size and is_passage(screen[span.from..span.to]))
+  }
+
+  // Only the two marks go, and only if the writer is cleared for them. Passages inside it stay.
+  claim if succeeds { covers(result.at, result.before, report, writer, span) }
+  claim if succeeds {
+    result.before.first() is some(:open(label))
+      and writer.has(label)
+      and result.before == passage(label, result.after)
+  }
+
+  (index, chosen) = select(report, writer, span)
+  proof redaction.seen_as_passage(chosen, writer)
+  if chosen.size < 2 or chosen[chosen.size - 1] is not :close { fail Refusal.not_a_passage }
+  :open(label) = chosen[0] else fail Refusal.not_a_passage
+  inside = chosen[1..chosen.size - 1]
+  if not writer.has(label) or not symbols.is_balanced(inside) { fail Refusal.not_a_passage }
+
+  var patch = Patch(index)
+  patch.push(patches.remove(:open(label)))
+  patch.keep_all(inside)
+  patch.push(patches.remove(:close))
+
+  prove chosen == passage(label, inside)
+  proof marks_are_safe(label, inside, writer)
   patch
 }
 

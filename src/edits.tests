@@ -46,3 +46,15 @@ test "nobody hides text from themselves, or past the end of their view" {
   expect edited("abc", [price], :hide(span(0, 1), names)) fails :not_cleared
   expect edited("<abc)", [price], :hide(span(0, 2), price)) fails :out_of_range
 }
+
+test "releasing takes off one pair of marks, and passages inside or around it stay" {
+  expect edited("a(b)c", [price], :release(span(1, 4))) == "abc"
+  expect edited("()", [price], :release(span(0, 2))) == ""
+  expect edited("(a<bc)d)", [price], :release(span(0, 5))) == "a<bc)d"
+  expect edited("((a))", [price], :release(span(1, 4))) == "(a)"
+}
+
+test "only a whole passage that the writer can see is released" {
+  chosen = each(span(0, 0), span(0, 2), span(1, 2), span(0, 6), span(6, 7), span(3, 7))
+  expect edited("(a)(b)<c)", [price], :release(chosen)) fails :not_a_passage
+}

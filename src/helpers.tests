@@ -42,6 +42,10 @@ pub fn Client.hide(edit self, from: Int, to: Int, label: Str) -> Text {
   @send(@request("hide").put("from", from).put("to", to).put("label", label).finish())
 }
 
+pub fn Client.release(edit self, from: Int, to: Int) -> Text {
+  @send(@request("release").put("from", from).put("to", to).finish())
+}
+
 fn Client.request(self, kind: Str) -> json.Writer {
   json.object().put("type", kind).put("revision", @revision)
 }

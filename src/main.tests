@@ -67,6 +67,23 @@ test "hiding reaches open screens as an ordinary change" {
   })
 }
 
+test "releasing reaches open screens as an ordinary change, and keeps inner passages hidden" {
+  with_server(() => {
+    var ann = sign_in("ann"), bob = sign_in("bob"), cy = sign_in("cy")
+    expect ann.insert(0, "Acme for 4bn") == "done"
+    expect ann.hide(9, 12, "price") == "done"
+    expect ann.hide(0, 14, "names") == "done"
+    expect bob.look() == "█"
+    expect bob.release(0, 1) == "not_a_passage"
+
+    expect ann.release(0, 16) == "done"
+    expect ann.look() == "Acme for ⟦4bn⟧"
+    expect bob.look() == "Acme for ⟦4bn⟧"
+    expect cy.look() == "Acme for █"
+    expect cy.received.ends_with(`[{"at":0,"delete":1,"text":"Acme for █","labels":[]}]}` + "\n")
+  })
+}
+
 test "words typed in a passage never reach anyone else, and each edits in their own positions" {
   with_server(() => {
     var bob = sign_in("bob"), cy = sign_in("cy")

@@ -20,9 +20,10 @@ type Greeting = hello(Hello)
 data Hello { token: Text }
 Greeting is Json { tag = :member("type") }
 
-pub type Request = insert(Insert) | hide(Hide)
+pub type Request = insert(Insert) | hide(Hide) | release(Range)
 pub data Insert { revision: Revision, at: Size, text: Text }
 pub data Hide { revision: Revision, from: Size, to: Size, label: Text }
+pub data Range { revision: Revision, from: Size, to: Size }
 Request is Json { tag = :member("type") }
 
 // Returns the token.
@@ -42,6 +43,7 @@ pub fn Request.to_edit(self, names: LabelNames) -> (Revision, Edit) {
       label = names.find(hide.label) else fail Refusal.not_cleared
       (hide.revision, :hide(span_of(hide.from, hide.to), label))
     }
+    :release(range) => (range.revision, :release(span_of(range.from, range.to)))
   }
 }
 

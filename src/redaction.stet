@@ -5,7 +5,7 @@
 // more.
 part proofs/redaction
 
-import ./symbols { balanced, Label, lowest_nesting, nesting_of, Symbol }
+import ./symbols { balanced, is_passage, Label, lowest_nesting, nesting_of, Symbol }
 
 // The labels of the passages that a reader may see.
 pub type Clearance = List<Label>

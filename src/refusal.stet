@@ -6,4 +6,5 @@ pub type Refusal =
   | reserved_character  // The text has a character that stands for a mark or a placeholder.
   | not_cleared         // The writer isn't cleared for the label, or there's no such label.
   | crosses_passage     // The text to hide has only one of a passage's marks.
+  | not_a_passage       // The text to release isn't one passage with both of its marks.
   | unavailable         // The server can't save anything just now.

@@ -45,6 +45,14 @@ pub fn is_balanced(symbols: [Symbol]) -> Bool {
   nesting == 0 and lowest == 0
 }
 
+// These symbols are one passage, from its open mark to its close mark.
+pub spec fn is_passage(symbols: [Symbol]) -> Bool {
+  symbols.size >= 2
+    and symbols[0] is :open(_)
+    and symbols[symbols.size - 1] is :close
+    and balanced(symbols[1..symbols.size - 1])
+}
+
 // ## Lemmas
 
 pub proof fn nesting_joined(left: [Symbol], right: [Symbol]) {

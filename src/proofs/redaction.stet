@@ -133,3 +133,43 @@ pub proof fn whole_passage(label: Label, inside: [Symbol], clearance: Clearance,
   balanced_keeps_depth(inside, clearance, 0)
   joined_three([Symbol.open(label)], inside, [Symbol.close], clearance)
 }
+
+proof fn hidden_text_follows_placeholder(text: [Symbol], clearance: Clearance) {
+  claim if depth_after(text, clearance, 0) > 0 {
+    view_of(text, clearance).last() == Symbol.placeholder
+  }
+
+  if text.size > 0 {
+    hidden_text_follows_placeholder(text[..text.size - 1], clearance)
+  }
+}
+
+// A reader sees a passage just where there's one that they're cleared for.
+pub proof fn seen_as_passage(text: [Symbol], clearance: Clearance) {
+  require depth_after(text, clearance, 0) == 0
+
+  claim is_passage(view_of(text, clearance))
+    == (is_passage(text) and text[0] is :open(label) and clearance.has(label))
+
+  if text.size >= 2 {
+    inside = text[1..text.size - 1]
+    last = text[text.size - 1]
+    prove text == [text[0]] + inside + [last]
+    joined([text[0]], inside, clearance, 0)
+    joined_three([text[0]], inside, [last], clearance)
+    hidden_text_follows_placeholder([text[0]] + inside, clearance)
+    view_keeps_nesting(inside, clearance)
+    seen = view_of(text, clearance)
+    if text[0] is :open(label) and clearance.has(label) {
+      if depth_after(inside, clearance, 0) == 0 {
+        prove seen == [text[0]] + view_of(inside, clearance) + view_of([last], clearance)
+        prove seen[1..seen.size - 1] == view_of(inside, clearance)
+      } else {
+        prove seen[seen.size - 1] is :placeholder
+        prove not balanced(inside)
+      }
+    } else {
+      prove seen[0] is not :open(_)
+    }
+  }
+}
