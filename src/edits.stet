@@ -1,19 +1,22 @@
 // Translates an edit from a writer's positions into a patch to the report. Nothing here changes the
 // report, and an edit that's refused gives no patch.
+part proofs/edits
+
 import ./patches { Patch }
 import ./redaction { Clearance, depth_after, hidden_from, passage, view_of }
 import ./refusal { Refusal }
-import ./spans { Span }
+import ./spans { any_has, Span }
 import ./symbols { balanced, is_passage, Label, lowest_nesting, nesting_of, Symbol }
 
 // An edit, in the positions of the writer's view.
 pub type Edit =
   | insert(at: Size, letters: List<Char>)
+  | delete(chosen: List<Span>)
   | hide(span: Span, label: Label)
   | release(span: Span)
 
 pub fn translate(report: [Symbol], writer: Clearance, change: Edit) -> Patch {
-  claim if succeeds { is_safe(result, report, writer) }
+  claim if succeeds { result.fits(report) and result.is_contained() }
 
   // **Hidden text.** No edit changes anything behind the writer's placeholders.
   claim if succeeds {
@@ -25,6 +28,7 @@ pub fn translate(report: [Symbol], writer: Clearance, change: Edit) -> Patch {
 
   patch = match change {
     :insert(at, letters) => insert(report, writer, at, letters)
+    :delete(chosen) => delete(report, writer, chosen)
     :hide(span, label) => hide(report, writer, span, label)
     :release(span) => release(report, writer, span)
   }
@@ -34,31 +38,22 @@ pub fn translate(report: [Symbol], writer: Clearance, change: Edit) -> Patch {
 }
 
 // What every kind of edit has to show about its own stretch of the report.
-pub spec fn is_safe(patch: Patch, report: [Symbol], writer: Clearance) -> Bool {
+spec fn is_safe(patch: Patch, report: [Symbol], writer: Clearance) -> Bool {
   patch.fits(report)
     and depth_after(report[..patch.at], writer, 0) == 0
-    and depth_after(patch.after, writer, 0) == depth_after(patch.before, writer, 0)
-    and hidden_from(patch.after, writer, 0) == hidden_from(patch.before, writer, 0)
-    and nesting_of(patch.after) == nesting_of(patch.before)
-    and lowest_nesting(patch.after) == lowest_nesting(patch.before)
-    and patch.is_contained()
+    and is_interchangeable(patch.before, patch.after, writer)
 }
 
-proof fn safe_patch(patch: Patch, report: [Symbol], writer: Clearance) {
-  require is_safe(patch, report, writer)
-
-  claim hidden_from(patch.applied_to(report), writer, 0) == hidden_from(report, writer, 0)
-  claim if balanced(report) { balanced(patch.applied_to(report)) }
-
-  start = report[..patch.at]
-  end = report[patch.at + patch.before.size..]
-  prove report == start + patch.before + end
-  redaction.joined_three(start, patch.before, end, writer)
-  redaction.joined_three(start, patch.after, end, writer)
-  symbols.nesting_joined(start, patch.before)
-  symbols.nesting_joined(start + patch.before, end)
-  symbols.nesting_joined(start, patch.after)
-  symbols.nesting_joined(start + patch.after, end)
+// One text can take the other's place with no effect on what the writer can't see, or on the
+// passages around it.
+spec fn is_interchangeable(before: [Symbol], after: [Symbol], writer: Clearance) -> Bool {
+  depth_after(after, writer, 0) == depth_after(before, writer, 0)
+    and hidden_from(after, writer, 0) == hidden_from(before, writer, 0)
+    and nesting_of(after) == nesting_of(before)
+    and lowest_nesting(after) == lowest_nesting(before)
+    and every reader: Clearance, depth: Size {
+      depth_after(before, reader, depth) == depth_after(after, reader, depth)
+    }
 }
 
 fn insert(report: [Symbol], writer: Clearance, at: Size, letters: [Char]) -> Patch {
@@ -116,6 +111,52 @@ fn insert(report: [Symbol], writer: Clearance, at: Size, letters: [Char]) -> Pat
     redaction.joined_three(start, typed, end, reader)
   }
 
+  patch
+}
+
+// What's left of the part of a screen that begins at `start`, without the letters that were chosen.
+spec fn without_letters(part: [Symbol], start: Int, chosen: [Span]) -> [Symbol] {
+  last = part.last() else return []
+  is_deleted = last is :letter(_) and any_has(chosen, start + part.size - 1)
+  without_letters(part[..part.size - 1], start, chosen) + if is_deleted { [] } else { [last] }
+}
+
+fn delete(report: [Symbol], writer: Clearance, chosen: [Span]) -> Patch {
+  spec screen = view_of(report, writer)
+  claim if succeeds { is_safe(result, report, writer) }
+
+  // **Deleting.** The chosen letters leave the writer's view, and every mark and placeholder stays.
+  claim if balanced(report) {
+    succeeds == every span in chosen { span.to <= screen.size }
+  }
+
+  claim if succeeds {
+    view_of(result.applied_to(report), writer) == without_letters(screen, 0, chosen)
+  }
+
+  extent = spans.extent_of(chosen)
+  (index, text) = select(report, writer, extent)
+  is_chosen = spans.mask_of(chosen, extent)
+
+  var patch = Patch(index), position = 0, depth = 0
+  for count, symbol in text {
+    invariant patch.at == index and patch.before == text[..count]
+    invariant position == view_of(patch.before, writer).size
+    invariant depth == depth_after(patch.before, writer, 0)
+    invariant is_interchangeable(patch.before, patch.after, writer)
+    invariant view_of(patch.after, writer)
+      == without_letters(view_of(patch.before, writer), extent.from, chosen)
+
+    spec earlier = patch
+    is_deleted = depth == 0 and symbol is :letter(_) and is_chosen[position]
+    patch.push(if is_deleted { patches.remove(symbol) } else { patches.keep(symbol) })
+    proof one_more(earlier.before, earlier.after, symbol, writer)
+    if depth == 0 { position += 1 }
+    depth = redaction.next_depth(symbol, writer, depth)
+  }
+
+  proof redaction.joined_three(report[..index], patch.after, report[index + text.size..], writer)
+  proof deletion_stays_within(screen, extent, chosen)
   patch
 }
 
@@ -179,24 +220,6 @@ fn release(report: [Symbol], writer: Clearance, span: Span) -> Patch {
   prove chosen == passage(label, inside)
   proof marks_are_safe(label, inside, writer)
   patch
-}
-
-// Putting a pair of marks around balanced text, or taking them off, affects nothing outside them.
-proof fn marks_are_safe(label: Label, inside: [Symbol], writer: Clearance) {
-  require balanced(inside), writer.has(label)
-
-  spec whole = passage(label, inside)
-  claim balanced(whole) and hidden_from(whole, writer, 0) == hidden_from(inside, writer, 0)
-  claim depth_after(whole, writer, 0) == depth_after(inside, writer, 0)
-  claim every reader: Clearance, depth: Size {
-    depth_after(whole, reader, depth) == depth_after(inside, reader, depth)
-  } by {
-    redaction.whole_passage(label, inside, reader, depth)
-    redaction.balanced_keeps_depth(inside, reader, depth)
-  }
-
-  redaction.whole_passage(label, inside, writer, 0)
-  redaction.balanced_keeps_depth(inside, writer, 0)
 }
 
 // `text` is the stretch of the report at `index` that the writer sees as `span`.

@@ -58,3 +58,20 @@ test "only a whole passage that the writer can see is released" {
   chosen = each(span(0, 0), span(0, 2), span(1, 2), span(0, 6), span(6, 7), span(3, 7))
   expect edited("(a)(b)<c)", [price], :release(chosen)) fails :not_a_passage
 }
+
+test "deleting across a placeholder leaves the text behind it" {
+  expect edited("ab(4bn)cd", [], :delete([span(1, 4)])) == "a(4bn)d"
+  expect edited("ab(4bn)cd", [], :delete([span(2, 3)])) == "ab(4bn)cd"
+  expect edited("a(b<c)d)e", [price], :delete([span(0, 7)])) == "(<c))"
+}
+
+test "deleting leaves the marks, so a passage never opens up or vanishes" {
+  expect edited("ab(cd)ef", [price], :delete([span(1, 4)])) == "a(d)ef"
+  expect edited("ab(cd)ef", [price], :delete([span(2, 6)])) == "ab()ef"
+}
+
+test "a deletion may be several spans, or none, but all within the writer's view" {
+  expect edited("abcde", [], :delete([span(3, 4), span(0, 2)])) == "ce"
+  expect edited("abcde", [], :delete([])) == "abcde"
+  expect edited("a(bcd)", [], :delete([span(0, 3)])) fails :out_of_range
+}

@@ -38,6 +38,10 @@ pub fn Client.insert(edit self, at: Int, text: Str) -> Text {
   @send(@request("insert").put("at", at).put("text", text).finish())
 }
 
+pub fn Client.delete(edit self, from: Int, to: Int) -> Text {
+  @send(@request("delete").put("from", from).put("to", to).finish())
+}
+
 pub fn Client.hide(edit self, from: Int, to: Int, label: Str) -> Text {
   @send(@request("hide").put("from", from).put("to", to).put("label", label).finish())
 }

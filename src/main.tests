@@ -100,6 +100,19 @@ test "words typed in a passage never reach anyone else, and each edits in their 
   })
 }
 
+test "deleting everything on a screen spares what's hidden from it" {
+  with_server(() => {
+    var bob = sign_in("bob"), cy = sign_in("cy")
+    expect bob.insert(0, "Offer 4bn today") == "done"
+    expect bob.hide(6, 9, "price") == "done"
+    expect cy.look() == "Offer █ today"
+    expect cy.delete(2, 1) == "out_of_range"
+    expect cy.delete(0, 13) == "done"
+    expect cy.look() == "█"
+    expect bob.look() == "⟦4bn⟧"
+  })
+}
+
 test "a label that someone lacks is refused just like one that doesn't exist" {
   with_server(() => {
     var bob = sign_in("bob")

@@ -20,7 +20,7 @@ type Greeting = hello(Hello)
 data Hello { token: Text }
 Greeting is Json { tag = :member("type") }
 
-pub type Request = insert(Insert) | hide(Hide) | release(Range)
+pub type Request = insert(Insert) | delete(Range) | hide(Hide) | release(Range)
 pub data Insert { revision: Revision, at: Size, text: Text }
 pub data Hide { revision: Revision, from: Size, to: Size, label: Text }
 pub data Range { revision: Revision, from: Size, to: Size }
@@ -39,6 +39,7 @@ pub fn parse_request(line: [u8]) -> Request { json.decode_strict<Request>(line) 
 pub fn Request.to_edit(self, names: LabelNames) -> (Revision, Edit) {
   match self {
     :insert(insert) => (insert.revision, :insert(insert.at, letters_of(insert.text)))
+    :delete(range) => (range.revision, :delete([span_of(range.from, range.to)]))
     :hide(hide) => {
       label = names.find(hide.label) else fail Refusal.not_cleared
       (hide.revision, :hide(span_of(hide.from, hide.to), label))

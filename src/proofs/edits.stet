@@ -1,0 +1,80 @@
+// Lemmas about edits.
+part of edits
+
+proof fn safe_patch(patch: Patch, report: [Symbol], writer: Clearance) {
+  require is_safe(patch, report, writer)
+
+  claim hidden_from(patch.applied_to(report), writer, 0) == hidden_from(report, writer, 0)
+  claim if balanced(report) { balanced(patch.applied_to(report)) }
+
+  start = report[..patch.at]
+  end = report[patch.at + patch.before.size..]
+  prove report == start + patch.before + end
+  redaction.joined_three(start, patch.before, end, writer)
+  redaction.joined_three(start, patch.after, end, writer)
+  symbols.nesting_joined(start, patch.before)
+  symbols.nesting_joined(start + patch.before, end)
+  symbols.nesting_joined(start, patch.after)
+  symbols.nesting_joined(start + patch.after, end)
+}
+
+proof fn one_more(before: [Symbol], after: [Symbol], symbol: Symbol, writer: Clearance) {
+  require is_interchangeable(before, after, writer)
+
+  claim is_interchangeable(before + [symbol], after + [symbol], writer)
+  claim if symbol is :letter(_) and depth_after(before, writer, 0) == 0 {
+    is_interchangeable(before + [symbol], after, writer)
+  }
+}
+
+proof fn deletion_splits(left: [Symbol], right: [Symbol], start: Int, chosen: [Span]) {
+  claim without_letters(left + right, start, chosen)
+    == without_letters(left, start, chosen) + without_letters(right, start + left.size, chosen)
+
+  if right.size > 0 {
+    deletion_splits(left, right[..right.size - 1], start, chosen)
+  }
+}
+
+proof fn nothing_chosen(part: [Symbol], start: Int, chosen: [Span]) {
+  require every span in chosen { span.to <= start or start + part.size <= span.from }
+
+  claim without_letters(part, start, chosen) == part
+
+  if part.size > 0 { nothing_chosen(part[..part.size - 1], start, chosen) }
+}
+
+proof fn deletion_stays_within(screen: [Symbol], extent: Span, chosen: [Span]) {
+  require extent.to <= screen.size
+  require every span in chosen { extent.from <= span.from and span.to <= extent.to }
+
+  spec left = screen[..extent.from]
+  spec middle = screen[extent.from..extent.to]
+  spec right = screen[extent.to..]
+  claim without_letters(screen, 0, chosen)
+    == left + without_letters(middle, extent.from, chosen) + right
+
+  prove screen == left + middle + right
+  deletion_splits(left, middle, 0, chosen)
+  deletion_splits(left + middle, right, 0, chosen)
+  nothing_chosen(left, 0, chosen)
+  nothing_chosen(right, extent.to, chosen)
+}
+
+// Putting a pair of marks around balanced text, or taking them off, affects nothing outside them.
+proof fn marks_are_safe(label: Label, inside: [Symbol], writer: Clearance) {
+  require balanced(inside), writer.has(label)
+
+  spec whole = passage(label, inside)
+  claim balanced(whole) and hidden_from(whole, writer, 0) == hidden_from(inside, writer, 0)
+  claim depth_after(whole, writer, 0) == depth_after(inside, writer, 0)
+  claim every reader: Clearance, depth: Size {
+    depth_after(whole, reader, depth) == depth_after(inside, reader, depth)
+  } by {
+    redaction.whole_passage(label, inside, reader, depth)
+    redaction.balanced_keeps_depth(inside, reader, depth)
+  }
+
+  redaction.whole_passage(label, inside, writer, 0)
+  redaction.balanced_keeps_depth(inside, writer, 0)
+}
