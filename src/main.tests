@@ -1,4 +1,5 @@
 // These tests run the real main on a simulated network, disk and clock.
+import tasks
 import server/scenarios {
   checkpoint, power_loss, run_command, send_sigterm, start, write_bytes, write_file,
 }
@@ -117,6 +118,47 @@ test "a label that someone lacks is refused just like one that doesn't exist" {
   with_server(() => {
     var bob = sign_in("bob")
     expect bob.hide(0, 0, each("names", "weather")) == "not_cleared"
+  })
+}
+
+test "people who edit at once, each from their own copy, all get what they meant" {
+  with_server(() => {
+    var ann = sign_in("ann")
+    expect ann.insert(0, "Offer 4 for Acme today") == "done"
+    expect ann.hide(6, 7, "price") == "done"
+
+    var clients = people.map(name => sign_in(name, "{name} again"))
+    simulate(only: [], () => tasks.each(edit clients, (index, client) => {
+      answer = match index {
+        0 => client.hide(14, 18, "names")
+        1 => client.insert(8, "bn")
+        2 => client.delete(0, 12)
+        else => client.insert(22, "!")
+      }
+
+      expect answer == "done"
+    }))
+
+    expect clients[0].look() == "⟦4bn⟧⟦Acme⟧ today!"
+    expect clients[1].look() == "⟦4bn⟧█ today!"
+    expect clients[2].look() == "██ today!"
+    expect clients[3].look() == "██ today!"
+  })
+}
+
+test "when typing races with a release, one is refused, and the words stay restricted" {
+  with_server(() => {
+    var ann = sign_in("ann"), cy = sign_in("cy")
+    expect ann.hide(0, 0, "price") == "done"
+    var pair = [sign_in("ann", "laptop"), sign_in("bob")]
+
+    simulate(only: [], () => tasks.each(edit pair, (index, client) => {
+      _ = if index == 0 { client.release(0, 2) } else { client.insert(1, "4bn") }
+    }))
+
+    expect pair.map(client => client.answer).sorted() == ["conflict", "done"]
+    expect cy.look() == if pair[0].answer == "done" { "" } else { "█" }
+    expect not cy.received.contains("4bn")
   })
 }
 

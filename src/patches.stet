@@ -73,13 +73,30 @@ pub spec fn Patch.is_contained(self) -> Bool {
 // One part of a change to a view. `at` is a position in the view as the earlier parts have left it.
 pub data Splice { at: Size, removed: List<Symbol>, added: List<Symbol> }
 
+pub fn Splice.end(self) -> Int { @at + @removed.size }
+
+// Where a position is after the splice. One that's not past the splice moves to just after it.
+pub fn Splice.shift(self, position: Size) -> Size {
+  max(position, @end()) - @removed.size + @added.size
+}
+
+// Whether a placeholder takes the place of text that the reader could see.
+pub fn Splice.conceals(self) -> Bool { @added is [:placeholder] and not @removed.is_empty() }
+
+pub fn Splice.has_only_letters(self) -> Bool {
+  @removed.all(each => each is :letter(_)) and @added.all(each => each is :letter(_))
+}
+
 // What a client's screen shows after these splices, or none if one of them doesn't fit it.
 pub spec fn spliced(screen: [Symbol], splices: [Splice]) -> [Symbol]? {
   last = splices.last() else return screen
-  text = try spliced(screen, splices[..splices.size - 1])
-  end = last.at + last.removed.size
-  if end > text.size or text[last.at..end] != last.removed { return none }
-  text[..last.at] + last.added + text[end..]
+  last.applied_to(try spliced(screen, splices[..splices.size - 1]))
+}
+
+pub spec fn Splice.applied_to(self, screen: [Symbol]) -> [Symbol]? {
+  end = @at + @removed.size
+  if end > screen.size or screen[@at..end] != @removed { return none }
+  screen[..@at] + @added + screen[end..]
 }
 
 // Returns the change that this patch to the report makes to one reader's view.

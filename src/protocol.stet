@@ -20,10 +20,13 @@ type Greeting = hello(Hello)
 data Hello { token: Text }
 Greeting is Json { tag = :member("type") }
 
+// This is far past the end of any view, and leaves room to move a late edit forward.
+pub type Position = Int where 0 <= it < 1 << 32
+
 pub type Request = insert(Insert) | delete(Range) | hide(Hide) | release(Range)
-pub data Insert { revision: Revision, at: Size, text: Text }
-pub data Hide { revision: Revision, from: Size, to: Size, label: Text }
-pub data Range { revision: Revision, from: Size, to: Size }
+pub data Insert { revision: Revision, at: Position, text: Text }
+pub data Hide { revision: Revision, from: Position, to: Position, label: Text }
+pub data Range { revision: Revision, from: Position, to: Position }
 Request is Json { tag = :member("type") }
 
 // Returns the token.

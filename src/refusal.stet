@@ -3,6 +3,7 @@
 pub type Refusal =
   | out_of_range        // A position is outside the writer's copy.
   | stale               // The edit's revision can't be used.
+  | conflict            // A change that the writer hadn't seen has made the edit unsafe.
   | reserved_character  // The text has a character that stands for a mark or a placeholder.
   | not_cleared         // The writer isn't cleared for the label, or there's no such label.
   | crosses_passage     // The text to hide has only one of a passage's marks.

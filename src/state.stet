@@ -4,6 +4,7 @@ import server/store
 import ./blocks { Blocks }
 import ./edits { Edit }
 import ./feeds { Feeds, Revision }
+import ./rebase
 import ./redaction { Clearance }
 import ./refusal { Refusal }
 import ./roster { Grants, LabelNames, Roster }
@@ -39,10 +40,12 @@ pub fn State.view(self, reader: Clearance) -> List<Symbol> {
 // Makes an edit whose positions are those of the writer's view at revision `base`. Returns that
 // view's revision after it.
 pub fn State.apply(edit self, writer: Clearance, base: Revision, change: Edit) -> Revision {
-  if base != @feeds.revision(writer) { fail Refusal.stale }
+  unseen = @feeds.since(writer, base) else fail Refusal.stale
+  var current = change
+  for each in unseen { current = rebase.past(current, each.value) }
 
   report = @blocks.joined()
-  patch = edits.translate(report, writer, change)
+  patch = edits.translate(report, writer, current)
   @feeds.publish(patch, report)
   @blocks.replace(patch.at, patch.at + patch.before.size, patch.after)
   @feeds.revision(writer)
