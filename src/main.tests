@@ -183,7 +183,12 @@ test "nobody can type a mark or a placeholder" {
 test "a client that stops reading holds nobody up, and then gets a whole view" {
   with_server(() => {
     var ann = sign_in("ann"), cy = sign_in("cy")
-    for letter in ["a", "b", "c", "d"] { expect ann.insert(0, letter.repeat(700_000)) == "done" }
+    for letter in ["a", "b"] {
+      expect ann.insert(0, letter.repeat(700_000)) == "done"
+      expect ann.delete(1, 700_000) == "done"
+    }
+
+    expect ann.look() == "ba"
     expect cy.look() == ann.look()
     expect cy.received.count(`"type":"view"`) == 2
   })

@@ -4,11 +4,16 @@ import server/store
 import ./blocks { Blocks }
 import ./edits { Edit }
 import ./feeds { Feeds, Revision }
+import ./patches { Patch }
 import ./rebase
 import ./redaction { Clearance }
 import ./refusal { Refusal }
 import ./roster { Grants, LabelNames, Roster }
 import ./symbols { Symbol }
+
+// This limits what a writer can see, and not the whole report, or being refused would tell them how
+// much is hidden.
+const max_view_size = 1_000_000
 
 // `blocks` is private, so other modules can read the report only through a view or a feed.
 pub type State {
@@ -46,7 +51,20 @@ pub fn State.apply(edit self, writer: Clearance, base: Revision, change: Edit) -
 
   report = @blocks.joined()
   patch = edits.translate(report, writer, current)
+  if outgrows_view(patch, report, writer) { fail Refusal.too_large }
   @feeds.publish(patch, report)
   @blocks.replace(patch.at, patch.at + patch.before.size, patch.after)
   @feeds.revision(writer)
+}
+
+// A writer can see all that they add or remove, so the patch grows their view as it does the
+// report.
+fn outgrows_view(patch: Patch, report: [Symbol], writer: Clearance) -> Bool {
+  spec added = patch.after.size - patch.before.size
+  claim result == (added > 0 and redaction.view_of(report, writer).size + added > max_view_size)
+
+  growth = patch.after.size - patch.before.size
+  growth > 0
+    and report.size + growth > max_view_size
+    and redaction.place_after(report, writer).position + growth > max_view_size
 }

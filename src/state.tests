@@ -1,0 +1,42 @@
+import ./notation { names, price }
+import ./spans { Span }
+
+const insider: Clearance = [price, names]
+const outsider: Clearance = []
+
+fn enrolled() -> State {
+  var state = State {}
+  _ = state.enroll(Map.of_pairs([("ann", ["price", "names"]), ("cy", [])]))
+  state
+}
+
+fn State.apply_now(edit self, writer: Clearance, change: Edit) {
+  _ = @apply(writer, @feeds.revision(writer), change)
+}
+
+fn letters(count: Int) -> List<Char> { List.filled(count, 'x') }
+
+test "the room that a writer has doesn't depend on how much is hidden from them" {
+  var state = enrolled()
+  state.apply_now(insider, :hide(Span { from: 0, to: 0 }, price))
+  state.apply_now(insider, :insert(1, letters(each(0, max_view_size - 2))))
+
+  state.apply_now(outsider, :insert(0, letters(max_view_size - 1)))
+  expect state.apply_now(outsider, :insert(0, letters(1))) fails :too_large
+
+  // The insider's view is now over the limit, so they can shorten it but not add to it.
+  expect state.apply_now(insider, :hide(Span { from: 0, to: 0 }, price)) fails :too_large
+  state.apply_now(insider, :delete([Span { from: 0, to: 1 }]))
+  state.apply_now(outsider, :insert(0, letters(1)))
+}
+
+test "an edit is refused once its feed has dropped the changes that it missed" {
+  var state = enrolled()
+  for _ in 0..2 {
+    state.apply_now(outsider, :insert(0, letters(max_view_size)))
+    state.apply_now(outsider, :delete([Span { from: 0, to: max_view_size }]))
+  }
+
+  expect state.apply(outsider, 2, :insert(0, letters(1))) fails :stale
+  expect state.apply(outsider, 3, :insert(0, letters(1))) == 5
+}
