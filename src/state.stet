@@ -30,6 +30,8 @@ pub State is saved_state.Stored {
 
 pub const database = saved_state.Database<State>.new()
 
+pub fn State.new() -> State { State {} }
+
 // Call this at startup, before anyone signs in.
 pub fn State.enroll(edit self, grants: Grants) -> Roster {
   roster = Roster(grants, @labels)

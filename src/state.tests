@@ -5,7 +5,7 @@ const insider: Clearance = [price, names]
 const outsider: Clearance = []
 
 fn enrolled() -> State {
-  var state = State {}
+  var state = State.new()
   _ = state.enroll(Map.of_pairs([("ann", ["price", "names"]), ("cy", [])]))
   state
 }

@@ -1,0 +1,165 @@
+// Checks random late edits against the rules in NOTES.md. Every letter that's typed is different,
+// so the checks can follow it around. They use none of the code's ways of reading a report.
+import sim
+import ./edits { Edit }
+import ./redaction { Clearance }
+import ./spans { Span }
+import ./state { State }
+import ./symbols { Label, Symbol }
+
+// One person's copy, which may be behind. `hidden_since` has the letters that it shows which have
+// been hidden from them at some time since.
+data Screen {
+  clearance: Clearance,
+  symbols: List<Symbol> = [],
+  revision: Size = 0,
+  hidden_since: Set<Char> = Set(),
+}
+
+const everything: Clearance = [Label(0), Label(1)]
+
+// The labels of the passages around a position.
+fn labels_at(text: [Symbol], position: Int) -> List<Label> {
+  var labels = List<Label>()
+  for symbol in text[..position] {
+    if symbol is :open(label) { labels.push(label) }
+    if symbol is :close { expect labels.pop() is not none }
+  }
+
+  labels
+}
+
+fn expected_view(report: [Symbol], clearance: Clearance) -> List<Symbol> {
+  var seen = List<Symbol>()
+  for index, symbol in report {
+    if not labels_at(report, index).all(label => clearance.has(label)) { continue }
+    seen.push(
+      if symbol is :open(label) and not clearance.has(label) { :placeholder } else { symbol }
+    )
+  }
+
+  seen
+}
+
+fn letters_in(text: [Symbol]) -> List<Char> {
+  text.filter_map(symbol => if symbol is :letter(letter) { letter } else { none })
+}
+
+fn marks_in(text: [Symbol]) -> List<Symbol> { text.filter(symbol => symbol is not :letter(_)) }
+
+fn labels_of(report: [Symbol], letter: Char) -> List<Label> {
+  labels_at(report, report.find(:letter(letter)) else panic("the letter has gone"))
+}
+
+fn Screen.catch_up(edit self, saved: State) {
+  for change in saved.feeds.since(@clearance, @revision) else panic("the feed is too short") {
+    for splice in change.value {
+      @symbols = @symbols[..splice.at] + splice.added + @symbols[splice.at + splice.removed.size..]
+    }
+
+    @revision += 1
+  }
+
+  @hidden_since = Set()
+  expect @symbols == expected_view(saved.view(everything), @clearance)
+  expect @symbols == saved.view(@clearance)
+}
+
+fn Screen.random_edit(self, new_letter: Char) -> Edit {
+  from = Sim.below(@symbols.size + 1)
+  span = Span { from, to: min(from + Sim.below(6), @symbols.size) }
+  match Sim.below(8) {
+    0 => :delete([span])
+    1 | 2 if not @clearance.is_empty() => :hide(span, sim.one_of(@clearance))
+    3 | 4 if @passage_after(from) is some(passage) => :release(passage)
+    else => :insert(from, [new_letter])
+  }
+}
+
+fn Screen.passage_after(self, position: Size) -> Span? {
+  from = position + (try @symbols[position..].find_where(symbol => symbol is :open(_)))
+  var to = from + 1
+  while labels_at(@symbols, to).size > labels_at(@symbols, from).size { to += 1 }
+  Span { from, to }
+}
+
+fn check_edit(screen: Screen, change: Edit, before: [Symbol], after: [Symbol]) {
+  (old_letters, new_letters) = (letters_in(before), letters_in(after))
+  match change {
+    :insert(at, typed) => {
+      index = new_letters.find(typed[0]) else panic("the letter wasn't added")
+      expect after.filter(symbol => symbol != :letter(typed[0])) == before
+      expect not letters_in(screen.symbols[..at]).any(letter => new_letters[index..].has(letter))
+      expect not letters_in(screen.symbols[at..]).any(letter => new_letters[..index].has(letter))
+
+      labels = labels_of(after, typed[0])
+      expect labels_at(screen.symbols, at).all(label => labels.has(label))
+      expect labels.all(label => screen.clearance.has(label))
+    }
+    :delete(spans) => {
+      chosen = letters_in(screen.symbols[spans[0].from..spans[0].to])
+      expect after == before.filter(symbol => {
+        not (symbol is :letter(letter)
+          and chosen.has(letter)
+          and not screen.hidden_since.has(letter))
+      })
+    }
+    :hide(span, label) => {
+      expect new_letters == old_letters and marks_in(after).size == marks_in(before).size + 2
+      for index, symbol in screen.symbols {
+        :letter(letter) = symbol else continue
+        if not old_letters.has(letter) { continue }
+        gained = labels_of(after, letter).count(each => each == label)
+          - labels_of(before, letter).count(each => each == label)
+        expect gained == if span.from <= index < span.to { 1 } else { 0 }
+      }
+    }
+    :release(span) => {
+      expect new_letters == old_letters and marks_in(after).size == marks_in(before).size - 2
+      seen_inside = letters_in(screen.symbols[span.from..span.to])
+      for letter in letters_in(expected_view(before, screen.clearance)) {
+        lost = labels_of(before, letter).size - labels_of(after, letter).size
+        expect lost == if seen_inside.has(letter) { 1 } else { 0 }
+      }
+    }
+  }
+}
+
+test "late edits from four clearances keep every rule" {
+  simulate(() => {
+    var saved = State.new()
+    roster = saved.enroll(Map.of_pairs([
+      ("ann", ["price", "names"]),
+      ("bob", ["price"]),
+      ("cy", ["names"]),
+      ("di", []),
+    ]))
+
+    var screens = roster.clearances.values().map(clearance => Screen { clearance })
+    for turn in 0..60 {
+      edit screen = screens[Sim.below(screens.size)]
+      if Sim.below(2) == 0 { screen.catch_up(saved) }
+      change = screen.random_edit(Char.of(u32(0x100 + turn)) else panic("it's a letter"))
+      is_late = screen.revision != saved.feeds.revision(screen.clearance)
+      before = saved.view(everything)
+      _ = saved.apply(screen.clearance, screen.revision, change) catch refusal {
+        expect saved.view(everything) == before
+        match refusal {
+          :conflict => expect is_late and change is not :delete(_)
+          :crosses_passage => expect change is :hide(_, _)
+          else => panic("refused as {refusal.name}")
+        }
+
+        continue
+      }
+
+      after = saved.view(everything)
+      check_edit(screen, change, before, after)
+      screen.catch_up(saved)
+      for edit other in screens {
+        visible = letters_in(expected_view(after, other.clearance))
+        other.hidden_since.extend(letters_in(after).filter(letter => not visible.has(letter)))
+      }
+    }
+  })
+}
