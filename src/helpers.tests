@@ -1,11 +1,27 @@
 // For tests that run the real main on a simulated network, disk and clock.
 import json
 import server/scenarios { write_bytes }
+import ./main
 
 pub const people = ["ann", "bob", "cy", "di"]
-pub const clearances = `{"ann":["price","names"],"bob":["price"],"cy":[],"di":[]}`
+const clearances = `{"ann":["price","names"],"bob":["price"],"cy":[],"di":[]}`
 
-pub fn token_of(name: Str) -> Text { "token-of-{name}-0123456789" }
+fn token_of(name: Str) -> Text { "token-of-{name}-0123456789" }
+
+pub fn arguments(data_folder: Str) -> List<Text> {
+  ["--listen", "127.0.0.1:8090", "--clearances", "people.json", "--data", data_folder]
+}
+
+pub fn with_server(scenario: fn()) {
+  tokens = people.map(name => "{name}:{token_of(name)}").join(",")
+  settings = arguments("data") + ["TOKENS={tokens}"]
+  scenarios.run(
+    main.main,
+    settings: settings.map(each => each[..]),
+    files: [("people.json", clearances)],
+    scenario,
+  )
+}
 
 pub fn hello(name: Str) -> Text {
   json.object().put("type", "hello").put("token", token_of(name)).finish()

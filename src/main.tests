@@ -3,19 +3,9 @@ import tasks
 import server/scenarios {
   checkpoint, power_loss, run_command, send_sigterm, start, write_bytes, write_file,
 }
-import ./helpers { clearances, hello, people, sign_in, token_of }
+import ./helpers { hello, people, sign_in, with_server }
 
 with scenarios
-
-fn with_server(scenario: fn()) {
-  tokens = people.map(name => "{name}:{token_of(name)}").join(",")
-  scenarios.run(
-    main,
-    settings: ["--listen", "127.0.0.1:8090", "--clearances", "people.json", "TOKENS={tokens}"],
-    files: [("people.json", clearances)],
-    scenario,
-  )
-}
 
 test "what one person types is saved, and the next one sees it" {
   with_server(() => {
