@@ -1,0 +1,93 @@
+// Crashes, bad disks and restarts.
+import tasks
+import server/scenarios { power_loss, set_disk_fault, start, wait, write_file }
+import ./helpers { sign_in, with_server }
+
+with scenarios
+
+// This runs many times, each with a different crash, power loss or disk fault inside `simulate`.
+test "whatever fails, an edit happens whole or not at all, and is kept if anyone was told of it" {
+  with_server(() => {
+    var ann = sign_in("ann"), cy = sign_in("cy")
+    long = "4".repeat(1_500)  // The passage's marks are in different blocks.
+    expect ann.insert(0, "a{long}b") == "done"
+    simulate(() => { _ = ann.hide(1, 1_501, "price") })
+    was_told = ann.answer == "done" or cy.look() == "a█b"
+
+    var later = sign_in("ann", "later")
+    was_saved = later.look() == "a⟦{long}⟧b"
+    expect was_saved or (later.look() == "a{long}b" and not was_told)
+    expect not (was_saved and ann.answer == "unavailable")
+    expect later.revision == if was_saved { 2 } else { 1 }
+  })
+}
+
+test "an edit that's sent again after a lost answer isn't made twice" {
+  with_server(() => {
+    request = `{"type":"insert","revision":0,"at":0,"text":"once"}`
+    var ann = sign_in("ann")
+    _ = simulate(() => ann.send(request))
+
+    var again = sign_in("ann", "again")
+    expected = if again.look() == "once" { "stale" } else { "done" }
+    expect again.send(request) == expected
+    expect again.look() == "once"
+  })
+}
+
+test "an edit that can't be saved is shown to nobody" {
+  with_server(() => {
+    var ann = sign_in("ann"), cy = sign_in("cy")
+    set_disk_fault(:full)
+    expect ann.insert(0, "lost") == "unavailable"
+    expect cy.look() == ""
+
+    set_disk_fault(:ok)
+    expect ann.insert(0, "kept") == "done"
+    expect cy.look() == "kept"
+  })
+}
+
+test "an answer that depends on an edit that's still being saved comes after that edit" {
+  with_server(() => {
+    var ann = sign_in("ann")
+    expect ann.insert(0, "abc") == "done"
+    var pair = [sign_in("bob"), sign_in("cy")]
+    is_deleting = each(true, false)
+
+    set_disk_fault(:slow(1s))
+    tasks.each(edit pair, (index, client) => {
+      if index == 0 {
+        expect client.hide(0, 3, "price") == "done"
+        return
+      }
+
+      wait(100ms)
+      if is_deleting {
+        expect client.delete(0, 3) == "done"
+      } else {
+        expect client.insert(1, "x") == "conflict"
+      }
+    })
+
+    expect pair[1].revision == 2
+    expect pair[1].received.lines().last() is some(answer) and answer.contains(`"revision":2`)
+    expect ann.look() == "⟦abc⟧"
+  })
+}
+
+test "passages keep their labels when clearances change between runs" {
+  with_server(() => {
+    var ann = sign_in("ann")
+    expect ann.insert(0, "4bn Acme") == "done"
+    expect ann.hide(4, 8, "names") == "done"
+    expect ann.hide(0, 3, "price") == "done"
+
+    write_file("people.json", `{"ann":["dates"],"bob":["names"],"cy":[],"di":["dates","names"]}`)
+    power_loss()
+    start([])
+    var demoted = sign_in("ann", "demoted"), bob = sign_in("bob")
+    expect demoted.look() == "█ █"
+    expect bob.look() == "█ ⟦Acme⟧"
+  })
+}
