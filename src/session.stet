@@ -11,6 +11,7 @@ import ./roster { LabelNames }
 import ./state { database }
 
 pub const max_request_size = 1 << 20
+const view_memory = 32 << 20  // About what it takes to build and send the largest view.
 
 type Session {
   clearance: Clearance,
@@ -39,6 +40,7 @@ pub fn run(edit connection: listener.Connection, clearance: Clearance, labels: L
 }
 
 fn Session.send_view(edit self, edit connection: listener.Connection) {
+  connection.reserve_memory(view_memory)
   message = {
     saved = database.state()
     @sent = saved.feeds.revision(@clearance)
