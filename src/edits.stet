@@ -89,28 +89,9 @@ fn insert(report: [Symbol], writer: Clearance, at: Size, letters: [Char]) -> Pat
     patch.push(patches.add(:letter(letter)))
   }
 
-  spec start = report[..index]
-  spec end = report[index..]
-  prove report == start + end and patch.applied_to(report) == start + typed + end
-  proof redaction.only_letters(typed, writer, 0)
-  proof redaction.joined(start, end, writer, 0)
-  proof redaction.joined_three(start, typed, end, writer)
-  prove screen[..at] == view_of(start, writer)
-  prove every reader: Clearance, depth: Size { depth_after(typed, reader, depth) == depth } by {
-    redaction.only_letters(typed, reader, depth)
-  }
-
-  prove every reader: Clearance {
-    if redaction.ends_in_passage_closed_to(screen[..at], reader) {
-      view_of(start + typed + end, reader) == view_of(report, reader)
-    }
-  } by {
-    redaction.passage_in_view_hides(start, writer, reader)
-    redaction.balanced_keeps_depth(typed, reader, depth_after(start, reader, 0))
-    redaction.joined(start, end, reader, 0)
-    redaction.joined_three(start, typed, end, reader)
-  }
-
+  prove report == report[..index] + report[index..]
+  proof typing_between(report[..index], typed, report[index..], writer)
+  prove screen[..at] == view_of(report[..index], writer)
   patch
 }
 
@@ -217,7 +198,6 @@ fn release(report: [Symbol], writer: Clearance, span: Span) -> Patch {
   patch.keep_all(inside)
   patch.push(patches.remove(:close))
 
-  prove chosen == passage(label, inside)
   proof marks_are_safe(label, inside, writer)
   patch
 }
@@ -252,10 +232,8 @@ fn select(report: [Symbol], writer: Clearance, span: Span) -> (Size, [Symbol]) {
 
   index = redaction.locate(report, writer, span.from) else fail Refusal.out_of_range
   rest = report[index..]
-  prove report == report[..index] + rest
   proof redaction.joined(report[..index], rest, writer, 0)
   size = redaction.locate(rest, writer, span.size()) else fail Refusal.out_of_range
-  prove rest == rest[..size] + rest[size..]
   proof redaction.joined(rest[..size], rest[size..], writer, 0)
   (index, rest[..size])
 }

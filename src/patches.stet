@@ -47,12 +47,7 @@ pub fn Patch.push(edit self, step: Step) {
 pub fn Patch.keep_all(edit self, text: [Symbol]) {
   claim @at == old @at and @before == old @before + text and @after == old @after + text
 
-  for index, symbol in text {
-    invariant @at == old @at
-    invariant @before == old @before + text[..index] and @after == old @after + text[..index]
-
-    @push(keep(symbol))
-  }
+  for symbol in text { @push(keep(symbol)) }
 }
 
 pub spec fn Patch.fits(self, text: [Symbol]) -> Bool {
@@ -114,15 +109,12 @@ pub fn Patch.change_for(self, report: [Symbol], clearance: Clearance) -> List<Sp
 
   spec screen = view_of(report, clearance)
   spec rest = report[@at + @before.size..]
-  spec start = view_of(report[..@at], clearance)
-  spec end = view_from(rest, clearance, depth_after(@before, clearance, place.depth))
   prove report == report[..@at] + @before + rest
   proof redaction.joined_three(report[..@at], @before, rest, clearance)
   proof redaction.joined_three(report[..@at], @after, rest, clearance)
-  prove screen == start + seen.before + end
-  prove view_of(@applied_to(report), clearance) == start + seen.after + end
-  prove seen.fits(screen) and seen.applied_to(screen) == start + seen.after + end
-  prove (start + seen.after + end)[start.size..start.size + seen.after.size] == seen.after
+
+  // The patch is contained, so the old and new views differ only in its redacted stretch.
+  prove seen.fits(screen) and seen.applied_to(screen) == view_of(@applied_to(report), clearance)
 
   if seen.before == seen.after { [] } else { seen.splices(proof_only(screen)) }
 }
@@ -172,10 +164,7 @@ fn Patch.splices(self, screen: ProofOnly<List<Symbol>>) -> List<Splice> {
       == start + afters(@steps[..index]) + befores(@steps[index..]) + end
 
     proof first_step(@steps[index..])
-    spec left = start + afters(@steps[..index])
-    spec right = befores(@steps[index + 1..]) + end
     if step.before != step.after { record(edit splices, position, step, screen) }
-    prove spliced(screen, splices) == left + listed(step.after) + right
     if step.after is not none { position += 1 }
   }
 

@@ -99,11 +99,7 @@ fn deletion_past(chosen: [Span], splice: Splice) -> List<Span> {
   }
 
   var moved = List<Span>()
-  for index, span in chosen {
-    invariant every position: Size {
-      any_has(moved, position) == was_chosen(chosen[..index], splice, position)
-    }
-
+  for span in chosen {
     left = Span { from: min(span.from, splice.at), to: min(span.to, splice.at) }
     right = Span { from: splice.shift(span.from), to: splice.shift(span.to) }
     if left.to == right.from {

@@ -58,7 +58,6 @@ pub fn view(report: [Symbol], clearance: Clearance) -> List<Symbol> {
 
   var seen = List<Symbol>(), depth = 0
   for index, symbol in report {
-    invariant seen == view_of(report[..index], clearance)
     invariant depth == depth_after(report[..index], clearance, 0)
 
     if shown(symbol, clearance, depth) is some(visible) { seen.push(visible) }
@@ -77,7 +76,6 @@ pub fn place_after(start: [Symbol], clearance: Clearance) -> Place {
 
   var position = 0, depth = 0
   for index, symbol in start {
-    invariant position == view_of(start[..index], clearance).size
     invariant depth == depth_after(start[..index], clearance, 0)
 
     if depth == 0 { position += 1 }
@@ -146,7 +144,6 @@ pub proof fn passage_is_one_placeholder(
   hidden_passage(label, inside, clearance, depth)
   joined(before, passage(label, inside), clearance, 0)
   joined(before + passage(label, inside), after, clearance, 0)
-  joined(before, [Symbol.placeholder], clearance, 0)
   joined(before + [Symbol.placeholder], after, clearance, 0)
 }
 

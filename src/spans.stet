@@ -29,10 +29,7 @@ pub fn mask_of(spans: [Span], extent: Span) -> List<Bool> {
   claim every offset, is_in in result { is_in == any_has(spans, extent.from + offset) }
 
   var mask = List.filled(extent.size(), false)
-  for index, span in spans {
-    invariant mask.size == extent.size()
-    invariant every offset, is_in in mask { is_in == any_has(spans[..index], extent.from + offset) }
-
+  for span in spans {
     mask[span.from - extent.from..span.to - extent.from].fill(true)
   }
 

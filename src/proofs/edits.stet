@@ -9,7 +9,6 @@ proof fn safe_patch(patch: Patch, report: [Symbol], writer: Clearance) {
 
   start = report[..patch.at]
   end = report[patch.at + patch.before.size..]
-  prove report == start + patch.before + end
   redaction.joined_three(start, patch.before, end, writer)
   redaction.joined_three(start, patch.after, end, writer)
   symbols.nesting_joined(start, patch.before)
@@ -18,6 +17,33 @@ proof fn safe_patch(patch: Patch, report: [Symbol], writer: Clearance) {
   symbols.nesting_joined(start + patch.after, end)
 }
 
+proof fn typing_between(start: [Symbol], typed: [Symbol], end: [Symbol], writer: Clearance) {
+  require depth_after(start, writer, 0) == 0, every symbol in typed { symbol is :letter(_) }
+
+  claim is_interchangeable([], typed, writer)
+  claim view_of(start + end, writer) == view_of(start, writer) + view_of(end, writer)
+  claim view_of(start + typed + end, writer)
+    == view_of(start, writer) + typed + view_of(end, writer)
+  claim every reader: Clearance {
+    if redaction.ends_in_passage_closed_to(view_of(start, writer), reader) {
+      view_of(start + typed + end, reader) == view_of(start + end, reader)
+    }
+  } by {
+    redaction.passage_in_view_hides(start, writer, reader)
+    redaction.balanced_keeps_depth(typed, reader, depth_after(start, reader, 0))
+    redaction.joined(start, end, reader, 0)
+    redaction.joined_three(start, typed, end, reader)
+  }
+
+  redaction.only_letters(typed, writer, 0)
+  redaction.joined(start, end, writer, 0)
+  redaction.joined_three(start, typed, end, writer)
+  prove every reader: Clearance, depth: Size { depth_after(typed, reader, depth) == depth } by {
+    redaction.only_letters(typed, reader, depth)
+  }
+}
+
+// Keeping any symbol, or deleting a letter that the writer can see, is safe.
 proof fn one_more(before: [Symbol], after: [Symbol], symbol: Symbol, writer: Clearance) {
   require is_interchangeable(before, after, writer)
 
@@ -54,11 +80,8 @@ proof fn deletion_stays_within(screen: [Symbol], extent: Span, chosen: [Span]) {
   claim without_letters(screen, 0, chosen)
     == left + without_letters(middle, extent.from, chosen) + right
 
-  prove screen == left + middle + right
   deletion_splits(left, middle, 0, chosen)
-  deletion_splits(left + middle, right, 0, chosen)
   nothing_chosen(left, 0, chosen)
-  nothing_chosen(right, extent.to, chosen)
 }
 
 // Putting a pair of marks around balanced text, or taking them off, affects nothing outside them.

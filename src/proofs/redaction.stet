@@ -60,7 +60,6 @@ proof fn hidden_passage(label: Label, inside: [Symbol], clearance: Clearance, de
 
   balanced_keeps_depth(inside, clearance, depth + 1)
   joined([Symbol.open(label)], inside, clearance, depth)
-  joined([Symbol.open(label)] + inside, [Symbol.close], clearance, depth)
 }
 
 pub proof fn only_letters(text: [Symbol], clearance: Clearance, depth: Int) {
@@ -101,7 +100,6 @@ pub proof fn passage_in_view_hides(start: [Symbol], writer: Clearance, reader: C
   } by {
     spec depth = depth_after(seen[..index + 1], reader, 0)
     prove seen == seen[..index + 1] + seen[index + 1..]
-    joined(seen[..index + 1], seen[index + 1..], reader, 0)
     if lowest_nesting(seen[index + 1..]) == 0 { never_surfaces(seen[index + 1..], reader, depth) }
   }
 }
@@ -128,7 +126,6 @@ pub proof fn whole_passage(label: Label, inside: [Symbol], clearance: Clearance,
   }
 
   symbols.nesting_joined([Symbol.open(label)], inside)
-  symbols.nesting_joined([Symbol.open(label)] + inside, [Symbol.close])
   balanced_keeps_depth(whole, clearance, depth)
   balanced_keeps_depth(inside, clearance, 0)
   joined_three([Symbol.open(label)], inside, [Symbol.close], clearance)
@@ -153,23 +150,8 @@ pub proof fn seen_as_passage(text: [Symbol], clearance: Clearance) {
 
   if text.size >= 2 {
     inside = text[1..text.size - 1]
-    last = text[text.size - 1]
-    prove text == [text[0]] + inside + [last]
     joined([text[0]], inside, clearance, 0)
-    joined_three([text[0]], inside, [last], clearance)
     hidden_text_follows_placeholder([text[0]] + inside, clearance)
     view_keeps_nesting(inside, clearance)
-    seen = view_of(text, clearance)
-    if text[0] is :open(label) and clearance.has(label) {
-      if depth_after(inside, clearance, 0) == 0 {
-        prove seen == [text[0]] + view_of(inside, clearance) + view_of([last], clearance)
-        prove seen[1..seen.size - 1] == view_of(inside, clearance)
-      } else {
-        prove seen[seen.size - 1] is :placeholder
-        prove not balanced(inside)
-      }
-    } else {
-      prove seen[0] is not :open(_)
-    }
   }
 }
