@@ -12,3 +12,20 @@
 4. My edit lands where I made it in my own copy, whatever others have done since, or else it's refused and changes nothing.
 5. If I apply the changes that I'm sent, hiding and releasing among them, my screen shows just what I'd see by signing in again.
 6. An edit that was confirmed, or that anyone was shown, survives a crash.
+
+## Other rules
+An edit is *late* if the writer's view has changed since the revision that it names.
+- Late typing in text that has since been hidden, or at either edge of it, goes inside the new passage. If the writer isn't cleared for that passage, it's a `conflict`.
+- Late typing or releasing is a `conflict` if a passage around it has since been released.
+- When two people type at one spot, the words that arrive later go first.
+- A late deletion spares whatever has since been typed, released, or hidden from its writer.
+- Late hiding takes in what has since been typed in its range or at its edges. It's a `conflict` if a mark or a placeholder has come or gone there.
+- A late release is a `conflict` if anything that its writer can see in the passage has changed, or if text right before it has been hidden from them.
+- An edit is `stale` once its view has had about 10,000 more keystrokes, or 2,000,000 characters of changes. A client that's that far behind is sent a new `view`.
+- An edit that changes nothing is `done`, and makes no new revision.
+- A placeholder doesn't show its label, and passages side by side each have their own.
+- Hiding doesn't take back what a reader has already been sent.
+- A passage whose label nobody has stays hidden from everyone, until the clearances file gives that label out again.
+- The server doesn't start if someone has a token but isn't in the clearances file.
+- A client has 30 seconds to sign in, with a line of at most 1 KiB. After that it may stay silent, but is dropped if it reads nothing that's waiting for it for a minute.
+- A line that isn't a request closes the connection, and so does a position that isn't a whole number from 0 to 2^32 - 1.

@@ -22,7 +22,7 @@ test "whatever fails, an edit happens whole or not at all, and is kept if anyone
   })
 }
 
-test "an edit that's sent again after a lost answer isn't made twice" {
+test "a saved edit that's sent again on a new connection is stale, even after a crash" {
   with_server(() => {
     request = `{"type":"insert","revision":0,"at":0,"text":"once"}`
     var ann = sign_in("ann")

@@ -1,6 +1,7 @@
 // TOKENS=name:token,… redactions --listen HOST:PORT --clearances FILE [--data DIR]
 //
-// A server for editing one report together. README.md describes its protocol.
+// A server for editing one report together, with different passages hidden from each person.
+// README.md describes its protocol.
 import cli
 import net
 import settings
