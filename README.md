@@ -58,7 +58,7 @@ An edit's positions are those of your view at the `revision` that it names, and 
 | `conflict` | A change that you hadn't seen has made the edit unsafe. NOTES.md lists the cases. |
 | `out_of_range` | A position is outside your view, or `from` is after `to`. |
 | `reserved_character` | The text has `⟦`, `⟧` or `█` in it. |
-| `not_cleared` | You don't have that label. |
+| `not_cleared` | You don't have that label, or nobody does. It comes before any other reason. |
 | `crosses_passage` | The range to hide has only one of a passage's marks. |
 | `not_a_passage` | The range to release isn't exactly one passage that you can see. |
 | `too_large` | The edit would take your view over 1,000,000 characters. |

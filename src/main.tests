@@ -106,8 +106,19 @@ test "deleting everything on a screen spares what's hidden from it" {
 
 test "a label that someone lacks is refused just like one that doesn't exist" {
   with_server(() => {
-    var bob = sign_in("bob")
-    expect bob.hide(0, 0, each("names", "weather")) == "not_cleared"
+    var ann = sign_in("ann"), guesser = sign_in(each("bob", "cy"))
+    expect ann.insert(0, "Acme") == "done"
+    expect guesser.look() == "Acme"
+    expect ann.hide(0, 4, "names") == "done"
+
+    // With a label of their own, this would be a conflict.
+    label = each("names", "weather")
+    expect guesser.hide(0, 2, label) == "not_cleared"
+
+    for (revision, from, to) in [(2, 0, 0), (99, 0, 0), (0, 0, 0), (2, 1, 0), (2, 0, 9)] {
+      guesser.revision = revision
+      expect guesser.hide(from, to, label) == "not_cleared"
+    }
   })
 }
 

@@ -39,15 +39,41 @@ pub fn parse_hello(line: [u8]) -> Text {
 pub fn parse_request(line: [u8]) -> Request { json.decode_strict<Request>(line) }
 
 // Returns the edit, with the revision that its positions refer to.
-pub fn Request.to_edit(self, names: LabelNames) -> (Revision, Edit) {
+pub fn Request.to_edit(self, writer: Clearance, names: LabelNames) -> (Revision, Edit) {
+  // **Labels.** A name that isn't one of the writer's labels is always refused in the same way,
+  // whoever else has it and whatever else is in the request.
+  claim (fails Refusal.not_cleared)
+    == (self is :hide(hide) and every label in writer { not names.is_called(label, hide.label) })
+
+  claim if succeeds { @asks_for(result.0, result.1, names) }
+
   match self {
     :insert(insert) => (insert.revision, :insert(insert.at, letters_of(insert.text)))
     :delete(range) => (range.revision, :delete([span_of(range.from, range.to)]))
     :hide(hide) => {
-      label = names.find(hide.label) else fail Refusal.not_cleared
+      label = names.find(hide.label, among: writer) else fail Refusal.not_cleared
       (hide.revision, :hide(span_of(hide.from, hide.to), label))
     }
     :release(range) => (range.revision, :release(span_of(range.from, range.to)))
+  }
+}
+
+spec fn Request.asks_for(self, base: Revision, change: Edit, names: LabelNames) -> Bool {
+  match self {
+    :insert(asked) => base == asked.revision
+      and change is :insert(at, letters)
+      and at == asked.at
+      and letters == asked.text.char_list()
+    :delete(asked) => base == asked.revision
+      and change is :delete([span])
+      and (span.from, span.to) == (asked.from, asked.to)
+    :hide(asked) => base == asked.revision
+      and change is :hide(span, label)
+      and (span.from, span.to) == (asked.from, asked.to)
+      and names.is_called(label, asked.label)
+    :release(asked) => base == asked.revision
+      and change is :release(span)
+      and (span.from, span.to) == (asked.from, asked.to)
   }
 }
 

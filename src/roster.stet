@@ -14,8 +14,17 @@ pub LabelNames is store.Row
 
 pub fn LabelNames.new() -> LabelNames { LabelNames {} }
 
-pub fn LabelNames.find(self, name: Str) -> Label? {
-  Label(u32(try @names.find_where(each => each == name)))
+pub spec fn LabelNames.is_called(self, label: Label, name: Str) -> Bool {
+  @names.get(u32(label)) is some(known) and known == name
+}
+
+// It looks only among someone's own labels. A label's name may be a secret too, so nothing that
+// they're told should depend on which others there are.
+pub fn LabelNames.find(self, name: Str, among: Clearance) -> Label? {
+  claim if result is some(label) { among.has(label) and @is_called(label, name) }
+  claim (result is none) == every label in among { not @is_called(label, name) }
+
+  among.first_where(label => @name_of(label) == name)
 }
 
 pub fn LabelNames.name_of(self, label: Label) -> Str { @names[u32(label)] }

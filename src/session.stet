@@ -78,7 +78,7 @@ fn Session.answer(edit self, edit connection: listener.Connection, request: Requ
 }
 
 fn Session.save(self, request: Request) -> Revision {
-  (base, change) = request.to_edit(@labels)
+  (base, change) = request.to_edit(@clearance, @labels)
   if not (@earliest_base <= base <= @sent) { fail Refusal.stale }
 
   database.change(
