@@ -21,6 +21,10 @@ data Options is cli.Cli {
   data: cli.File?,       // the folder that holds the report (data by default)
 }
 
+// An edit saves again all the hidden text that it spans, so refusing a large one would tell its
+// writer how long that text is.
+const store_options: saved_state.Options = saved_state.Options { max_change_bytes: system.no_limit }
+
 fn read_grants(file: Path, tokens: config.Tokens) -> Grants {
   grants = settings.json_file<Grants>(file)
   for name in tokens.names() {
@@ -52,7 +56,7 @@ fn main() {
   tokens = config.tokens_from_env("TOKENS")
   grants = read_grants(options.clearances.path(), tokens)
   data: Path = options.data?.path() else "data"
-  with saved_state.Store = database.open_in(data) {
+  with saved_state.Store = database.open_in(data, store_options) {
     roster = database.change(rules.no_caller(), (state, _) => state.enroll(grants))
     database.upkeep().run(() => serve(options.listen, tokens, roster))
   }

@@ -18,13 +18,14 @@ def token_of(name):
 
 
 class Server:
-    def __init__(self, folder):
+    def __init__(self, folder, clearances=CLEARANCES):
         self.folder = folder
+        self.clearances = clearances
 
     def __enter__(self):
         with open("people.json", "w") as file:
-            json.dump(CLEARANCES, file)
-        tokens = ",".join(f"{name}:{token_of(name)}" for name in CLEARANCES)
+            json.dump(self.clearances, file)
+        tokens = ",".join(f"{name}:{token_of(name)}" for name in self.clearances)
         self.process = subprocess.Popen(
             [os.environ["PROGRAM"], "--listen", f"127.0.0.1:{PORT}"]
             + ["--clearances", "people.json", "--data", self.folder],
@@ -146,9 +147,30 @@ def after_restart():
     expect(ann.read(), {"type": "goodbye", "reason": "too_long"})
 
 
+def long_secrets(advisers):
+    """Each adviser fills a passage of their own, so di's deletion spans over 64 MiB of saved text."""
+    expect(Client("di").edit("insert", at=0, text="ab"), "done")
+    for name in advisers:
+        adviser = Client(name)
+        expect(adviser.span("hide", 1, 1, label=name), "done")
+        for _ in range(4):
+            expect(adviser.edit("insert", at=2, text="🙂" * (MAX_VIEW // 4 - 50)), "done")
+
+    di = Client("di")
+    timed("deleting across them", lambda: expect(di.span("delete", 0, len(di.screen)), "done"))
+    expect(di.screen, ["█"] * len(advisers))
+
+
 with Server("busy"):
     many_clients()
 with Server("large"):
     largest_report()
 with Server("large"):
     after_restart()
+
+ADVISERS = [f"adviser{number}" for number in range(11)]
+SEPARATE = {"di": [], **{name: [name] for name in ADVISERS}}
+with Server("secrets", SEPARATE):
+    long_secrets(ADVISERS)
+with Server("secrets", SEPARATE):
+    expect(Client("di").screen, ["█"] * len(ADVISERS))
