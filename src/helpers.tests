@@ -31,6 +31,7 @@ pub fn hello(name: Str) -> Text {
 pub data Client {
   connection: Text,
   screen: List<Char> = [],
+  labels: List<Text> = [],  // The label of each open mark on the screen, in order.
   revision: Int = 0,
   answer: Text = "",  // "done", or the reason for a refusal or a goodbye
   received: Text = "",
@@ -91,6 +92,7 @@ fn Client.read(edit self, line: Str) {
   match message.at("type").text() {
     "view" => {
       @screen = message.at("text").text().char_list()
+      @labels = message.at("labels").items().map(label => "{label.text()}")
       @revision = message.at("revision").int()
     }
     "change" => {
@@ -99,6 +101,9 @@ fn Client.read(edit self, line: Str) {
       for splice in message.at("splices").items() {
         at = splice.at("at").int()
         end = at + splice.at("delete").int()
+        @labels = @labels[..@marks_before(at)]
+          + splice.at("labels").items().map(label => "{label.text()}")
+          + @labels[@marks_before(end)..]
         @screen = @screen[..at] + splice.at("text").text().char_list() + @screen[end..]
       }
     }
@@ -107,4 +112,9 @@ fn Client.read(edit self, line: Str) {
     "welcome" => {}
     else => panic("unknown message {line}")
   }
+}
+
+// The number of open marks before a position, which is the index of the next one's label.
+pub fn Client.marks_before(self, position: Int) -> Int {
+  @screen[..position].count(each => each == '⟦')
 }

@@ -1,60 +1,217 @@
-// Rule 1 for the whole server: what's done inside a hidden passage makes no difference to a single
-// byte that anyone else is sent.
-import server/scenarios { start }
+// Rule 1 for the whole server. A scene is played in two worlds, which differ only in what's behind
+// ann's own label and in what that label is called. Bob and cy have to be sent the same bytes.
+import json
+import server/scenarios { close, power_loss, start, write_file }
 import ./helpers { arguments, Client, sign_in, with_server }
 
 with scenarios
 
 type Kind = insert | delete | hide | release
-type Small = Int where 0 <= it <= 7
-
-// A move by bob or cy, who may first read what has arrived. Before it, ann makes a move of her own.
-type Turn { is_bob: Bool, looks: Bool, move: Move, secret_move: Move }
+type Small = Int where 0 <= it <= 9
 type Move { kind: Kind, from: Small, size: Small }
+type Outsider = bob | cy
 
-fn Client.make(edit self, move: Move, from: Int, to: Int) {
+// One that bob has, one that ann has in the quiet world, and one that she has in the busy world.
+type Guess = price | names | acme
+
+type Event =
+  | move(Outsider, Move, Guess)  // from their screen as it is, which may be behind
+  | look_and_move(Outsider, Move)
+  | guess_revision(Outsider, Small, Move, Guess)
+  | open_move(Move)    // by ann, in or across the text that bob can see
+  | declassify(Small)  // Ann rewrites one of her passages, and releases it.
+  | sign_in_again(Outsider)
+  | restart
+
+// In the busy world, ann makes a move inside one of her passages before each event.
+type Turn { passage: Small, secret_move: Move, event: Event }
+
+type World { name: Text, label: Text, is_busy: Bool, ann: Client, others: List<Client> }
+
+fn World.new(name: Str, is_busy: Bool) -> World {
+  label = if is_busy { "acme" } else { "names" }
+  write_file("people.json", `{"ann":["price","` + label + `"],"bob":["price"],"cy":[],"di":[]}`)
+  start(arguments(name))
+  var ann = sign_in("ann", "ann {name}")
+  expect ann.insert(0, "abcdef") == "done"
+  expect ann.hide(4, 5, label) == "done"
+  expect ann.hide(3, 7, "price") == "done"
+  expect ann.hide(1, 2, label) == "done"
+  if is_busy { expect ann.insert(2, "Acme".repeat(300)) == "done" }  // It fills more than a block.
+
+  others = Outsider.all.map(who => sign_in(who.name, "{who.name} {name}"))
+  World { name, label, is_busy, ann, others }
+}
+
+fn Client.make(edit self, move: Move, from: Int, to: Int, label: Str) {
   _ = match move.kind {
     :insert => @insert(from, "x".repeat(move.size))
     :delete => @delete(from, to)
-    :hide => @hide(from, to, "price")
-    :release => @release(from, to)
+    :hide => @hide(from, to, label)
+    :release => @release(from, if @screen.get(from) == '⟦' { @passage_end(from) } else { to })
   }
 }
 
-// Ann works only between the brackets, which are in a passage that bob and cy can't see.
-fn Client.make_secretly(edit self, move: Move) {
-  _ = @look()
-  first = (@screen.find('[') else panic("the passage has lost its text")) + 1
-  last = @screen.find(']') else panic("the passage has lost its text")
-  from = min(first + move.from, last)
-  @make(move, from, min(from + move.size, last))
-}
-
-// Returns all that bob and cy are sent, on a new server.
-fn transcripts(folder: Str, turns: [Turn], is_ann_busy: Bool) -> List<Text> {
-  start(arguments(folder))
-  var ann = sign_in("ann", "ann {folder}")
-  expect ann.insert(0, "ab[]cd") == "done"
-  expect ann.hide(2, 4, "names") == "done"
-  if is_ann_busy { expect ann.insert(4, "Acme") == "done" }
-
-  var others = ["bob", "cy"].map(name => sign_in(name, "{name} {folder}"))
-  for turn in turns {
-    if is_ann_busy { ann.make_secretly(turn.secret_move) }
-    edit client = others[if turn.is_bob { 0 } else { 1 }]
-    if turn.looks { _ = client.look() }
-    client.make(turn.move, turn.move.from, turn.move.from + turn.move.size)
+fn Client.passage_end(self, from: Int) -> Int {
+  var depth = 1, end = from + 1
+  while depth > 0 {
+    if @screen[end] == '⟦' { depth += 1 }
+    if @screen[end] == '⟧' { depth -= 1 }
+    end += 1
   }
 
-  for edit client in others { _ = client.look() }
-  for name in ["bob", "cy"] { others.push(sign_in(name, "{name} later {folder}")) }
-  others.map(client => client.received)
+  end
 }
 
-test "others are sent the same bytes whether or not a hidden passage is being edited" (
-  turns: [Turn; 6],
-) {
+// The transcript carries on, and so includes the new view.
+fn Client.reconnect(edit self, name: Str) {
+  close(@connection)
+  earlier = copy @received
+  self = sign_in(name, @connection)
+  @received = earlier + @received
+}
+
+fn World.is_secret_at(self, position: Int) -> Bool {
+  @ann.screen.get(position) == '⟦' and @ann.labels[@ann.marks_before(position)] == @label
+}
+
+// Where each position of bob's view is in ann's.
+fn World.open_positions(self) -> List<Int> {
+  var positions: List<Int> = [0], at = 0
+  while at < @ann.screen.size {
+    at = if @is_secret_at(at) { @ann.passage_end(at) } else { at + 1 }
+    positions.push(at)
+  }
+
+  positions
+}
+
+// Where one of bob's placeholders begins in ann's view.
+fn World.secret_passage(self, choice: Small) -> Int? {
+  starts = @open_positions().filter(at => @is_secret_at(at))
+  if starts.is_empty() { none } else { starts[choice % starts.size] }
+}
+
+fn World.move_secretly(edit self, choice: Small, move: Move) {
+  mark = @secret_passage(choice) else return
+  last = @ann.passage_end(mark) - 1
+  from = min(mark + 1 + move.from, last)
+  @ann.make(move, from, min(from + move.size, last), if move.size < 5 { "price" } else { @label })
+}
+
+fn World.move_openly(edit self, move: Move) {
+  positions = @open_positions()
+  from = positions[min(move.from, positions.size - 1)]
+  to = positions[min(move.from + move.size, positions.size - 1)]
+  match move.kind {
+    // Releasing a secret would rightly show the difference between the worlds.
+    :release if @is_secret_at(from) => {}
+    else => @ann.make(move, from, to, if move.size % 2 == 0 { "price" } else { @label })
+  }
+}
+
+// Whatever the passage held, it has the same words in both worlds by the time it's released.
+fn World.declassify(edit self, choice: Small) {
+  mark = @secret_passage(choice) else return
+  expect @ann.delete(mark, @ann.passage_end(mark)) == "done"
+  while @ann.screen[mark + 1] == '⟦' {
+    expect @ann.release(mark + 1, @ann.passage_end(mark + 1)) == "done"
+  }
+
+  expect @ann.insert(mark + 1, "ok") == "done"
+  expect @ann.release(mark, mark + 4) == "done"
+}
+
+fn World.play(edit self, turn: Turn) {
+  _ = @ann.look()
+  if @is_busy { @move_secretly(turn.passage, turn.secret_move) }
+
+  match turn.event {
+    :move(who, move, guess) =>
+      @others[Int(who)].make(move, move.from, move.from + move.size, guess.name)
+    :look_and_move(who, move) => {
+      _ = @others[Int(who)].look()
+      @others[Int(who)].make(move, move.from, move.from + move.size, "price")
+    }
+    :guess_revision(who, revision, move, guess) => {
+      _ = @others[Int(who)].look()
+      request = json.object().put("type", "hide").put("revision", revision * revision)
+      fields = request.put("from", move.from).put("to", move.size).put("label", guess.name)
+      _ = @others[Int(who)].send(fields.finish())
+    }
+    :open_move(move) => @move_openly(move)
+    :declassify(choice) => @declassify(choice)
+    :sign_in_again(who) => @others[Int(who)].reconnect(who.name)
+    :restart => {
+      @look()
+      power_loss()
+      start(arguments(@name))
+      @ann.reconnect("ann")
+      for who in Outsider.all { @others[Int(who)].reconnect(who.name) }
+    }
+  }
+}
+
+fn World.look(edit self) {
+  for edit client in @others { _ = client.look() }
+}
+
+// Returns all that bob and cy have been sent, ending with a new view. Their open screens have to
+// match it, labels and all.
+fn World.transcripts(edit self) -> List<Text> {
+  @look()
+  for who in Outsider.all {
+    edit client = @others[Int(who)]
+    shown = (copy client.screen, copy client.labels, client.revision)
+    client.reconnect(who.name)
+    expect shown == (client.screen, client.labels, client.revision)
+  }
+
+  @others.map(client => client.received)
+}
+
+fn expect_same_bytes(scene: fn(edit World)) {
   with_server(() => {
-    expect transcripts("quiet", turns, false) == transcripts("busy", turns, true)
+    var quiet = World("quiet", false)
+    scene(edit quiet)
+    expected = quiet.transcripts()
+
+    var busy = World("busy", true)
+    scene(edit busy)
+    expect busy.transcripts() == expected
+  })
+}
+
+test "others are sent the same bytes whatever is hidden from them" (turns: [Turn; 24]) {
+  set_time_limit(120s)
+  expect_same_bytes((edit world) => for turn in turns { world.play(turn) })
+}
+
+// Makes more changes than a feed keeps, even after a stalled client has taken the first.
+fn World.flood(edit self, at: Int) {
+  for _ in 0..2 {
+    expect @ann.insert(at, "x".repeat(700_000)) == "done"
+    expect @ann.delete(at, at + 700_000) == "done"
+  }
+}
+
+test "dropping the backlog of a hidden passage's readers makes nobody else's edit stale" {
+  set_time_limit(120s)
+  expect_same_bytes((edit world) => {
+    expect world.ann.insert(0, "!") == "done"
+    if world.is_busy { world.flood(3) }
+    for edit client in world.others { expect client.insert(1, "late") == "done" }
+  })
+}
+
+test "falling behind brings the same changes and the same second view, whatever is hidden" {
+  set_time_limit(120s)
+  expect_same_bytes((edit world) => {
+    world.flood(0)
+    if world.is_busy { expect world.ann.insert(2, "more") == "done" }
+    for edit client in world.others {
+      expect client.insert(1, "late") == "stale"
+      expect client.received.count(`"type":"view"`) == 2
+    }
   })
 }
