@@ -36,3 +36,12 @@ test "an edit at the edge of a block lands in the right place" {
   blocks.replace(from, to, added)
   expect blocks.joined() == model[..from] + added + model[to..]
 }
+
+test "blocks aren't intact if one is in two places, or has an id that's still to be given out" {
+  var blocks = Blocks()
+  blocks.replace(0, 0, letters(0, 2 * max_block_size))
+  expect blocks.is_intact()
+
+  blocks.order.push(each(0, 2))
+  expect not blocks.is_intact()
+}

@@ -1,4 +1,5 @@
 // The stored data, and the one way in which the report changes.
+import error
 import server/saved_state
 import server/store
 import ./blocks { Blocks }
@@ -9,7 +10,7 @@ import ./rebase
 import ./redaction { Clearance }
 import ./refusal { Refusal }
 import ./roster { Grants, LabelNames, Roster }
-import ./symbols { Symbol }
+import ./symbols { balanced, Symbol }
 
 // This limits what a writer can see, and not the whole report, or being refused would tell them how
 // much is hidden.
@@ -25,15 +26,32 @@ pub type State {
 pub State is store.Tables { may edit }
 
 pub State is saved_state.Stored {
-  fn rules(_before: State, _after: State, edit _tx: saved_state.Tx) {}
+  // **The saved report.** Every change keeps it valid, including any that's added later.
+  fn rules(before: State, after: State, edit _tx: saved_state.Tx) {
+    proved require if before.is_valid() { after.is_valid() }
+  }
 }
+
+// The whole report.
+pub spec fn State.report(self) -> [Symbol] { @blocks.text() }
+
+// Every passage has both of its marks, so no hidden text runs on into the rest.
+pub spec fn State.is_valid(self) -> Bool { @blocks.is_valid() and balanced(@report()) }
 
 pub const database = saved_state.Database<State>.new()
 
 pub fn State.new() -> State { State {} }
 
-// Call this at startup, before anyone signs in.
+// Call this at startup, before anyone signs in. No proof covers what's found on the disk, so it's
+// tested here.
 pub fn State.enroll(edit self, grants: Grants) -> Roster {
+  claim succeeds == (old self).is_valid()
+  claim if succeeds { @is_valid() and @report() == (old self).report() }
+
+  if not (@blocks.is_intact() and symbols.is_balanced(@blocks.joined())) {
+    fail error.failed("the saved report is damaged", :damaged, :app)
+  }
+
   roster = Roster(grants, @labels)
   @labels = roster.labels
   @feeds.open_for(roster.clearances.values())
@@ -41,12 +59,18 @@ pub fn State.enroll(edit self, grants: Grants) -> Roster {
 }
 
 pub fn State.view(self, reader: Clearance) -> List<Symbol> {
+  claim result == redaction.view_of(@report(), reader)
+
   redaction.view(@blocks.joined(), reader)
 }
 
 // Makes an edit whose positions are those of the writer's view at revision `base`. Returns that
 // view's revision after it.
 pub fn State.apply(edit self, writer: Clearance, base: Revision, change: Edit) -> Revision {
+  spec was = old self
+  claim if fails { identical(self, was) }
+  claim if was.is_valid() { @is_valid() }
+
   unseen = @feeds.since(writer, base) else fail Refusal.stale
   var current = change
   for each in unseen { current = rebase.past(current, each.value) }

@@ -40,3 +40,9 @@ test "an edit is refused once its feed has dropped the changes that it missed" {
   expect state.apply(outsider, 2, :insert(0, letters(1))) fails :stale
   expect state.apply(outsider, 3, :insert(0, letters(1))) == 5
 }
+
+test "the server doesn't start on a report in which a passage lacks a mark" {
+  var state = State.new()
+  state.blocks.replace(0, 0, notation.parse(each("a(b", "a)b", ")(")))
+  expect state.enroll(Map()) fails error.Error { cause: :damaged, .. }
+}
