@@ -3,7 +3,7 @@
 part proofs/edits
 
 import ./patches { Patch }
-import ./redaction { Clearance, depth_after, hidden_from, passage, view_of }
+import ./redaction { Clearance, depth_after, hidden_from, is_hidden_at, passage, view_of }
 import ./refusal { Refusal }
 import ./spans { any_has, Span }
 import ./symbols { balanced, is_passage, Label, lowest_nesting, nesting_of, Symbol }
@@ -15,8 +15,63 @@ pub type Edit =
   | hide(span: Span, label: Label)
   | release(span: Span)
 
+// Why an edit has to be refused, or none if it has to be accepted.
+pub spec fn refusal_for(screen: [Symbol], writer: Clearance, change: Edit) -> Refusal? {
+  match change {
+    :insert(at, _) => if at > screen.size { :out_of_range } else { none }
+    :delete(chosen) => if any span in chosen { span.to > screen.size } {
+      :out_of_range
+    } else {
+      none
+    }
+    :hide(span, label) => {
+      if not writer.has(label) { return :not_cleared }
+      if span.to > screen.size { return :out_of_range }
+      if balanced(screen[span.from..span.to]) { none } else { :crosses_passage }
+    }
+    :release(span) => {
+      if span.to > screen.size { return :out_of_range }
+      if is_passage(screen[span.from..span.to]) { none } else { :not_a_passage }
+    }
+  }
+}
+
+// What the writer means their screen to show after an edit.
+pub spec fn intended(screen: [Symbol], change: Edit) -> [Symbol] {
+  match change {
+    :insert(at, letters) if at <= screen.size =>
+      screen[..at] + letters.map(letter => Symbol.letter(letter)) + screen[at..]
+    :delete(chosen) => without_letters(screen, 0, chosen)
+    :hide(span, label) if span.to <= screen.size =>
+      screen[..span.from] + passage(label, screen[span.from..span.to]) + screen[span.to..]
+    :release(span) if span.from + 2 <= span.to <= screen.size =>
+      screen[..span.from] + screen[span.from + 1..span.to - 1] + screen[span.to..]
+    else => screen
+  }
+}
+
 pub fn translate(report: [Symbol], writer: Clearance, change: Edit) -> Patch {
+  spec screen = view_of(report, writer)
   claim if succeeds { result.fits(report) and result.is_contained() }
+
+  // **Refusals.** Whether it's refused, and why, depends only on the writer's view and labels.
+  claim if balanced(report) {
+    if refusal_for(screen, writer, change) is some(reason) { fails reason } else { succeeds }
+  }
+
+  // **Effect.** The writer's view changes in just the way that they asked for.
+  claim if succeeds {
+    view_of(result.applied_to(report), writer) == intended(screen, change)
+  }
+
+  // **Typing.** Words make no difference to anyone from whom their place is hidden.
+  claim if succeeds and change is :insert(at, _) {
+    at <= screen.size and every reader: Clearance {
+      if is_hidden_at(screen, at, reader) {
+        view_of(result.applied_to(report), reader) == view_of(report, reader)
+      }
+    }
+  }
 
   // **Hidden text.** No edit changes anything behind the writer's placeholders.
   claim if succeeds {
@@ -63,6 +118,7 @@ fn insert(report: [Symbol], writer: Clearance, at: Size, letters: [Char]) -> Pat
 
   // The writer can type anywhere in their view, and sees the words just where they typed them.
   claim if balanced(report) { succeeds == (at <= screen.size) }
+  claim if fails { fails Refusal.out_of_range }
   claim if succeeds {
     at <= screen.size
       and view_of(result.applied_to(report), writer) == screen[..at] + typed + screen[at..]
@@ -71,7 +127,7 @@ fn insert(report: [Symbol], writer: Clearance, at: Size, letters: [Char]) -> Pat
   // **Typing.** Words typed inside a passage make no difference to anyone who isn't cleared for it.
   claim if succeeds {
     every reader: Clearance {
-      if redaction.ends_in_passage_closed_to(screen[..at], reader) {
+      if is_hidden_at(screen, at, reader) {
         view_of(result.applied_to(report), reader) == view_of(report, reader)
       }
     }
@@ -111,6 +167,7 @@ fn delete(report: [Symbol], writer: Clearance, chosen: [Span]) -> Patch {
     succeeds == every span in chosen { span.to <= screen.size }
   }
 
+  claim if fails { fails Refusal.out_of_range }
   claim if succeeds {
     view_of(result.applied_to(report), writer) == without_letters(screen, 0, chosen)
   }
@@ -147,13 +204,19 @@ fn hide(report: [Symbol], writer: Clearance, span: Span, label: Label) -> Patch 
 
   // Whether it's refused depends only on what the writer can see.
   claim if balanced(report) {
-    succeeds
-      == (writer.has(label) and span.to <= screen.size and balanced(screen[span.from..span.to]))
+    if refusal_for(screen, writer, :hide(span, label)) is some(reason) {
+      fails reason
+    } else {
+      succeeds
+    }
   }
 
   // The text that the writer chose becomes a passage, and stays as it was.
   claim if succeeds { covers(result.at, result.before, report, writer, span) }
   claim if succeeds { result.after == passage(label, result.before) }
+  claim if succeeds {
+    view_of(result.applied_to(report), writer) == intended(screen, :hide(span, label))
+  }
 
   if not writer.has(label) { fail Refusal.not_cleared }
   (index, chosen) = select(report, writer, span)
@@ -166,6 +229,8 @@ fn hide(report: [Symbol], writer: Clearance, span: Span, label: Label) -> Patch 
   patch.push(patches.add(:close))
 
   proof marks_are_safe(label, chosen, writer)
+  proof redaction.whole_passage(label, chosen, writer, 0)
+  proof redaction.joined_three(report[..index], patch.after, report[index + chosen.size..], writer)
   patch
 }
 
@@ -175,7 +240,11 @@ fn release(report: [Symbol], writer: Clearance, span: Span) -> Patch {
 
   // Whether it's refused depends only on what the writer can see.
   claim if balanced(report) {
-    succeeds == (span.to <= screen.size and is_passage(screen[span.from..span.to]))
+    if refusal_for(screen, writer, :release(span)) is some(reason) {
+      fails reason
+    } else {
+      succeeds
+    }
   }
 
   // Only the two marks go, and only if the writer is cleared for them. Passages inside it stay.
@@ -184,6 +253,10 @@ fn release(report: [Symbol], writer: Clearance, span: Span) -> Patch {
     result.before.first() is some(:open(label))
       and writer.has(label)
       and result.before == passage(label, result.after)
+  }
+
+  claim if succeeds {
+    view_of(result.applied_to(report), writer) == intended(screen, :release(span))
   }
 
   (index, chosen) = select(report, writer, span)
@@ -199,6 +272,8 @@ fn release(report: [Symbol], writer: Clearance, span: Span) -> Patch {
   patch.push(patches.remove(:close))
 
   proof marks_are_safe(label, inside, writer)
+  proof redaction.whole_passage(label, inside, writer, 0)
+  proof redaction.joined_three(report[..index], inside, report[index + chosen.size..], writer)
   patch
 }
 
@@ -225,6 +300,7 @@ spec fn covers(
 fn select(report: [Symbol], writer: Clearance, span: Span) -> (Size, [Symbol]) {
   claim if succeeds { covers(result.0, result.1, report, writer, span) }
   claim if balanced(report) { succeeds == (span.to <= view_of(report, writer).size) }
+  claim if fails { fails Refusal.out_of_range }
 
   prove if balanced(report) { depth_after(report, writer, 0) == 0 } by {
     redaction.balanced_keeps_depth(report, writer, 0)

@@ -113,6 +113,11 @@ pub fn locate(report: [Symbol], clearance: Clearance, position: Size) -> Size? {
   if depth == 0 and seen == position { report.size } else { none }
 }
 
+// Whatever is typed at this position of a text is hidden from this reader.
+pub spec fn is_hidden_at(text: [Symbol], position: Int, reader: Clearance) -> Bool {
+  0 <= position <= text.size and depth_after(text[..position], reader, 0) > 0
+}
+
 // The end of these symbols is inside a passage that this reader isn't cleared for.
 pub spec fn ends_in_passage_closed_to(start: [Symbol], reader: Clearance) -> Bool {
   any index in 0..start.size {

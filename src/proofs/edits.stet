@@ -25,11 +25,11 @@ proof fn typing_between(start: [Symbol], typed: [Symbol], end: [Symbol], writer:
   claim view_of(start + typed + end, writer)
     == view_of(start, writer) + typed + view_of(end, writer)
   claim every reader: Clearance {
-    if redaction.ends_in_passage_closed_to(view_of(start, writer), reader) {
+    if depth_after(view_of(start, writer), reader, 0) > 0 {
       view_of(start + typed + end, reader) == view_of(start + end, reader)
     }
   } by {
-    redaction.passage_in_view_hides(start, writer, reader)
+    redaction.depth_through_view(start, writer, reader)
     redaction.balanced_keeps_depth(typed, reader, depth_after(start, reader, 0))
     redaction.joined(start, end, reader, 0)
     redaction.joined_three(start, typed, end, reader)

@@ -74,7 +74,7 @@ pub proof fn only_letters(text: [Symbol], clearance: Clearance, depth: Int) {
 }
 
 // A point that's hidden from a reader in the writer's view is hidden from them in the report.
-proof fn depth_through_view(start: [Symbol], writer: Clearance, reader: Clearance) {
+pub proof fn depth_through_view(start: [Symbol], writer: Clearance, reader: Clearance) {
   spec in_view = depth_after(view_of(start, writer), reader, 0)
   spec behind_placeholder = depth_after(start, writer, 0)
   claim if in_view > 0 {
@@ -86,11 +86,9 @@ proof fn depth_through_view(start: [Symbol], writer: Clearance, reader: Clearanc
   if start.size > 0 { depth_through_view(start[..start.size - 1], writer, reader) }
 }
 
-pub proof fn passage_in_view_hides(start: [Symbol], writer: Clearance, reader: Clearance) {
-  spec seen = view_of(start, writer)
-  claim if ends_in_passage_closed_to(seen, reader) { depth_after(start, reader, 0) > 0 }
+pub proof fn closed_passage_hides(seen: [Symbol], reader: Clearance) {
+  claim if ends_in_passage_closed_to(seen, reader) { depth_after(seen, reader, 0) > 0 }
 
-  depth_through_view(start, writer, reader)
   prove every index in 0..seen.size {
     if seen[index] is :open(label)
         and not reader.has(label)
