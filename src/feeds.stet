@@ -16,6 +16,11 @@ const splice_weight = 200  // Each symbol in a splice weighs 1 more.
 pub type Revision = Size
 pub type Change = Frozen<List<Splice>>
 
+pub spec fn splices_in(changes: [Change]) -> [Splice] {
+  last = changes.last() else return []
+  splices_in(changes[..changes.size - 1]) + last.value
+}
+
 type FeedKey = Text
 data Feed { clearance: Clearance, revision: Revision = 0 }
 data Backlog { count: Int = 0, weight: Int = 0 }

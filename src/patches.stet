@@ -1,4 +1,6 @@
 // An edit to the report, and its translation into a change to each reader's view.
+part proofs/patches
+
 import ./redaction { Clearance, depth_after, view_from, view_of }
 import ./symbols { Symbol }
 
@@ -94,6 +96,18 @@ pub spec fn Splice.applied_to(self, screen: [Symbol]) -> [Symbol]? {
   screen[..@at] + @added + screen[end..]
 }
 
+// Where the symbol that's at a position after these splices was before them, or none if they added
+// it.
+pub spec fn origin(splices: [Splice], position: Int) -> Int? {
+  last = splices.last() else return position
+  origin(splices[..splices.size - 1], try last.origin_of(position))
+}
+
+pub spec fn Splice.origin_of(self, position: Int) -> Int? {
+  if position < @at { return position }
+  if position < @at + @added.size { none } else { position - @added.size + @removed.size }
+}
+
 // Returns the change that this patch to the report makes to one reader's view.
 pub fn Patch.change_for(self, report: [Symbol], clearance: Clearance) -> List<Splice> {
   proved require @fits(report) and @is_contained()
@@ -187,9 +201,4 @@ fn record(edit splices: List<Splice>, position: Size, step: Step, screen: ProofO
   edit splice = splices[splices.size - 1]
   if step.before is some(symbol) { splice.removed.push(symbol) }
   if step.after is some(symbol) { splice.added.push(symbol) }
-}
-
-proof fn first_step(steps: [Step]) {
-  require steps.size > 0
-  claim befores(steps) == listed(steps[0].before) + befores(steps[1..])
 }

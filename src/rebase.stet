@@ -1,28 +1,136 @@
 // Moves a late edit past the changes that its writer hadn't seen. It works only from the changes to
 // the writer's own view, so neither its result nor its refusals can tell them anything else.
+part proofs/rebase
+
 import ./edits { Edit }
-import ./patches { Splice, spliced }
+import ./feeds { Change, splices_in }
+import ./patches { origin, Splice, spliced }
 import ./refusal { Refusal }
 import ./spans { any_has, Span }
 import ./symbols { nesting_of, Symbol }
 
+// `moved` asks of the view after these splices just what `late` asked of the view before them.
+pub spec fn means_the_same(late: Edit, moved: Edit, splices: [Splice]) -> Bool {
+  match late {
+    :insert(at, letters) =>
+      moved is :insert(new_at, same) and same == letters and keeps_sides(at, new_at, splices)
+    :delete(chosen) => moved is :delete(new_chosen) and keeps_choice(chosen, new_chosen, splices)
+    :hide(span, label) =>
+      moved is :hide(new_span, same) and same == label and keeps_span(span, new_span, splices)
+    :release(span) => moved is :release(new_span) and keeps_text(span, new_span, splices)
+  }
+}
+
+// Any position at all, where an Int would stop at 64 bits.
+spec data Position { index: Int }
+
+// Whatever was before the cursor is still before it, and whatever was after it is still after it.
+spec fn keeps_sides(at: Int, moved: Int, splices: [Splice]) -> Bool {
+  every position: Position {
+    if origin(splices, position.index) is some(earlier) {
+      (position.index < moved) == (earlier < at)
+    }
+  }
+}
+
+// Just the symbols that were chosen are still chosen, and none that has been added since.
+spec fn keeps_choice(chosen: [Span], moved: [Span], splices: [Splice]) -> Bool {
+  every position: Position {
+    any_has(moved, position.index)
+      == (origin(splices, position.index) is some(earlier) and any_has(chosen, earlier))
+  }
+}
+
+// Of the symbols that were there before, it has just those that it had.
+spec fn keeps_span(span: Span, moved: Span, splices: [Splice]) -> Bool {
+  keeps_sides(span.from, moved.from, splices) and keeps_sides(span.to, moved.to, splices)
+}
+
+// It has every symbol that it had, and no other.
+spec fn keeps_text(span: Span, moved: Span, splices: [Splice]) -> Bool {
+  moved.size() == span.size() and every position in moved.from..moved.to {
+    origin(splices, position) == position - moved.from + span.from
+  }
+}
+
+pub fn past_all(take late: Edit, missed: [Change]) -> Edit {
+  spec asked = old late
+
+  // **Late edits.** However many changes it missed, an edit still means what it did.
+  claim if succeeds { means_the_same(asked, result, splices_in(missed)) }
+
+  // One that missed nothing is left as it is.
+  claim if missed.is_empty() { succeeds and result == asked }
+
+  // It's only refused as a conflict, and then only if some change was in its way.
+  claim if fails {
+    fails Refusal.conflict and any change in missed { may_conflict(asked, change.value) }
+  }
+
+  var moved = late
+  for index, change in missed {
+    invariant means_the_same(asked, moved, splices_in(missed[..index]))
+    invariant if index == 0 { moved == asked }
+
+    spec earlier = moved
+    moved = past(moved, change.value)
+    proof meaning_carries_on(asked, earlier, moved, splices_in(missed[..index]), change.value)
+  }
+
+  moved
+}
+
+// Nothing is in the way of a deletion, and typing or deleting is only in the way of a release.
+spec fn may_conflict(late: Edit, change: [Splice]) -> Bool {
+  match late {
+    :delete(_) => false
+    :insert(_, _) | :hide(_, _) => any splice in change { not splice.has_only_letters() }
+    :release(_) => true
+  }
+}
+
 pub fn past(take late: Edit, change: [Splice]) -> Edit {
+  spec asked = old late
+  claim if succeeds { means_the_same(asked, result, change) }
+  claim if fails { fails Refusal.conflict and may_conflict(asked, change) }
+
   match take late {
     :insert(at, letters) => :insert(cursor_past(at, change), letters)
     :delete(chosen) => {
+      spec first_chosen = chosen
       var moved = chosen
-      for splice in change { moved = deletion_past(moved, splice) }
+      for index, splice in change {
+        invariant keeps_choice(first_chosen, moved, change[..index])
+
+        spec earlier = moved
+        moved = deletion_past(moved, splice)
+        proof choice_carries_on(first_chosen, earlier, moved, change[..index], [splice])
+      }
+
       :delete(moved)
     }
     :hide(span, label) => {
       var moved = span
-      for splice in change { moved = hiding_past(moved, splice) }
+      for index, splice in change {
+        invariant keeps_span(span, moved, change[..index])
+
+        spec earlier = moved
+        moved = hiding_past(moved, splice)
+        proof sides_carry_on(span.from, earlier.from, moved.from, change[..index], [splice])
+        proof sides_carry_on(span.to, earlier.to, moved.to, change[..index], [splice])
+      }
+
       :hide(moved, label)
     }
     :release(span) => {
       _ = cursor_past(span.from, change)  // The writer may have relied on a passage around it.
       var moved = span
-      for splice in change { moved = release_past(moved, splice) }
+      for index, splice in change {
+        invariant keeps_text(span, moved, change[..index])
+
+        moved = release_past(moved, splice)
+      }
+
       :release(moved)
     }
   }
@@ -39,8 +147,18 @@ fn cursor_past(at: Size, change: [Splice]) -> Size {
     }
   }
 
+  claim if succeeds { keeps_sides(at, result, change) }
+  claim if fails {
+    fails Refusal.conflict and any splice in change { not splice.has_only_letters() }
+  }
+
   var position = at, passages_gained = 0
   for index, splice in change {
+    invariant keeps_sides(at, position, change[..index])
+    invariant if every earlier in change[..index] { earlier.has_only_letters() } {
+      passages_gained == 0
+    }
+
     invariant every screen: List<Symbol> {
       if at <= screen.size and spliced(screen, change[..index]) is some(later) {
         position <= later.size
@@ -51,6 +169,7 @@ fn cursor_past(at: Size, change: [Splice]) -> Size {
     // The writer couldn't see or mend what they typed there.
     if splice.conceals() and splice.at <= position <= splice.end() { fail Refusal.conflict }
     moved = move_cursor(position, splice)
+    proof sides_carry_on(at, position, moved.position, change[..index], [splice])
     position = moved.position
     passages_gained += moved.passages_gained
   }
@@ -69,6 +188,9 @@ fn move_cursor(position: Size, splice: Splice) -> Cursor {
           == nesting_of(screen[..position]) + result.passages_gained
     }
   }
+
+  claim keeps_sides(position, result.position, [splice])
+  claim if splice.has_only_letters() { result.passages_gained == 0 }
 
   // On a tie with other typing it stays first, so that two people's words don't interleave.
   if position < splice.at or (position == splice.at and splice.added is not [:open(_)]) {
@@ -94,8 +216,8 @@ fn move_cursor(position: Size, splice: Splice) -> Cursor {
 fn deletion_past(chosen: [Span], splice: Splice) -> List<Span> {
   // **Late deleting.** Just the symbols that were chosen are still chosen. Nothing that was typed
   // or released since is among them.
-  claim every position: Size {
-    any_has(result, position) == was_chosen(chosen, splice, position)
+  claim every position: Position {
+    any_has(result, position.index) == was_chosen(chosen, splice, position.index)
   }
 
   var moved = List<Span>()
@@ -122,6 +244,8 @@ spec fn was_chosen(chosen: [Span], splice: Splice, position: Int) -> Bool {
 
 // What others have typed in the span, or at its edges, is hidden with it.
 fn hiding_past(span: Span, splice: Splice) -> Span {
+  claim if succeeds { keeps_span(span, result, [splice]) }
+
   if span.to < splice.at { return span }
   if splice.end() < span.from {
     return Span { from: splice.shift(span.from), to: splice.shift(span.to) }

@@ -72,8 +72,7 @@ pub fn State.apply(edit self, writer: Clearance, base: Revision, change: Edit) -
   claim if was.is_valid() { @is_valid() }
 
   unseen = @feeds.since(writer, base) else fail Refusal.stale
-  var current = change
-  for each in unseen { current = rebase.past(current, each.value) }
+  current = rebase.past_all(change, unseen)
 
   report = @blocks.joined()
   patch = edits.translate(report, writer, current)
