@@ -2,7 +2,7 @@
 part proofs/patches
 
 import ./redaction { Clearance, depth_after, view_from, view_of }
-import ./symbols { Symbol }
+import ./symbols { balanced, Symbol }
 
 // One symbol before and after an edit. It has no `before` if it's added, and no `after` if it's
 // removed.
@@ -17,16 +17,16 @@ pub type Patch {
   pub readonly at: Size,
   pub readonly before: List<Symbol> = [],
   pub readonly after: List<Symbol> = [],
-  steps: List<Step> = [],
+  pub readonly steps: List<Step> = [],
 }
   claim @before == befores(@steps) and @after == afters(@steps)
 
-spec fn befores(steps: [Step]) -> [Symbol] {
+pub spec fn befores(steps: [Step]) -> [Symbol] {
   last = steps.last() else return []
   befores(steps[..steps.size - 1]) + listed(last.before)
 }
 
-spec fn afters(steps: [Step]) -> [Symbol] {
+pub spec fn afters(steps: [Step]) -> [Symbol] {
   last = steps.last() else return []
   afters(steps[..steps.size - 1]) + listed(last.after)
 }
@@ -35,10 +35,12 @@ pub spec fn listed(symbol: Symbol?) -> [Symbol] {
   if symbol is some(one) { [one] } else { [] }
 }
 
+pub spec fn kept(text: [Symbol]) -> [Step] { text.map(symbol => keep(symbol)) }
+
 pub fn Patch.new(at: Size) -> Patch { Patch { at } }
 
 pub fn Patch.push(edit self, step: Step) {
-  claim @at == old @at
+  claim @at == old @at and @steps == old @steps + [step]
   claim @before == old @before + listed(step.before) and @after == old @after + listed(step.after)
 
   if step.before is some(symbol) { @before.push(symbol) }
@@ -48,6 +50,7 @@ pub fn Patch.push(edit self, step: Step) {
 
 pub fn Patch.keep_all(edit self, text: [Symbol]) {
   claim @at == old @at and @before == old @before + text and @after == old @after + text
+  claim @steps == old @steps + kept(text)
 
   for symbol in text { @push(keep(symbol)) }
 }
@@ -108,6 +111,93 @@ pub spec fn Splice.origin_of(self, position: Int) -> Int? {
   if position < @at + @added.size { none } else { position - @added.size + @removed.size }
 }
 
+// The steps as a reader sees them, who starts at one depth before the edit and another after it.
+pub spec fn seen_steps(steps: [Step], clearance: Clearance, before: Int, after: Int) -> [Step] {
+  last = steps.last() else return []
+  rest = steps[..steps.size - 1]
+  seen = Step {
+    before: seen_after(befores(rest), last.before, clearance, before),
+    after: seen_after(afters(rest), last.after, clearance, after),
+  }
+
+  seen_steps(rest, clearance, before, after)
+    + if seen.before is none and seen.after is none { [] } else { [seen] }
+}
+
+spec fn seen_after(start: [Symbol], symbol: Symbol?, clearance: Clearance, depth: Int) -> Symbol? {
+  if depth_after(start, clearance, depth) > 0 { return none }
+  if symbol is some(:open(label)) and not clearance.has(label) {
+    Symbol.placeholder
+  } else {
+    symbol
+  }
+}
+
+// A splice, as a proof builds one.
+pub spec data Run { at: Int, removed: List<Symbol>, added: List<Symbol> }
+
+pub spec fn as_runs(splices: [Splice]) -> [Run] {
+  splices.map(splice => Run { at: splice.at, removed: splice.removed, added: splice.added })
+}
+
+// Steps that change something make one run, unless a symbol that stays comes between them.
+spec fn runs_of(at: Int, steps: [Step]) -> [Run] {
+  last = steps.last() else return []
+  rest = steps[..steps.size - 1]
+  runs = runs_of(at, rest)
+  if last.before == last.after { runs } else { with_step(runs, at + afters(rest).size, last) }
+}
+
+spec fn with_step(runs: [Run], position: Int, step: Step) -> [Run] {
+  if runs.last() is some(run) and run.at + run.added.size == position {
+    return runs[..runs.size - 1] + [
+      Run {
+        at: run.at,
+        removed: run.removed + listed(step.before),
+        added: run.added + listed(step.after),
+      },
+    ]
+  }
+
+  runs + [Run { at: position, removed: listed(step.before), added: listed(step.after) }]
+}
+
+// What's sent for steps that begin at a position of a reader's view.
+pub spec fn change_of(at: Int, seen: [Step]) -> [Run] {
+  if befores(seen) == afters(seen) { [] } else { runs_of(at, seen) }
+}
+
+pub spec fn Patch.seen_by(self, report: [Symbol], reader: Clearance) -> [Run] {
+  start = report.first_items(@at)
+  depth = depth_after(start, reader, 0)
+  change_of(view_of(start, reader).size, seen_steps(@steps, reader, depth, depth))
+}
+
+// **Secrecy.** A patch may run through a passage that's hidden from a reader before and after it.
+// What it finds or does in there makes no difference to the steps that they see.
+pub proof fn hidden_steps_are_unseen(
+  left: [Step],
+  hidden: [Step],
+  right: [Step],
+  reader: Clearance,
+  depth: Size,
+) {
+  require depth_after(befores(left), reader, depth) > 0, balanced(befores(hidden))
+  require depth_after(afters(left), reader, depth) > 0, balanced(afters(hidden))
+
+  claim seen_steps(left + hidden + right, reader, depth, depth)
+    == seen_steps(left + right, reader, depth, depth)
+
+  before = depth_after(befores(left), reader, depth)
+  after = depth_after(afters(left), reader, depth)
+  redaction.balanced_keeps_depth(befores(hidden), reader, before)
+  redaction.balanced_keeps_depth(afters(hidden), reader, after)
+  nothing_seen(hidden, reader, before, after)
+  seen_joined(hidden, right, reader, before, after)
+  seen_joined(left, hidden + right, reader, depth, depth)
+  seen_joined(left, right, reader, depth, depth)
+}
+
 // Returns the change that this patch to the report makes to one reader's view.
 pub fn Patch.change_for(self, report: [Symbol], clearance: Clearance) -> List<Splice> {
   proved require @fits(report) and @is_contained()
@@ -117,6 +207,9 @@ pub fn Patch.change_for(self, report: [Symbol], clearance: Clearance) -> List<Sp
 
   // **Silence.** A reader whose view stays the same isn't sent anything.
   claim result.is_empty() == (view_of(report, clearance) == view_of(@applied_to(report), clearance))
+
+  // **Splices.** Even the way that it's cut up follows from just the steps that the reader can see.
+  claim as_runs(result) == @seen_by(report, clearance)
 
   place = redaction.place_after(report[..@at], clearance)
   seen = @redacted(place, clearance)
@@ -136,12 +229,14 @@ pub fn Patch.change_for(self, report: [Symbol], clearance: Clearance) -> List<Sp
 // Returns the same patch in a reader's positions, without what's hidden from them.
 fn Patch.redacted(self, place: redaction.Place, clearance: Clearance) -> Patch {
   claim result.at == place.position
+  claim result.steps == seen_steps(@steps, clearance, place.depth, place.depth)
   claim result.before == view_from(@before, clearance, place.depth)
   claim result.after == view_from(@after, clearance, place.depth)
 
   var seen = Patch(place.position), depth_before: Int = place.depth, depth_now: Int = place.depth
   for index, step in @steps {
     invariant seen.at == place.position
+    invariant seen.steps == seen_steps(@steps[..index], clearance, place.depth, place.depth)
     invariant seen.before == view_from(befores(@steps[..index]), clearance, place.depth)
     invariant seen.after == view_from(afters(@steps[..index]), clearance, place.depth)
     invariant depth_before == depth_after(befores(@steps[..index]), clearance, place.depth)
@@ -168,12 +263,14 @@ fn Patch.redacted(self, place: redaction.Place, clearance: Clearance) -> Patch {
 fn Patch.splices(self, screen: ProofOnly<List<Symbol>>) -> List<Splice> {
   proved require @fits(screen)
   claim spliced(screen, result) == @applied_to(screen)
+  claim as_runs(result) == runs_of(@at, @steps)
 
   spec start = screen[..@at]
   spec end = screen[@at + @before.size..]
   var splices = List<Splice>(), position: Size = @at
   for index, step in @steps {
     invariant position == @at + afters(@steps[..index]).size
+    invariant as_runs(splices) == runs_of(@at, @steps[..index])
     invariant spliced(screen, splices)
       == start + afters(@steps[..index]) + befores(@steps[index..]) + end
 
@@ -193,6 +290,8 @@ fn record(edit splices: List<Splice>, position: Size, step: Step, screen: ProofO
       and text[position..end] == listed(step.before) {
     spliced(screen, splices) == text[..position] + listed(step.after) + text[end..]
   }
+
+  claim as_runs(splices) == with_step(as_runs(old splices), position, step)
 
   if not (splices.last() is some(last) and last.at + last.added.size == position) {
     splices.push(Splice { at: position, removed: [], added: [] })

@@ -27,3 +27,45 @@ pub proof fn origin_joined(first: [Splice], second: [Splice], position: Int) {
     origin_joined(first, second[..second.size - 1], earlier)
   }
 }
+
+pub proof fn steps_joined(left: [Step], right: [Step]) {
+  claim befores(left + right) == befores(left) + befores(right)
+  claim afters(left + right) == afters(left) + afters(right)
+
+  if right.size > 0 { steps_joined(left, right[..right.size - 1]) }
+}
+
+pub proof fn seen_joined(left: [Step], right: [Step], reader: Clearance, before: Int, after: Int) {
+  claim seen_steps(left + right, reader, before, after)
+    == seen_steps(left, reader, before, after) + seen_steps(
+      right,
+      reader,
+      depth_after(befores(left), reader, before),
+      depth_after(afters(left), reader, after),
+    )
+
+  if right.size > 0 {
+    rest = right[..right.size - 1]
+    seen_joined(left, rest, reader, before, after)
+    steps_joined(left, rest)
+    redaction.joined(befores(left), befores(rest), reader, before)
+    redaction.joined(afters(left), afters(rest), reader, after)
+  }
+}
+
+pub proof fn seen_sides(steps: [Step], reader: Clearance, before: Int, after: Int) {
+  claim befores(seen_steps(steps, reader, before, after))
+    == view_from(befores(steps), reader, before)
+  claim afters(seen_steps(steps, reader, before, after)) == view_from(afters(steps), reader, after)
+
+  if steps.size > 0 { seen_sides(steps[..steps.size - 1], reader, before, after) }
+}
+
+proof fn nothing_seen(steps: [Step], reader: Clearance, before: Int, after: Int) {
+  require view_from(befores(steps), reader, before).size == 0
+  require view_from(afters(steps), reader, after).size == 0
+
+  claim seen_steps(steps, reader, before, after).size == 0
+
+  if steps.size > 0 { nothing_seen(steps[..steps.size - 1], reader, before, after) }
+}
