@@ -52,7 +52,9 @@ pub spec fn intended(screen: [Symbol], change: Edit) -> [Symbol] {
 
 pub fn translate(report: [Symbol], writer: Clearance, change: Edit) -> Patch {
   spec screen = view_of(report, writer)
-  claim if succeeds { result.fits(report) and result.is_contained() }
+  claim if succeeds {
+    result.fits(report) and result.is_contained() and result.is_simple()
+  }
 
   // **Refusals.** Whether it's refused, and why, depends only on the writer's view and labels.
   claim if balanced(report) {
@@ -95,6 +97,7 @@ pub fn translate(report: [Symbol], writer: Clearance, change: Edit) -> Patch {
 // What every kind of edit has to show about its own stretch of the report.
 spec fn is_safe(patch: Patch, report: [Symbol], writer: Clearance) -> Bool {
   patch.fits(report)
+    and patch.is_simple()
     and depth_after(report[..patch.at], writer, 0) == 0
     and is_interchangeable(patch.before, patch.after, writer)
 }
@@ -141,6 +144,7 @@ fn insert(report: [Symbol], writer: Clearance, at: Size, letters: [Char]) -> Pat
   var patch = Patch(index)
   for count, letter in letters {
     invariant patch.at == index and patch.before.is_empty() and patch.after == typed[..count]
+    invariant patches.change_only_letters(patch.steps)
 
     patch.push(patches.add(:letter(letter)))
   }
@@ -179,6 +183,7 @@ fn delete(report: [Symbol], writer: Clearance, chosen: [Span]) -> Patch {
   var patch = Patch(index), position = 0, depth = 0
   for count, symbol in text {
     invariant patch.at == index and patch.before == text[..count]
+    invariant patches.change_only_letters(patch.steps)
     invariant position == view_of(patch.before, writer).size
     invariant depth == depth_after(patch.before, writer, 0)
     invariant is_interchangeable(patch.before, patch.after, writer)

@@ -1,8 +1,8 @@
 // An edit to the report, and its translation into a change to each reader's view.
-part proofs/patches
+part proofs/patches, proofs/shapes
 
 import ./redaction { Clearance, depth_after, view_from, view_of }
-import ./symbols { balanced, Symbol }
+import ./symbols { balanced, Label, lowest_nesting, Symbol }
 
 // One symbol before and after an edit. It has no `before` if it's added, and no `after` if it's
 // removed.
@@ -173,6 +173,62 @@ pub spec fn Patch.seen_by(self, report: [Symbol], reader: Clearance) -> [Run] {
   change_of(view_of(start, reader).size, seen_steps(@steps, reader, depth, depth))
 }
 
+pub spec fn marking(label: Label, inside: [Symbol]) -> [Step] {
+  [add(:open(label))] + kept(inside) + [add(:close)]
+}
+
+pub spec fn unmarking(label: Label, inside: [Symbol]) -> [Step] {
+  [remove(:open(label))] + kept(inside) + [remove(:close)]
+}
+
+pub spec fn change_only_letters(steps: [Step]) -> Bool {
+  every step in steps {
+    step.before == step.after
+      or (step.before is none | some(:letter(_)) and step.after is none | some(:letter(_)))
+  }
+}
+
+// It changes only letters, or else only puts on or takes off one passage's marks.
+pub spec fn Patch.is_simple(self) -> Bool {
+  change_only_letters(@steps)
+    or (@after.first() is some(:open(label))
+      and balanced(@before)
+      and @steps == marking(label, @before))
+    or (@before.first() is some(:open(label))
+      and balanced(@after)
+      and @steps == unmarking(label, @after))
+}
+
+// The shapes that a change can have. In particular, none trades one label for another, which would
+// go unnoticed when a late edit counts the passages around it.
+pub spec fn is_orderly(screen: [Symbol], runs: [Run]) -> Bool {
+  have_whole_passages(runs) or add_marks(screen, runs) or remove_marks(screen, runs)
+}
+
+pub spec fn have_whole_passages(runs: [Run]) -> Bool {
+  every run in runs { balanced(run.removed) and balanced(run.added) }
+}
+
+pub spec fn add_marks(screen: [Symbol], runs: [Run]) -> Bool {
+  runs is [first, second]
+    and first.removed.size == 0
+    and first.added is [:open(_)]
+    and second.removed.size == 0
+    and second.added is [:close]
+    and 0 <= first.at < second.at - 1 <= screen.size
+    and balanced(screen[first.at..second.at - 1])
+}
+
+pub spec fn remove_marks(screen: [Symbol], runs: [Run]) -> Bool {
+  runs is [first, second]
+    and first.removed is [:open(_)]
+    and first.added.size == 0
+    and second.removed is [:close]
+    and second.added.size == 0
+    and 0 <= first.at < second.at < screen.size
+    and balanced(screen[first.at + 1..second.at + 1])
+}
+
 // **Secrecy.** A patch may run through a passage that's hidden from a reader before and after it.
 // What it finds or does in there makes no difference to the steps that they see.
 pub proof fn hidden_steps_are_unseen(
@@ -211,6 +267,8 @@ pub fn Patch.change_for(self, report: [Symbol], clearance: Clearance) -> List<Sp
   // **Splices.** Even the way that it's cut up follows from just the steps that the reader can see.
   claim as_runs(result) == @seen_by(report, clearance)
 
+  claim if @is_simple() { is_orderly(view_of(report, clearance), as_runs(result)) }
+
   place = redaction.place_after(report[..@at], clearance)
   seen = @redacted(place, clearance)
 
@@ -222,6 +280,16 @@ pub fn Patch.change_for(self, report: [Symbol], clearance: Clearance) -> List<Sp
 
   // The patch is contained, so the old and new views differ only in its redacted stretch.
   prove seen.fits(screen) and seen.applied_to(screen) == view_of(@applied_to(report), clearance)
+
+  proof if @is_simple() {
+    simple_looks_orderly(
+      self,
+      view_of(report[..@at], clearance),
+      screen[seen.at + seen.before.size..],
+      clearance,
+      place.depth,
+    )
+  }
 
   if seen.before == seen.after { [] } else { seen.splices(proof_only(screen)) }
 }

@@ -30,7 +30,7 @@ pub proof fn joined_three(left: [Symbol], middle: [Symbol], right: [Symbol], cle
 }
 
 // Text that closes no passage but its own can't lead out of hidden text.
-proof fn never_surfaces(text: [Symbol], clearance: Clearance, depth: Int) {
+pub proof fn never_surfaces(text: [Symbol], clearance: Clearance, depth: Int) {
   require depth >= 0, lowest_nesting(text) == 0
 
   claim depth_after(text, clearance, depth) <= depth + nesting_of(text)
