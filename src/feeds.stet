@@ -3,7 +3,7 @@
 // A feed has its own revision numbers and its own limit, and is never told of an edit that its
 // readers can't see. A count or a limit that feeds shared would measure the typing in hidden text.
 import server/store
-import ./patches { Patch, Splice }
+import ./patches { as_runs, is_orderly, Patch, Splice, spliced }
 import ./redaction { Clearance }
 import ./symbols { Symbol }
 
@@ -19,6 +19,16 @@ pub type Change = Frozen<List<Splice>>
 pub spec fn splices_in(changes: [Change]) -> [Splice] {
   last = changes.last() else return []
   splices_in(changes[..changes.size - 1]) + last.value
+}
+
+// Any text at all, where a List would stop at what memory can hold.
+pub spec data Screen { symbols: List<Symbol> }
+
+// What a screen shows after these changes, or none if one doesn't fit it or has the wrong shape.
+pub spec fn replayed(screen: [Symbol], changes: [Change]) -> [Symbol]? {
+  last = changes.last() else return screen
+  earlier = try replayed(screen, changes[..changes.size - 1])
+  if is_orderly(earlier, as_runs(last.value)) { spliced(earlier, last.value) } else { none }
 }
 
 type FeedKey = Text

@@ -1,13 +1,14 @@
 // Moves a late edit past the changes that its writer hadn't seen. It works only from the changes to
 // the writer's own view, so neither its result nor its refusals can tell them anything else.
-part proofs/rebase
+part proofs/cursors, proofs/rebase
 
 import ./edits { Edit }
-import ./feeds { Change, splices_in }
-import ./patches { origin, Splice, spliced }
+import ./feeds { Change, replayed, Screen, splices_in }
+import ./patches { as_runs, is_orderly, origin, Splice, spliced }
+import ./redaction { Clearance, depth_after, is_hidden_at }
 import ./refusal { Refusal }
 import ./spans { any_has, Span }
-import ./symbols { nesting_of, Symbol }
+import ./symbols { balanced, lowest_nesting, nesting_of, Symbol }
 
 // `moved` asks of the view after these splices just what `late` asked of the view before them.
 pub spec fn means_the_same(late: Edit, moved: Edit, splices: [Splice]) -> Bool {
@@ -53,11 +54,41 @@ spec fn keeps_text(span: Span, moved: Span, splices: [Splice]) -> Bool {
   }
 }
 
+// Where an edit puts words, or brings them out.
+pub spec fn landing_place(change: Edit) -> Int? {
+  match change {
+    :insert(at, _) => at
+    :release(span) if span.size() > 0 => span.from
+    else => none
+  }
+}
+
+// Whoever couldn't see into the place that the writer chose can't see into the place that they get.
+pub spec fn stays_hidden(screen: [Symbol], late: Edit, later: [Symbol], moved: Edit) -> Bool {
+  at = landing_place(late) else return true
+  landing_place(moved) is some(new_at) and is_as_hidden(screen, at, later, new_at)
+}
+
+spec fn is_as_hidden(screen: [Symbol], at: Int, later: [Symbol], moved: Int) -> Bool {
+  every reader: Clearance {
+    if is_hidden_at(screen, at, reader) { is_hidden_at(later, moved, reader) }
+  }
+}
+
 pub fn past_all(take late: Edit, missed: [Change]) -> Edit {
   spec asked = old late
 
   // **Late edits.** However many changes it missed, an edit still means what it did.
   claim if succeeds { means_the_same(asked, result, splices_in(missed)) }
+
+  // **Late typing and releasing.** The words stay behind every label that they were behind.
+  claim if succeeds {
+    every screen: Screen {
+      if replayed(screen.symbols, missed) is some(later) {
+        stays_hidden(screen.symbols, asked, later, result)
+      }
+    }
+  }
 
   // One that missed nothing is left as it is.
   claim if missed.is_empty() { succeeds and result == asked }
@@ -71,10 +102,24 @@ pub fn past_all(take late: Edit, missed: [Change]) -> Edit {
   for index, change in missed {
     invariant means_the_same(asked, moved, splices_in(missed[..index]))
     invariant if index == 0 { moved == asked }
+    invariant every screen: Screen {
+      if replayed(screen.symbols, missed[..index]) is some(later) {
+        stays_hidden(screen.symbols, asked, later, moved)
+      }
+    }
 
     spec earlier = moved
     moved = past(moved, change.value)
     proof meaning_carries_on(asked, earlier, moved, splices_in(missed[..index]), change.value)
+    prove every screen: Screen {
+      if replayed(screen.symbols, missed[..index + 1]) is some(later) {
+        stays_hidden(screen.symbols, asked, later, moved)
+      }
+    } by {
+      if replayed(screen.symbols, missed[..index]) is some(symbols) {
+        hidden_after(Screen { symbols }, earlier, moved, change.value)
+      }
+    }
   }
 
   moved
@@ -92,6 +137,7 @@ spec fn may_conflict(late: Edit, change: [Splice]) -> Bool {
 pub fn past(take late: Edit, change: [Splice]) -> Edit {
   spec asked = old late
   claim if succeeds { means_the_same(asked, result, change) }
+  claim if succeeds { keeps_passages(asked, result, change) }
   claim if fails { fails Refusal.conflict and may_conflict(asked, change) }
 
   match take late {
@@ -148,6 +194,10 @@ fn cursor_past(at: Size, change: [Splice]) -> Size {
   }
 
   claim if succeeds { keeps_sides(at, result, change) }
+  claim if succeeds {
+    result == cursor_after(at, change) and gained_by(at, change) >= 0
+  }
+
   claim if fails {
     fails Refusal.conflict and any splice in change { not splice.has_only_letters() }
   }
@@ -155,6 +205,8 @@ fn cursor_past(at: Size, change: [Splice]) -> Size {
   var position = at, passages_gained = 0
   for index, splice in change {
     invariant keeps_sides(at, position, change[..index])
+    invariant position == cursor_after(at, change[..index])
+      and passages_gained == gained_by(at, change[..index])
     invariant if every earlier in change[..index] { earlier.has_only_letters() } {
       passages_gained == 0
     }
@@ -190,6 +242,8 @@ fn move_cursor(position: Size, splice: Splice) -> Cursor {
   }
 
   claim keeps_sides(position, result.position, [splice])
+  claim result.position == cursor_after_one(position, splice)
+    and result.passages_gained == gained_by_one(position, splice)
   claim if splice.has_only_letters() { result.passages_gained == 0 }
 
   // On a tie with other typing it stays first, so that two people's words don't interleave.
