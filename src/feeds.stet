@@ -2,9 +2,11 @@
 //
 // A feed has its own revision numbers and its own limit, and is never told of an edit that its
 // readers can't see. A count or a limit that feeds shared would measure the typing in hidden text.
+part proofs/feeds
+
 import server/store
-import ./patches { as_runs, is_orderly, Patch, Splice, spliced }
-import ./redaction { Clearance }
+import ./patches { as_runs, is_orderly, Patch, Run, Splice, spliced }
+import ./redaction { Clearance, view_of }
 import ./symbols { Symbol }
 
 // A feed keeps its latest change, and earlier ones up to this weight, which is about 10,000
@@ -34,6 +36,7 @@ pub spec fn replayed(screen: [Symbol], changes: [Change]) -> [Symbol]? {
 type FeedKey = Text
 data Feed { clearance: Clearance, revision: Revision = 0 }
 data Backlog { count: Int = 0, weight: Int = 0 }
+type Changes = store.Table<(FeedKey, Int), Change, store.Unsaved>
 
 // Only the revision numbers are saved, since every client starts from a whole view.
 pub type Feeds {
@@ -60,37 +63,174 @@ pub fn Feeds.open_for(edit self, clearances: [Clearance]) {
   }
 }
 
-pub fn Feeds.revision(self, reader: Clearance) -> Revision {
-  @feeds.read(key_of(reader), feed => feed.revision) else panic("every clearance has a feed")
+// `key_of` for claims, which can't assume that building a text succeeds.
+fn known_key(clearance: Clearance) -> FeedKey? { key_of(clearance) }
+
+// There's a feed for exactly this clearance.
+pub spec fn Feeds.serves(self, reader: Clearance) -> Bool {
+  known_key(reader) is some(key) and @feeds.row(key) is some(feed) and feed.clearance == reader
 }
 
-// Returns the changes after a revision in order, or none if they aren't all kept.
+pub spec fn Feeds.latest(self, reader: Clearance) -> Size {
+  if known_key(reader) is some(key) and @feeds.row(key) is some(feed) { feed.revision } else { 0 }
+}
+
+// The changes after a revision, or none if it hasn't been reached or they aren't all kept.
+pub spec fn Feeds.missed(self, reader: Clearance, revision: Size) -> [Change]? {
+  changes_between(@changes, try known_key(reader), revision, @latest(reader))
+}
+
+spec fn changes_between(changes: Changes, key: FeedKey, from: Size, to: Size) -> [Change]? {
+  decreases to
+
+  if to < from { return none }
+  if to == from { return [] }
+  (try changes_between(changes, key, from, to - 1)) + [try changes.row((key, to))]
+}
+
+// All that's kept for this reader is the same in both.
+pub spec fn Feeds.agree_for(self, other: Feeds, reader: Clearance) -> Bool {
+  known_key(reader) is some(key) and @agree_at(other, key)
+}
+
+spec fn Feeds.agree_at(self, other: Feeds, key: FeedKey) -> Bool {
+  identical(@feeds.row(key), other.feeds.row(key))
+    and identical(@backlogs.row(key), other.backlogs.row(key))
+    and every revision: Int {
+      identical(@changes.row((key, revision)), other.changes.row((key, revision)))
+    }
+}
+
+pub fn Feeds.revision(self, reader: Clearance) -> Revision {
+  claim @serves(reader) and result == @latest(reader)
+
+  feed = @feeds.get(key_of(reader)) else panic("every clearance has a feed")
+  if feed.clearance != reader { panic("no two clearances have the same key") }
+  feed.revision
+}
+
+// Returns the changes after a revision in order, or none if it hasn't been reached or they aren't
+// all kept.
 pub fn Feeds.since(self, reader: Clearance, revision: Revision) -> List<Change>? {
+  claim @serves(reader)
+  claim if result is some(changes) {
+    @missed(reader, revision) is some(missed) and identical(missed, changes[..])
+  } else {
+    @missed(reader, revision) is none
+  }
+
   key = key_of(reader)
+  latest = @revision(reader)
+  if revision > latest { return none }
+
   var changes = List<Change>()
-  for next in revision + 1..=@revision(reader) { changes.push(try @changes.get((key, next))) }
+  for earlier in revision..latest {
+    invariant changes_between(@changes, key, revision, earlier) is some(missed)
+      and identical(missed, changes[..])
+
+    proof gap_loses_all(@changes, key, revision, earlier + 1, latest)
+    changes.push(try @changes.get((key, earlier + 1)))
+  }
+
   changes
+}
+
+// This reader's feed is `was` with this change added, or just `was` if the change is empty.
+pub spec fn Feeds.has_added(self, was: Feeds, reader: Clearance, change: [Run]) -> Bool {
+  known_key(reader) is some(key) and @has_added_at(was, key, change)
+}
+
+// A client that shows `screen` at this revision will show `view` once it has been sent the changes
+// that it has missed. If those aren't all kept, it's sent a whole view instead.
+pub spec fn Feeds.leads(
+  self,
+  reader: Clearance,
+  revision: Size,
+  screen: [Symbol],
+  view: [Symbol],
+) -> Bool {
+  @serves(reader)
+    and revision <= @latest(reader)
+    and if @missed(reader, revision) is some(missed) { replayed(screen, missed) == view }
 }
 
 // Adds a patch to the feed of each view that it changes. `report` is the text before the patch.
 pub fn Feeds.publish(edit self, patch: Patch, report: [Symbol]) {
-  proved require patch.fits(report) and patch.is_contained()
+  proved require patch.fits(report) and patch.is_contained() and patch.is_simple()
 
-  for key, feed in @feeds.all().to_map() {
+  // **Feeds.** Each feed gains just the change that its readers can see, if there is one.
+  spec was = old self
+  claim every reader: Clearance {
+    if was.serves(reader) {
+      @serves(reader) and @has_added(was, reader, patch.seen_by(report, reader))
+    }
+  }
+
+  claim every reader: Clearance {
+    if was.serves(reader) and view_of(patch.applied_to(report), reader) == view_of(report, reader) {
+      @agree_for(was, reader)
+    }
+  }
+
+  claim every reader: Clearance, revision: Size, screen: Screen {
+    if was.leads(reader, revision, screen.symbols, view_of(report, reader)) {
+      @leads(reader, revision, screen.symbols, view_of(patch.applied_to(report), reader))
+    }
+  } by {
+    still_leads(self, was, reader, revision, screen.symbols, patch, report)
+  }
+
+  all = @feeds.all().to_map()
+  for key, feed in all {
+    invariant every other: FeedKey {
+      if all.get(other) is some(done) and not _rest.has(other) {
+        @has_published_at(was, other, done.clearance, patch, report)
+      } else {
+        @agree_at(was, other)
+      }
+    }
+
     splices = patch.change_for(report, feed.clearance)
     if splices.is_empty() { continue }
+    spec earlier = self
     revision = feed.revision + 1
     @feeds.put(key, Feed { ..feed, revision })
     @remember(key, revision, Frozen.of(splices))
+    proof same_backlog(earlier, was, key, revision)
+    prove @has_published_at(was, key, feed.clearance, patch, report)
+    prove every other: FeedKey { other == key or @agree_at(earlier, other) }
+    prove every other: FeedKey {
+      if other != key
+          and all.get(other) is some(done)
+          and earlier.has_published_at(was, other, done.clearance, patch, report) {
+        @has_published_at(was, other, done.clearance, patch, report)
+      }
+    }
   }
 }
 
 fn Feeds.remember(edit self, key: FeedKey, revision: Revision, change: Change) {
+  spec was = old self
+  claim @has_remembered(was, key, revision, change) and identical(@feeds, was.feeds)
+  claim every other: FeedKey { other == key or @agree_at(was, other) }
+
   var backlog = @backlogs.get(key) else Backlog {}
   @changes.insert((key, revision), change)
   backlog.count += 1
   backlog.weight += weight_of(change)
+  spec full = Tally { count: backlog.count, weight: backlog.weight }
   while backlog.weight > max_backlog_weight and backlog.count > 1 {
+    invariant backlog.count <= full.count and (backlog.count >= 1 or backlog.count == full.count)
+    invariant trimmed(was.changes, key, revision, Tally {
+      count: backlog.count,
+      weight: backlog.weight,
+    }) == trimmed(was.changes, key, revision, full)
+
+    invariant @keeps_just(was, key, revision, change, full.count, backlog.count)
+    invariant every other: FeedKey, number: Int {
+      other == key or identical(@changes.row((other, number)), was.changes.row((other, number)))
+    }
+
     oldest = (key, revision + 1 - backlog.count)
     backlog.weight -= weight_of(@changes.get(oldest) else panic("a backlog has no gaps"))
     backlog.count -= 1
@@ -101,5 +241,7 @@ fn Feeds.remember(edit self, key: FeedKey, revision: Revision, change: Change) {
 }
 
 fn weight_of(change: Change) -> Int {
+  claim result == weight(change)
+
   change.value.sum(splice => splice_weight + splice.removed.size + splice.added.size)
 }

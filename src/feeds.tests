@@ -46,3 +46,8 @@ test "a feed keeps its revision while someone has its clearance" {
   expect feeds.revision(insider) == 1
   expect feeds.feeds.size() == 1
 }
+
+test "there are no changes since a revision that hasn't been reached" {
+  expect two_feeds().since(outsider, 0)?.size == 0
+  expect two_feeds().since(outsider, 1) is none
+}
