@@ -66,6 +66,11 @@ pub fn translate(report: [Symbol], writer: Clearance, change: Edit) -> Patch {
     view_of(result.applied_to(report), writer) == intended(screen, change)
   }
 
+  // They can see all that they add or remove.
+  claim if succeeds {
+    result.after.size - result.before.size == intended(screen, change).size - screen.size
+  }
+
   // **Typing.** Words make no difference to anyone from whom their place is hidden.
   claim if succeeds and change is :insert(at, _) {
     at <= screen.size and every reader: Clearance {
@@ -122,6 +127,7 @@ fn insert(report: [Symbol], writer: Clearance, at: Size, letters: [Char]) -> Pat
   // The writer can type anywhere in their view, and sees the words just where they typed them.
   claim if balanced(report) { succeeds == (at <= screen.size) }
   claim if fails { fails Refusal.out_of_range }
+  claim if succeeds { result.before.is_empty() and result.after == typed }
   claim if succeeds {
     at <= screen.size
       and view_of(result.applied_to(report), writer) == screen[..at] + typed + screen[at..]
@@ -173,6 +179,10 @@ fn delete(report: [Symbol], writer: Clearance, chosen: [Span]) -> Patch {
 
   claim if fails { fails Refusal.out_of_range }
   claim if succeeds {
+    result.after.size - result.before.size == without_letters(screen, 0, chosen).size - screen.size
+  }
+
+  claim if succeeds {
     view_of(result.applied_to(report), writer) == without_letters(screen, 0, chosen)
   }
 
@@ -185,6 +195,7 @@ fn delete(report: [Symbol], writer: Clearance, chosen: [Span]) -> Patch {
     invariant patch.at == index and patch.before == text[..count]
     invariant patches.change_only_letters(patch.steps)
     invariant position == view_of(patch.before, writer).size
+    invariant patch.before.size - patch.after.size == position - view_of(patch.after, writer).size
     invariant depth == depth_after(patch.before, writer, 0)
     invariant is_interchangeable(patch.before, patch.after, writer)
     invariant view_of(patch.after, writer)

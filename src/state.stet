@@ -4,10 +4,10 @@ import server/saved_state
 import server/store
 import ./blocks { Blocks }
 import ./edits { Edit }
-import ./feeds { Feeds, Revision }
+import ./feeds { Feeds, Revision, Screen, splices_in }
 import ./patches { Patch }
 import ./rebase
-import ./redaction { Clearance }
+import ./redaction { Clearance, ends_in_passage_closed_to, hidden_from, view_of }
 import ./refusal { Refusal }
 import ./roster { Grants, LabelNames, Roster }
 import ./symbols { balanced, Symbol }
@@ -59,34 +59,129 @@ pub fn State.enroll(edit self, grants: Grants) -> Roster {
 }
 
 pub fn State.view(self, reader: Clearance) -> List<Symbol> {
-  claim result == redaction.view_of(@report(), reader)
+  claim result == view_of(@report(), reader)
 
   redaction.view(@blocks.joined(), reader)
+}
+
+// A client shows `screen` at this revision, and the changes since then bring it to the view that it
+// would get by signing in again.
+pub spec fn State.is_in_step(
+  self,
+  reader: Clearance,
+  revision: Revision,
+  screen: [Symbol],
+) -> Bool {
+  @feeds.leads(reader, revision, screen, view_of(@report(), reader))
+}
+
+// A client that has just been sent a whole view is in step.
+pub proof fn new_view_is_in_step(state: State, reader: Clearance) {
+  require state.feeds.serves(reader)
+
+  claim state.is_in_step(reader, state.feeds.latest(reader), view_of(state.report(), reader))
 }
 
 // Makes an edit whose positions are those of the writer's view at revision `base`. Returns that
 // view's revision after it.
 pub fn State.apply(edit self, writer: Clearance, base: Revision, change: Edit) -> Revision {
   spec was = old self
+  spec view = view_of(was.report(), writer)
   claim if fails { identical(self, was) }
+  claim if succeeds { result == @feeds.latest(writer) }
   claim if was.is_valid() { @is_valid() }
 
-  unseen = @feeds.since(writer, base) else fail Refusal.stale
-  current = rebase.past_all(change, unseen)
+  // **Rule 1.** An edit that leaves a reader's view as it was leaves all that's kept for them too.
+  claim every reader: Clearance {
+    if was.is_valid()
+        and was.feeds.serves(reader)
+        and view_of(@report(), reader) == view_of(was.report(), reader) {
+      @feeds.agree_for(was.feeds, reader)
+    }
+  }
 
+  // **Rule 2.** The text behind the writer's placeholders stays.
+  claim if was.is_valid() {
+    hidden_from(@report(), writer, 0) == hidden_from(was.report(), writer, 0)
+  }
+
+  // **Rule 3.** Words that were typed inside a passage on the writer's screen, however old that is,
+  // make no difference to anyone who isn't cleared for it.
+  claim every screen: Screen, reader: Clearance {
+    if was.is_valid()
+        and was.is_in_step(writer, base, screen.symbols)
+        and change is :insert(at, _)
+        and at <= screen.symbols.size
+        and ends_in_passage_closed_to(screen.symbols[..at], reader) {
+      view_of(@report(), reader) == view_of(was.report(), reader)
+    }
+  } by {
+    if change is :insert(at, _) and at <= screen.symbols.size {
+      redaction.closed_passage_hides(screen.symbols[..at], reader)
+    }
+  }
+
+  // **Rule 4.** The writer's view changes just as they meant it to, whatever they had missed.
+  claim if was.is_valid() and succeeds {
+    was.feeds.missed(writer, base) is some(missed) and any moved: Edit {
+      rebase.means_the_same(change, moved, splices_in(missed))
+        and refusal_for(view, writer, moved) is none
+        and view_of(@report(), writer) == edits.intended(view, moved)
+    }
+  }
+
+  // **Rule 5.** Every client that was in step still is.
+  claim every reader: Clearance, revision: Revision, screen: Screen {
+    if was.is_valid() and was.is_in_step(reader, revision, screen.symbols) {
+      @is_in_step(reader, revision, screen.symbols)
+    }
+  }
+
+  // **Answers.** An edit is refused just when it can't be moved, or is wrong for the writer's view.
+  claim if was.rebased(writer, base, change) fails reason { fails reason }
+  claim if was.is_valid() and was.rebased(writer, base, change) returns moved {
+    if refusal_for(view, writer, moved) is some(reason) { fails reason } else { succeeds }
+  }
+
+  moved = @rebased(writer, base, change)
   report = @blocks.joined()
-  patch = edits.translate(report, writer, current)
+  patch = edits.translate(report, writer, moved)
   if outgrows_view(patch, report, writer) { fail Refusal.too_large }
   @feeds.publish(patch, report)
   @blocks.replace(patch.at, patch.at + patch.before.size, patch.after)
   @feeds.revision(writer)
 }
 
+// Returns the edit in the positions of the writer's view as it is now.
+fn State.rebased(self, writer: Clearance, base: Revision, change: Edit) -> Edit {
+  claim (fails Refusal.stale) == (@feeds.missed(writer, base) is none)
+  claim if base == @feeds.latest(writer) { succeeds and result == change }
+  claim if succeeds {
+    @feeds.missed(writer, base) is some(missed)
+      and rebase.means_the_same(change, result, splices_in(missed))
+  }
+
+  claim every screen: Screen {
+    if succeeds and @is_in_step(writer, base, screen.symbols) {
+      rebase.stays_hidden(screen.symbols, change, view_of(@report(), writer), result)
+    }
+  }
+
+  unseen = @feeds.since(writer, base) else fail Refusal.stale
+  rebase.past_all(change, unseen)
+}
+
+spec fn refusal_for(view: [Symbol], writer: Clearance, change: Edit) -> Refusal? {
+  if edits.refusal_for(view, writer, change) is some(reason) { return reason }
+  size = edits.intended(view, change).size
+  if size > view.size and size > max_view_size { :too_large } else { none }
+}
+
 // A writer can see all that they add or remove, so the patch grows their view as it does the
 // report.
 fn outgrows_view(patch: Patch, report: [Symbol], writer: Clearance) -> Bool {
   spec added = patch.after.size - patch.before.size
-  claim result == (added > 0 and redaction.view_of(report, writer).size + added > max_view_size)
+  claim result == (added > 0 and view_of(report, writer).size + added > max_view_size)
 
   growth = patch.after.size - patch.before.size
   growth > 0

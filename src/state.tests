@@ -38,6 +38,7 @@ test "an edit is refused once its feed has dropped the changes that it missed" {
   }
 
   expect state.apply(outsider, 2, :insert(0, letters(1))) fails :stale
+  expect state.apply(outsider, 5, :insert(0, letters(1))) fails :stale
   expect state.apply(outsider, 3, :insert(0, letters(1))) == 5
 }
 
