@@ -2,7 +2,7 @@
 // report, and an edit that's refused gives no patch.
 part proofs/edits
 
-import ./patches { Patch }
+import ./patches { change_of, marking, Patch, Run, seen_steps, Step, unmarking }
 import ./redaction { Clearance, depth_after, hidden_from, is_hidden_at, passage, view_of }
 import ./refusal { Refusal }
 import ./spans { any_has, Span }
@@ -50,6 +50,30 @@ pub spec fn intended(screen: [Symbol], change: Edit) -> [Symbol] {
   }
 }
 
+// The change that a writer is sent for their own edit.
+pub spec fn echo_of(screen: [Symbol], change: Edit) -> [Run] {
+  match change {
+    :insert(at, letters) => change_of(at, letters.map(letter => patches.add(:letter(letter))))
+    :delete(chosen) if spans.extent_of(chosen).to <= screen.size => {
+      extent = spans.extent_of(chosen)
+      change_of(extent.from, deleting(screen[extent.from..extent.to], extent.from, chosen))
+    }
+    :hide(span, label) if span.to <= screen.size =>
+      change_of(span.from, marking(label, screen[span.from..span.to]))
+    :release(span)
+      if span.from + 2 <= span.to <= screen.size and screen[span.from] is :open(label) =>
+        change_of(span.from, unmarking(label, screen[span.from + 1..span.to - 1]))
+    else => []
+  }
+}
+
+spec fn deleting(part: [Symbol], start: Int, chosen: [Span]) -> [Step] {
+  last = part.last() else return []
+  is_deleted = last is :letter(_) and any_has(chosen, start + part.size - 1)
+  deleting(part[..part.size - 1], start, chosen)
+    + [if is_deleted { patches.remove(last) } else { patches.keep(last) }]
+}
+
 pub fn translate(report: [Symbol], writer: Clearance, change: Edit) -> Patch {
   spec screen = view_of(report, writer)
   claim if succeeds {
@@ -65,6 +89,9 @@ pub fn translate(report: [Symbol], writer: Clearance, change: Edit) -> Patch {
   claim if succeeds {
     view_of(result.applied_to(report), writer) == intended(screen, change)
   }
+
+  // What they're sent for it is worked out from their view alone.
+  claim if succeeds { result.seen_by(report, writer) == echo_of(screen, change) }
 
   // They can see all that they add or remove.
   claim if succeeds {
@@ -122,12 +149,14 @@ spec fn is_interchangeable(before: [Symbol], after: [Symbol], writer: Clearance)
 fn insert(report: [Symbol], writer: Clearance, at: Size, letters: [Char]) -> Patch {
   spec screen = view_of(report, writer)
   spec typed = letters.map(letter => Symbol.letter(letter))
+  spec steps = letters.map(letter => patches.add(:letter(letter)))
   claim if succeeds { is_safe(result, report, writer) }
 
   // The writer can type anywhere in their view, and sees the words just where they typed them.
   claim if balanced(report) { succeeds == (at <= screen.size) }
   claim if fails { fails Refusal.out_of_range }
   claim if succeeds { result.before.is_empty() and result.after == typed }
+  claim if succeeds { result.seen_by(report, writer) == change_of(at, steps) }
   claim if succeeds {
     at <= screen.size
       and view_of(result.applied_to(report), writer) == screen[..at] + typed + screen[at..]
@@ -150,11 +179,13 @@ fn insert(report: [Symbol], writer: Clearance, at: Size, letters: [Char]) -> Pat
   var patch = Patch(index)
   for count, letter in letters {
     invariant patch.at == index and patch.before.is_empty() and patch.after == typed[..count]
+    invariant patch.steps == steps[..count]
     invariant patches.change_only_letters(patch.steps)
 
     patch.push(patches.add(:letter(letter)))
   }
 
+  proof typing_is_seen(patch.steps, writer)
   prove report == report[..index] + report[index..]
   proof typing_between(report[..index], typed, report[index..], writer)
   prove screen[..at] == view_of(report[..index], writer)
@@ -186,6 +217,10 @@ fn delete(report: [Symbol], writer: Clearance, chosen: [Span]) -> Patch {
     view_of(result.applied_to(report), writer) == without_letters(screen, 0, chosen)
   }
 
+  claim if succeeds {
+    result.seen_by(report, writer) == echo_of(screen, :delete(chosen))
+  }
+
   extent = spans.extent_of(chosen)
   (index, text) = select(report, writer, extent)
   is_chosen = spans.mask_of(chosen, extent)
@@ -197,6 +232,8 @@ fn delete(report: [Symbol], writer: Clearance, chosen: [Span]) -> Patch {
     invariant position == view_of(patch.before, writer).size
     invariant patch.before.size - patch.after.size == position - view_of(patch.after, writer).size
     invariant depth == depth_after(patch.before, writer, 0)
+    invariant seen_steps(patch.steps, writer, 0, 0)
+      == deleting(view_of(patch.before, writer), extent.from, chosen)
     invariant is_interchangeable(patch.before, patch.after, writer)
     invariant view_of(patch.after, writer)
       == without_letters(view_of(patch.before, writer), extent.from, chosen)
@@ -204,6 +241,7 @@ fn delete(report: [Symbol], writer: Clearance, chosen: [Span]) -> Patch {
     spec earlier = patch
     is_deleted = depth == 0 and symbol is :letter(_) and is_chosen[position]
     patch.push(if is_deleted { patches.remove(symbol) } else { patches.keep(symbol) })
+    proof one_more_step(earlier.steps, symbol, is_deleted, writer, extent.from, chosen)
     proof one_more(earlier.before, earlier.after, symbol, writer)
     if depth == 0 { position += 1 }
     depth = redaction.next_depth(symbol, writer, depth)
@@ -232,6 +270,7 @@ fn hide(report: [Symbol], writer: Clearance, span: Span, label: Label) -> Patch 
   claim if succeeds { result.after == passage(label, result.before) }
   claim if succeeds {
     view_of(result.applied_to(report), writer) == intended(screen, :hide(span, label))
+      and result.seen_by(report, writer) == echo_of(screen, :hide(span, label))
   }
 
   if not writer.has(label) { fail Refusal.not_cleared }
@@ -245,6 +284,7 @@ fn hide(report: [Symbol], writer: Clearance, span: Span, label: Label) -> Patch 
   patch.push(patches.add(:close))
 
   proof marks_are_safe(label, chosen, writer)
+  proof patches.marking_in_view(label, chosen, writer)
   proof redaction.whole_passage(label, chosen, writer, 0)
   proof redaction.joined_three(report[..index], patch.after, report[index + chosen.size..], writer)
   patch
@@ -273,6 +313,7 @@ fn release(report: [Symbol], writer: Clearance, span: Span) -> Patch {
 
   claim if succeeds {
     view_of(result.applied_to(report), writer) == intended(screen, :release(span))
+      and result.seen_by(report, writer) == echo_of(screen, :release(span))
   }
 
   (index, chosen) = select(report, writer, span)
@@ -288,6 +329,7 @@ fn release(report: [Symbol], writer: Clearance, span: Span) -> Patch {
   patch.push(patches.remove(:close))
 
   proof marks_are_safe(label, inside, writer)
+  proof patches.unmarking_in_view(label, inside, writer)
   proof redaction.whole_passage(label, inside, writer, 0)
   proof redaction.joined_three(report[..index], inside, report[index + chosen.size..], writer)
   patch

@@ -66,18 +66,22 @@ pub fn Feeds.open_for(edit self, clearances: [Clearance]) {
 // `key_of` for claims, which can't assume that building a text succeeds.
 fn known_key(clearance: Clearance) -> FeedKey? { key_of(clearance) }
 
+spec fn key_for(reader: Clearance) -> FeedKey? {
+  if reader.size <= Size.max_items() { known_key(reader) } else { none }
+}
+
 // There's a feed for exactly this clearance.
 pub spec fn Feeds.serves(self, reader: Clearance) -> Bool {
-  known_key(reader) is some(key) and @feeds.row(key) is some(feed) and feed.clearance == reader
+  key_for(reader) is some(key) and @feeds.row(key) is some(feed) and feed.clearance == reader
 }
 
 pub spec fn Feeds.latest(self, reader: Clearance) -> Size {
-  if known_key(reader) is some(key) and @feeds.row(key) is some(feed) { feed.revision } else { 0 }
+  if key_for(reader) is some(key) and @feeds.row(key) is some(feed) { feed.revision } else { 0 }
 }
 
 // The changes after a revision, or none if it hasn't been reached or they aren't all kept.
 pub spec fn Feeds.missed(self, reader: Clearance, revision: Size) -> [Change]? {
-  changes_between(@changes, try known_key(reader), revision, @latest(reader))
+  changes_between(@changes, try key_for(reader), revision, @latest(reader))
 }
 
 spec fn changes_between(changes: Changes, key: FeedKey, from: Size, to: Size) -> [Change]? {
@@ -90,7 +94,7 @@ spec fn changes_between(changes: Changes, key: FeedKey, from: Size, to: Size) ->
 
 // All that's kept for this reader is the same in both.
 pub spec fn Feeds.agree_for(self, other: Feeds, reader: Clearance) -> Bool {
-  known_key(reader) is some(key) and @agree_at(other, key)
+  key_for(reader) is some(key) and @agree_at(other, key)
 }
 
 spec fn Feeds.agree_at(self, other: Feeds, key: FeedKey) -> Bool {
@@ -137,7 +141,7 @@ pub fn Feeds.since(self, reader: Clearance, revision: Revision) -> List<Change>?
 
 // This reader's feed is `was` with this change added, or just `was` if the change is empty.
 pub spec fn Feeds.has_added(self, was: Feeds, reader: Clearance, change: [Run]) -> Bool {
-  known_key(reader) is some(key) and @has_added_at(was, key, change)
+  key_for(reader) is some(key) and @has_added_at(was, key, change)
 }
 
 // A client that shows `screen` at this revision will show `view` once it has been sent the changes

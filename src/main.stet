@@ -11,6 +11,7 @@ import server/config
 import server/listener
 import server/rules
 import server/saved_state
+import ./privacy
 import ./roster { Grants, Roster }
 import ./state { database }
 import ./talk

@@ -75,6 +75,15 @@ pub spec fn State.is_in_step(
   @feeds.leads(reader, revision, screen, view_of(@report(), reader))
 }
 
+// Two states have the same view and the same feed for this reader. They may differ in any other
+// way.
+pub spec fn State.looks_like(self, other: State, reader: Clearance) -> Bool {
+  @is_valid()
+    and other.is_valid()
+    and view_of(@report(), reader) == view_of(other.report(), reader)
+    and @feeds.agree_for(other.feeds, reader)
+}
+
 // A client that has just been sent a whole view is in step.
 pub proof fn new_view_is_in_step(state: State, reader: Clearance) {
   require state.feeds.serves(reader)
@@ -140,7 +149,11 @@ pub fn State.apply(edit self, writer: Clearance, base: Revision, change: Edit) -
   // **Answers.** An edit is refused just when it can't be moved, or is wrong for the writer's view.
   claim if was.rebased(writer, base, change) fails reason { fails reason }
   claim if was.is_valid() and was.rebased(writer, base, change) returns moved {
-    if refusal_for(view, writer, moved) is some(reason) { fails reason } else { succeeds }
+    if refusal_for(view, writer, moved) is some(reason) {
+      fails reason
+    } else {
+      succeeds and @feeds.has_added(was.feeds, writer, edits.echo_of(view, moved))
+    }
   }
 
   moved = @rebased(writer, base, change)
@@ -153,7 +166,7 @@ pub fn State.apply(edit self, writer: Clearance, base: Revision, change: Edit) -
 }
 
 // Returns the edit in the positions of the writer's view as it is now.
-fn State.rebased(self, writer: Clearance, base: Revision, change: Edit) -> Edit {
+pub fn State.rebased(self, writer: Clearance, base: Revision, change: Edit) -> Edit {
   claim (fails Refusal.stale) == (@feeds.missed(writer, base) is none)
   claim if base == @feeds.latest(writer) { succeeds and result == change }
   claim if succeeds {

@@ -53,6 +53,29 @@ proof fn one_more(before: [Symbol], after: [Symbol], symbol: Symbol, writer: Cle
   }
 }
 
+proof fn one_more_step(
+  steps: [Step],
+  symbol: Symbol,
+  is_deleted: Bool,
+  writer: Clearance,
+  start: Int,
+  chosen: [Span],
+) {
+  spec before = patches.befores(steps)
+  spec depth = depth_after(before, writer, 0)
+
+  require depth_after(patches.afters(steps), writer, 0) == depth
+  require seen_steps(steps, writer, 0, 0) == deleting(view_of(before, writer), start, chosen)
+  require is_deleted
+    == (depth == 0
+      and symbol is :letter(_)
+      and any_has(chosen, start + view_of(before, writer).size))
+
+  spec step = if is_deleted { patches.remove(symbol) } else { patches.keep(symbol) }
+  claim seen_steps(steps + [step], writer, 0, 0)
+    == deleting(view_of(before + [symbol], writer), start, chosen)
+}
+
 proof fn deletion_splits(left: [Symbol], right: [Symbol], start: Int, chosen: [Span]) {
   claim without_letters(left + right, start, chosen)
     == without_letters(left, start, chosen) + without_letters(right, start + left.size, chosen)
@@ -100,4 +123,13 @@ proof fn marks_are_safe(label: Label, inside: [Symbol], writer: Clearance) {
 
   redaction.whole_passage(label, inside, writer, 0)
   redaction.balanced_keeps_depth(inside, writer, 0)
+}
+
+proof fn typing_is_seen(steps: [Step], writer: Clearance) {
+  require every step in steps { step.before is none and step.after is some(:letter(_)) }
+
+  claim seen_steps(steps, writer, 0, 0) == steps
+  claim depth_after(patches.afters(steps), writer, 0) == 0
+
+  if steps.size > 0 { typing_is_seen(steps[..steps.size - 1], writer) }
 }

@@ -163,14 +163,78 @@ proof fn still_leads(
   report: [Symbol],
 ) {
   claim if was.leads(reader, revision, screen, view_of(report, reader))
-      and known_key(reader) is some(key)
+      and key_for(reader) is some(key)
       and now.has_published_at(was, key, reader, patch, report) {
     now.leads(reader, revision, screen, view_of(patch.applied_to(report), reader))
   }
 
   if was.serves(reader)
-      and known_key(reader) is some(key)
+      and key_for(reader) is some(key)
       and now.has_published_at(was, key, reader, patch, report) {
     kept_changes_stay(now.changes, was.changes, key, revision, was.latest(reader))
+  }
+}
+
+proof fn same_rows_same_changes(one: Changes, other: Changes, key: FeedKey, from: Size, to: Size) {
+  require every number: Int { identical(one.row((key, number)), other.row((key, number))) }
+  decreases to
+
+  claim identical(changes_between(one, key, from, to), changes_between(other, key, from, to))
+
+  if from < to { same_rows_same_changes(one, other, key, from, to - 1) }
+}
+
+pub proof fn agreeing_feeds_miss_the_same(
+  one: Feeds,
+  other: Feeds,
+  reader: Clearance,
+  revision: Size,
+) {
+  claim if one.agree_for(other, reader) {
+    one.latest(reader) == other.latest(reader)
+      and identical(one.missed(reader, revision), other.missed(reader, revision))
+  }
+
+  if key_for(reader) is some(key) and one.agree_at(other, key) {
+    same_rows_same_changes(one.changes, other.changes, key, revision, one.latest(reader))
+  }
+}
+
+proof fn same_runs_same_change(one: Change, other: Change) {
+  require as_runs(one.value) == as_runs(other.value)
+
+  claim identical(one, other)
+
+  prove every index in 0..one.value.size {
+    as_runs(one.value)[index] == as_runs(other.value)[index]
+      and one.value[index] == other.value[index]
+  }
+}
+
+// Feeds that agree for a reader still do once each has gained the same change.
+pub proof fn same_change_keeps_agreement(
+  one: Feeds,
+  next_one: Feeds,
+  other: Feeds,
+  next_other: Feeds,
+  reader: Clearance,
+  change: [Run],
+) {
+  claim if one.agree_for(other, reader)
+      and next_one.has_added(one, reader, change)
+      and next_other.has_added(other, reader, change) {
+    next_one.agree_for(next_other, reader)
+  }
+
+  if key_for(reader) is some(key)
+      and change.size > 0
+      and one.agree_at(other, key)
+      and next_one.has_added_at(one, key, change)
+      and next_other.has_added_at(other, key, change)
+      and next_one.feeds.row(key) is some(feed)
+      and next_one.changes.row((key, feed.revision)) is some(first)
+      and next_other.changes.row((key, feed.revision)) is some(second) {
+    same_runs_same_change(first, second)
+    same_trimming(one.changes, other.changes, key, feed.revision, one.tally_with(key, first))
   }
 }

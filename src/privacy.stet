@@ -1,0 +1,81 @@
+// Rule 1, as proofs about two states that look alike to a reader. Whatever is hidden in them, the
+// reader is given the same things, and the states still look alike afterward. Nothing calls this
+// code. `fails nothing` makes sure that refusals are compared too.
+import ./edits { Edit }
+import ./feeds { Revision }
+import ./redaction { Clearance, view_of }
+import ./refusal { Refusal }
+import ./state { State }
+
+// These are all that a session reads.
+pub fn reads_the_same(
+  one: State,
+  other: State,
+  reader: Clearance,
+  revision: Revision,
+) -> ProofOnly<Bool> fails nothing {
+  claim result
+
+  views = (one.view(reader), other.view(reader))
+  revisions = (one.feeds.revision(reader), other.feeds.revision(reader))
+  changes = (one.feeds.since(reader, revision), other.feeds.since(reader, revision))
+
+  proof feeds.agreeing_feeds_miss_the_same(one.feeds, other.feeds, reader, revision)
+  proof_only(
+    if one.looks_like(other, reader) {
+      views.0 == views.1 and revisions.0 == revisions.1 and identical(changes.0, changes.1)
+    }
+  )
+}
+
+type Answer = done(Revision) | refused(Refusal)
+
+fn answer_to(edit state: State, writer: Clearance, base: Revision, change: Edit) -> Answer {
+  :done(state.apply(writer, base, change) catch reason { return :refused(reason) })
+}
+
+// Any edit of the reader's own gets the same answer, and adds the same change to their feed.
+pub fn own_edit_tells_nothing(
+  edit one: State,
+  edit other: State,
+  writer: Clearance,
+  base: Revision,
+  change: Edit,
+) -> ProofOnly<Bool> fails nothing {
+  claim result
+
+  spec was_one = one
+  spec was_other = other
+  proof feeds.agreeing_feeds_miss_the_same(one.feeds, other.feeds, writer, base)
+  moved = one.rebased(writer, base, change) catch _ { change }
+  first = answer_to(edit one, writer, base, change)
+  second = answer_to(edit other, writer, base, change)
+
+  spec echo = edits.echo_of(view_of(was_one.report(), writer), moved)
+  proof feeds.same_change_keeps_agreement(
+    was_one.feeds, one.feeds, was_other.feeds, other.feeds, writer, echo,
+  )
+  proof_only(
+    if was_one.looks_like(was_other, writer) { first == second and one.looks_like(other, writer) }
+  )
+}
+
+// Someone else's edit that leaves the reader's view as it was leaves no other trace for them.
+pub fn unseen_edit_tells_nothing(
+  edit state: State,
+  reader: Clearance,
+  writer: Clearance,
+  base: Revision,
+  change: Edit,
+) -> ProofOnly<Bool> fails nothing {
+  claim result
+
+  _ = state.feeds.revision(reader)  // The reader has a feed.
+  spec was = state
+  _ = answer_to(edit state, writer, base, change)
+  proof_only(
+    if was.is_valid() and view_of(state.report(), reader) == view_of(was.report(), reader) {
+      state.looks_like(was, reader)
+    }
+  )
+}
