@@ -144,8 +144,19 @@ pub fn refused(revision: Revision, reason: Refusal) -> Text {
 
 pub fn goodbye(reason: Farewell) -> Text { line_of(:goodbye(Goodbye { reason })) }
 
+spec fn character_for(symbol: Symbol) -> Char {
+  match symbol {
+    :letter(letter) => letter
+    :open(_) => '⟦'
+    :close => '⟧'
+    :placeholder => '█'
+  }
+}
+
 // Returns one character for each symbol, and the labels of the open marks.
 fn spell(symbols: [Symbol], names: LabelNames) -> (Text, List<Text>) {
+  claim result.0.char_list() == symbols.map(symbol => character_for(symbol))
+
   var text = Text(), labels = List<Text>()
   for symbol in symbols {
     match symbol {

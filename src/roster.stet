@@ -29,12 +29,39 @@ pub fn LabelNames.find(self, name: Str, among: Clearance) -> Label? {
 
 pub fn LabelNames.name_of(self, label: Label) -> Str { @names[u32(label)] }
 
+// The clearance has a label for each of these names, and no other label.
+spec fn LabelNames.grants_just(self, clearance: Clearance, names: [Text]) -> Bool {
+  (every label in clearance { @names.get(u32(label)) is some(name) and names.has(name) })
+    and every name in names {
+      any label in clearance { @names.get(u32(label)) == name }
+    }
+}
+
 // Returns the clearance for these labels, and adds those that are new. The same labels give the
 // same clearance in any order.
 fn LabelNames.clearance_for(edit self, names: [Text]) -> Clearance {
-  for name in names { @names.push_unique(name) }
+  claim (old @names).is_prefix_of(@names)
+  claim @grants_just(result, names)
+
+  for done, name in names {
+    invariant (old @names).is_prefix_of(@names)
+    invariant every earlier in names[..done] { @names.has(earlier) }
+
+    @names.push_unique(name)
+  }
+
   var clearance = Clearance()
   for index, name in @names {
+    invariant every label in clearance {
+      @names.get(u32(label)) is some(known) and names.has(known)
+    }
+
+    invariant every earlier in 0..index {
+      if names.has(@names[earlier]) {
+        any label in clearance { u32(label) == earlier }
+      }
+    }
+
     if names.has(name) { clearance.push(Label(u32(index))) }
   }
 
@@ -44,6 +71,16 @@ fn LabelNames.clearance_for(edit self, names: [Text]) -> Clearance {
 pub data Roster { clearances: Map<Text, Clearance>, labels: LabelNames }
 
 pub fn Roster.new(grants: Grants, take labels: LabelNames) -> Roster {
+  // **Grants.** Everyone is cleared for just what the file gives them.
+  claim every person, clearance in result.clearances {
+    grants.get(person) is some(names) and result.labels.grants_just(clearance, names)
+  }
+
+  claim every person, _ in grants { result.clearances.has(person) }
+
+  // A saved passage never comes to have another label.
+  claim (old labels).names.is_prefix_of(result.labels.names)
+
   var roster = Roster { clearances: Map(), labels }
   for person, names in grants {
     roster.clearances[person] = roster.labels.clearance_for(names)

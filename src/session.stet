@@ -3,6 +3,7 @@
 import error
 import server/listener
 import server/rules
+import server/saved_state
 import ./feeds { Revision }
 import ./protocol { Farewell, Request }
 import ./redaction { Clearance }
@@ -24,6 +25,19 @@ type Session {
 }
 
 pub fn run(edit connection: listener.Connection, clearance: Clearance, labels: LabelNames) {
+  // **Clearance.** A session reads and edits with its own clearance, and never another.
+  claim before state.State.view(_, reader) { reader == clearance }
+  claim before state.State.apply(_, writer, _, _) { writer == clearance }
+  claim before feeds.Feeds.since(_, reader, _) { reader == clearance }
+  claim before feeds.Feeds.revision(_, reader) { reader == clearance }
+  claim before protocol.Request.to_edit(_, writer, _) { writer == clearance }
+
+  // **Saving.** An edit is only confirmed with the revision that the store returned for it.
+  claim before protocol.done(revision) {
+    last saved_state.Database<state.State>.change<Revision>(_, _, _) returned saved
+      and saved == revision
+  }
+
   var session = Session { clearance, labels }
   session.send_view(edit connection)
   loop {
