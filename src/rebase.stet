@@ -282,7 +282,9 @@ fn deletion_past(chosen: [Span], splice: Splice) -> List<Span> {
       moved.push(Span { from: left.from, to: right.to })
     } else {
       if left.size() > 0 { moved.push(left) }
-      if right.size() > 0 { moved.push(right) }
+
+      // An empty span is kept too, so that one that's out of range is still refused.
+      if right.size() > 0 or span.size() == 0 { moved.push(right) }
     }
   }
 

@@ -76,6 +76,6 @@ test "a late release is refused if the passage has changed, or the one around it
 }
 
 test "a position past the end stays out of range, though the view has grown" {
-  late = each(typing(3, "x"), deleting(0, 3), hiding(0, 3))
+  late = each(typing(3, "x"), deleting(0, 3), deleting(3, 3), hiding(0, 3))
   expect race("ab", [typing(2, "cdef")], insider, late) fails :out_of_range
 }
