@@ -4,6 +4,7 @@
 - **Who may hide or release a passage?** SPEC.md doesn't say. Anyone who is cleared for a passage's label may do both, since they could retype its words in the open anyway.
 - **Should the server encrypt?** SPEC.md asks for TCP, so it doesn't. Tokens and text cross the network as they are, unless a tunnel carries them.
 - **Does "nothing sent" cover when it's sent?** It's taken to mean the bytes. Answers aren't delayed to a fixed time, and they take longer when the whole report is longer or busier.
+- **Should there be a limit on the whole report?** There's none, since reaching it would measure hidden text. But hidden text still takes up the machine, so someone who fills its disk or memory and gets `unavailable` learns roughly how much room was left.
 
 ## Rules that must always hold
 1. Nothing that I'm sent tells me the words or the length of a passage that's hidden from me. That includes revision numbers and refusals.
@@ -26,6 +27,8 @@ An edit is *late* if the writer's view has changed since the revision that it na
 - A placeholder doesn't show its label, and passages side by side each have their own.
 - Hiding doesn't take back what a reader has already been sent.
 - A passage whose label nobody has stays hidden from everyone, until the clearances file gives that label out again.
+- A label's name is kept from those who don't have it, since it may name the target.
+- The server doesn't start on a saved report that's damaged, such as one in which a passage lacks a mark. It exits with 4.
 - The server doesn't start if someone has a token but isn't in the clearances file.
 - A client has 30 seconds to sign in, with a line of at most 1 KiB. After that it may stay silent, but is dropped if it reads nothing that's waiting for it for a minute.
 - A line that isn't a request closes the connection, and so does a position that isn't a whole number from 0 to 2^32 - 1.

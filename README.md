@@ -67,18 +67,36 @@ An edit's positions are those of your view at the `revision` that it names, and 
 A line may be 1 MiB long. Each edit reads through the report once for each different clearance, which with four clearances and a million characters took about 17 ms.
 
 ## What's proved
-These are about the functions that work out views and translate edits.
+The rules are numbered in NOTES.md. Most of the claims are on `State.apply`, which makes every edit, and hold however late the edit is. The proofs trust the store's tables, and are about calls that return, so they don't rule out a panic.
+
+**Secrecy (rule 1)**
 - A view shows a passage that you aren't cleared for as one placeholder, whatever its words or length. With every label, you see the whole report.
-- The change that's worked out for you turns your old view into exactly your new one, and is empty exactly when your view stays the same.
-- No edit changes any text behind its writer's placeholders, or leaves a passage without one of its marks.
-- Typing appears in your view just where you put it. Inside a passage, it leaves the view of anyone without that label as it was.
-- Deleting takes just the chosen text out of your view, and leaves its marks and placeholders.
-- Hiding and releasing only add or remove one pair of marks, at the range that you chose, for a label that you have.
-- Whether an edit's positions are accepted depends only on your view and your labels.
-- When a late edit is moved past one missed change, typing never ends up inside fewer passages. Past one splice, a deletion keeps just the characters that were chosen, and a release keeps just the text that you saw, or is refused.
+- Take two states in which you have the same view and the same feed of recent changes, whatever else differs. Both give you the same view, revision and changes. Any edit of yours gets the same revision or the same refusal from both, and they still look alike to you afterward (src/privacy.stet).
+- Someone else's edit that leaves your view as it was leaves your revision and your feed as they were too.
+- When an edit does change your view, your splices are worked out from just the part of it that you can see. Whatever it finds or does in a passage that stays hidden adds nothing to that part.
+- Hiding under a name that isn't one of your labels is `not_cleared`, whether or not the label exists, and whatever the revision and range.
+- A session reads and edits with the clearance of the person whose token was accepted, and no other. That has just the labels that the clearances file gave them, and a label never changes its name.
+
+**Editing (rules 2 to 4)**
+- No edit changes any text behind its writer's placeholders.
+- Words that you type inside a passage on your screen make no difference to the view of anyone without that label, whatever has been hidden or released since.
+- An accepted edit changes your view just as you asked. Typing lands between the same neighbors. Deleting takes just the letters that you chose, and no mark, placeholder or text that has been typed or released since. Hiding puts the label that you named around what's left of your range, and around nothing else that you had seen. Releasing takes one pair of marks off just the passage that you saw.
+- A refused edit changes nothing. One that's on time is refused only for its positions, its label or the size of your view. A late deletion is never a `conflict`, and nor is late typing or hiding if only letters have changed.
+
+**Screens and saving (rules 5 and 6)**
+- If you start from a view, then after any edits, the changes that are kept for you since then turn it into exactly your current view.
+- The saved blocks hold exactly the edited report, and every change to the store leaves each passage with both of its marks.
+- `done` is sent only after the store has returned from the edit.
+
+## What's checked at run time
+- At startup, that the report on the disk has both marks of each passage, and no block twice. The proofs about edits start from that.
+- At each use of a feed, that it's the one for the reader's own clearance.
 
 ## What's only tested
-- That each request reaches those functions with the right clearance, and that views and changes are numbered, encoded and sent correctly. One test compares every byte that others are sent, with and without edits to a hidden passage.
-- Moving a late edit past a whole run of changes, that it lands between the same neighbors, late hiding, and that fair late edits aren't refused. Random edits from four clearances are checked against the rules.
-- Signing in, and saving the report through crashes, power cuts and full disks.
-- The built server with 40 clients and with the largest report, in test/run.py.
+- Rule 1 for the bytes on the wire. The proofs stop before the JSON, and don't follow two states through a restart or through someone else's visible edit. src/secrecy.tests plays random scenes in two worlds with different secrets and label names, and compares every byte that others are sent. It includes those cases, second views and dropped backlogs.
+- That a session sends each change once and in order, with the right numbers and labels, and refuses an edit that didn't wait for the last answer.
+- Which other late edits are a `conflict`, and how far back a feed goes. Random edits from four clearances are also checked against the rules.
+- Reading requests and tokens, and that the store keeps the report through crashes, power cuts and full disks.
+- The built server with 40 clients, with the largest view, and with eleven million hidden characters, in test/run.py.
+
+Nothing proves or tests that timing, or running out of disk or memory, keeps a secret (see NOTES.md).
