@@ -45,7 +45,6 @@ pub fn Blocks.is_intact(self) -> Bool {
 
   var seen = Set<BlockId>()
   for index, id in @order {
-    invariant are_distinct_below(@order[..index], @next_id)
     invariant every other: BlockId { seen.has(other) == @order[..index].has(other) }
 
     if id >= @next_id or not seen.add(id) { return false }
@@ -96,7 +95,6 @@ pub fn Blocks.replace(edit self, from: Size, to: Size, replacement: [Symbol]) {
     last += 1
   }
 
-  prove @order == @order[..first] + @order[first..last] + @order[last..]
   proof three_runs(@rows, @order[..first], @order[first..last], @order[last..])
   @rewrite(first, last, symbols[..from - start] + replacement + symbols[to - start..])
 }
@@ -116,8 +114,6 @@ fn Blocks.rewrite(edit self, first: Int, last: Int, symbols: [Symbol]) {
   count = symbols.size.ceil_div(max_block_size)
   var ids = copy @order[first..last]
   while ids.size > count and ids.pop() is some(id) {
-    invariant min(count, last - first) <= ids.size <= last - first
-    invariant ids == was.order[first..first + ids.size]
     invariant every other: BlockId {
       was.order[first..last].has(other) or symbols_in(@rows, other) == symbols_in(was.rows, other)
     }
@@ -126,11 +122,6 @@ fn Blocks.rewrite(edit self, first: Int, last: Int, symbols: [Symbol]) {
   }
 
   while ids.size < count {
-    invariant ids.size <= count and @next_id >= was.next_id
-    invariant if count == last - first { ids == was.order[first..last] }
-    invariant if was.is_valid() { are_distinct_below(left + ids + right, @next_id) }
-
-    proof new_id_is_distinct(left, ids, right, @next_id)
     ids.push(@next_id)
     @next_id += 1
   }
@@ -145,6 +136,8 @@ fn Blocks.rewrite(edit self, first: Int, last: Int, symbols: [Symbol]) {
   if count != last - first { @order = @order[..first] + ids + @order[last..] }
 
   prove @order == left + middle + right
+
+  // The blocks on either side are untouched.
   proof if was.is_valid() { same_blocks(@rows, was.rows, left) }
   proof if was.is_valid() { same_blocks(@rows, was.rows, right) }
   proof three_runs(@rows, left, middle, right)
@@ -160,17 +153,11 @@ fn share_out(edit rows: store.Table<BlockId, Block>, ids: [BlockId], symbols: [S
 
   var start = 0
   for index, id in ids {
-    invariant 0 <= start <= symbols.size
     invariant if index == ids.size and index > 0 { start == symbols.size }
     invariant if are_distinct { text_of(rows, ids[..index]) == symbols[..start] }
-    invariant every other: BlockId {
-      ids.has(other) or symbols_in(rows, other) == symbols_in(old rows, other)
-    }
 
-    spec earlier = rows
     end = symbols.size * (index + 1) / ids.size
     rows.put(id, Block { symbols: symbols[start..end] })
-    proof if are_distinct { same_blocks(rows, earlier, ids[..index]) }
     start = end
   }
 }

@@ -180,13 +180,11 @@ fn insert(report: [Symbol], writer: Clearance, at: Size, letters: [Char]) -> Pat
   for count, letter in letters {
     invariant patch.at == index and patch.before.is_empty() and patch.after == typed[..count]
     invariant patch.steps == steps[..count]
-    invariant patches.change_only_letters(patch.steps)
 
     patch.push(patches.add(:letter(letter)))
   }
 
   proof typing_is_seen(patch.steps, writer)
-  prove report == report[..index] + report[index..]
   proof typing_between(report[..index], typed, report[index..], writer)
   prove screen[..at] == view_of(report[..index], writer)
   patch

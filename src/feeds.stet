@@ -132,7 +132,6 @@ pub fn Feeds.since(self, reader: Clearance, revision: Revision) -> List<Change>?
     invariant changes_between(@changes, key, revision, earlier) is some(missed)
       and identical(missed, changes[..])
 
-    proof gap_loses_all(@changes, key, revision, earlier + 1, latest)
     changes.push(try @changes.get((key, earlier + 1)))
   }
 
@@ -224,16 +223,12 @@ fn Feeds.remember(edit self, key: FeedKey, revision: Revision, change: Change) {
   backlog.weight += weight_of(change)
   spec full = Tally { count: backlog.count, weight: backlog.weight }
   while backlog.weight > max_backlog_weight and backlog.count > 1 {
-    invariant backlog.count <= full.count and (backlog.count >= 1 or backlog.count == full.count)
     invariant trimmed(was.changes, key, revision, Tally {
       count: backlog.count,
       weight: backlog.weight,
     }) == trimmed(was.changes, key, revision, full)
 
     invariant @keeps_just(was, key, revision, change, full.count, backlog.count)
-    invariant every other: FeedKey, number: Int {
-      other == key or identical(@changes.row((other, number)), was.changes.row((other, number)))
-    }
 
     oldest = (key, revision + 1 - backlog.count)
     backlog.weight -= weight_of(@changes.get(oldest) else panic("a backlog has no gaps"))

@@ -338,7 +338,6 @@ fn Patch.splices(self, screen: ProofOnly<List<Symbol>>) -> List<Splice> {
   var splices = List<Splice>(), position: Size = @at
   for index, step in @steps {
     invariant position == @at + afters(@steps[..index]).size
-    invariant as_runs(splices) == runs_of(@at, @steps[..index])
     invariant spliced(screen, splices)
       == start + afters(@steps[..index]) + befores(@steps[index..]) + end
 

@@ -101,12 +101,6 @@ pub fn past_all(take late: Edit, missed: [Change]) -> Edit {
   var moved = late
   for index, change in missed {
     invariant means_the_same(asked, moved, splices_in(missed[..index]))
-    invariant if index == 0 { moved == asked }
-    invariant every screen: Screen {
-      if replayed(screen.symbols, missed[..index]) is some(later) {
-        stays_hidden(screen.symbols, asked, later, moved)
-      }
-    }
 
     spec earlier = moved
     moved = past(moved, change.value)
@@ -143,29 +137,13 @@ pub fn past(take late: Edit, change: [Splice]) -> Edit {
   match take late {
     :insert(at, letters) => :insert(cursor_past(at, change), letters)
     :delete(chosen) => {
-      spec first_chosen = chosen
       var moved = chosen
-      for index, splice in change {
-        invariant keeps_choice(first_chosen, moved, change[..index])
-
-        spec earlier = moved
-        moved = deletion_past(moved, splice)
-        proof choice_carries_on(first_chosen, earlier, moved, change[..index], [splice])
-      }
-
+      for splice in change { moved = deletion_past(moved, splice) }
       :delete(moved)
     }
     :hide(span, label) => {
       var moved = span
-      for index, splice in change {
-        invariant keeps_span(span, moved, change[..index])
-
-        spec earlier = moved
-        moved = hiding_past(moved, splice)
-        proof sides_carry_on(span.from, earlier.from, moved.from, change[..index], [splice])
-        proof sides_carry_on(span.to, earlier.to, moved.to, change[..index], [splice])
-      }
-
+      for splice in change { moved = hiding_past(moved, splice) }
       :hide(moved, label)
     }
     :release(span) => {

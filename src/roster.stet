@@ -44,7 +44,6 @@ fn LabelNames.clearance_for(edit self, names: [Text]) -> Clearance {
   claim @grants_just(result, names)
 
   for done, name in names {
-    invariant (old @names).is_prefix_of(@names)
     invariant every earlier in names[..done] { @names.has(earlier) }
 
     @names.push_unique(name)
@@ -52,10 +51,6 @@ fn LabelNames.clearance_for(edit self, names: [Text]) -> Clearance {
 
   var clearance = Clearance()
   for index, name in @names {
-    invariant every label in clearance {
-      @names.get(u32(label)) is some(known) and names.has(known)
-    }
-
     invariant every earlier in 0..index {
       if names.has(@names[earlier]) {
         any label in clearance { u32(label) == earlier }

@@ -1,12 +1,6 @@
 // Lemmas about blocks.
 part of blocks
 
-proof fn two_runs(rows: store.Table<BlockId, Block>, left: [BlockId], right: [BlockId]) {
-  claim text_of(rows, left + right) == text_of(rows, left) + text_of(rows, right)
-
-  if right.size > 0 { two_runs(rows, left, right[..right.size - 1]) }
-}
-
 proof fn three_runs(
   rows: store.Table<BlockId, Block>,
   left: [BlockId],
@@ -15,9 +9,6 @@ proof fn three_runs(
 ) {
   claim text_of(rows, left + middle + right)
     == text_of(rows, left) + text_of(rows, middle) + text_of(rows, right)
-
-  two_runs(rows, left, middle)
-  two_runs(rows, left + middle, right)
 }
 
 proof fn same_blocks(
@@ -30,12 +21,6 @@ proof fn same_blocks(
   claim text_of(rows, ids) == text_of(others, ids)
 
   if ids.size > 0 { same_blocks(rows, others, ids[..ids.size - 1]) }
-}
-
-proof fn new_id_is_distinct(left: [BlockId], ids: [BlockId], right: [BlockId], id: BlockId) {
-  claim if are_distinct_below(left + ids + right, id) {
-    are_distinct_below(left + (ids + [id]) + right, id + 1)
-  }
 }
 
 proof fn parts_are_distinct(left: [BlockId], ids: [BlockId], right: [BlockId], limit: Int) {

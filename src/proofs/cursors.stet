@@ -61,11 +61,6 @@ proof fn hidden_after(screen: Screen, late: Edit, moved: Edit, change: [Splice])
       if is_hidden_at(text, at, reader) { is_hidden_at(later, new_at, reader) }
     } by {
       if patches.have_whole_passages(as_runs(change)) {
-        prove every index, splice in change {
-          as_runs(change)[index].removed == splice.removed
-            and as_runs(change)[index].added == splice.added
-        }
-
         cursor_keeps_depth(text, at, change, reader)
         symbol_keeps_depth(text, new_at, change, reader)
       } else if patches.add_marks(text, as_runs(change)) {
@@ -112,15 +107,10 @@ proof fn splice_keeps_depth(screen: [Symbol], at: Int, splice: Splice, reader: C
   }
 
   passed = passed_by(at, splice)
-  prove splice.removed == passed + splice.removed[passed.size..]
   symbols.nesting_joined(passed, splice.removed[passed.size..])
   if splice.applied_to(screen) is some(later) {
-    if not is_passed(at, splice) {
-      prove later[..moved] == screen[..at]
-    } else if gained_by_one(at, splice) == 0 {
+    if is_passed(at, splice) and gained_by_one(at, splice) == 0 {
       rest = screen[splice.at + passed.size..at]
-      prove screen[..at] == screen[..splice.at] + passed + rest
-      prove later[..moved] == screen[..splice.at] + splice.added + rest
       trade_keeps_depth(screen[..splice.at], passed, splice.added, rest, reader)
     }
   }
@@ -164,12 +154,8 @@ proof fn symbol_keeps_depth(screen: [Symbol], position: Int, change: [Splice], r
     if spliced(screen, rest) is some(between)
         and 0 <= earlier <= between.size
         and last.applied_to(between) is some(later) {
-      if position < last.at {
-        prove later[..position] == between[..earlier]
-      } else {
+      if position >= last.at {
         after = between[last.at + last.removed.size..earlier]
-        prove between[..earlier] == between[..last.at] + last.removed + after
-        prove later[..position] == between[..last.at] + last.added + after
         trade_keeps_depth(between[..last.at], last.removed, last.added, after, reader)
       }
     }
@@ -192,7 +178,6 @@ proof fn mark_hides_more(
     depth_after(left + [mark] + start, reader, 0) > 0
   }
 
-  prove inside == start + inside[count..]
   symbols.nesting_joined(start, inside[count..])
   redaction.joined(left, start, reader, 0)
   redaction.joined(left + [mark], start, reader, 0)
@@ -249,20 +234,13 @@ proof fn hidden_after_marking(
   mark = change[0].added[0]
   left = screen[..from]
   inside = screen[from..to]
-  prove change[0].added == [mark] and change[1].added == [Symbol.close]
   if spliced(screen, change) is some(later) {
     prove later == left + [mark] + inside + [Symbol.close] + screen[to..]
-    if moved == at {
-      prove at <= from and later[..moved] == screen[..at]
-    } else if moved == at + 1 {
-      prove from <= at <= to
-      prove screen[..at] == left + inside[..at - from]
-      prove later[..moved] == left + [mark] + inside[..at - from]
+
+    // The cursor is now past neither of the new marks, past the first, or past both.
+    if moved == at + 1 {
       mark_hides_more(left, mark, inside, at - from, reader)
-    } else {
-      prove moved == at + 2 and at >= to
-      prove screen[..at] == left + inside + screen[to..at]
-      prove later[..moved] == left + [mark] + inside + [Symbol.close] + screen[to..at]
+    } else if moved != at {
       marks_keep_depth(left, mark, inside, screen[to..at], reader)
     }
   }
@@ -287,21 +265,11 @@ proof fn hidden_after_unmarking(
   mark = change[0].removed[0]
   left = screen[..from]
   inside = screen[from + 1..to - 1]
-  prove change[0].removed == [mark] and change[1].removed == [Symbol.close]
-  prove change[0].added.size == 0 and change[1].added.size == 0
 
   // A cursor between the marks has lost a passage, and so was refused.
   prove at <= from or at >= to
   if spliced(screen, change) is some(later) {
     prove later == left + inside + screen[to..]
-    if at <= from {
-      prove moved == at and later[..moved] == screen[..at]
-    } else {
-      prove moved == at - 2
-      prove screen[from] == mark and screen[to - 1] == Symbol.close
-      prove screen[..at] == left + [mark] + inside + [Symbol.close] + screen[to..at]
-      prove later[..moved] == left + inside + screen[to..at]
-      marks_keep_depth(left, mark, inside, screen[to..at], reader)
-    }
+    if at > from { marks_keep_depth(left, mark, inside, screen[to..at], reader) }
   }
 }

@@ -36,11 +36,7 @@ proof fn typing_between(start: [Symbol], typed: [Symbol], end: [Symbol], writer:
   }
 
   redaction.only_letters(typed, writer, 0)
-  redaction.joined(start, end, writer, 0)
   redaction.joined_three(start, typed, end, writer)
-  prove every reader: Clearance, depth: Size { depth_after(typed, reader, depth) == depth } by {
-    redaction.only_letters(typed, reader, depth)
-  }
 }
 
 // Keeping any symbol, or deleting a letter that the writer can see, is safe.

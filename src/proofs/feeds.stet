@@ -97,15 +97,6 @@ spec fn Feeds.has_published_at(
         and spliced(before, added.value) == after))
 }
 
-proof fn gap_loses_all(changes: Changes, key: FeedKey, from: Size, gap: Int, to: Size) {
-  require from < gap <= to
-  decreases to
-
-  claim if changes.row((key, gap)) is none { changes_between(changes, key, from, to) is none }
-
-  if gap < to { gap_loses_all(changes, key, from, gap, to - 1) }
-}
-
 proof fn same_trimming(
   changes: Changes,
   others: Changes,
@@ -175,15 +166,6 @@ proof fn still_leads(
   }
 }
 
-proof fn same_rows_same_changes(one: Changes, other: Changes, key: FeedKey, from: Size, to: Size) {
-  require every number: Int { identical(one.row((key, number)), other.row((key, number))) }
-  decreases to
-
-  claim identical(changes_between(one, key, from, to), changes_between(other, key, from, to))
-
-  if from < to { same_rows_same_changes(one, other, key, from, to - 1) }
-}
-
 pub proof fn agreeing_feeds_miss_the_same(
   one: Feeds,
   other: Feeds,
@@ -193,21 +175,6 @@ pub proof fn agreeing_feeds_miss_the_same(
   claim if one.agree_for(other, reader) {
     one.latest(reader) == other.latest(reader)
       and identical(one.missed(reader, revision), other.missed(reader, revision))
-  }
-
-  if key_for(reader) is some(key) and one.agree_at(other, key) {
-    same_rows_same_changes(one.changes, other.changes, key, revision, one.latest(reader))
-  }
-}
-
-proof fn same_runs_same_change(one: Change, other: Change) {
-  require as_runs(one.value) == as_runs(other.value)
-
-  claim identical(one, other)
-
-  prove every index in 0..one.value.size {
-    as_runs(one.value)[index] == as_runs(other.value)[index]
-      and one.value[index] == other.value[index]
   }
 }
 
@@ -234,7 +201,6 @@ pub proof fn same_change_keeps_agreement(
       and next_one.feeds.row(key) is some(feed)
       and next_one.changes.row((key, feed.revision)) is some(first)
       and next_other.changes.row((key, feed.revision)) is some(second) {
-    same_runs_same_change(first, second)
     same_trimming(one.changes, other.changes, key, feed.revision, one.tally_with(key, first))
   }
 }

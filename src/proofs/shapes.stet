@@ -4,10 +4,7 @@ part of patches
 pub proof fn kept_sides(text: [Symbol]) {
   claim befores(kept(text)) == text and afters(kept(text)) == text
 
-  if text.size > 0 {
-    prove kept(text)[..text.size - 1] == kept(text[..text.size - 1])
-    kept_sides(text[..text.size - 1])
-  }
+  if text.size > 0 { kept_sides(text[..text.size - 1]) }
 }
 
 proof fn kept_in_view(text: [Symbol], reader: Clearance) {
@@ -15,7 +12,6 @@ proof fn kept_in_view(text: [Symbol], reader: Clearance) {
 
   if text.size > 0 {
     rest = text[..text.size - 1]
-    prove kept(text)[..text.size - 1] == kept(rest)
     kept_sides(rest)
     kept_in_view(rest, reader)
   }
@@ -33,7 +29,6 @@ proof fn kept_on_one_side(text: [Symbol], reader: Clearance, before: Int, after:
 
   if text.size > 0 {
     rest = text[..text.size - 1]
-    prove kept(text)[..text.size - 1] == kept(rest)
     kept_sides(rest)
     redaction.never_surfaces(rest, reader, max(before, after))
     kept_on_one_side(rest, reader, before, after)
@@ -113,7 +108,6 @@ proof fn kept_adds_no_run(at: Int, steps: [Step], text: [Symbol]) {
 
   if text.size > 0 {
     rest = text[..text.size - 1]
-    prove (steps + kept(text))[..steps.size + rest.size] == steps + kept(rest)
     kept_adds_no_run(at, steps, rest)
   }
 }
@@ -147,7 +141,6 @@ proof fn simple_looks_orderly(
   spec seen = seen_steps(patch.steps, reader, depth, depth)
   claim is_orderly(left + befores(seen) + right, change_of(left.size, seen))
 
-  seen_sides(patch.steps, reader, depth, depth)
   if change_only_letters(patch.steps) {
     letters_in_view(patch.steps, reader, depth)
     letter_runs(left.size, seen)
@@ -207,10 +200,7 @@ proof fn marking_looks_orderly(
   if depth == 0 and befores(seen) != afters(seen) {
     marking_in_view(label, inside, reader)
     if reader.has(label) and shown.size > 0 {
-      marks_sides(label, shown)
       two_runs(left.size, add(:open(label)), shown, add(:close))
-      prove (left + befores(seen) + right)[left.size..left.size + shown.size] == shown
-      prove add_marks(left + befores(seen) + right, runs_of(left.size, seen))
     } else {
       one_run(left.size, seen)
     }
@@ -239,8 +229,6 @@ proof fn unmarking_looks_orderly(
     if reader.has(label) and shown.size > 0 {
       marks_sides(label, shown)
       two_runs(left.size, remove(:open(label)), shown, remove(:close))
-      prove (left + befores(seen) + right)[left.size + 1..left.size + 1 + shown.size] == shown
-      prove remove_marks(left + befores(seen) + right, runs_of(left.size, seen))
     } else {
       one_run(left.size, seen)
     }
