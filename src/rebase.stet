@@ -120,7 +120,7 @@ pub fn past_all(take late: Edit, missed: [Change]) -> Edit {
 }
 
 // Nothing is in the way of a deletion, and typing or deleting is only in the way of a release.
-spec fn may_conflict(late: Edit, change: [Splice]) -> Bool {
+pub spec fn may_conflict(late: Edit, change: [Splice]) -> Bool {
   match late {
     :delete(_) => false
     :insert(_, _) | :hide(_, _) => any splice in change { not splice.has_only_letters() }

@@ -14,6 +14,11 @@ pub LabelNames is store.Row
 
 pub fn LabelNames.new() -> LabelNames { LabelNames {} }
 
+// Every earlier label still has its name.
+pub spec fn LabelNames.extends(self, earlier: LabelNames) -> Bool {
+  earlier.names.is_prefix_of(@names)
+}
+
 pub spec fn LabelNames.is_called(self, label: Label, name: Str) -> Bool {
   @names.get(u32(label)) is some(known) and known == name
 }
@@ -40,7 +45,7 @@ spec fn LabelNames.grants_just(self, clearance: Clearance, names: [Text]) -> Boo
 // Returns the clearance for these labels, and adds those that are new. The same labels give the
 // same clearance in any order.
 fn LabelNames.clearance_for(edit self, names: [Text]) -> Clearance {
-  claim (old @names).is_prefix_of(@names)
+  claim @extends(old self)
   claim @grants_just(result, names)
 
   for done, name in names {
@@ -65,16 +70,16 @@ fn LabelNames.clearance_for(edit self, names: [Text]) -> Clearance {
 
 pub data Roster { clearances: Map<Text, Clearance>, labels: LabelNames }
 
+// Everyone is cleared for just what the file gives them.
+pub spec fn Roster.follows(self, grants: Grants) -> Bool {
+  (every person, _ in grants { @clearances.has(person) })
+    and every person, clearance in @clearances {
+      grants.get(person) is some(names) and @labels.grants_just(clearance, names)
+    }
+}
+
 pub fn Roster.new(grants: Grants, take labels: LabelNames) -> Roster {
-  // **Grants.** Everyone is cleared for just what the file gives them.
-  claim every person, clearance in result.clearances {
-    grants.get(person) is some(names) and result.labels.grants_just(clearance, names)
-  }
-
-  claim every person, _ in grants { result.clearances.has(person) }
-
-  // A saved passage never comes to have another label.
-  claim (old labels).names.is_prefix_of(result.labels.names)
+  claim result.follows(grants) and result.labels.extends(old labels)
 
   var roster = Roster { clearances: Map(), labels }
   for person, names in grants {

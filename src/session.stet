@@ -92,6 +92,12 @@ fn Session.answer(edit self, edit connection: listener.Connection, request: Requ
 }
 
 fn Session.save(self, request: Request) -> Revision {
+  // A label that the writer lacks comes before any other reason to refuse.
+  claim if request is :hide(hide)
+      and every label in @clearance { not @labels.is_called(label, hide.label) } {
+    fails Refusal.not_cleared
+  }
+
   (base, change) = request.to_edit(@clearance, @labels)
   if not (@earliest_base <= base <= @sent) { fail Refusal.stale }
 

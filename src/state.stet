@@ -26,9 +26,11 @@ pub type State {
 pub State is store.Tables { may edit }
 
 pub State is saved_state.Stored {
-  // **The saved report.** Every change keeps it valid, including any that's added later.
+  // **The saved report.** Every change keeps it valid, including any that's added later, and none
+  // gives a passage's label another name.
   fn rules(before: State, after: State, edit _tx: saved_state.Tx) {
     proved require if before.is_valid() { after.is_valid() }
+    proved require after.labels.extends(before.labels)
   }
 }
 
@@ -47,6 +49,7 @@ pub fn State.new() -> State { State {} }
 pub fn State.enroll(edit self, grants: Grants) -> Roster {
   claim succeeds == (old self).is_valid()
   claim if succeeds { @is_valid() and @report() == (old self).report() }
+  claim if succeeds { result.follows(grants) and @labels == result.labels }
 
   if not (@blocks.is_intact() and symbols.is_balanced(@blocks.joined())) {
     fail error.failed("the saved report is damaged", :damaged, :app)
@@ -168,6 +171,10 @@ pub fn State.apply(edit self, writer: Clearance, base: Revision, change: Edit) -
 // Returns the edit in the positions of the writer's view as it is now.
 pub fn State.rebased(self, writer: Clearance, base: Revision, change: Edit) -> Edit {
   claim (fails Refusal.stale) == (@feeds.missed(writer, base) is none)
+  claim if fails and @feeds.missed(writer, base) is some(missed) {
+    fails Refusal.conflict and any each in missed { rebase.may_conflict(change, each.value) }
+  }
+
   claim if base == @feeds.latest(writer) { succeeds and result == change }
   claim if succeeds {
     @feeds.missed(writer, base) is some(missed)
