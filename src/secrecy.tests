@@ -63,9 +63,13 @@ fn Client.passage_end(self, from: Int) -> Int {
   end
 }
 
-// The transcript carries on, and so includes the new view.
 fn Client.reconnect(edit self, name: Str) {
   close(@connection)
+  @come_back(name)
+}
+
+// The transcript carries on, and so includes the new view.
+fn Client.come_back(edit self, name: Str) {
   earlier = copy @received
   self = sign_in(name, @connection)
   @received = earlier + @received
@@ -120,6 +124,13 @@ fn World.declassify(edit self, choice: Small) {
 
   expect @ann.insert(mark + 1, "ok") == "done"
   expect @ann.release(mark, mark + 4) == "done"
+}
+
+fn World.while_others_are_away(edit self, scene: fn(edit World)) {
+  @look()
+  for client in @others { close(client.connection) }
+  scene(edit self)
+  for who in Outsider.all { @others[Int(who)].come_back(who.name) }
 }
 
 fn World.play(edit self, turn: Turn) {
@@ -213,5 +224,26 @@ test "falling behind brings the same changes and the same second view, whatever 
       expect client.insert(1, "late") == "stale"
       expect client.received.count(`"type":"view"`) == 2
     }
+  })
+}
+
+// Ann types a price in the open, a key at a time, and then hides it.
+fn World.type_and_hide_price(edit self) {
+  price = if @is_busy { "4,250,000,000" } else { "4bn" }
+  for index, key in price.char_list() { expect @ann.insert(index, "{key}") == "done" }
+  expect @ann.hide(0, price.size, @label) == "done"
+}
+
+test "signing in doesn't tell how many keys were typed in a passage before it was hidden" {
+  expect_same_bytes((edit world) => {
+    world.while_others_are_away((edit alone) => alone.type_and_hide_price())
+  })
+}
+
+test "a second view doesn't tell how many keys were typed in a passage before it was hidden" {
+  set_time_limit(120s)
+  expect_same_bytes((edit world) => {
+    world.flood(0)
+    world.type_and_hide_price()
   })
 }
