@@ -1,5 +1,6 @@
 // Rule 1 for the whole server. A scene is played in two worlds, which differ only in what's behind
-// ann's own label and in what that label is called. Bob and cy have to be sent the same bytes.
+// ann's own label, in how that was written, and in what the label is called. Bob and cy have to be
+// sent the same bytes.
 import json
 import server/scenarios { close, power_loss, start, write_file }
 import ./helpers { arguments, Client, sign_in, with_server }
@@ -20,6 +21,7 @@ type Event =
   | guess_revision(Outsider, Small, Move, Guess)
   | open_move(Move)    // by ann, in or across the text that bob can see
   | declassify(Small)  // Ann rewrites one of her passages, and releases it.
+  | draft([Move; 3])   // Ann writes in the open while the others are away, and then hides it.
   | sign_in_again(Outsider)
   | restart
 
@@ -98,8 +100,11 @@ fn World.secret_passage(self, choice: Small) -> Int? {
 
 fn World.move_secretly(edit self, choice: Small, move: Move) {
   mark = @secret_passage(choice) else return
-  last = @ann.passage_end(mark) - 1
-  from = min(mark + 1 + move.from, last)
+  @move_within(mark + 1, @ann.passage_end(mark) - 1, move)
+}
+
+fn World.move_within(edit self, first: Int, last: Int, move: Move) {
+  from = min(first + move.from, last)
   @ann.make(move, from, min(from + move.size, last), if move.size < 5 { "price" } else { @label })
 }
 
@@ -124,6 +129,17 @@ fn World.declassify(edit self, choice: Small) {
 
   expect @ann.insert(mark + 1, "ok") == "done"
   expect @ann.release(mark, mark + 4) == "done"
+}
+
+// The others come back to one more placeholder, however the text behind it came to be.
+fn World.draft(edit self, moves: [Move]) {
+  size = @ann.screen.size
+  expect @ann.insert(0, "draft.") == "done"
+  if @is_busy {
+    for move in moves { @move_within(0, @ann.screen.size - size - 1, move) }
+  }
+
+  expect @ann.hide(0, @ann.screen.size - size, @label) == "done"
 }
 
 fn World.while_others_are_away(edit self, scene: fn(edit World)) {
@@ -152,6 +168,7 @@ fn World.play(edit self, turn: Turn) {
     }
     :open_move(move) => @move_openly(move)
     :declassify(choice) => @declassify(choice)
+    :draft(moves) => @while_others_are_away((edit alone) => alone.draft(moves))
     :sign_in_again(who) => @others[Int(who)].reconnect(who.name)
     :restart => {
       @look()
