@@ -16,13 +16,14 @@ Build it with `stet build`. The clearances file lists the labels that each perso
 In another bash shell, Ann writes a sentence and hides the price, and Cy then deletes all that he can see:
 
     exec 3<>/dev/tcp/127.0.0.1/7000 4<>/dev/tcp/127.0.0.1/7000
-    say() { echo "$2" >&"$1"; timeout 0.5 cat <&"$1"; }
+    say() { echo "$2" >&"$1"; timeout 0.5 cat <&"$1" | tee "tmp/heard$1"; }
+    edit() { say "$1" "{$(grep -o '"revision":[0-9]*' "tmp/heard$1" | tail -1),$2}"; }
     say 3 '{"type":"hello","token":"ann-0123456789abcdef"}'
-    say 3 '{"type":"insert","revision":0,"at":0,"text":"Offer 4bn."}'
-    say 3 '{"type":"hide","revision":1,"from":6,"to":9,"label":"price"}'
+    edit 3 '"type":"insert","at":0,"text":"Offer 4bn."'
+    edit 3 '"type":"hide","from":6,"to":9,"label":"price"'
     say 4 '{"type":"hello","token":"cy-0123456789abcdef"}'
-    say 4 '{"type":"delete","revision":2,"from":0,"to":8}'
-    say 3 '{"type":"insert","revision":2,"at":10,"text":" cash"}'
+    edit 4 '"type":"delete","from":0,"to":8'
+    edit 3 '"type":"insert","at":10,"text":" cash"'
 
 Cy is left with `█`. Ann's last edit was made before she saw his, and still lands in the passage, giving `⟦4bn cash⟧`.
 
@@ -50,11 +51,13 @@ A *view* is a text. A passage that you're cleared for lies between the marks `�
 | `refused` | `revision`, `reason` | Your edit changed nothing. |
 | `goodbye` | `reason` | The connection is closing, for `bad_request`, `bad_token`, `too_long`, `try_later` or `outcome_unknown`. |
 
+Revisions belong to one connection. They start at a random number below 2^48, and each `view` or `change` takes the next.
+
 An edit's positions are those of your view at the `revision` that it names, and the server moves it past any later changes. **Wait for each edit's answer before you send the next,** and name that answer's revision or a later one. If the connection ends before the answer, the edit may have been made, or may still be about to be. Sign in again and look before you repeat it, since edits have no ids to tell a repeat by.
 
 | Refusal | Why |
 |-|-|
-| `stale` | The revision is from before your last answer or `view`, or is too old, or hasn't been sent to you. |
+| `stale` | The revision is from before your last answer or `view`, or is too old, or hasn't been sent on this connection. |
 | `conflict` | A change that you hadn't seen has made the edit unsafe. NOTES.md lists the cases. |
 | `out_of_range` | A position is outside your view, or `from` is after `to`. |
 | `reserved_character` | The text has `⟦`, `⟧` or `█` in it. |
@@ -72,6 +75,7 @@ The rules are numbered in NOTES.md. Most of the claims are on `State.apply`, whi
 **Secrecy (rule 1)**
 - A view shows a passage that you aren't cleared for as one placeholder, whatever its words or length. With every label, you see the whole report.
 - Take two states in which you have the same view and the same feed of recent changes, whatever else differs. Both give you the same view, revision and changes. Any edit of yours gets the same revision or the same refusal from both, and they still look alike to you afterward (src/privacy.stet).
+- A connection's next revision number is one more than its last, however many changes it wasn't sent.
 - Someone else's edit that leaves your view as it was leaves your revision and your feed as they were too.
 - When an edit does change your view, your splices are worked out from just the part of it that you can see. Whatever it finds or does in a passage that stays hidden adds nothing to that part.
 - Hiding under a name that isn't one of your labels is `not_cleared`, whether or not the label exists, and whatever the revision and range.
@@ -93,7 +97,7 @@ The rules are numbered in NOTES.md. Most of the claims are on `State.apply`, whi
 - At each use of a feed, that it's the one for the reader's own clearance.
 
 ## What's only tested
-- Rule 1 for the bytes on the wire. The proofs stop before the JSON, and don't follow two states through a restart or through someone else's visible edit. src/secrecy.tests plays random scenes in two worlds with different secrets and label names, and compares every byte that others are sent. It includes those cases, second views and dropped backlogs.
+- Rule 1 for the bytes on the wire. The proofs stop before the JSON, and don't follow two states through a restart or through someone else's visible edit. src/secrecy.tests plays random scenes in two worlds with different secrets and label names, and compares every byte that others are sent, with the random first revision fixed at 0. It includes those cases, second views, dropped backlogs, and text that was written in the open and then hidden.
 - That a session sends each change once and in order, with the right numbers and labels, and refuses an edit that didn't wait for the last answer.
 - Which other late edits are a `conflict`, and how far back a feed goes. Random edits from four clearances are also checked against the rules.
 - Reading requests and tokens, and that the store keeps the report through crashes, power cuts and full disks.

@@ -18,19 +18,18 @@ test "whatever fails, an edit happens whole or not at all, and is kept if anyone
     was_saved = later.look() == "a⟦{long}⟧b"
     expect was_saved or (later.look() == "a{long}b" and not was_told)
     expect not (was_saved and ann.answer == "unavailable")
-    expect later.revision == if was_saved { 2 } else { 1 }
   })
 }
 
-test "a saved edit that's sent again on a new connection is stale, even after a crash" {
+test "an edit that's sent again on a new connection is stale, even after a crash" {
   with_server(() => {
-    request = `{"type":"insert","revision":0,"at":0,"text":"once"}`
     var ann = sign_in("ann")
+    request = `{"type":"insert","at":0,"text":"once","revision":` + "{ann.revision}\}"
     _ = simulate(() => ann.send(request))
 
     var again = sign_in("ann", "again")
-    expected = if again.look() == "once" { "stale" } else { "done" }
-    expect again.send(request) == expected
+    expect again.send(request) == "stale"
+    if again.look() == "" { expect again.insert(0, "once") == "done" }
     expect again.look() == "once"
   })
 }
@@ -53,6 +52,7 @@ test "an answer that depends on an edit that's still being saved comes after tha
     var ann = sign_in("ann")
     expect ann.insert(0, "abc") == "done"
     var pair = [sign_in("bob"), sign_in("cy")]
+    after_hiding = pair[1].revision + 1
     is_deleting = each(true, false)
 
     set_disk_fault(:slow(1s))
@@ -70,8 +70,9 @@ test "an answer that depends on an edit that's still being saved comes after tha
       }
     })
 
-    expect pair[1].revision == 2
-    expect pair[1].received.lines().last() is some(answer) and answer.contains(`"revision":2`)
+    expect pair[1].revision == after_hiding
+    expect pair[1].received.lines().last() is some(answer)
+      and answer.contains(`"revision":` + "{after_hiding}")
     expect ann.look() == "⟦abc⟧"
   })
 }

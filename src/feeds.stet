@@ -14,7 +14,7 @@ import ./symbols { Symbol }
 const max_backlog_weight = 2_000_000
 const splice_weight = 200  // Each symbol in a splice weighs 1 more.
 
-// The number of changes that a view has had.
+// The number of changes that a view has had. Clients aren't told it (see numbering.stet).
 pub type Revision = Size
 pub type Change = Frozen<List<Splice>>
 

@@ -2,6 +2,7 @@
 import json
 import server/scenarios { write_bytes }
 import ./main
+import ./numbering { FirstNumber }
 
 pub const people = ["ann", "bob", "cy", "di"]
 const clearances = `{"ann":["price","names"],"bob":["price"],"cy":[],"di":[]}`
@@ -21,6 +22,13 @@ pub fn with_server(scenario: fn()) {
     files: [("people.json", clearances)],
     scenario,
   )
+}
+
+// Starts every connection's revisions at 0, for tests that compare the bytes that are sent.
+pub data AtZero {}
+
+pub AtZero is FirstNumber {
+  fn draw(self) -> Int { 0 }
 }
 
 pub fn hello(name: Str) -> Text {

@@ -3,9 +3,11 @@ import tasks
 import server/scenarios {
   checkpoint, power_loss, run_command, send_sigterm, start, write_bytes, write_file,
 }
-import ./helpers { hello, people, sign_in, with_server }
+import ./helpers { AtZero, hello, people, sign_in, with_server }
+import ./numbering { FirstNumber }
 
 with scenarios
+with FirstNumber = AtZero {}
 
 test "what one person types is saved, and the next one sees it" {
   with_server(() => {
@@ -27,7 +29,7 @@ test "what one person types is saved, and the next one sees it" {
     start([])
     var bob = sign_in("bob")
     expect bob.look() == "€4bn offer"
-    expect bob.revision == 2
+    expect bob.revision == 0
   })
 }
 

@@ -1,7 +1,7 @@
 // The messages, which are JSON objects, one on each line. README.md describes them.
 import json { Json }
 import ./edits { Edit }
-import ./feeds { Revision }
+import ./numbering { Number }
 import ./patches { Splice }
 import ./redaction { Clearance }
 import ./refusal { Refusal }
@@ -24,9 +24,9 @@ Greeting is Json { tag = :member("type") }
 pub type Position = Int where 0 <= it < 1 << 32
 
 pub type Request = insert(Insert) | delete(Range) | hide(Hide) | release(Range)
-pub data Insert { revision: Revision, at: Position, text: Text }
-pub data Hide { revision: Revision, from: Position, to: Position, label: Text }
-pub data Range { revision: Revision, from: Position, to: Position }
+pub data Insert { revision: Number, at: Position, text: Text }
+pub data Hide { revision: Number, from: Position, to: Position, label: Text }
+pub data Range { revision: Number, from: Position, to: Position }
 Request is Json { tag = :member("type") }
 
 // Returns the token.
@@ -39,7 +39,7 @@ pub fn parse_hello(line: [u8]) -> Text {
 pub fn parse_request(line: [u8]) -> Request { json.decode_strict<Request>(line) }
 
 // Returns the edit, with the revision that its positions refer to.
-pub fn Request.to_edit(self, writer: Clearance, names: LabelNames) -> (Revision, Edit) {
+pub fn Request.to_edit(self, writer: Clearance, names: LabelNames) -> (Number, Edit) {
   // **Labels.** A name that isn't one of the writer's labels is always refused in the same way,
   // whoever else has it and whatever else is in the request.
   claim (fails Refusal.not_cleared)
@@ -58,7 +58,7 @@ pub fn Request.to_edit(self, writer: Clearance, names: LabelNames) -> (Revision,
   }
 }
 
-spec fn Request.asks_for(self, base: Revision, change: Edit, names: LabelNames) -> Bool {
+spec fn Request.asks_for(self, base: Number, change: Edit, names: LabelNames) -> Bool {
   match self {
     :insert(asked) => base == asked.revision
       and change is :insert(at, letters)
@@ -106,13 +106,13 @@ type Message =
   | goodbye(Goodbye)
 
 // `labels` has the label of each open mark in `text`, in order.
-data View { revision: Revision, text: Text, labels: List<Text> }
+data View { revision: Number, text: Text, labels: List<Text> }
 data Replacement { at: Size, delete: Size, text: Text, labels: List<Text> }
 
 data Welcome { name: Text, clearance: List<Text> }
-data Change { revision: Revision, splices: List<Replacement> }
-data Done { revision: Revision }
-data Refused { revision: Revision, reason: Refusal }
+data Change { revision: Number, splices: List<Replacement> }
+data Done { revision: Number }
+data Refused { revision: Number, reason: Refusal }
 data Goodbye { reason: Farewell }
 Message is Json { tag = :member("type") }
 
@@ -122,12 +122,12 @@ pub fn welcome(name: Str, clearance: Clearance, names: LabelNames) -> Text {
   line_of(:welcome(Welcome { name, clearance: clearance.map(label => "{names.name_of(label)}") }))
 }
 
-pub fn view(revision: Revision, symbols: [Symbol], names: LabelNames) -> Text {
+pub fn view(revision: Number, symbols: [Symbol], names: LabelNames) -> Text {
   (text, labels) = spell(symbols, names)
   line_of(:view(View { revision, text, labels }))
 }
 
-pub fn change(revision: Revision, splices: [Splice], names: LabelNames) -> Text {
+pub fn change(revision: Number, splices: [Splice], names: LabelNames) -> Text {
   replacements = splices.map(splice => {
     (text, labels) = spell(splice.added, names)
     Replacement { at: splice.at, delete: splice.removed.size, text, labels }
@@ -136,9 +136,9 @@ pub fn change(revision: Revision, splices: [Splice], names: LabelNames) -> Text 
   line_of(:change(Change { revision, splices: replacements }))
 }
 
-pub fn done(revision: Revision) -> Text { line_of(:done(Done { revision })) }
+pub fn done(revision: Number) -> Text { line_of(:done(Done { revision })) }
 
-pub fn refused(revision: Revision, reason: Refusal) -> Text {
+pub fn refused(revision: Number, reason: Refusal) -> Text {
   line_of(:refused(Refused { revision, reason }))
 }
 

@@ -3,9 +3,11 @@
 // sent the same bytes.
 import json
 import server/scenarios { close, power_loss, start, write_file }
-import ./helpers { arguments, Client, sign_in, with_server }
+import ./helpers { arguments, AtZero, Client, sign_in, with_server }
+import ./numbering { FirstNumber }
 
 with scenarios
+with FirstNumber = AtZero {}
 
 type Kind = insert | delete | hide | release
 type Small = Int where 0 <= it <= 9
@@ -190,9 +192,9 @@ fn World.transcripts(edit self) -> List<Text> {
   @look()
   for who in Outsider.all {
     edit client = @others[Int(who)]
-    shown = (copy client.screen, copy client.labels, client.revision)
+    shown = (copy client.screen, copy client.labels)
     client.reconnect(who.name)
-    expect shown == (client.screen, client.labels, client.revision)
+    expect shown == (client.screen, client.labels)
   }
 
   @others.map(client => client.received)

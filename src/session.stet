@@ -5,6 +5,7 @@ import server/listener
 import server/rules
 import server/saved_state
 import ./feeds { Revision }
+import ./numbering { Numbering }
 import ./protocol { Farewell, Request }
 import ./redaction { Clearance }
 import ./refusal { Refusal }
@@ -14,15 +15,7 @@ import ./state { database }
 pub const max_request_size = 1 << 20
 const view_memory = 32 << 20  // About what it takes to build and send the largest view.
 
-type Session {
-  clearance: Clearance,
-  labels: LabelNames,
-  sent: Revision = 0,  // The revision that the client has been brought up to.
-
-  // The earliest revision that the next edit may name. A client that edits again without waiting
-  // for its answer has to guess at positions, and a wrong guess could land outside a passage.
-  earliest_base: Revision = 0,
-}
+type Session { clearance: Clearance, labels: LabelNames, numbering: Numbering }
 
 pub fn run(edit connection: listener.Connection, clearance: Clearance, labels: LabelNames) {
   // **Clearance.** A session reads and edits with its own clearance, and never another.
@@ -33,16 +26,18 @@ pub fn run(edit connection: listener.Connection, clearance: Clearance, labels: L
   claim before protocol.Request.to_edit(_, writer, _) { writer == clearance }
 
   // **Saving.** An edit is only confirmed with the revision that the store returned for it.
-  claim before protocol.done(revision) {
+  claim before protocol.done(number) { last Numbering.for_done returned given and given == number }
+  claim before Numbering.for_done(_, revision) {
     last saved_state.Database<state.State>.change<Revision>(_, _, _) returned saved
       and saved == revision
   }
 
-  var session = Session { clearance, labels }
+  var session = Session { clearance, labels, numbering: Numbering() }
   session.send_view(edit connection)
   loop {
     session.catch_up(edit connection)
-    news = database.watch(state => state.feeds.revision(clearance) > session.sent) catch _ {
+    sent = session.numbering.sent
+    news = database.watch(state => state.feeds.revision(clearance) > sent) catch _ {
       fail Farewell.try_later
     }
 
@@ -57,20 +52,19 @@ fn Session.send_view(edit self, edit connection: listener.Connection) {
   connection.reserve_memory(view_memory)
   message = {
     saved = database.state()
-    @sent = saved.feeds.revision(@clearance)
-    protocol.view(@sent, saved.view(@clearance), @labels)
+    number = @numbering.for_view(saved.feeds.revision(@clearance))
+    protocol.view(number, saved.view(@clearance), @labels)
   }
 
-  @earliest_base = @sent
   connection.send(message)
 }
 
 // A client that has fallen further behind than its feed goes back starts again from a whole view.
 fn Session.catch_up(edit self, edit connection: listener.Connection) {
-  changes = database.state().feeds.since(@clearance, @sent) else return @send_view(edit connection)
+  changes = database.state().feeds.since(@clearance, @numbering.sent)
+    else return @send_view(edit connection)
   for change in changes {
-    @sent += 1
-    connection.send(protocol.change(@sent, change.value, @labels))
+    connection.send(protocol.change(@numbering.for_change(), change.value, @labels))
   }
 }
 
@@ -80,14 +74,8 @@ fn Session.answer(edit self, edit connection: listener.Connection, request: Requ
   outcome = Outcome.done(@save(request)) catch Refusal(reason) { Outcome.refused(reason) }
   @catch_up(edit connection)
   match outcome {
-    :done(revision) => {
-      @earliest_base = max(@earliest_base, revision)
-      connection.send(protocol.done(revision))
-    }
-    :refused(reason) => {
-      @earliest_base = @sent
-      connection.send(protocol.refused(@sent, reason))
-    }
+    :done(revision) => connection.send(protocol.done(@numbering.for_done(revision)))
+    :refused(reason) => connection.send(protocol.refused(@numbering.for_refusal(), reason))
   }
 }
 
@@ -98,8 +86,8 @@ fn Session.save(self, request: Request) -> Revision {
     fails Refusal.not_cleared
   }
 
-  (base, change) = request.to_edit(@clearance, @labels)
-  if not (@earliest_base <= base <= @sent) { fail Refusal.stale }
+  (number, change) = request.to_edit(@clearance, @labels)
+  base = @numbering.revision_for(number) else fail Refusal.stale
 
   database.change(
     rules.no_caller(),

@@ -72,10 +72,9 @@ class Client:
         return self.edit(kind, **{"from": start, "to": end}, **fields)
 
     def check_screen(self):
-        fresh = Client(self.name)
-        while self.revision < fresh.revision:
-            self.read()
-        assert self.screen == fresh.screen
+        # An answer comes after all the changes so far.
+        expect(self.span("hide", 0, 0, label="nobody's"), "not_cleared")
+        assert self.screen == Client(self.name).screen
 
 
 def timed(what, action):
