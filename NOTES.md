@@ -1,10 +1,12 @@
 # Notes
 
 ## Open questions
-- **Who may hide or release a passage?** SPEC.md doesn't say. Anyone who is cleared for a passage's label may do both, since they could retype its words in the open anyway.
+- **Should the server catch every client that doesn't wait for its answer?** It can't today, since the next revision can be guessed. If a client sends `hide` and then types without waiting, and the `hide` is refused, the words can land in the open. The alternative is a fresh random revision in every answer, which every client would have to adopt.
+- **Who may hide or release a passage?** SPEC.md doesn't say. Anyone who is cleared for a passage's label may do both, even if it holds a placeholder. So bob (price) can release `⟦█⟧` and show words that he can't read to everyone who has just the inner label, or lock them out by hiding it. The alternative is to refuse both around a placeholder.
 - **Should the server encrypt?** SPEC.md asks for TCP, so it doesn't. Tokens and text cross the network as they are, unless a tunnel carries them.
-- **Does "nothing sent" cover when it's sent?** It's taken to mean the bytes. Answers aren't delayed to a fixed time, and they take longer when the whole report is longer or busier.
-- **Should there be a limit on the whole report?** There's none, since reaching it would measure hidden text. But hidden text still takes up the machine, so someone who fills its disk or memory and gets `unavailable` learns roughly how much room was left.
+- **Does "nothing sent" cover when it's sent?** It's taken to mean the bytes. Answers aren't delayed to a fixed time, and they take longer when the whole report is longer or busier. On one machine, a reader with no labels could tell 1,000 hidden characters from 10,000 by timing refusals (0.05 ms and 0.08 ms), but not 10 from 1,000.
+- **Should there be a limit on the whole report?** There's none, since reaching it would measure hidden text. But hidden text still takes up the machine, so running out of disk or memory tells roughly how much there is. With 256 MB, deleting across five million hidden characters resets the connection, where four million is `done`. Two people with different labels can also grow the report without end, by each hiding the other's passages. At 130 million characters, one deletion held everyone up for 13 s.
+- **Should hiding work in a view that's full?** Its two marks count toward the limit, so it's `too_large`. Anyone can fill the open text, and then a secret can't be hidden until something is deleted.
 
 ## Rules that must always hold
 1. Nothing that I'm sent tells me the words or the length of a passage that's hidden from me. That includes revision numbers and refusals.
@@ -25,10 +27,11 @@ An edit is *late* if the writer's view has changed since the revision that it na
 - An edit is `stale` once its view has had about 10,000 more keystrokes, or 2,000,000 characters of changes. A client that's that far behind is sent a new `view`.
 - An edit that changes nothing is `done`, and makes no new revision.
 - A placeholder doesn't show its label, and passages side by side each have their own.
-- Hiding doesn't take back what a reader has already been sent.
+- Hiding doesn't take back what was written in the open while a reader was signed in. A slow client is still sent those changes, and then the one that hides them.
 - A passage whose label nobody has stays hidden from everyone, until the clearances file gives that label out again.
 - A label's name is kept from those who don't have it, since it may name the target.
 - The server doesn't start on a saved report that's damaged, such as one in which a passage lacks a mark. It exits with 4.
 - The server doesn't start if someone has a token but isn't in the clearances file.
-- A client has 30 seconds to sign in, with a line of at most 1 KiB. After that it may stay silent, but is dropped if it reads nothing that's waiting for it for a minute.
+- The server doesn't start if someone has more than about 1,800 labels.
+- A client has 30 seconds to start signing in, with a line of at most 1 KiB. Any line has to arrive within 2 minutes, with no pause of 30 seconds. After signing in, a client may stay silent, but is dropped if it reads nothing that's waiting for it for a minute.
 - A line that isn't a request closes the connection, and so does a position that isn't a whole number from 0 to 2^32 - 1.

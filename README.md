@@ -53,7 +53,7 @@ A *view* is a text. A passage that you're cleared for lies between the marks `‚ü
 
 Revisions belong to one connection. They start at a random number below 2^48, and each `view` or `change` takes the next.
 
-An edit's positions are those of your view at the `revision` that it names, and the server moves it past any later changes. **Wait for each edit's answer before you send the next,** and name that answer's revision or a later one. If the connection ends before the answer, the edit may have been made, or may still be about to be. Sign in again and look before you repeat it, since edits have no ids to tell a repeat by.
+An edit's positions are those of your view at the `revision` that it names, and the server moves it past any later changes. **Wait for each edit's answer before you send the next,** and name that answer's revision or a later one. The server can't always tell that you didn't wait, so words that are sent right behind a refused `hide` can land in the open. If the connection ends before the answer, the edit may have been made, or may still be about to be. Sign in again and look before you repeat it, since edits have no ids to tell a repeat by.
 
 | Refusal | Why |
 |-|-|
@@ -85,7 +85,7 @@ The rules are numbered in NOTES.md. Most of the claims are on `State.apply`, whi
 - No edit changes any text behind its writer's placeholders.
 - Words that you type inside a passage on your screen make no difference to the view of anyone without that label, whatever has been hidden or released since.
 - An accepted edit changes your view just as you asked. Typing lands between the same neighbors. Deleting takes just the letters that you chose, and no mark, placeholder or text that has been typed or released since. Hiding puts the label that you named around what's left of your range, and around nothing else that you had seen. Releasing takes one pair of marks off just the passage that you saw.
-- A refused edit changes nothing. One that's on time is refused only for its positions, its label or the size of your view. A late deletion is never a `conflict`, and nor is late typing or hiding if only letters have changed.
+- A refused edit changes nothing. If it's on time, has no reserved character and can be saved, it's refused only for its positions, its label or the size of your view. A late deletion is never a `conflict`, and nor is late typing or hiding if only letters have changed.
 
 **Screens and saving (rules 5 and 6)**
 - If you start from a view, then after any edits, the changes that are kept for you since then turn it into exactly your current view.
@@ -98,9 +98,9 @@ The rules are numbered in NOTES.md. Most of the claims are on `State.apply`, whi
 
 ## What's only tested
 - Rule 1 for the bytes on the wire. The proofs stop before the JSON, and don't follow two states through a restart or through someone else's visible edit. src/secrecy.tests plays random scenes in two worlds with different secrets and label names, and compares every byte that others are sent, with the random first revision fixed at 0. It includes those cases, second views, dropped backlogs, and text that was written in the open and then hidden.
-- That a session sends each change once and in order, with the right numbers and labels, and refuses an edit that didn't wait for the last answer.
+- That a session sends each change once and in order, with the right numbers and labels, and refuses an edit that names a revision from before the last answer, or from another connection.
 - Which other late edits are a `conflict`, and how far back a feed goes. Random edits from four clearances are also checked against the rules.
 - Reading requests and tokens, and that the store keeps the report through crashes, power cuts and full disks.
 - The built server with 40 clients, with the largest view, and with eleven million hidden characters, in test/run.py.
 
-Nothing proves or tests that timing, or running out of disk or memory, keeps a secret (see NOTES.md).
+Timing, and running out of disk or memory, do tell roughly how much text is hidden, once there's a lot of it (see NOTES.md).
