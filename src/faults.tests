@@ -12,12 +12,12 @@ test "whatever fails, an edit happens whole or not at all, and is kept if anyone
     long = "4".repeat(1_500)  // The passage's marks are in different blocks.
     expect ann.insert(0, "a{long}b") == "done"
     simulate(() => { _ = ann.hide(1, 1_501, "price") })
-    was_told = ann.answer == "done" or cy.look() == "a█b"
+    was_told = ann.answer() == "done" or cy.look() == "a█b"
 
     var later = sign_in("ann", "later")
     was_saved = later.look() == "a⟦{long}⟧b"
     expect was_saved or (later.look() == "a{long}b" and not was_told)
-    expect not (was_saved and ann.answer == "unavailable")
+    expect not (was_saved and ann.answer() == "unavailable")
   })
 }
 

@@ -41,7 +41,7 @@ pub data Client {
   screen: List<Char> = [],
   labels: List<Text> = [],  // The label of each open mark on the screen, in order.
   revision: Int = 0,
-  answer: Text = "",  // "done", or the reason for a refusal or a goodbye
+  answers: List<Text> = [],  // Each is "done", or the reason for a refusal or a goodbye.
   received: Text = "",
   unfinished_line: List<u8> = [],
 }
@@ -58,32 +58,59 @@ pub fn Client.look(edit self) -> Text {
   Text.from_chars(@screen)
 }
 
+// An edit, without the revision that it names.
+pub type Ask =
+  | insert(at: Int, text: Text)
+  | delete(from: Int, to: Int)
+  | hide(from: Int, to: Int, label: Text)
+  | release(from: Int, to: Int)
+
+pub fn request(revision: Int, ask: Ask) -> Text {
+  fields = match ask {
+    :insert(at, text) => json.object().put("type", "insert").put("at", at).put("text", text)
+    :delete(from, to) => with_range("delete", from, to)
+    :hide(from, to, label) => with_range("hide", from, to).put("label", label)
+    :release(from, to) => with_range("release", from, to)
+  }
+
+  fields.put("revision", revision).finish()
+}
+
+fn with_range(kind: Str, from: Int, to: Int) -> json.Writer {
+  json.object().put("type", kind).put("from", from).put("to", to)
+}
+
 // Each edit uses the positions of the screen as it was last read, and returns its answer.
 pub fn Client.insert(edit self, at: Int, text: Str) -> Text {
-  @send(@request("insert").put("at", at).put("text", text).finish())
+  @send(request(@revision, :insert(at, text)))
 }
 
 pub fn Client.delete(edit self, from: Int, to: Int) -> Text {
-  @send(@request("delete").put("from", from).put("to", to).finish())
+  @send(request(@revision, :delete(from, to)))
 }
 
 pub fn Client.hide(edit self, from: Int, to: Int, label: Str) -> Text {
-  @send(@request("hide").put("from", from).put("to", to).put("label", label).finish())
+  @send(request(@revision, :hide(from, to, label)))
 }
 
 pub fn Client.release(edit self, from: Int, to: Int) -> Text {
-  @send(@request("release").put("from", from).put("to", to).finish())
-}
-
-fn Client.request(self, kind: Str) -> json.Writer {
-  json.object().put("type", kind).put("revision", @revision)
+  @send(request(@revision, :release(from, to)))
 }
 
 pub fn Client.send(edit self, line: Str) -> Text {
-  @answer = ""
-  @exchange("{line}\n")
-  @answer
+  _ = @send_together([line])
+  @answer()
 }
+
+// Sends the lines without reading anything in between, and returns their answers.
+pub fn Client.send_together(edit self, lines: [Text]) -> List<Text> {
+  @answers = []
+  @exchange(lines.join("\n") + "\n")
+  @answers
+}
+
+// The answer to the last edit, which is empty if none came.
+pub fn Client.answer(self) -> Text { @answers.last() else "" }
 
 fn Client.exchange(edit self, output: Str) {
   input = @unfinished_line + write_bytes(@connection, output, 5s).bytes()
@@ -115,8 +142,8 @@ fn Client.read(edit self, line: Str) {
         @screen = @screen[..at] + splice.at("text").text().char_list() + @screen[end..]
       }
     }
-    "done" => @answer = "done"
-    "refused" | "goodbye" => @answer = message.at("reason").text()
+    "done" => @answers.push("done")
+    "refused" | "goodbye" => @answers.push(message.at("reason").text())
     "welcome" => {}
     else => panic("unknown message {line}")
   }

@@ -159,8 +159,8 @@ test "when typing races with a release, one is refused, and the words stay restr
       _ = if index == 0 { client.release(0, 2) } else { client.insert(1, "4bn") }
     }))
 
-    expect pair.map(client => client.answer).sorted() == ["conflict", "done"]
-    expect cy.look() == if pair[0].answer == "done" { "" } else { "█" }
+    expect pair.map(client => client.answer()).sorted() == ["conflict", "done"]
+    expect cy.look() == if pair[0].answer() == "done" { "" } else { "█" }
     expect not cy.received.contains("4bn")
   })
 }
