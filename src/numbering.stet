@@ -39,11 +39,14 @@ fn Numbering.number_of(self, revision: Revision) -> Number {
   Number(@next - 1 - (@sent - revision))
 }
 
+// The client's next edit may name this number, and means this revision by it.
+pub spec fn Numbering.means(self, number: Number, revision: Revision) -> Bool {
+  @earliest <= revision <= @sent and Int(number) == @next - 1 - (@sent - revision)
+}
+
 // Returns the revision that a client means by a number, or none if their next edit may not name it.
 pub fn Numbering.revision_for(self, number: Number) -> Revision? {
-  claim every revision: Revision {
-    (result == revision) == (@earliest <= revision <= @sent and @number_of(revision) == number)
-  }
+  claim every revision: Revision { (result == revision) == @means(number, revision) }
 
   if not (Int(@number_of(@earliest)) <= Int(number) < @next) { return none }
   @sent - (@next - 1 - Int(number))

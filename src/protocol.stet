@@ -29,6 +29,14 @@ pub data Hide { revision: Number, from: Position, to: Position, label: Text }
 pub data Range { revision: Number, from: Position, to: Position }
 Request is Json { tag = :member("type") }
 
+pub spec fn Request.number(self) -> Number {
+  match self {
+    :insert(insert) => insert.revision
+    :hide(hide) => hide.revision
+    :delete(range) | :release(range) => range.revision
+  }
+}
+
 // Returns the token.
 pub fn parse_hello(line: [u8]) -> Text {
   match json.decode_strict<Greeting>(line) {

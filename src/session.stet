@@ -5,7 +5,7 @@ import server/listener
 import server/rules
 import server/saved_state
 import ./feeds { Revision }
-import ./numbering { Numbering }
+import ./numbering { FirstNumber, Number, Numbering }
 import ./protocol { Farewell, Request }
 import ./redaction { Clearance }
 import ./refusal { Refusal }
@@ -32,6 +32,11 @@ pub fn run(edit connection: listener.Connection, clearance: Clearance, labels: L
       and saved == revision
   }
 
+  // **Waiting.** An answer's number is drawn after its edit is read, and before the next one is.
+  claim before protocol.done(number) { is_fresh(number) }
+  claim before protocol.refused(number, _) { is_fresh(number) }
+  claim before protocol.parse_request(_) { has_drawn_since_request() }
+
   var session = Session { clearance, labels, numbering: Numbering() }
   session.send_view(edit connection)
   loop {
@@ -46,6 +51,14 @@ pub fn run(edit connection: listener.Connection, clearance: Clearance, labels: L
     request = protocol.parse_request(line) catch _ { fail Farewell.bad_request }
     session.answer(edit connection, request)
   }
+}
+
+spec fn has_drawn_since_request() -> Bool {
+  after protocol.parse_request returned _ { FirstNumber.draw called }
+}
+
+spec fn is_fresh(number: Number) -> Bool {
+  has_drawn_since_request() and last FirstNumber.draw returned drawn and drawn == Int(number)
 }
 
 fn Session.send_view(edit self, edit connection: listener.Connection) {
@@ -84,6 +97,15 @@ fn Session.save(self, request: Request) -> Revision {
   claim if request is :hide(hide)
       and every label in @clearance { not @labels.is_called(label, hide.label) } {
     fails Refusal.not_cleared
+  }
+
+  // **Waiting.** An edit only reaches the report if it names a number that it may.
+  claim before state.State.apply(_, writer, base, _) {
+    writer == @clearance and @numbering.means(request.number(), base)
+  }
+
+  claim if every base: Revision { not @numbering.means(request.number(), base) } {
+    fails Refusal.stale or fails Refusal.not_cleared
   }
 
   (number, change) = request.to_edit(@clearance, @labels)

@@ -1,6 +1,7 @@
 // Edits that are sent before the answer to the last one.
+import tasks
 import server/scenarios
-import ./helpers { Client, request, sign_in, with_server }
+import ./helpers { Ask, Client, people, request, sign_in, with_server }
 
 with scenarios
 
@@ -82,5 +83,78 @@ test "an edit that didn't wait is refused even when nobody else is editing" {
     ])
     expect behind_nothing == ["done", "stale"]
     expect ann.received.count(`"type":"change"`) == changes
+  })
+}
+
+// These give every answer that a small edit can have.
+type Place = Int where 0 <= it <= 8
+
+table Words | text: Str {
+  nothing   | ""
+  price     | "4bn"
+  reserved  | "█"
+}
+
+type LabelName = price | names | nobodys
+
+type Move =
+  | insert(Place, Words)
+  | delete(Place, Place)
+  | hide(Place, Place, LabelName)
+  | release(Place, Place)
+  | release_passage
+
+fn Move.ask(self) -> Ask {
+  match self {
+    :insert(at, words) => :insert(at, words.text)
+    :delete(from, to) => :delete(from, to)
+    :hide(from, to, label) => :hide(from, to, label.name)
+    :release(from, to) => :release(from, to)
+    :release_passage => :release(1, 5)
+  }
+}
+
+// A move that names the revision this far from the last one that its writer saw.
+type Offset = Int where -2 <= it <= 4
+type Guess { offset: Offset, move: Move }
+
+test "no edit gets in behind another, whatever the first one's answer and whatever others have done" (
+  missed: [Move?; 3],
+  first: Move,
+  behind: [Guess; 3],
+) {
+  with_server(() => {
+    var ann = ann_with_passage("abcd", 1, 3), others = [sign_in("bob"), sign_in("di")]
+    for index, move in missed.filter_map(each => each) {
+      edit other = others[index % 2]
+      _ = other.send(request(other.revision, move.ask()))
+    }
+
+    answers = ann.send_together(
+      [request(ann.revision, first.ask())]
+        + behind.map(guess => request(ann.revision + guess.offset, guess.move.ask()))
+    )
+    expect answers.size == 1 + behind.size and answers[0] != "stale"
+    for index, guess in behind {
+      lacks_label = guess.move is :hide(_, _, :nobodys)
+      expect answers[1 + index] == if lacks_label { "not_cleared" } else { "stale" }
+    }
+
+    // Ann can see the whole report, and it hasn't changed since her first answer.
+    expect ann.received.lines().last_items(behind.size).all(line => line.contains(`"refused"`))
+    expect sign_in("ann", "again").screen == ann.screen
+  })
+}
+
+test "when everyone edits at once without waiting, just the first edit of each gets in" {
+  with_server(() => {
+    var clients = people.map(name => sign_in(name))
+    simulate(only: [], () => tasks.each(edit clients, (_, client) => {
+      behind = List.filled_by(5, offset => request(client.revision + offset, :insert(0, "4bn")))
+      answers = client.send_together([request(client.revision, :insert(0, "a"))] + behind)
+      expect answers == ["done", "stale", "stale", "stale", "stale", "stale"]
+    }))
+
+    for edit client in clients { expect client.look() == "aaaa" }
   })
 }
