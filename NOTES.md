@@ -1,7 +1,6 @@
 # Notes
 
 ## Open questions
-- **Should the server catch every client that doesn't wait for its answer?** It can't today, since the next revision can be guessed. If a client sends `hide` and then types without waiting, and the `hide` is refused, the words can land in the open. The alternative is a fresh random revision in every answer, which every client would have to adopt.
 - **Who may hide or release a passage?** SPEC.md doesn't say. Anyone who is cleared for a passage's label may do both, even if it holds a placeholder. So bob (price) can release `⟦█⟧` and show words that he can't read to everyone who has just the inner label, or lock them out by hiding it. The alternative is to refuse both around a placeholder.
 - **Should the server encrypt?** SPEC.md asks for TCP, so it doesn't. Tokens and text cross the network as they are, unless a tunnel carries them.
 - **Does "nothing sent" cover when it's sent?** It's taken to mean the bytes. Answers aren't delayed to a fixed time, and they take longer when the whole report is longer or busier. On one machine, a reader with no labels could tell 1,000 hidden characters from 10,000 by timing refusals (0.05 ms and 0.08 ms), but not 10 from 1,000.
@@ -15,6 +14,7 @@
 4. My edit lands where I made it in my own copy, whatever others have done since, or else it's refused and changes nothing.
 5. If I apply the changes that I'm sent, hiding and releasing among them, my screen shows just what I'd see by signing in again.
 6. An edit that was confirmed, or that anyone was shown, survives a crash.
+7. An edit that I send before the answer to my last one is refused and changes nothing, whatever that answer is and whatever others have done. Only a lucky guess of the answer's random revision gets past this.
 
 ## Other rules
 An edit is *late* if the writer's view has changed since the revision that it names.
@@ -25,7 +25,7 @@ An edit is *late* if the writer's view has changed since the revision that it na
 - Late hiding takes in what has since been typed in its range or at its edges. It's a `conflict` if a mark or a placeholder has come or gone there.
 - A late release is a `conflict` if anything that its writer can see in the passage has changed, or if text right before it has been hidden from them.
 - An edit is `stale` once its view has had about 10,000 more keystrokes, or 2,000,000 characters of changes. A client that's that far behind is sent a new `view`.
-- An edit that changes nothing is `done`, and makes no new revision.
+- An edit that changes nothing is `done`, and nobody is sent a `change`.
 - A placeholder doesn't show its label, and passages side by side each have their own.
 - Hiding doesn't take back what was written in the open while a reader was signed in. A slow client is still sent those changes, and then the one that hides them.
 - A passage whose label nobody has stays hidden from everyone, until the clearances file gives that label out again.

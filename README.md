@@ -47,17 +47,17 @@ A *view* is a text. A passage that you're cleared for lies between the marks `�
 | `welcome` | `name`, `clearance` | You've signed in. |
 | `view` | `revision`, `text`, `labels` | Your whole view, with the label of each `⟦` in order. It follows `welcome`, and is sent again if you fall too far behind. |
 | `change` | `revision`, `splices` | Your view has changed, by anyone's edit, including your own. Apply the splices in order. Each replaces `delete` characters at `at` with `text`, and has `labels` as a view does. |
-| `done` | `revision` | Your edit is on disk, and is in that revision, which you've been brought up to. |
+| `done` | `revision` | Your edit is on disk, and you've been sent whatever it changed. |
 | `refused` | `revision`, `reason` | Your edit changed nothing. |
 | `goodbye` | `reason` | The connection is closing, for `bad_request`, `bad_token`, `too_long`, `try_later` or `outcome_unknown`. |
 
-Revisions belong to one connection. They start at a random number below 2^48, and each `view` or `change` takes the next.
+**Keep the revision in the last message that you applied, answers included,** and name it in your next edit. Revisions belong to one connection. The first `view` has a random one below 2^48, and so does every `done` and `refused`, even if the edit changed nothing. An answer's revision stands for your view with every `view` and `change` before it applied. Each later `view` or `change` takes the next number.
 
-An edit's positions are those of your view at the `revision` that it names, and the server moves it past any later changes. **Wait for each edit's answer before you send the next,** and name that answer's revision or a later one. The server can't always tell that you didn't wait, so words that are sent right behind a refused `hide` can land in the open. If the connection ends before the answer, the edit may have been made, or may still be about to be. Sign in again and look before you repeat it, since edits have no ids to tell a repeat by.
+An edit's positions are those of your view at the `revision` that it names, and the server moves it past any later changes. **Wait for each edit's answer before you send the next.** An edit that didn't wait can't name that answer's revision, so it's refused, even if nobody else is editing. If the connection ends before the answer, the edit may have been made, or may still be about to be. Sign in again and look before you repeat it, since edits have no ids to tell a repeat by.
 
 | Refusal | Why |
 |-|-|
-| `stale` | The revision is from before your last answer or `view`, or is too old, or hasn't been sent on this connection. |
+| `stale` | The revision isn't that of your last answer or `view`, or of a `change` since, or it's too old. Only `not_cleared` comes before a wrong revision. |
 | `conflict` | A change that you hadn't seen has made the edit unsafe. NOTES.md lists the cases. |
 | `out_of_range` | A position is outside your view, or `from` is after `to`. |
 | `reserved_character` | The text has `⟦`, `⟧` or `█` in it. |
@@ -74,8 +74,8 @@ The rules are numbered in NOTES.md. Most of the claims are on `State.apply`, whi
 
 **Secrecy (rule 1)**
 - A view shows a passage that you aren't cleared for as one placeholder, whatever its words or length. With every label, you see the whole report.
-- Take two states in which you have the same view and the same feed of recent changes, whatever else differs. Both give you the same view, revision and changes. Any edit of yours gets the same revision or the same refusal from both, and they still look alike to you afterward (src/privacy.stet).
-- A connection's next revision number is one more than its last, however many changes it wasn't sent.
+- Take two states in which you have the same view and the same feed of recent changes, whatever else differs. Both give you the same view and changes. Any edit of yours is accepted by both, or gets the same refusal from both, and they still look alike to you afterward (src/privacy.stet).
+- The number for a `view` or a `change` is one more than the connection's last, however many changes it wasn't sent. An answer's is just the number that was drawn for it.
 - Someone else's edit that leaves your view as it was leaves your revision and your feed as they were too.
 - When an edit does change your view, your splices are worked out from just the part of it that you can see. Whatever it finds or does in a passage that stays hidden adds nothing to that part.
 - Hiding under a name that isn't one of your labels is `not_cleared`, whether or not the label exists, and whatever the revision and range.
@@ -92,13 +92,20 @@ The rules are numbered in NOTES.md. Most of the claims are on `State.apply`, whi
 - The saved blocks hold exactly the edited report, and every change to the store leaves each passage with both of its marks.
 - `done` is sent only after the store has returned from the edit.
 
+**Waiting (rule 7)**
+- Each answer's revision is drawn after its edit is read, and before the next edit is.
+- Numbering an answer or a view leaves that number as the only one that an edit may name.
+- An edit that names a number that it may not is `stale` or `not_cleared`, and never reaches the report.
+
 ## What's checked at run time
+- At each `done`, that the client has been sent the edit's change, or a view with it in.
 - At startup, that the report on the disk has both marks of each passage, and no block twice. The proofs about edits start from that.
 - At each use of a feed, that it's the one for the reader's own clearance.
 
 ## What's only tested
-- Rule 1 for the bytes on the wire. The proofs stop before the JSON, and don't follow two states through a restart or through someone else's visible edit. src/secrecy.tests plays random scenes in two worlds with different secrets and label names, and compares every byte that others are sent, with the random first revision fixed at 0. It includes those cases, second views, dropped backlogs, and text that was written in the open and then hidden.
-- That a session sends each change once and in order, with the right numbers and labels, and refuses an edit that names a revision from before the last answer, or from another connection.
+- Rule 1 for the bytes on the wire. The proofs stop before the JSON, and don't follow two states through a restart or through someone else's visible edit. src/secrecy.tests plays random scenes in two worlds with different secrets and label names, and compares every byte that others are sent, with each random revision fixed at 0. It includes those cases, second views, dropped backlogs, and text that was written in the open and then hidden.
+- That a session sends each change once and in order, with the right numbers and labels, and refuses an edit from another connection.
+- Rule 7 from end to end: src/waiting.tests sends random edits right behind one another. That a revision can't be guessed rests on Stet's random numbers.
 - Which other late edits are a `conflict`, and how far back a feed goes. Random edits from four clearances are also checked against the rules.
 - Reading requests and tokens, and that the store keeps the report through crashes, power cuts and full disks.
 - The built server with 40 clients, with the largest view, and with eleven million hidden characters, in test/run.py.

@@ -70,9 +70,12 @@ test "an answer that depends on an edit that's still being saved comes after tha
       }
     })
 
-    expect pair[1].revision == after_hiding
-    expect pair[1].received.lines().last() is some(answer)
-      and answer.contains(`"revision":` + "{after_hiding}")
+    last_two = pair[1].received.lines().last_items(2)
+    expect last_two[0].starts_with(`{"type":"change","revision":` + "{after_hiding},")
+    expect last_two[1].starts_with(if is_deleting { `{"type":"done"` } else { `{"type":"refused"` })
+
+    // The answer's revision stands for "█", and not for "abc".
+    expect pair[1].delete(0, 2) == "out_of_range"
     expect ann.look() == "⟦abc⟧"
   })
 }

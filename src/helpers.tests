@@ -2,7 +2,7 @@
 import json
 import server/scenarios { write_bytes }
 import ./main
-import ./numbering { FirstNumber }
+import ./numbering { FreshNumber }
 
 pub const people = ["ann", "bob", "cy", "di"]
 const clearances = `{"ann":["price","names"],"bob":["price"],"cy":[],"di":[]}`
@@ -24,10 +24,10 @@ pub fn with_server(scenario: fn()) {
   )
 }
 
-// Starts every connection's revisions at 0, for tests that compare the bytes that are sent.
+// Makes every random revision 0, for tests that compare the bytes that are sent.
 pub data AtZero {}
 
-pub AtZero is FirstNumber {
+pub AtZero is FreshNumber {
   fn draw(self) -> Int { 0 }
 }
 
@@ -142,11 +142,18 @@ fn Client.read(edit self, line: Str) {
         @screen = @screen[..at] + splice.at("text").text().char_list() + @screen[end..]
       }
     }
-    "done" => @answers.push("done")
-    "refused" | "goodbye" => @answers.push(message.at("reason").text())
+    "done" => @take_answer("done", message.at("revision").int())
+    "refused" => @take_answer(message.at("reason").text(), message.at("revision").int())
+    "goodbye" => @answers.push(message.at("reason").text())
     "welcome" => {}
     else => panic("unknown message {line}")
   }
+}
+
+fn Client.take_answer(edit self, answer: Str, revision: Int) {
+  expect 0 <= revision < 1 << 48
+  @answers.push(answer)
+  @revision = revision
 }
 
 // The number of open marks before a position, which is the index of the next one's label.

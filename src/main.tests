@@ -3,13 +3,22 @@ import tasks
 import server/scenarios {
   checkpoint, power_loss, run_command, send_sigterm, start, write_bytes, write_file,
 }
-import ./helpers { AtZero, hello, people, sign_in, with_server }
-import ./numbering { FirstNumber }
+import ./helpers { hello, people, sign_in, with_server }
+import ./numbering { FreshNumber }
 
 with scenarios
-with FirstNumber = AtZero {}
 
-test "what one person types is saved, and the next one sees it" {
+// Draws 100, 200 and so on.
+shared type InHundreds { last: Int = 0 }
+
+InHundreds is FreshNumber {
+  fn draw(edit self) -> Int {
+    @last += 100
+    @last
+  }
+}
+
+test "what one person types is saved, and the next one sees it" with FreshNumber = InHundreds {} {
   with_server(() => {
     var ann = sign_in("ann")
     expect ann.insert(0, "€ offer") == "done"
@@ -17,19 +26,19 @@ test "what one person types is saved, and the next one sees it" {
     expect ann.insert(11, "!") == "out_of_range"
     expect ann.received.lines() == [
       `{"type":"welcome","name":"ann","clearance":["price","names"]}`,
-      `{"type":"view","revision":0,"text":"","labels":[]}`,
-      `{"type":"change","revision":1,"splices":[{"at":0,"delete":0,"text":"€ offer","labels":[]}]}`,
-      `{"type":"done","revision":1}`,
-      `{"type":"change","revision":2,"splices":[{"at":1,"delete":0,"text":"4bn","labels":[]}]}`,
-      `{"type":"done","revision":2}`,
-      `{"type":"refused","revision":2,"reason":"out_of_range"}`,
+      `{"type":"view","revision":100,"text":"","labels":[]}`,
+      `{"type":"change","revision":101,"splices":[{"at":0,"delete":0,"text":"€ offer","labels":[]}]}`,
+      `{"type":"done","revision":200}`,
+      `{"type":"change","revision":201,"splices":[{"at":1,"delete":0,"text":"4bn","labels":[]}]}`,
+      `{"type":"done","revision":300}`,
+      `{"type":"refused","revision":400,"reason":"out_of_range"}`,
     ]
 
     power_loss()
     start([])
     var bob = sign_in("bob")
     expect bob.look() == "€4bn offer"
-    expect bob.revision == 0
+    expect bob.revision == 500
   })
 }
 
@@ -117,8 +126,8 @@ test "a label that someone lacks is refused just like one that doesn't exist" {
     label = each("names", "weather")
     expect guesser.hide(0, 2, label) == "not_cleared"
 
-    for (revision, from, to) in [(2, 0, 0), (99, 0, 0), (0, 0, 0), (2, 1, 0), (2, 0, 9)] {
-      guesser.revision = revision
+    for (offset, from, to) in [(0, 0, 0), (97, 0, 0), (-2, 0, 0), (0, 1, 0), (0, 0, 9)] {
+      guesser.revision += offset
       expect guesser.hide(from, to, label) == "not_cleared"
     }
   })
@@ -168,8 +177,9 @@ test "when typing races with a release, one is refused, and the words stay restr
 test "an edit is refused if it didn't wait for the last answer, or names a revision to come" {
   with_server(() => {
     var ann = sign_in("ann")
+    first = ann.revision
     expect ann.insert(0, "a") == "done"
-    ann.revision = each(0, 2)
+    ann.revision = [first, first + 1, ann.revision - 1, ann.revision + 1][each(0..4)]
     expect ann.insert(0, "b") == "stale"
     expect ann.look() == "a"
   })

@@ -2,19 +2,23 @@
 //
 // A feed's own revision counts changes that a client may never have been sent, such as each key of
 // a passage that was hidden before they signed in. So a connection's numbers count just its own
-// views and changes. They start at random, so that one from another connection is stale.
+// views and changes.
+//
+// They start at random, and again at each answer. So an edit is stale if it comes from another
+// connection, or was sent before the answer to the last one.
 import ./feeds { Revision }
+import ./refusal { Refusal }
 
 // Tests replace this, to compare what two connections are sent.
-pub port FirstNumber {
+pub port FreshNumber {
   draw() -> Int
 }
 
-default FirstNumber = AtRandom {}
+default FreshNumber = AtRandom {}
 
 type AtRandom {}
 
-AtRandom is FirstNumber {
+AtRandom is FreshNumber {
   // This leaves room to count up in a client whose numbers are floats.
   fn draw(self) -> Int { Random.below(1 << 48) }
 }
@@ -26,30 +30,37 @@ pub type Numbering {
   next: Int,                        // The number for the next view or change.
   pub readonly sent: Revision = 0,  // The revision that the client has been brought up to.
 
-  // The earliest revision that the next edit may name. A client that edits again without waiting
-  // for its answer has to guess at positions, and a wrong guess could land outside a passage.
+  // The revision of the last answer or view, which is the earliest that the next edit may name.
   earliest: Revision = 0,
 }
   claim @earliest <= @sent
 
-pub fn Numbering.new() -> Numbering { Numbering { next: FirstNumber.draw() } }
-
-// The number that the client was sent for a revision, from `earliest` to `sent`.
-fn Numbering.number_of(self, revision: Revision) -> Number {
-  Number(@next - 1 - (@sent - revision))
-}
+pub fn Numbering.new() -> Numbering { Numbering { next: FreshNumber.draw() } }
 
 // The client's next edit may name this number, and means this revision by it.
 pub spec fn Numbering.means(self, number: Number, revision: Revision) -> Bool {
   @earliest <= revision <= @sent and Int(number) == @next - 1 - (@sent - revision)
 }
 
-// Returns the revision that a client means by a number, or none if their next edit may not name it.
-pub fn Numbering.revision_for(self, number: Number) -> Revision? {
-  claim every revision: Revision { (result == revision) == @means(number, revision) }
+// Returns the revision that a client means by a number, if their next edit may name it.
+pub fn Numbering.revision_for(self, number: Number) -> Revision {
+  claim every revision: Revision {
+    (succeeds and result == revision) == @means(number, revision)
+  }
 
-  if not (Int(@number_of(@earliest)) <= Int(number) < @next) { return none }
-  @sent - (@next - 1 - Int(number))
+  claim if fails { fails Refusal.stale }
+
+  latest = @next - 1
+  if not (latest - (@sent - @earliest) <= Int(number) <= latest) { fail Refusal.stale }
+  @sent - (latest - Int(number))
+}
+
+// The client's next edit may name this number and no other. It stands for all that they've been
+// sent.
+spec fn Numbering.accepts_only(self, number: Number) -> Bool {
+  every named: Number, revision: Revision {
+    @means(named, revision) == (named == number and revision == @sent)
+  }
 }
 
 // Each of these returns the number for a message that's about to be sent.
@@ -57,35 +68,38 @@ pub fn Numbering.revision_for(self, number: Number) -> Revision? {
 pub fn Numbering.for_view(edit self, revision: Revision) -> Number {
   // **Secrecy.** A view takes the next number, however many changes the client wasn't sent.
   claim Int(result) == old @next and @next == old @next + 1
-  claim @earliest == revision and @sent == revision and @number_of(revision) == result
+  claim @sent == revision and @accepts_only(result)
 
   self = Numbering { next: @next + 1, sent: revision, earliest: revision }
-  @number_of(@sent)
+  Number(@next - 1)
 }
 
 pub fn Numbering.for_change(edit self) -> Number {
   claim Int(result) == old @next and @next == old @next + 1
-  claim @earliest == old @earliest and @sent == old @sent + 1 and @number_of(@sent) == result
+  claim @earliest == old @earliest and @sent == old @sent + 1 and @means(result, @sent)
 
   @next += 1
   @sent += 1
-  @number_of(@sent)
+  Number(@next - 1)
 }
 
-// If a whole view has been sent since the edit was saved, it's the first to have the edit in it.
+// A client that edits again without waiting for its answer has to guess at positions, and a wrong
+// guess could land outside a passage. It can't guess this number.
+pub fn Numbering.for_answer(edit self) -> Number {
+  claim last FreshNumber.draw returned drawn and Int(result) == drawn
+  claim @next == Int(result) + 1
+  claim @sent == old @sent and @accepts_only(result)
+
+  fresh = FreshNumber.draw()
+  @next = fresh + 1
+  @earliest = @sent
+  Number(fresh)
+}
+
+// The answer to an edit that was saved stands for a view with that edit in it.
 pub fn Numbering.for_done(edit self, saved: Revision) -> Number {
   require saved <= @sent
-  claim @next == old @next and @sent == old @sent
-  claim saved <= @earliest and @number_of(@earliest) == result
+  claim @sent == old @sent and @accepts_only(result)
 
-  @earliest = max(@earliest, saved)
-  @number_of(@earliest)
-}
-
-pub fn Numbering.for_refusal(edit self) -> Number {
-  claim @next == old @next and @sent == old @sent
-  claim @earliest == @sent and @number_of(@sent) == result
-
-  @earliest = @sent
-  @number_of(@sent)
+  @for_answer()
 }

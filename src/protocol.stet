@@ -1,7 +1,8 @@
 // The messages, which are JSON objects, one on each line. README.md describes them.
 import json { Json }
 import ./edits { Edit }
-import ./numbering { Number }
+import ./feeds { Revision }
+import ./numbering { Number, Numbering }
 import ./patches { Splice }
 import ./redaction { Clearance }
 import ./refusal { Refusal }
@@ -46,42 +47,46 @@ pub fn parse_hello(line: [u8]) -> Text {
 
 pub fn parse_request(line: [u8]) -> Request { json.decode_strict<Request>(line) }
 
-// Returns the edit, with the revision that its positions refer to.
-pub fn Request.to_edit(self, writer: Clearance, names: LabelNames) -> (Number, Edit) {
+// Returns the edit, with the revision that its positions refer to. The label is checked first, then
+// the revision, and then the rest.
+pub fn Request.to_edit(
+  self,
+  writer: Clearance,
+  names: LabelNames,
+  numbers: Numbering,
+) -> (Revision, Edit) {
   // **Labels.** A name that isn't one of the writer's labels is always refused in the same way,
   // whoever else has it and whatever else is in the request.
   claim (fails Refusal.not_cleared)
     == (self is :hide(hide) and every label in writer { not names.is_called(label, hide.label) })
 
-  claim if succeeds { @asks_for(result.0, result.1, names) }
+  claim if succeeds {
+    numbers.means(@number(), result.0) and @asks_for(result.1, names)
+  }
 
   match self {
-    :insert(insert) => (insert.revision, :insert(insert.at, letters_of(insert.text)))
-    :delete(range) => (range.revision, :delete([span_of(range.from, range.to)]))
+    :insert(insert) =>
+      (numbers.revision_for(insert.revision), :insert(insert.at, letters_of(insert.text)))
+    :delete(range) =>
+      (numbers.revision_for(range.revision), :delete([span_of(range.from, range.to)]))
     :hide(hide) => {
       label = names.find(hide.label, among: writer) else fail Refusal.not_cleared
-      (hide.revision, :hide(span_of(hide.from, hide.to), label))
+      (numbers.revision_for(hide.revision), :hide(span_of(hide.from, hide.to), label))
     }
-    :release(range) => (range.revision, :release(span_of(range.from, range.to)))
+    :release(range) =>
+      (numbers.revision_for(range.revision), :release(span_of(range.from, range.to)))
   }
 }
 
-spec fn Request.asks_for(self, base: Number, change: Edit, names: LabelNames) -> Bool {
+spec fn Request.asks_for(self, change: Edit, names: LabelNames) -> Bool {
   match self {
-    :insert(asked) => base == asked.revision
-      and change is :insert(at, letters)
-      and at == asked.at
-      and letters == asked.text.char_list()
-    :delete(asked) => base == asked.revision
-      and change is :delete([span])
-      and (span.from, span.to) == (asked.from, asked.to)
-    :hide(asked) => base == asked.revision
-      and change is :hide(span, label)
+    :insert(asked) =>
+      change is :insert(at, letters) and at == asked.at and letters == asked.text.char_list()
+    :delete(asked) => change is :delete([span]) and (span.from, span.to) == (asked.from, asked.to)
+    :hide(asked) => change is :hide(span, label)
       and (span.from, span.to) == (asked.from, asked.to)
       and names.is_called(label, asked.label)
-    :release(asked) => base == asked.revision
-      and change is :release(span)
-      and (span.from, span.to) == (asked.from, asked.to)
+    :release(asked) => change is :release(span) and (span.from, span.to) == (asked.from, asked.to)
   }
 }
 

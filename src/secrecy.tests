@@ -4,10 +4,10 @@
 import json
 import server/scenarios { close, power_loss, start, write_file }
 import ./helpers { arguments, AtZero, Client, sign_in, with_server }
-import ./numbering { FirstNumber }
+import ./numbering { FreshNumber }
 
 with scenarios
-with FirstNumber = AtZero {}
+with FreshNumber = AtZero {}
 
 type Kind = insert | delete | hide | release
 type Small = Int where 0 <= it <= 9

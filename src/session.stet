@@ -5,7 +5,7 @@ import server/listener
 import server/rules
 import server/saved_state
 import ./feeds { Revision }
-import ./numbering { FirstNumber, Number, Numbering }
+import ./numbering { FreshNumber, Number, Numbering }
 import ./protocol { Farewell, Request }
 import ./redaction { Clearance }
 import ./refusal { Refusal }
@@ -54,11 +54,11 @@ pub fn run(edit connection: listener.Connection, clearance: Clearance, labels: L
 }
 
 spec fn has_drawn_since_request() -> Bool {
-  after protocol.parse_request returned _ { FirstNumber.draw called }
+  after protocol.parse_request returned _ { FreshNumber.draw called }
 }
 
 spec fn is_fresh(number: Number) -> Bool {
-  has_drawn_since_request() and last FirstNumber.draw returned drawn and drawn == Int(number)
+  has_drawn_since_request() and last FreshNumber.draw returned drawn and drawn == Int(number)
 }
 
 fn Session.send_view(edit self, edit connection: listener.Connection) {
@@ -88,7 +88,7 @@ fn Session.answer(edit self, edit connection: listener.Connection, request: Requ
   @catch_up(edit connection)
   match outcome {
     :done(revision) => connection.send(protocol.done(@numbering.for_done(revision)))
-    :refused(reason) => connection.send(protocol.refused(@numbering.for_refusal(), reason))
+    :refused(reason) => connection.send(protocol.refused(@numbering.for_answer(), reason))
   }
 }
 
@@ -108,9 +108,7 @@ fn Session.save(self, request: Request) -> Revision {
     fails Refusal.stale or fails Refusal.not_cleared
   }
 
-  (number, change) = request.to_edit(@clearance, @labels)
-  base = @numbering.revision_for(number) else fail Refusal.stale
-
+  (base, change) = request.to_edit(@clearance, @labels, @numbering)
   database.change(
     rules.no_caller(),
     (state, _) => state.apply(@clearance, base, change),

@@ -86,6 +86,23 @@ test "an edit that didn't wait is refused even when nobody else is editing" {
   })
 }
 
+test "a client that waits may name its last answer, or a change since" {
+  with_server(() => {
+    var ann = ann_with_passage("Offer .", 6, 6), di = sign_in("di")
+    answered = ann.revision
+    expect di.insert(0, "Our ") == "done"
+    expect ann.look() == "Our Offer ⟦⟧."
+    expect ann.revision == answered + 1
+
+    (offset, at) = each((0, 7), (1, 11))
+    expect ann.send(request(answered + offset, :insert(at, "4bn"))) == "done"
+    change = ann.received.lines().last_items(2)[0]
+    expect change.starts_with(`{"type":"change","revision":` + "{answered + 2},")
+    expect (ann.revision - answered).abs() > 3
+    expect ann.look() == "Our Offer ⟦4bn⟧."
+  })
+}
+
 // These give every answer that a small edit can have.
 type Place = Int where 0 <= it <= 8
 

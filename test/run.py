@@ -60,6 +60,9 @@ class Client:
             assert message["revision"] == self.revision
             for splice in message["splices"]:
                 self.screen[splice["at"] : splice["at"] + splice["delete"]] = splice["text"]
+        elif message["type"] in ("done", "refused"):
+            self.revision = message["revision"]
+            assert 0 <= self.revision < 1 << 48
         return message
 
     def edit(self, kind, **fields):
