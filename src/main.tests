@@ -185,6 +185,23 @@ test "an edit is refused if it didn't wait for the last answer, or names a revis
   })
 }
 
+test "a price can be hidden in a view that someone else has filled" {
+  with_server(() => {
+    var di = sign_in("di")
+    filler = "x".repeat(999_997)
+    expect di.insert(0, "4bn{filler}") == "done"
+
+    var ann = sign_in("ann")
+    expect ann.hide(0, 3, "price") == "done"
+    expect ann.screen.size == 1_000_002
+    expect di.look() == "█{filler}"
+
+    expect ann.hide(5, 6, "names") == "done"
+    expect ann.hide(0, 0, "price") == "done"
+    expect ann.insert(1, "$") == "too_large"
+  })
+}
+
 test "nobody can type a mark or a placeholder" {
   with_server(() => {
     var ann = sign_in("ann")
