@@ -149,6 +149,18 @@ pub fn State.apply(edit self, writer: Clearance, base: Revision, change: Edit) -
     }
   }
 
+  // **Rule 8.** However large a view is, any range of it that splits no passage can be hidden.
+  // Only typing is ever too large.
+  claim if was.is_valid()
+      and was.rebased(writer, base, change) returns :hide(span, label)
+      and writer.has(label)
+      and span.to <= view.size
+      and balanced(view[span.from..span.to]) {
+    succeeds
+  }
+
+  claim if was.is_valid() and fails Refusal.too_large { change is :insert(_, _) }
+
   // **Answers.** An edit is refused just when it can't be moved, or is wrong for the writer's view.
   claim if was.rebased(writer, base, change) fails reason { fails reason }
   claim if was.is_valid() and was.rebased(writer, base, change) returns moved {
