@@ -5,7 +5,6 @@
 - **Should the server encrypt?** SPEC.md asks for TCP, so it doesn't. Tokens and text cross the network as they are, unless a tunnel carries them.
 - **Does "nothing sent" cover when it's sent?** It's taken to mean the bytes. Answers aren't delayed to a fixed time, and they take longer when the whole report is longer or busier. On one machine, a reader with no labels could tell 1,000 hidden characters from 10,000 by timing refusals (0.05 ms and 0.08 ms), but not 10 from 1,000.
 - **Should there be a limit on the whole report?** There's none, since reaching it would measure hidden text. But hidden text still takes up the machine, so running out of disk or memory tells roughly how much there is. With 256 MB, deleting across five million hidden characters resets the connection, where four million is `done`. Two people with different labels can also grow the report without end, by each hiding the other's passages. At 130 million characters, one deletion held everyone up for 13 s.
-- **Should hiding work in a view that's full?** Its two marks count toward the limit, so it's `too_large`. Anyone can fill the open text, and then a secret can't be hidden until something is deleted.
 
 ## Rules that must always hold
 1. Nothing that I'm sent tells me the words or the length of a passage that's hidden from me. That includes revision numbers and refusals.
@@ -15,6 +14,7 @@
 5. If I apply the changes that I'm sent, hiding and releasing among them, my screen shows just what I'd see by signing in again.
 6. An edit that was confirmed, or that anyone was shown, survives a crash.
 7. An edit that I send before the answer to my last one is refused and changes nothing, whatever that answer is and whatever others have done. Only a lucky guess of the answer's random revision gets past this.
+8. However much anyone has typed, the size of my view never stops me from hiding a passage.
 
 ## Other rules
 An edit is *late* if the writer's view has changed since the revision that it names.

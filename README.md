@@ -64,7 +64,7 @@ An edit's positions are those of your view at the `revision` that it names, and 
 | `not_cleared` | You don't have that label, or nobody does. It comes before any other reason. |
 | `crosses_passage` | The range to hide has only one of a passage's marks. |
 | `not_a_passage` | The range to release isn't exactly one passage that you can see. |
-| `too_large` | The edit would take your view over 1,000,000 characters. |
+| `too_large` | An `insert` would leave your view with over 1,000,000 characters, counting marks and placeholders. No other edit is `too_large`, so you can hide in a view of any size. |
 | `unavailable` | The server can't save anything just now. |
 
 A line may be 1 MiB long. Each edit reads through the report once for each different clearance, which with four clearances and a million characters took about 17 ms.
@@ -81,11 +81,12 @@ The rules are numbered in NOTES.md. Most of the claims are on `State.apply`, whi
 - Hiding under a name that isn't one of your labels is `not_cleared`, whether or not the label exists, and whatever the revision and range.
 - A session reads and edits with the clearance of the person whose token was accepted, and no other. That has just the labels that the clearances file gave them, and a label never changes its name.
 
-**Editing (rules 2 to 4)**
+**Editing (rules 2 to 4, and 8)**
 - No edit changes any text behind its writer's placeholders.
 - Words that you type inside a passage on your screen make no difference to the view of anyone without that label, whatever has been hidden or released since.
 - An accepted edit changes your view just as you asked. Typing lands between the same neighbors. Deleting takes just the letters that you chose, and no mark, placeholder or text that has been typed or released since. Hiding puts the label that you named around what's left of your range, and around nothing else that you had seen. Releasing takes one pair of marks off just the passage that you saw.
-- A refused edit changes nothing. If it's on time, has no reserved character and can be saved, it's refused only for its positions, its label or the size of your view. A late deletion is never a `conflict`, and nor is late typing or hiding if only letters have changed.
+- A refused edit changes nothing. If it's on time, has no reserved character and can be saved, it's refused only for its positions, its label or, if it's typing, the size of your view. A late deletion is never a `conflict`, and nor is late typing or hiding if only letters have changed.
+- However large your view is, a `hide` under one of your labels is accepted if its range is in the view and splits no passage, unless it's `stale` or a `conflict`, or can't be saved.
 
 **Screens and saving (rules 5 and 6)**
 - If you start from a view, then after any edits, the changes that are kept for you since then turn it into exactly your current view.

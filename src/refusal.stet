@@ -8,5 +8,5 @@ pub type Refusal =
   | not_cleared         // The writer isn't cleared for the label, or there's no such label.
   | crosses_passage     // The text to hide has only one of a passage's marks.
   | not_a_passage       // The text to release isn't one passage with both of its marks.
-  | too_large           // The writer's view would be over the limit.
+  | too_large           // Typing would leave the writer's view over the limit.
   | unavailable         // The server can't save anything just now.

@@ -13,7 +13,7 @@ import ./roster { LabelNames }
 import ./state { database }
 
 pub const max_request_size = 1 << 20
-const view_memory = 32 << 20  // About what it takes to build and send the largest view.
+const view_memory = 32 << 20  // About what it takes to build and send a million characters.
 
 type Session { clearance: Clearance, labels: LabelNames, numbering: Numbering }
 

@@ -12,8 +12,8 @@ import ./refusal { Refusal }
 import ./roster { Grants, LabelNames, Roster }
 import ./symbols { balanced, Symbol }
 
-// This limits what a writer can see, and not the whole report, or being refused would tell them how
-// much is hidden.
+// Typing stops at this size. It counts what the writer can see, and not the whole report, or being
+// refused would tell them how much is hidden.
 const max_view_size = 1_000_000
 
 // `blocks` is private, so other modules can read the report only through a view or a feed.
@@ -174,7 +174,7 @@ pub fn State.apply(edit self, writer: Clearance, base: Revision, change: Edit) -
   moved = @rebased(writer, base, change)
   report = @blocks.joined()
   patch = edits.translate(report, writer, moved)
-  if outgrows_view(patch, report, writer) { fail Refusal.too_large }
+  if moved is :insert(_, _) and outgrows_view(patch, report, writer) { fail Refusal.too_large }
   @feeds.publish(patch, report)
   @blocks.replace(patch.at, patch.at + patch.before.size, patch.after)
   @feeds.revision(writer)
@@ -205,8 +205,8 @@ pub fn State.rebased(self, writer: Clearance, base: Revision, change: Edit) -> E
 
 spec fn refusal_for(view: [Symbol], writer: Clearance, change: Edit) -> Refusal? {
   if edits.refusal_for(view, writer, change) is some(reason) { return reason }
-  size = edits.intended(view, change).size
-  if size > view.size and size > max_view_size { :too_large } else { none }
+  :insert(_, letters) = change else return none
+  if letters.size > 0 and view.size + letters.size > max_view_size { :too_large } else { none }
 }
 
 // A writer can see all that they add or remove, so the patch grows their view as it does the

@@ -24,10 +24,26 @@ test "the room that a writer has doesn't depend on how much is hidden from them"
   state.apply_now(outsider, :insert(0, letters(max_view_size - 1)))
   expect state.apply_now(outsider, :insert(0, letters(1))) fails :too_large
 
-  // The insider's view is now over the limit, so they can shorten it but not add to it.
-  expect state.apply_now(insider, :hide(Span { from: 0, to: 0 }, price)) fails :too_large
+  // The insider's view is now over the limit, so they can shorten it but not type in it.
+  expect state.apply_now(insider, :insert(0, letters(1))) fails :too_large
   state.apply_now(insider, :delete([Span { from: 0, to: 1 }]))
   state.apply_now(outsider, :insert(0, letters(1)))
+}
+
+test "any range can be hidden in a view that's nearly full, full or overfull, even late" {
+  var state = enrolled()
+  state.apply_now(insider, :hide(Span { from: 0, to: 0 }, names))
+  state.apply_now(insider, :insert(1, letters(9)))
+  size = max_view_size + each(-2, 0, 5)
+  state.apply_now(outsider, :insert(0, letters(size - 12)))
+  base = state.feeds.revision(insider)
+  state.apply_now(outsider, :insert(0, letters(1)))
+
+  _ = state.apply(insider, base, :hide(Span { from: 0, to: each(0, 3, size - 1) }, price))
+  expect state.view(insider).size == size + 2
+
+  // The new marks count against typing.
+  expect state.apply_now(insider, :insert(1, letters(1))) fails :too_large
 }
 
 test "an edit is refused once its feed has dropped the changes that it missed" {

@@ -163,6 +163,17 @@ def long_secrets(advisers):
     expect(di.screen, ["█"] * len(advisers))
 
 
+def overfull_view():
+    """The partner has every adviser's label, and so a view eleven times the limit on typing."""
+    partner = Client("partner")
+    assert len(partner.screen) > 10 * MAX_VIEW
+    timed("hiding a little of it", lambda: expect(partner.span("hide", 1, 4, label="adviser0"), "done"))
+    size = len(partner.screen)
+    timed("hiding all of it", lambda: expect(partner.span("hide", 0, size, label="adviser0"), "done"))
+    expect(partner.edit("insert", at=1, text="x"), "too_large")
+    expect(Client("di").screen, ["█"])
+
+
 with Server("busy"):
     many_clients()
 with Server("large"):
@@ -171,8 +182,9 @@ with Server("large"):
     after_restart()
 
 ADVISERS = [f"adviser{number}" for number in range(11)]
-SEPARATE = {"di": [], **{name: [name] for name in ADVISERS}}
+SEPARATE = {"di": [], "partner": ADVISERS, **{name: [name] for name in ADVISERS}}
 with Server("secrets", SEPARATE):
     long_secrets(ADVISERS)
 with Server("secrets", SEPARATE):
     expect(Client("di").screen, ["█"] * len(ADVISERS))
+    overfull_view()
