@@ -1,10 +1,7 @@
 # Notes
 
 ## Open questions
-- **Who may hide or release a passage?** SPEC.md doesn't say. Anyone who is cleared for a passage's label may do both, even if it holds a placeholder. So bob (price) can release `⟦█⟧` and show words that he can't read to everyone who has just the inner label, or lock them out by hiding it. The alternative is to refuse both around a placeholder.
-- **Should the server encrypt?** SPEC.md asks for TCP, so it doesn't. Tokens and text cross the network as they are, unless a tunnel carries them.
-- **Does "nothing sent" cover when it's sent?** It's taken to mean the bytes. Answers aren't delayed to a fixed time, and they take longer when the whole report is longer or busier. On one machine, a reader with no labels could tell 1,000 hidden characters from 10,000 by timing refusals (0.05 ms and 0.08 ms), but not 10 from 1,000.
-- **Should there be a limit on the whole report?** There's none, since reaching it would measure hidden text. But hidden text still takes up the machine, so running out of disk or memory tells roughly how much there is. With 256 MB, deleting across five million hidden characters resets the connection, where four million is `done`. Two people with different labels can also grow the report without end, by each hiding the other's passages. At 130 million characters, one deletion held everyone up for 13 s.
+None.
 
 ## Rules that must always hold
 1. Nothing that I'm sent tells me the words or the length of a passage that's hidden from me. That includes revision numbers and refusals.

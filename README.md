@@ -27,12 +27,14 @@ In another bash shell, Ann writes a sentence and hides the price, and Cy then de
 
 Cy is left with `█`. Ann's last edit was made before she saw his, and still lands in the passage, giving `⟦4bn cash⟧`.
 
-Tokens and clearances are read at startup. Nothing is encrypted, so beyond one machine, put the server behind a TLS or SSH tunnel. The data folder holds the whole report.
+Tokens and clearances are read at startup. The server doesn't encrypt tokens or text, so beyond one machine, put it behind a TLS or SSH tunnel. The data folder holds the whole report.
 
 ## The protocol
 Each message is a JSON object on one line, and `type` says which it is.
 
 A *view* is a text. A passage that you're cleared for lies between the marks `⟦` and `⟧`, and any other is one `█`. Passages may lie inside each other, and then it takes every label to see in. Positions count Unicode code points from 0, including marks and placeholders, and a range includes `from` but not `to`.
+
+Anyone with a label may hide or release under it, even around a placeholder. The inner passage keeps its own label, so releasing the outer one shows it to those who have just that label.
 
 | A client sends | Fields | To |
 |-|-|-|
@@ -67,7 +69,12 @@ An edit's positions are those of your view at the `revision` that it names, and 
 | `too_large` | An `insert` would leave your view with over 1,000,000 characters, counting marks and placeholders. No other edit is `too_large`, so you can hide in a view of any size. |
 | `unavailable` | The server can't save anything just now. |
 
-A line may be 1 MiB long. Each edit reads through the report once for each different clearance, which with four clearances and a million characters took about 17 ms.
+A line may be 1 MiB long. Each edit reads through the report once for each different clearance, which with four clearances and a million characters took about 17 ms. Other edits wait meanwhile. In a view of 130 million characters, hiding three took 1 s, and hiding them all took 20 s and 6 GB.
+
+## What a reader can still tell
+"Nothing sent" in SPEC.md means the bytes, and not when they're sent. On one machine, a reader with no labels could tell 1,000 hidden characters from 10,000 by timing refusals (0.05 ms and 0.08 ms), but not 10 from 1,000.
+
+The whole report has no size limit, since reaching one would measure hidden text. But running out of disk or memory tells roughly how much is hidden: with 256 MB, deleting across five million hidden characters resets the connection, where four million is `done`.
 
 ## What's proved
 The rules are numbered in NOTES.md. Most of the claims are on `State.apply`, which makes every edit, and hold however late the edit is. The proofs trust the store's tables, and are about calls that return, so they don't rule out a panic.
@@ -109,6 +116,4 @@ The rules are numbered in NOTES.md. Most of the claims are on `State.apply`, whi
 - Rule 7 from end to end: src/waiting.tests sends random edits right behind one another. That a revision can't be guessed rests on Stet's random numbers.
 - Which other late edits are a `conflict`, and how far back a feed goes. Random edits from four clearances are also checked against the rules.
 - Reading requests and tokens, and that the store keeps the report through crashes, power cuts and full disks.
-- The built server with 40 clients, with the largest view, and with eleven million hidden characters, in test/run.py.
-
-Timing, and running out of disk or memory, do tell roughly how much text is hidden, once there's a lot of it (see NOTES.md).
+- The built server with 40 clients, with a full view, and with eleven million characters, both hidden and in one view, in test/run.py.

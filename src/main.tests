@@ -86,6 +86,26 @@ test "releasing reaches open screens as an ordinary change, and keeps inner pass
   })
 }
 
+test "a passage can be hidden and released around a placeholder, which keeps its own label" {
+  with_server(() => {
+    write_file("people.json", `{"ann":["price","names"],"bob":["price"],"cy":["names"],"di":[]}`)
+    power_loss()
+    start([])
+    var ann = sign_in("ann")
+    expect ann.insert(0, "4bn for Acme") == "done"
+    expect ann.hide(8, 12, "names") == "done"
+
+    var bob = sign_in("bob"), cy = sign_in("cy"), di = sign_in("di")
+    expect bob.hide(0, 9, "price") == "done"
+    expect bob.look() == "⟦4bn for █⟧"
+    expect cy.look() == "█"
+
+    expect bob.release(0, 11) == "done"
+    expect cy.look() == "4bn for ⟦Acme⟧"
+    expect di.look() == "4bn for █"
+  })
+}
+
 test "words typed in a passage never reach anyone else, and each edits in their own positions" {
   with_server(() => {
     var bob = sign_in("bob"), cy = sign_in("cy")
