@@ -23,6 +23,7 @@ An edit is *late* if the writer's view has changed since the revision that it na
 - A late release is a `conflict` if anything that its writer can see in the passage has changed, or if text right before it has been hidden from them.
 - An edit is `stale` once its view has had about 10,000 more keystrokes, or 2,000,000 characters of changes. A client that's that far behind is sent a new `view`.
 - An edit that changes nothing is `done`, and nobody is sent a `change`.
+- Hiding in a full view adds its marks all the same, so a view can grow without limit. Like any edit, a `hide` still needs the server to have disk and memory for it.
 - A placeholder doesn't show its label, and passages side by side each have their own.
 - Hiding doesn't take back what was written in the open while a reader was signed in. A slow client is still sent those changes, and then the one that hides them.
 - A passage whose label nobody has stays hidden from everyone, until the clearances file gives that label out again.
