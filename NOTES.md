@@ -12,6 +12,9 @@ None.
 6. An edit that was confirmed, or that anyone was shown, survives a crash.
 7. An edit that I send before the answer to my last one is refused and changes nothing, whatever that answer is and whatever others have done. Only a lucky guess of the answer's random revision gets past this.
 8. However much anyone has typed, the size of my view never stops me from hiding a passage.
+9. From when my label is revoked until it's given back, I'm sent nothing newly written behind it, and I can't change what's behind it or who has it, even by a request that was already on its way.
+10. Nobody is shown the inside of a passage unless they're already on its label's saved list, and no list ever loses a row.
+11. No answer or list tells me whether a label that I lack exists, or who has it.
 
 ## Other rules
 An edit is *late* if the writer's view has changed since the revision that it names.
@@ -30,6 +33,11 @@ An edit is *late* if the writer's view has changed since the revision that it na
 - A label's name is kept from those who don't have it, since it may name the target.
 - The server doesn't start on a saved report that's damaged, such as one in which a passage lacks a mark. It exits with 4.
 - The server doesn't start if someone has a token but isn't in the clearances file.
-- The server doesn't start if someone has more than about 1,800 labels.
+- `--stewards` takes each name exactly as it's written, so an empty list, or a space after a comma, is a bad setting.
+- Someone who is in the clearances file but has no token can be granted labels, and is on their lists.
+- A steward's grants last after the steward has lost the label, or is no longer a steward.
+- When a slow client's labels change, the changes that the server hasn't begun to send it are dropped, and the new `view` takes their place. An edit that was saved just before is still `done`, which may come after that `view`.
+- A `revoke` may use the room that the store holds back, so it can be `done` when a full disk or memory makes edits `unavailable`. `insiders` saves nothing, so it's never `unavailable`.
+- A list's times are those of the server's clock, rounded down to the second. If that's set back, rows keep their true order, though their times don't show it.
 - A client has 30 seconds to start signing in, with a line of at most 1 KiB. Any line has to arrive within 2 minutes, with no pause of 30 seconds. After signing in, a client may stay silent, but is dropped if it reads nothing that's waiting for it for a minute.
 - A line that isn't a request closes the connection, and so does a position that isn't a whole number from 0 to 2^32 - 1.
