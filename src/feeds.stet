@@ -4,6 +4,8 @@
 // readers can't see. A count or a limit that feeds shared would measure the typing in hidden text.
 part proofs/feeds
 
+import codec
+import sha256
 import server/store
 import ./patches { as_runs, is_orderly, Patch, Run, Splice, spliced }
 import ./redaction { Clearance, view_of }
@@ -13,6 +15,8 @@ import ./symbols { Symbol }
 // keystrokes.
 const max_backlog_weight = 2_000_000
 const splice_weight = 200  // Each symbol in a splice weighs 1 more.
+
+const max_key_size = 8_000  // The store refuses keys that are much longer.
 
 // The number of changes that a view has had. Clients aren't told it (see numbering.stet).
 pub type Revision = Size
@@ -49,18 +53,29 @@ pub Feeds is store.Tables { may edit }
 
 pub fn Feeds.new() -> Feeds { Feeds {} }
 
-fn key_of(clearance: Clearance) -> FeedKey { clearance.map(label => "{u32(label)}").join(",") }
+fn key_of(clearance: Clearance) -> FeedKey {
+  key = clearance.map(label => "{u32(label)}").join(",")
+  if key.size <= max_key_size { key } else { codec.hex(sha256.sha256(key)) }
+}
 
-// Leaves one feed for each of these clearances, and no others. Call it only at startup.
+// Leaves one feed for each of these clearances, and no others, since every feed slows every edit.
 pub fn Feeds.open_for(edit self, clearances: [Clearance]) {
-  for key, feed in @feeds.all().to_map() {
-    if not clearances.has(feed.clearance) { @feeds.remove(key) }
-  }
-
+  var wanted = Set<FeedKey>()
   for clearance in clearances {
     key = key_of(clearance)
     if not @feeds.has(key) { @feeds.insert(key, Feed { clearance }) }
+    wanted.add(key)
   }
+
+  for key in @feeds.keys_in(:all) {
+    if not wanted.has(key) { @close(key) }
+  }
+}
+
+fn Feeds.close(edit self, key: FeedKey) {
+  @feeds.remove(key)
+  @backlogs.remove(key)
+  _ = @changes.remove_range(:under(key))
 }
 
 // `key_of` for claims, which can't assume that building a text succeeds.

@@ -51,3 +51,24 @@ test "there are no changes since a revision that hasn't been reached" {
   expect two_feeds().since(outsider, 0)?.size == 0
   expect two_feeds().since(outsider, 1) is none
 }
+
+test "a feed that nobody needs leaves nothing behind, and can start again" {
+  var feeds = two_feeds()
+  feeds.type_at(0, 1)
+  feeds.open_for([insider])
+  expect (feeds.backlogs.size(), feeds.changes.size()) == (1, 1)
+
+  feeds.open_for([insider, outsider])
+  feeds.type_at(0, 1)
+  expect feeds.since(outsider, 0)?.size == 1
+  expect feeds.since(insider, 0)?.size == 2
+}
+
+test "clearances with thousands of labels each have their own feed" {
+  most = List.filled_by(5_000, index => symbols.Label(u32(index + 1)))
+  all = most + [price]
+  var feeds = Feeds()
+  feeds.open_for([most, all])
+  feeds.type_at(1, 1)
+  expect (feeds.revision(most), feeds.revision(all)) == (0, 1)
+}
