@@ -58,7 +58,7 @@ fn main() {
   grants = read_grants(options.clearances.path(), tokens)
   data: Path = options.data?.path() else "data"
   with saved_state.Store = database.open_in(data, store_options) {
-    roster = database.change(rules.no_caller(), (state, _) => state.enroll(grants))
+    roster = database.change(rules.no_caller(), (state, tx) => state.enroll(grants, tx.now))
     database.upkeep().run(() => serve(options.listen, tokens, roster))
   }
 }

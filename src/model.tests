@@ -128,12 +128,15 @@ fn check_edit(screen: Screen, change: Edit, before: [Symbol], after: [Symbol]) {
 test "late edits from four clearances keep every rule" {
   simulate(() => {
     var saved = State.new()
-    roster = saved.enroll(Map.of_pairs([
-      ("ann", ["price", "names"]),
-      ("bob", ["price"]),
-      ("cy", ["names"]),
-      ("di", []),
-    ]))
+    roster = saved.enroll(
+      Map.of_pairs([
+        ("ann", ["price", "names"]),
+        ("bob", ["price"]),
+        ("cy", ["names"]),
+        ("di", []),
+      ]),
+      Moment.epoch(),
+    )
 
     var screens = roster.clearances.values().map(clearance => Screen { clearance })
     for turn in 0..60 {

@@ -5,6 +5,7 @@ import server/store
 import ./blocks { Blocks }
 import ./edits { Edit }
 import ./feeds { Feeds, Revision, Screen, splices_in }
+import ./insiders { Insiders }
 import ./patches { Patch }
 import ./rebase
 import ./redaction { Clearance, ends_in_passage_closed_to, hidden_from, view_of }
@@ -21,6 +22,7 @@ pub type State {
   blocks: Blocks = Blocks(),
   labels: LabelNames = LabelNames(),
   pub readonly feeds: Feeds = Feeds(),
+  pub readonly insiders: Insiders = Insiders(),
 }
 
 pub State is store.Tables { may edit }
@@ -46,7 +48,7 @@ pub fn State.new() -> State { State {} }
 
 // Call this at startup, before anyone signs in. No proof covers what's found on the disk, so it's
 // tested here.
-pub fn State.enroll(edit self, grants: Grants) -> Roster {
+pub fn State.enroll(edit self, grants: Grants, now: Moment) -> Roster {
   claim succeeds == (old self).is_valid()
   claim if succeeds { @is_valid() and @report() == (old self).report() }
   claim if succeeds { result.follows(grants) and @labels == result.labels }
@@ -57,6 +59,7 @@ pub fn State.enroll(edit self, grants: Grants) -> Roster {
 
   roster = Roster(grants, @labels)
   @labels = roster.labels
+  @insiders.follow(roster.clearances, now)
   @feeds.open_for(roster.clearances.values())
   roster
 }

@@ -6,7 +6,7 @@ const outsider: Clearance = []
 
 fn enrolled() -> State {
   var state = State.new()
-  _ = state.enroll(Map.of_pairs([("ann", ["price", "names"]), ("cy", [])]))
+  _ = state.enroll(Map.of_pairs([("ann", ["price", "names"]), ("cy", [])]), Moment.epoch())
   state
 }
 
@@ -61,5 +61,5 @@ test "an edit is refused once its feed has dropped the changes that it missed" {
 test "the server doesn't start on a report in which a passage lacks a mark" {
   var state = State.new()
   state.blocks.replace(0, 0, notation.parse(each("a(b", "a)b", ")(")))
-  expect state.enroll(Map()) fails error.Error { cause: :damaged, .. }
+  expect state.enroll(Map(), Moment.epoch()) fails error.Error { cause: :damaged, .. }
 }
