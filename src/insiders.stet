@@ -33,12 +33,18 @@ pub fn Insiders.knows(self, name: Str) -> Bool { @people.has(name) }
 
 pub fn Insiders.access_of(self, name: Str) -> Access {
   person = @person(name)
-  Access {
-    name,
-    clearance: person.rows.keys().sorted_by(label => u32(label)),
-    version: person.version,
-  }
+  Access { name, clearance: person.clearance(), version: person.version }
 }
+
+// Whether its owner's labels haven't changed since.
+pub fn Insiders.is_current(self, access: Access) -> Bool { @access_of(access.name) == access }
+
+pub fn Insiders.clearances(self) -> List<Clearance> {
+  @people.all().values().map(person => person.clearance())
+}
+
+// The same labels give the same clearance, in whatever order they were granted.
+fn Person.clearance(self) -> Clearance { @rows.keys().sorted_by(label => u32(label)) }
 
 // Returns the rows in the order in which they began.
 pub fn Insiders.list(self, label: Label) -> List<Period> {

@@ -1,4 +1,4 @@
-// Why an edit was refused. The client is sent the case's name, so no reason may depend on text
+// Why a request was refused. The client is sent the case's name, so no reason may depend on text
 // that's hidden from the writer.
 pub type Refusal =
   | out_of_range        // A position is outside the writer's copy.
@@ -9,4 +9,6 @@ pub type Refusal =
   | crosses_passage     // The text to hide has only one of a passage's marks.
   | not_a_passage       // The text to release isn't one passage with both of its marks.
   | too_large           // Typing would leave the writer's view over the limit.
+  | not_allowed         // The asker isn't a steward, or is revoking their own label.
+  | no_such_person      // The clearances file doesn't list the name.
   | unavailable         // The server can't save anything just now.

@@ -1,17 +1,17 @@
-// The stored data, and the one way in which the report changes.
+// The stored data, and the only ways in which the report and people's labels change.
 import error
 import server/saved_state
 import server/store
 import ./blocks { Blocks }
 import ./edits { Edit }
 import ./feeds { Feeds, Revision, Screen, splices_in }
-import ./insiders { Insiders }
+import ./insiders { Access, Act, Insiders }
 import ./patches { Patch }
 import ./rebase
 import ./redaction { Clearance, ends_in_passage_closed_to, hidden_from, view_of }
 import ./refusal { Refusal }
 import ./roster { Grants, LabelNames, Roster }
-import ./symbols { balanced, Symbol }
+import ./symbols { balanced, Label, Symbol }
 
 // Typing stops at this size. It counts what the writer can see, and not the whole report, or being
 // refused would tell them how much is hidden.
@@ -60,7 +60,7 @@ pub fn State.enroll(edit self, grants: Grants, now: Moment) -> Roster {
   roster = Roster(grants, @labels)
   @labels = roster.labels
   @insiders.follow(roster.clearances, now)
-  @feeds.open_for(roster.clearances.values())
+  @feeds.open_for(@insiders.clearances())
   roster
 }
 
@@ -222,4 +222,54 @@ fn outgrows_view(patch: Patch, report: [Symbol], writer: Clearance) -> Bool {
   growth > 0
     and report.size + growth > max_view_size
     and redaction.place_after(report, writer).position + growth > max_view_size
+}
+
+// ## Reading and editing as a person
+// A session's `Access` may be out of date by the time that it's used, so these check it.
+
+// Returns the changes after a revision, or none if the reader needs a whole view.
+pub fn State.changes_for(self, reader: Access, revision: Revision) -> List<feeds.Change>? {
+  if @insiders.is_current(reader) { @feeds.since(reader.clearance, revision) } else { none }
+}
+
+pub fn State.has_news_for(self, reader: Access, revision: Revision) -> Bool {
+  not @insiders.is_current(reader) or @feeds.revision(reader.clearance) > revision
+}
+
+// Makes an edit, unless its writer's labels have changed since the screen that it was made on.
+pub fn State.apply_as(edit self, writer: Access, base: Revision, change: Edit) -> Revision {
+  if change is :hide(_, label) { @check_cleared(writer.name, label) }
+  if not @insiders.is_current(writer) { fail Refusal.stale }
+  @apply(writer.clearance, base, change)
+}
+
+fn State.check_cleared(self, name: Str, label: Label) {
+  if not @insiders.access_of(name).clearance.has(label) { fail Refusal.not_cleared }
+}
+
+// ## Stewards' orders
+
+pub data Order { label: Label, action: Action }
+pub type Action = grant(name: Text, base: Revision) | revoke(name: Text) | list
+
+// Fails with the first refusal that applies.
+pub fn State.permit(self, asker: Access, is_steward: Bool, order: Order) {
+  @check_cleared(asker.name, order.label)
+  if order.action is :grant(_, base) and @changes_for(asker, base) is none { fail Refusal.stale }
+  if not is_steward or order.action == :revoke(asker.name) { fail Refusal.not_allowed }
+  if order.action is :grant(name, _) | :revoke(name) and not @insiders.knows(name) {
+    fail Refusal.no_such_person
+  }
+}
+
+pub fn State.carry_out(edit self, asker: Access, is_steward: Bool, order: Order, now: Moment) {
+  @permit(asker, is_steward, order)
+  act = Act { at: now, by: asker.name }
+  match order.action {
+    :grant(name, _) => @insiders.grant(name, order.label, act)
+    :revoke(name) => @insiders.revoke(name, order.label, act)
+    :list => return
+  }
+
+  @feeds.open_for(@insiders.clearances())
 }
