@@ -5,6 +5,7 @@ import server/listener
 import server/rules
 import server/saved_state
 import ./feeds { Revision }
+import ./insiders { Access, Insiders }
 import ./numbering { FreshNumber, Number, Numbering }
 import ./protocol { Farewell, Request }
 import ./redaction { Clearance }
@@ -15,15 +16,17 @@ import ./state { database }
 pub const max_request_size = 1 << 20
 const view_memory = 32 << 20  // About what it takes to build and send a million characters.
 
-type Session { clearance: Clearance, labels: LabelNames, numbering: Numbering }
+// `access` is what the client was last welcomed with, and `numbering` follows that clearance's
+// feed.
+type Session { access: Access, labels: LabelNames, numbering: Numbering }
 
-pub fn run(edit connection: listener.Connection, clearance: Clearance, labels: LabelNames) {
-  // **Clearance.** A session reads and edits with its own clearance, and never another.
-  claim before state.State.view(_, reader) { reader == clearance }
-  claim before state.State.apply(_, writer, _, _) { writer == clearance }
-  claim before feeds.Feeds.since(_, reader, _) { reader == clearance }
-  claim before feeds.Feeds.revision(_, reader) { reader == clearance }
-  claim before protocol.Request.to_edit(_, writer, _) { writer == clearance }
+pub fn run(edit connection: listener.Connection, name: Str, labels: LabelNames) {
+  // **Clearance.** A session reads and edits with its own person's clearance, and never another.
+  claim before state.State.view(_, reader) { was_just_found(name, reader) }
+  claim before state.State.apply(_, writer, _, _) { was_just_found(name, writer) }
+  claim before feeds.Feeds.since(_, reader, _) { was_just_found(name, reader) }
+  claim before feeds.Feeds.revision(_, reader) { was_just_found(name, reader) }
+  claim before protocol.Request.to_edit(_, writer, _) { was_just_found(name, writer) }
 
   // **Saving.** An edit is only confirmed with the revision that the store returned for it.
   claim before protocol.done(number) { last Numbering.for_done returned given and given == number }
@@ -37,12 +40,13 @@ pub fn run(edit connection: listener.Connection, clearance: Clearance, labels: L
   claim before protocol.refused(number, _) { is_fresh(number) }
   claim before protocol.parse_request(_) { has_drawn_since_request() }
 
-  var session = Session { clearance, labels, numbering: Numbering() }
-  session.send_view(edit connection)
+  access = database.state().insiders.access_of(name)
+  var session = Session { access, labels, numbering: Numbering() }
+  session.send_view(edit connection, is_first: true)
   loop {
     session.catch_up(edit connection)
     sent = session.numbering.sent
-    news = database.watch(state => state.feeds.revision(clearance) > sent) catch _ {
+    news = database.watch(state => state.has_news_for(session.access, sent)) catch _ {
       fail Farewell.try_later
     }
 
@@ -53,6 +57,10 @@ pub fn run(edit connection: listener.Connection, clearance: Clearance, labels: L
   }
 }
 
+spec fn was_just_found(name: Str, clearance: Clearance) -> Bool {
+  last Insiders.access_of returned found and found.name == name and found.clearance == clearance
+}
+
 spec fn has_drawn_since_request() -> Bool {
   after protocol.parse_request returned _ { FreshNumber.draw called }
 }
@@ -61,57 +69,82 @@ spec fn is_fresh(number: Number) -> Bool {
   has_drawn_since_request() and last FreshNumber.draw returned drawn and drawn == Int(number)
 }
 
-fn Session.send_view(edit self, edit connection: listener.Connection) {
+fn Session.is_outdated(self) -> Bool { not database.state().insiders.is_current(@access) }
+
+// Sends a whole view for the labels that the person has now, after a welcome if those have changed.
+fn Session.send_view(edit self, edit connection: listener.Connection, is_first: Bool = false) {
   connection.reserve_memory(view_memory)
-  message = {
+  messages = {
     saved = database.state()
-    number = @numbering.for_view(saved.feeds.revision(@clearance))
-    protocol.view(number, saved.view(@clearance), @labels)
+    earlier = replace(edit @access, saved.insiders.access_of(@access.name))
+    number = @numbering.for_view(saved.feeds.revision(@access.clearance))
+    view = protocol.view(number, saved.view(@access.clearance), @labels)
+    if is_first or @access != earlier {
+      protocol.welcome(@access.name, @access.clearance, @labels) + view
+    } else {
+      view
+    }
   }
 
-  connection.send(message)
+  connection.send(messages)
 }
 
-// A client that has fallen further behind than its feed goes back starts again from a whole view.
+// A client starts again from a whole view if its labels have changed, or if it has fallen further
+// behind than its feed goes back.
 fn Session.catch_up(edit self, edit connection: listener.Connection) {
-  changes = database.state().feeds.since(@clearance, @numbering.sent)
-    else return @send_view(edit connection)
+  changes =
+    database.state().changes_for(@access, @numbering.sent) else return @send_view(edit connection)
   for change in changes {
     connection.send(protocol.change(@numbering.for_change(), change.value, @labels))
+    if @is_outdated() { return @send_view(edit connection) }  // The send may have waited.
   }
 }
 
-type Outcome = done(Revision) | refused(Refusal)
-
 fn Session.answer(edit self, edit connection: listener.Connection, request: Request) {
-  outcome = Outcome.done(@save(request)) catch Refusal(reason) { Outcome.refused(reason) }
-  @catch_up(edit connection)
-  match outcome {
-    :done(revision) => connection.send(protocol.done(@numbering.for_done(revision)))
-    :refused(reason) => connection.send(protocol.refused(@numbering.for_answer(), reason))
+  // The request is judged by the labels that the person has now, and earlier screens are stale.
+  if @is_outdated() { @send_view(edit connection) }
+
+  @make_edit(edit connection, request) catch Refusal(reason) {
+    @catch_up(edit connection)
+    connection.send(protocol.refused(@numbering.for_answer(), reason))
   }
+}
+
+fn Session.make_edit(edit self, edit connection: listener.Connection, request: Request) {
+  version = @access.version
+  revision = @save(request)
+  @catch_up(edit connection)
+
+  // If their labels have changed since, the edit is in the new view, whose revisions are different.
+  number = if @access.version == version {
+    @numbering.for_done(revision)
+  } else {
+    @numbering.for_answer()
+  }
+
+  connection.send(protocol.done(number))
 }
 
 fn Session.save(self, request: Request) -> Revision {
   // A label that the writer lacks comes before any other reason to refuse.
   claim if request is :hide(hide)
-      and every label in @clearance { not @labels.is_called(label, hide.label) } {
+      and every label in @access.clearance { not @labels.is_called(label, hide.label) } {
     fails Refusal.not_cleared
   }
 
   // **Waiting.** An edit only reaches the report if it names a number that it may.
   claim before state.State.apply(_, writer, base, _) {
-    writer == @clearance and @numbering.means(request.number(), base)
+    writer == @access.clearance and @numbering.means(request.number(), base)
   }
 
   claim if every base: Revision { not @numbering.means(request.number(), base) } {
     fails Refusal.stale or fails Refusal.not_cleared
   }
 
-  (base, change) = request.to_edit(@clearance, @labels, @numbering)
+  (base, change) = request.to_edit(@access.clearance, @labels, @numbering)
   database.change(
     rules.no_caller(),
-    (state, _) => state.apply(@clearance, base, change),
+    (state, _) => state.apply_as(@access, base, change),
   ) catch error.Error(failure) {
     Log.line("can't save an edit: {failure}")
     if failure.had_no_effect() { fail Refusal.unavailable }

@@ -37,17 +37,14 @@ pub fn send_goodbye(socket: net.Conn, reason: listener.EndReason) {
 }
 
 fn converse(edit connection: listener.Connection, tokens: config.Tokens, roster: Roster) {
-  // A session has the clearance of the person whose token was accepted.
+  // A session is for the person whose token was accepted.
   claim before session.run(_, given, _) {
-    last auth_throttle.verify_token_text returned :valid(owner)
-      and roster.clearances.get(owner) == given
+    last auth_throttle.verify_token_text returned :valid(owner) and owner == given
   }
 
   name = sign_in(edit connection, tokens)
-  clearance = roster.clearances.get(name) else panic("main checks that everyone has a clearance")
   connection.idle_timeout = forever  // TCP keepalive drops a client that has vanished.
-  connection.send(protocol.welcome(name, clearance, roster.labels))
-  session.run(edit connection, clearance, roster.labels)
+  session.run(edit connection, name, roster.labels)
 }
 
 // Returns the name of the token's owner.
