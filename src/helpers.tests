@@ -13,15 +13,37 @@ pub fn arguments(data_folder: Str) -> List<Text> {
   ["--listen", "127.0.0.1:8090", "--clearances", "people.json", "--data", data_folder]
 }
 
-pub fn with_server(scenario: fn()) {
-  tokens = people.map(name => "{name}:{token_of(name)}").join(",")
-  settings = arguments("data") + ["TOKENS={tokens}"]
+pub fn tokens_for(names: [Str]) -> Text {
+  "TOKENS=" + names.map(name => "{name}:{token_of(name)}").join(",")
+}
+
+pub fn with_server(scenario: fn()) { run_server(clearances, [], scenario) }
+
+fn run_server(file: Str, options: [Text], scenario: fn()) {
+  settings = arguments("data") + options + [tokens_for(people)]
   scenarios.run(
     main.main,
     settings: settings.map(each => each[..]),
-    files: [("people.json", clearances)],
+    files: [("people.json", file)],
     scenario,
   )
+}
+
+pub data Deal { ann: Client, bob: Client, cy: Client, di: Client }
+
+// Ann and cy are stewards, and everyone has just signed in to "Offer ⟦4bn⟧ for ⟦Acme⟧."
+pub fn with_deal(scenario: fn(edit Deal)) {
+  file = `{"di":[],"bob":["price"],"cy":["names"],"ann":["price","names","bank"]}`
+  run_server(file, ["--stewards", "ann,cy"], () => {
+    var ann = sign_in("ann")
+    expect ann.insert(0, "Offer 4bn for Acme.") == "done"
+    expect ann.hide(14, 18, "names") == "done"
+    expect ann.hide(6, 9, "price") == "done"
+
+    var deal = Deal { ann, bob: sign_in("bob"), cy: sign_in("cy"), di: sign_in("di") }
+    _ = [deal.ann.news(), deal.bob.news(), deal.cy.news(), deal.di.news()]
+    scenario(edit deal)
+  })
 }
 
 // Makes every random revision 0, for tests that compare the bytes that are sent.
@@ -38,11 +60,13 @@ pub fn hello(name: Str) -> Text {
 // A client, whose copy of the report changes only by what the server sends.
 pub data Client {
   connection: Text,
+  clearance: List<Text> = [],
   screen: List<Char> = [],
   labels: List<Text> = [],  // The label of each open mark on the screen, in order.
   revision: Int = 0,
   answers: List<Text> = [],  // Each is "done", or the reason for a refusal or a goodbye.
   received: Text = "",
+  kinds: List<Text> = [],  // The type of each message since `news` was last called.
   unfinished_line: List<u8> = [],
 }
 
@@ -58,12 +82,19 @@ pub fn Client.look(edit self) -> Text {
   Text.from_chars(@screen)
 }
 
-// An edit, without the revision that it names.
+// Reads what has arrived, and returns the types of the messages since it was last called.
+pub fn Client.news(edit self) -> List<Text> {
+  @exchange("")
+  replace(edit @kinds, [])
+}
+
+// An edit or a grant, without the revision that it names.
 pub type Ask =
   | insert(at: Int, text: Text)
   | delete(from: Int, to: Int)
   | hide(from: Int, to: Int, label: Text)
   | release(from: Int, to: Int)
+  | grant(name: Text, label: Text)
 
 pub fn request(revision: Int, ask: Ask) -> Text {
   fields = match ask {
@@ -71,6 +102,7 @@ pub fn request(revision: Int, ask: Ask) -> Text {
     :delete(from, to) => with_range("delete", from, to)
     :hide(from, to, label) => with_range("hide", from, to).put("label", label)
     :release(from, to) => with_range("release", from, to)
+    :grant(name, label) => with_label("grant", label).put("name", name)
   }
 
   fields.put("revision", revision).finish()
@@ -78,6 +110,14 @@ pub fn request(revision: Int, ask: Ask) -> Text {
 
 fn with_range(kind: Str, from: Int, to: Int) -> json.Writer {
   json.object().put("type", kind).put("from", from).put("to", to)
+}
+
+fn with_label(kind: Str, label: Str) -> json.Writer {
+  json.object().put("type", kind).put("label", label)
+}
+
+pub fn revocation(name: Str, label: Str) -> Text {
+  with_label("revoke", label).put("name", name).finish()
 }
 
 // Each edit uses the positions of the screen as it was last read, and returns its answer.
@@ -96,6 +136,12 @@ pub fn Client.hide(edit self, from: Int, to: Int, label: Str) -> Text {
 pub fn Client.release(edit self, from: Int, to: Int) -> Text {
   @send(request(@revision, :release(from, to)))
 }
+
+pub fn Client.grant(edit self, name: Str, label: Str) -> Text {
+  @send(request(@revision, :grant(name, label)))
+}
+
+pub fn Client.revoke(edit self, name: Str, label: Str) -> Text { @send(revocation(name, label)) }
 
 pub fn Client.send(edit self, line: Str) -> Text {
   _ = @send_together([line])
@@ -124,6 +170,7 @@ fn Client.exchange(edit self, output: Str) {
 
 fn Client.read(edit self, line: Str) {
   message = json.parse(line)
+  @kinds.push(message.at("type").text())
   match message.at("type").text() {
     "view" => {
       @screen = message.at("text").text().char_list()
@@ -145,7 +192,7 @@ fn Client.read(edit self, line: Str) {
     "done" => @take_answer("done", message.at("revision").int())
     "refused" => @take_answer(message.at("reason").text(), message.at("revision").int())
     "goodbye" => @answers.push(message.at("reason").text())
-    "welcome" => {}
+    "welcome" => @clearance = message.at("clearance").items().map(label => "{label.text()}")
     else => panic("unknown message {line}")
   }
 }

@@ -1,4 +1,5 @@
 // TOKENS=name:token,… redactions --listen HOST:PORT --clearances FILE [--data DIR]
+//   [--stewards NAME,…]
 //
 // A server for editing one report together, with different passages hidden from each person.
 // README.md describes its protocol.
@@ -20,6 +21,7 @@ data Options is cli.Cli {
   listen: net.Address,   // where clients connect
   clearances: cli.File,  // a JSON object with the list of labels that each person may see
   data: cli.File?,       // the folder that holds the report (data by default)
+  stewards: Text?,       // who may grant and revoke the labels that they have, as in ann,cy
 }
 
 // An edit saves again all the hidden text that it spans, so refusing a large one would tell its
@@ -37,13 +39,25 @@ fn read_grants(file: Path, tokens: config.Tokens) -> Grants {
   grants
 }
 
-fn serve(address: net.Address, tokens: config.Tokens, roster: Roster) {
+fn read_stewards(option: Text?, grants: Grants) -> List<Text> {
+  given = option else return []
+  stewards = given.split(',').map(name => "{name}")
+  for name in stewards {
+    if not grants.has(name) {
+      fail settings.invalid("--stewards", "names {name}, who isn't in the clearances file")
+    }
+  }
+
+  stewards
+}
+
+fn serve(address: net.Address, tokens: config.Tokens, roster: Roster, stewards: [Text]) {
   has_listened = listener.serve(
     address.host,
     address.port,
     talk.options,
     port => Console.line("listening on {address.line_with_port(port)}"),
-    connection => talk.handle_connection(edit connection, tokens, roster),
+    connection => talk.handle_connection(edit connection, tokens, roster, stewards),
     talk.send_goodbye,
   )
   if not has_listened { tasks.quit(1) }
@@ -56,9 +70,10 @@ fn main() {
   options = cli.read<Options>("redactions")
   tokens = config.tokens_from_env("TOKENS")
   grants = read_grants(options.clearances.path(), tokens)
+  stewards = read_stewards(options.stewards, grants)
   data: Path = options.data?.path() else "data"
   with saved_state.Store = database.open_in(data, store_options) {
     roster = database.change(rules.no_caller(), (state, tx) => state.enroll(grants, tx.now))
-    database.upkeep().run(() => serve(options.listen, tokens, roster))
+    database.upkeep().run(() => serve(options.listen, tokens, roster, stewards))
   }
 }

@@ -8,6 +8,7 @@ import ./redaction { Clearance }
 import ./refusal { Refusal }
 import ./roster { LabelNames }
 import ./spans { Span }
+import ./state { Order }
 import ./symbols { Symbol }
 
 // The characters that stand for symbols other than letters.
@@ -24,13 +25,27 @@ Greeting is Json { tag = :member("type") }
 // This is far past the end of any view, and leaves room to move a late edit forward.
 pub type Position = Int where 0 <= it < 1 << 32
 
-pub type Request = insert(Insert) | delete(Range) | hide(Hide) | release(Range)
+type Line =
+  | insert(Insert)
+  | delete(Range)
+  | hide(Hide)
+  | release(Range)
+  | grant(Grant)
+  | revoke(Revoke)
+
 pub data Insert { revision: Number, at: Position, text: Text }
 pub data Hide { revision: Number, from: Position, to: Position, label: Text }
 pub data Range { revision: Number, from: Position, to: Position }
-Request is Json { tag = :member("type") }
+pub data Grant { revision: Number, name: Text, label: Text }
+pub data Revoke { name: Text, label: Text }
+Line is Json { tag = :member("type") }
 
-pub spec fn Request.number(self) -> Number {
+// A line, sorted by whether it's about the report or about who may see it.
+pub type Request = editing(EditRequest) | managing(AccessRequest)
+pub type EditRequest = insert(Insert) | delete(Range) | hide(Hide) | release(Range)
+pub type AccessRequest = grant(Grant) | revoke(Revoke)
+
+pub spec fn EditRequest.number(self) -> Number {
   match self {
     :insert(insert) => insert.revision
     :hide(hide) => hide.revision
@@ -45,11 +60,20 @@ pub fn parse_hello(line: [u8]) -> Text {
   }
 }
 
-pub fn parse_request(line: [u8]) -> Request { json.decode_strict<Request>(line) }
+pub fn parse_request(line: [u8]) -> Request {
+  match json.decode_strict<Line>(line) {
+    :insert(insert) => :editing(:insert(insert))
+    :delete(range) => :editing(:delete(range))
+    :hide(hide) => :editing(:hide(hide))
+    :release(range) => :editing(:release(range))
+    :grant(grant) => :managing(:grant(grant))
+    :revoke(revoke) => :managing(:revoke(revoke))
+  }
+}
 
 // Returns the edit, with the revision that its positions refer to. The label is checked first, then
 // the revision, and then the rest.
-pub fn Request.to_edit(
+pub fn EditRequest.to_edit(
   self,
   writer: Clearance,
   names: LabelNames,
@@ -78,7 +102,7 @@ pub fn Request.to_edit(
   }
 }
 
-spec fn Request.asks_for(self, change: Edit, names: LabelNames) -> Bool {
+spec fn EditRequest.asks_for(self, change: Edit, names: LabelNames) -> Bool {
   match self {
     :insert(asked) =>
       change is :insert(at, letters) and at == asked.at and letters == asked.text.char_list()
@@ -103,6 +127,30 @@ fn letters_of(text: Str) -> List<Char> {
   }
 
   letters
+}
+
+pub fn AccessRequest.label(self) -> Str {
+  match self {
+    :grant(grant) => grant.label
+    :revoke(revoke) => revoke.label
+  }
+}
+
+// As for an edit, the label is checked first, and then any revision.
+pub fn AccessRequest.to_order(
+  self,
+  asker: Clearance,
+  names: LabelNames,
+  numbers: Numbering,
+) -> Order {
+  label = names.find(@label(), among: asker) else fail Refusal.not_cleared
+  match self {
+    :grant(grant) => Order {
+      label,
+      action: :grant(grant.name, numbers.revision_for(grant.revision)),
+    }
+    :revoke(revoke) => Order { label, action: :revoke(revoke.name) }
+  }
 }
 
 // ## To a client

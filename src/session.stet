@@ -7,7 +7,7 @@ import server/saved_state
 import ./feeds { Revision }
 import ./insiders { Access, Insiders }
 import ./numbering { FreshNumber, Number, Numbering }
-import ./protocol { Farewell, Request }
+import ./protocol { AccessRequest, EditRequest, Farewell, Request }
 import ./redaction { Clearance }
 import ./refusal { Refusal }
 import ./roster { LabelNames }
@@ -18,15 +18,15 @@ const view_memory = 32 << 20  // About what it takes to build and send a million
 
 // `access` is what the client was last welcomed with, and `numbering` follows that clearance's
 // feed.
-type Session { access: Access, labels: LabelNames, numbering: Numbering }
+type Session { access: Access, is_steward: Bool, labels: LabelNames, numbering: Numbering }
 
-pub fn run(edit connection: listener.Connection, name: Str, labels: LabelNames) {
+pub fn run(edit connection: listener.Connection, name: Str, is_steward: Bool, labels: LabelNames) {
   // **Clearance.** A session reads and edits with its own person's clearance, and never another.
   claim before state.State.view(_, reader) { was_just_found(name, reader) }
   claim before state.State.apply(_, writer, _, _) { was_just_found(name, writer) }
   claim before feeds.Feeds.since(_, reader, _) { was_just_found(name, reader) }
   claim before feeds.Feeds.revision(_, reader) { was_just_found(name, reader) }
-  claim before protocol.Request.to_edit(_, writer, _) { was_just_found(name, writer) }
+  claim before protocol.EditRequest.to_edit(_, writer, _) { was_just_found(name, writer) }
 
   // **Saving.** An edit is only confirmed with the revision that the store returned for it.
   claim before protocol.done(number) { last Numbering.for_done returned given and given == number }
@@ -41,7 +41,7 @@ pub fn run(edit connection: listener.Connection, name: Str, labels: LabelNames) 
   claim before protocol.parse_request(_) { has_drawn_since_request() }
 
   access = database.state().insiders.access_of(name)
-  var session = Session { access, labels, numbering: Numbering() }
+  var session = Session { access, is_steward, labels, numbering: Numbering() }
   session.send_view(edit connection, is_first: true)
   loop {
     session.catch_up(edit connection)
@@ -104,13 +104,20 @@ fn Session.answer(edit self, edit connection: listener.Connection, request: Requ
   // The request is judged by the labels that the person has now, and earlier screens are stale.
   if @is_outdated() { @send_view(edit connection) }
 
-  @make_edit(edit connection, request) catch Refusal(reason) {
+  @carry_out(edit connection, request) catch Refusal(reason) {
     @catch_up(edit connection)
     connection.send(protocol.refused(@numbering.for_answer(), reason))
   }
 }
 
-fn Session.make_edit(edit self, edit connection: listener.Connection, request: Request) {
+fn Session.carry_out(edit self, edit connection: listener.Connection, request: Request) {
+  match request {
+    :editing(asked) => @make_edit(edit connection, asked)
+    :managing(asked) => @manage(edit connection, asked)
+  }
+}
+
+fn Session.make_edit(edit self, edit connection: listener.Connection, request: EditRequest) {
   version = @access.version
   revision = @save(request)
   @catch_up(edit connection)
@@ -125,7 +132,7 @@ fn Session.make_edit(edit self, edit connection: listener.Connection, request: R
   connection.send(protocol.done(number))
 }
 
-fn Session.save(self, request: Request) -> Revision {
+fn Session.save(self, request: EditRequest) -> Revision {
   // A label that the writer lacks comes before any other reason to refuse.
   claim if request is :hide(hide)
       and every label in @access.clearance { not @labels.is_called(label, hide.label) } {
@@ -146,8 +153,30 @@ fn Session.save(self, request: Request) -> Revision {
     rules.no_caller(),
     (state, _) => state.apply_as(@access, base, change),
   ) catch error.Error(failure) {
-    Log.line("can't save an edit: {failure}")
-    if failure.had_no_effect() { fail Refusal.unavailable }
-    fail Farewell.outcome_unknown
+    fail refusal_after(failure)
   }
+}
+
+fn Session.manage(edit self, edit connection: listener.Connection, request: AccessRequest) {
+  order = request.to_order(@access.clearance, @labels, @numbering)
+
+  // The change checks this again, but these refusals come first even if the store is down.
+  database.state().permit(@access, @is_steward, order)
+  database.change(rules.no_caller(), (state, tx) => {
+    // Typing can fill the disk or the memory, and that mustn't keep the typist in.
+    if order.action is :revoke(_) { tx.allow_when_full() }
+    state.carry_out(@access, @is_steward, order, tx.now)
+  }) catch error.Error(failure) {
+    fail refusal_after(failure)
+  }
+
+  @catch_up(edit connection)
+  connection.send(protocol.done(@numbering.for_answer()))
+}
+
+// Ends the session instead if the change may have been saved.
+fn refusal_after(failure: error.Error) -> Refusal {
+  Log.line("can't save a change: {failure}")
+  if not failure.had_no_effect() { fail Farewell.outcome_unknown }
+  :unavailable
 }

@@ -21,8 +21,9 @@ pub fn handle_connection(
   edit connection: listener.Connection,
   tokens: config.Tokens,
   roster: Roster,
+  stewards: [Text],
 ) {
-  converse(edit connection, tokens, roster) catch Farewell(reason) {
+  converse(edit connection, tokens, roster, stewards) catch Farewell(reason) {
     connection.send(protocol.goodbye(reason))
   }
 }
@@ -36,15 +37,23 @@ pub fn send_goodbye(socket: net.Conn, reason: listener.EndReason) {
   }
 }
 
-fn converse(edit connection: listener.Connection, tokens: config.Tokens, roster: Roster) {
-  // A session is for the person whose token was accepted.
-  claim before session.run(_, given, _) {
-    last auth_throttle.verify_token_text returned :valid(owner) and owner == given
+fn converse(
+  edit connection: listener.Connection,
+  tokens: config.Tokens,
+  roster: Roster,
+  stewards: [Text],
+) {
+  // A session is for the person whose token was accepted, who is a steward just if they were named
+  // one.
+  claim before session.run(_, given, is_steward, _) {
+    last auth_throttle.verify_token_text returned :valid(owner)
+      and owner == given
+      and is_steward == stewards.has(owner)
   }
 
   name = sign_in(edit connection, tokens)
   connection.idle_timeout = forever  // TCP keepalive drops a client that has vanished.
-  session.run(edit connection, name, roster.labels)
+  session.run(edit connection, name, stewards.has(name), roster.labels)
 }
 
 // Returns the name of the token's owner.
