@@ -57,6 +57,19 @@ pub fn hello(name: Str) -> Text {
   json.object().put("type", "hello").put("token", token_of(name)).finish()
 }
 
+pub data Row { name: Text, from: Text, granted_by: Text?, until: Text?, revoked_by: Text? }
+Row is json.Json
+
+// The last list without its times, as in "ann file.., bob file..ann, di ann..".
+pub fn Client.periods(self) -> Text {
+  @rows
+    .map(row => {
+      end: Text = if row.until is none { "" } else { row.revoked_by else "file" }
+      "{row.name} {row.granted_by else "file"}..{end}"
+    })
+    .join(", ")
+}
+
 // A client, whose copy of the report changes only by what the server sends.
 pub data Client {
   connection: Text,
@@ -65,6 +78,7 @@ pub data Client {
   labels: List<Text> = [],  // The label of each open mark on the screen, in order.
   revision: Int = 0,
   answers: List<Text> = [],  // Each is "done", or the reason for a refusal or a goodbye.
+  rows: List<Row> = [],      // The last insider list.
   received: Text = "",
   kinds: List<Text> = [],  // The type of each message since `news` was last called.
   unfinished_line: List<u8> = [],
@@ -143,6 +157,10 @@ pub fn Client.grant(edit self, name: Str, label: Str) -> Text {
 
 pub fn Client.revoke(edit self, name: Str, label: Str) -> Text { @send(revocation(name, label)) }
 
+pub fn Client.insiders(edit self, label: Str) -> Text {
+  @send(with_label("insiders", label).finish())
+}
+
 pub fn Client.send(edit self, line: Str) -> Text {
   _ = @send_together([line])
   @answer()
@@ -189,6 +207,7 @@ fn Client.read(edit self, line: Str) {
         @screen = @screen[..at] + splice.at("text").text().char_list() + @screen[end..]
       }
     }
+    "insiders" => @rows = message.at("rows").decode<List<Row>>()
     "done" => @take_answer("done", message.at("revision").int())
     "refused" => @take_answer(message.at("reason").text(), message.at("revision").int())
     "goodbye" => @answers.push(message.at("reason").text())

@@ -1,7 +1,9 @@
 // The messages, which are JSON objects, one on each line. README.md describes them.
 import json { Json }
+import time { Timestamp }
 import ./edits { Edit }
 import ./feeds { Revision }
+import ./insiders { Act, Period }
 import ./numbering { Number, Numbering }
 import ./patches { Splice }
 import ./redaction { Clearance }
@@ -32,18 +34,20 @@ type Line =
   | release(Range)
   | grant(Grant)
   | revoke(Revoke)
+  | insiders(Listing)
 
 pub data Insert { revision: Number, at: Position, text: Text }
 pub data Hide { revision: Number, from: Position, to: Position, label: Text }
 pub data Range { revision: Number, from: Position, to: Position }
 pub data Grant { revision: Number, name: Text, label: Text }
 pub data Revoke { name: Text, label: Text }
+pub data Listing { label: Text }
 Line is Json { tag = :member("type") }
 
 // A line, sorted by whether it's about the report or about who may see it.
 pub type Request = editing(EditRequest) | managing(AccessRequest)
 pub type EditRequest = insert(Insert) | delete(Range) | hide(Hide) | release(Range)
-pub type AccessRequest = grant(Grant) | revoke(Revoke)
+pub type AccessRequest = grant(Grant) | revoke(Revoke) | insiders(Listing)
 
 pub spec fn EditRequest.number(self) -> Number {
   match self {
@@ -68,6 +72,7 @@ pub fn parse_request(line: [u8]) -> Request {
     :release(range) => :editing(:release(range))
     :grant(grant) => :managing(:grant(grant))
     :revoke(revoke) => :managing(:revoke(revoke))
+    :insiders(listing) => :managing(:insiders(listing))
   }
 }
 
@@ -133,6 +138,7 @@ pub fn AccessRequest.label(self) -> Str {
   match self {
     :grant(grant) => grant.label
     :revoke(revoke) => revoke.label
+    :insiders(listing) => listing.label
   }
 }
 
@@ -150,6 +156,7 @@ pub fn AccessRequest.to_order(
       action: :grant(grant.name, numbers.revision_for(grant.revision)),
     }
     :revoke(revoke) => Order { label, action: :revoke(revoke.name) }
+    :insiders(_) => Order { label, action: :list }
   }
 }
 
@@ -162,6 +169,7 @@ type Message =
   | welcome(Welcome)
   | view(View)
   | change(Change)
+  | insiders(InsiderList)
   | done(Done)
   | refused(Refused)
   | goodbye(Goodbye)
@@ -170,8 +178,12 @@ type Message =
 data View { revision: Number, text: Text, labels: List<Text> }
 data Replacement { at: Size, delete: Size, text: Text, labels: List<Text> }
 
+data Row { name: Text, from: Timestamp, granted_by: Text?, until: Timestamp?, revoked_by: Text? }
+Row is Json { writes_null = true }
+
 data Welcome { name: Text, clearance: List<Text> }
 data Change { revision: Number, splices: List<Replacement> }
+data InsiderList { label: Text, rows: List<Row> }
 data Done { revision: Number }
 data Refused { revision: Number, reason: Refusal }
 data Goodbye { reason: Farewell }
@@ -196,6 +208,20 @@ pub fn change(revision: Number, splices: [Splice], names: LabelNames) -> Text {
 
   line_of(:change(Change { revision, splices: replacements }))
 }
+
+pub fn insider_list(label: Str, periods: [Period]) -> Text {
+  rows = periods.map(period => Row {
+    name: period.name,
+    from: time_of(period.granted),
+    granted_by: period.granted.by,
+    until: period.revoked.map(act => time_of(act)),
+    revoked_by: period.revoked?.by,
+  })
+
+  line_of(:insiders(InsiderList { label, rows }))
+}
+
+fn time_of(act: Act) -> Timestamp { Timestamp.of(act.at.round_down(1s)) }
 
 pub fn done(revision: Number) -> Text { line_of(:done(Done { revision })) }
 

@@ -11,7 +11,7 @@ import ./protocol { AccessRequest, EditRequest, Farewell, Request }
 import ./redaction { Clearance }
 import ./refusal { Refusal }
 import ./roster { LabelNames }
-import ./state { database }
+import ./state { database, Order }
 
 pub const max_request_size = 1 << 20
 const view_memory = 32 << 20  // About what it takes to build and send a million characters.
@@ -159,7 +159,18 @@ fn Session.save(self, request: EditRequest) -> Revision {
 
 fn Session.manage(edit self, edit connection: listener.Connection, request: AccessRequest) {
   order = request.to_order(@access.clearance, @labels, @numbering)
+  if order.action is :list {
+    periods = database.state().list_for(@access, @is_steward, order.label)
+    connection.send(protocol.insider_list(request.label(), periods))
+  } else {
+    @save_order(order)
+  }
 
+  @catch_up(edit connection)
+  connection.send(protocol.done(@numbering.for_answer()))
+}
+
+fn Session.save_order(self, order: Order) {
   // The change checks this again, but these refusals come first even if the store is down.
   database.state().permit(@access, @is_steward, order)
   database.change(rules.no_caller(), (state, tx) => {
@@ -169,9 +180,6 @@ fn Session.manage(edit self, edit connection: listener.Connection, request: Acce
   }) catch error.Error(failure) {
     fail refusal_after(failure)
   }
-
-  @catch_up(edit connection)
-  connection.send(protocol.done(@numbering.for_answer()))
 }
 
 // Ends the session instead if the change may have been saved.

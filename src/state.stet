@@ -5,7 +5,7 @@ import server/store
 import ./blocks { Blocks }
 import ./edits { Edit }
 import ./feeds { Feeds, Revision, Screen, splices_in }
-import ./insiders { Access, Act, Insiders }
+import ./insiders { Access, Act, Insiders, Period }
 import ./patches { Patch }
 import ./rebase
 import ./redaction { Clearance, ends_in_passage_closed_to, hidden_from, view_of }
@@ -272,4 +272,9 @@ pub fn State.carry_out(edit self, asker: Access, is_steward: Bool, order: Order,
   }
 
   @feeds.open_for(@insiders.clearances())
+}
+
+pub fn State.list_for(self, asker: Access, is_steward: Bool, label: Label) -> List<Period> {
+  @permit(asker, is_steward, Order { label, action: :list })
+  @insiders.list(label)
 }

@@ -73,6 +73,7 @@ test "a steward's request gets the first refusal that applies" {
         deal.cy.revision += 1
         expect deal.cy.grant(name, label) == "not_cleared"
         expect deal.cy.revoke(name, label) == "not_cleared"
+        expect deal.cy.insiders(label) == "not_cleared"
       }
 
       deal.bob.revision += 1
@@ -80,6 +81,9 @@ test "a steward's request gets the first refusal that applies" {
       expect deal.bob.grant(name, "price") == "not_allowed"
       expect deal.bob.revoke(name, "price") == "not_allowed"
     }
+
+    expect deal.bob.insiders("price") == "not_allowed"
+    expect (deal.bob.news() + deal.cy.news()).all(kind => kind == "refused")
 
     for name in ["zed", "", "Di", "di\0", "d".repeat(100_000)] {
       expect deal.ann.grant(name, "price") == "no_such_person"
@@ -90,6 +94,8 @@ test "a steward's request gets the first refusal that applies" {
     expect deal.ann.grant("ann", "price") == "done"
     expect deal.ann.revoke("di", "price") == "done"
     expect deal.di.news().is_empty()
+    expect deal.ann.insiders("price") == "done"
+    expect deal.ann.periods() == "ann file.., bob file.."
   })
 }
 
