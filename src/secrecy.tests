@@ -1,6 +1,6 @@
 // Rule 1 for the whole server. A scene is played in two worlds, which differ only in what's behind
-// ann's own label, in how that was written, and in what the label is called. Bob and cy have to be
-// sent the same bytes.
+// ann's own label, in how that was written, in what the label is called and in who else has it. Bob
+// and cy have to be sent the same bytes, though they're stewards. That's rule 11 too.
 import json
 import server/scenarios { close, power_loss, start, write_file }
 import ./helpers { arguments, AtZero, Client, sign_in, with_server }
@@ -21,13 +21,16 @@ type Event =
   | move(Outsider, Move, Guess)  // from their screen as it is, which may be behind
   | look_and_move(Outsider, Move)
   | guess_revision(Outsider, Small, Move, Guess)
-  | open_move(Move)    // by ann, in or across the text that bob can see
+  | open_move(Move)  // by ann, in or across the text that bob can see
   | declassify(Small)  // Ann rewrites one of her passages, and releases it.
-  | draft([Move; 3])   // Ann writes in the open while the others are away, and then hides it.
+  | draft([Move; 3])  // Ann writes in the open while the others are away, and then hides it.
+  | reclear(Outsider, Bool)  // Ann grants or revokes their label for prices.
+  | manage(Outsider, Guess, Bool)  // They grant or revoke di's label, and ask for its list.
   | sign_in_again(Outsider)
   | restart
 
-// In the busy world, ann makes a move inside one of her passages before each event.
+// In the busy world, ann makes a move inside one of her passages before each event, and grants or
+// revokes her own label for di.
 type Turn { passage: Small, secret_move: Move, event: Event }
 
 type World { name: Text, label: Text, is_busy: Bool, ann: Client, others: List<Client> }
@@ -35,7 +38,7 @@ type World { name: Text, label: Text, is_busy: Bool, ann: Client, others: List<C
 fn World.new(name: Str, is_busy: Bool) -> World {
   label = if is_busy { "acme" } else { "names" }
   write_file("people.json", `{"ann":["price","` + label + `"],"bob":["price"],"cy":[],"di":[]}`)
-  start(arguments(name))
+  start(arguments(name) + ["--stewards", "ann,bob,cy"])
   var ann = sign_in("ann", "ann {name}")
   expect ann.insert(0, "abcdef") == "done"
   expect ann.hide(4, 5, label) == "done"
@@ -54,6 +57,10 @@ fn Client.make(edit self, move: Move, from: Int, to: Int, label: Str) {
     :hide => @hide(from, to, label)
     :release => @release(from, if @screen.get(from) == '⟦' { @passage_end(from) } else { to })
   }
+}
+
+fn Client.set_label(edit self, name: Str, label: Str, has: Bool) -> Text {
+  if has { @grant(name, label) } else { @revoke(name, label) }
 }
 
 fn Client.passage_end(self, from: Int) -> Int {
@@ -153,7 +160,10 @@ fn World.while_others_are_away(edit self, scene: fn(edit World)) {
 
 fn World.play(edit self, turn: Turn) {
   _ = @ann.look()
-  if @is_busy { @move_secretly(turn.passage, turn.secret_move) }
+  if @is_busy {
+    @move_secretly(turn.passage, turn.secret_move)
+    expect @ann.set_label("di", @label, turn.passage % 2 == 0) == "done"
+  }
 
   match turn.event {
     :move(who, move, guess) =>
@@ -171,11 +181,16 @@ fn World.play(edit self, turn: Turn) {
     :open_move(move) => @move_openly(move)
     :declassify(choice) => @declassify(choice)
     :draft(moves) => @while_others_are_away((edit alone) => alone.draft(moves))
+    :reclear(who, has) => expect @ann.set_label(who.name, "price", has) == "done"
+    :manage(who, guess, has) => {
+      _ = @others[Int(who)].set_label("di", guess.name, has)
+      _ = @others[Int(who)].insiders(guess.name)
+    }
     :sign_in_again(who) => @others[Int(who)].reconnect(who.name)
     :restart => {
       @look()
       power_loss()
-      start(arguments(@name))
+      start([])
       @ann.reconnect("ann")
       for who in Outsider.all { @others[Int(who)].reconnect(who.name) }
     }
@@ -197,7 +212,12 @@ fn World.transcripts(edit self) -> List<Text> {
     expect shown == (client.screen, client.labels)
   }
 
-  @others.map(client => client.received)
+  @others.map(client => without_times(client.received))
+}
+
+// The worlds are played one after the other, so the times in their lists differ.
+fn without_times(transcript: Str) -> Text {
+  transcript.split('"').filter(part => not (part.size == 20 and part.ends_with("Z"))).join("\"")
 }
 
 fn expect_same_bytes(scene: fn(edit World)) {

@@ -120,6 +120,7 @@ type Move =
   | hide(Place, Place, LabelName)
   | release(Place, Place)
   | release_passage
+  | grant(LabelName)
 
 fn Move.ask(self) -> Ask {
   match self {
@@ -128,6 +129,7 @@ fn Move.ask(self) -> Ask {
     :hide(from, to, label) => :hide(from, to, label.name)
     :release(from, to) => :release(from, to)
     :release_passage => :release(1, 5)
+    :grant(label) => :grant("di", label.name)
   }
 }
 
@@ -153,7 +155,7 @@ test "no edit gets in behind another, whatever the first one's answer and whatev
     )
     expect answers.size == 1 + behind.size and answers[0] != "stale"
     for index, guess in behind {
-      lacks_label = guess.move is :hide(_, _, :nobodys)
+      lacks_label = guess.move is :hide(_, _, :nobodys) | :grant(:nobodys)
       expect answers[1 + index] == if lacks_label { "not_cleared" } else { "stale" }
     }
 
