@@ -5,6 +5,7 @@ import os
 import random
 import socket
 import subprocess
+import tarfile
 import time
 from concurrent.futures import ThreadPoolExecutor
 
@@ -18,9 +19,10 @@ def token_of(name):
 
 
 class Server:
-    def __init__(self, folder, clearances=CLEARANCES):
+    def __init__(self, folder, clearances=CLEARANCES, stewards=None):
         self.folder = folder
         self.clearances = clearances
+        self.options = ["--stewards", stewards] if stewards else []
 
     def __enter__(self):
         with open("people.json", "w") as file:
@@ -28,7 +30,8 @@ class Server:
         tokens = ",".join(f"{name}:{token_of(name)}" for name in self.clearances)
         self.process = subprocess.Popen(
             [os.environ["PROGRAM"], "--listen", f"127.0.0.1:{PORT}"]
-            + ["--clearances", "people.json", "--data", self.folder],
+            + ["--clearances", "people.json", "--data", self.folder]
+            + self.options,
             env={**os.environ, "TOKENS": tokens},
             stdout=subprocess.PIPE,
         )
@@ -60,13 +63,18 @@ class Client:
             assert message["revision"] == self.revision
             for splice in message["splices"]:
                 self.screen[splice["at"] : splice["at"] + splice["delete"]] = splice["text"]
+        elif message["type"] == "insiders":
+            self.rows = message["rows"]
         elif message["type"] in ("done", "refused"):
             self.revision = message["revision"]
             assert 0 <= self.revision < 1 << 48
         return message
 
     def edit(self, kind, **fields):
-        self.write(type=kind, revision=self.revision, **fields)
+        return self.ask(kind, revision=self.revision, **fields)
+
+    def ask(self, kind, **fields):
+        self.write(type=kind, **fields)
         while (message := self.read())["type"] not in ("done", "refused"):
             pass
         return message.get("reason", "done")
@@ -174,6 +182,58 @@ def overfull_view():
     expect(Client("di").screen, ["█"])
 
 
+def comings_and_goings():
+    """Ann types a price only while bob is out, and his ten screens keep trying to release it."""
+    ann = Client("ann")
+    expect(ann.span("hide", 0, 0, label="price"), "done")
+
+    def pry(bob):
+        while "." not in bob.screen:
+            bob.write(type="release", revision=bob.revision, **{"from": 0, "to": 3})
+            while (message := bob.read())["type"] != "refused":
+                assert message["type"] != "done" and "4" not in bob.screen
+
+    with ThreadPoolExecutor(10) as pool:
+        screens = [pool.submit(pry, Client("bob")) for _ in range(10)]
+        try:
+            for _ in range(100):
+                expect(ann.ask("revoke", name="bob", label="price"), "done")
+                expect(ann.edit("insert", at=1, text="4"), "done")
+                expect(ann.span("delete", 1, 2), "done")
+                expect(ann.edit("grant", name="bob", label="price"), "done")
+        finally:
+            ann.edit("insert", at=0, text=".")
+        for screen in screens:
+            screen.result()
+
+    expect(ann.ask("insiders", label="price"), "done")
+    expect([row["revoked_by"] for row in ann.rows], [None] + ["ann"] * 100 + [None])
+
+
+def thousands_of_labels(labels):
+    """Di starts with all but the last label, which Ann grants in a full view."""
+    ann, di = Client("ann"), Client("di")
+    expect(ann.edit("insert", at=0, text="x" * MAX_VIEW), "done")
+    expect(ann.span("hide", 0, MAX_VIEW, label=labels[-1]), "done")
+    expect(di.ask("insiders", label=labels[-1]), "not_cleared")
+    timed("granting it", lambda: expect(ann.edit("grant", name="di", label=labels[-1]), "done"))
+    expect(di.read()["clearance"], labels)
+    expect(len(di.read()["text"]), MAX_VIEW + 2)
+
+
+def now():
+    return time.strftime("%Y-%m-%dT%H:%M:%SZ", time.gmtime(time.time()))
+
+
+def report_from_before_lists(started):
+    screens = ["".join(Client(name).screen) for name in CLEARANCES]
+    expect(screens, ["Offer ⟦4bn⟧ for ⟦Acme⟧.", "Offer ⟦4bn⟧ for █.", "Offer █ for ⟦Acme⟧.", "Offer █ for █."])
+    ann = Client("ann")
+    expect(ann.ask("insiders", label="names"), "done")
+    expect([row["name"] for row in ann.rows], ["ann", "cy"])
+    assert all(started <= row["from"] <= now() and row["granted_by"] is None for row in ann.rows)
+
+
 with Server("busy"):
     many_clients()
 with Server("large"):
@@ -188,3 +248,17 @@ with Server("secrets", SEPARATE):
 with Server("secrets", SEPARATE):
     expect(Client("di").screen, ["█"] * len(ADVISERS))
     overfull_view()
+
+with Server("advisers", stewards="ann"):
+    timed("100 revokes and grants", comings_and_goings)
+
+LABELS = [f"label{number}" for number in range(2_500)]
+with Server("labels", {"ann": LABELS, "di": LABELS[:-1]}, stewards="ann"):
+    thousands_of_labels(LABELS)
+
+# This data folder was written by the last build that had no insider lists.
+with tarfile.open(os.path.join(os.path.dirname(__file__), "before_lists.tar.xz")) as archive:
+    archive.extractall("old")
+STARTED = now()
+with Server("old", {**CLEARANCES, "ann": ["price", "names", "bank"]}, stewards="ann,cy"):
+    report_from_before_lists(STARTED)
