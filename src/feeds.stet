@@ -60,19 +60,34 @@ fn key_of(clearance: Clearance) -> FeedKey {
 
 // Leaves one feed for each of these clearances, and no others, since every feed slows every edit.
 pub fn Feeds.open_for(edit self, clearances: [Clearance]) {
+  // Those that stay open are untouched, so their readers can't tell who else has come or gone.
+  claim every reader in clearances {
+    if (old self).serves(reader) { @agree_for(old self, reader) }
+  }
+
+  spec was = old self
   var wanted = Set<FeedKey>()
-  for clearance in clearances {
+  for done, clearance in clearances {
+    invariant every key: FeedKey { was.feeds.row(key) is none or @agree_at(was, key) }
+    invariant every reader in clearances[..done] {
+      key_for(reader) is some(key) and wanted.has(key)
+    }
+
     key = key_of(clearance)
     if not @feeds.has(key) { @feeds.insert(key, Feed { clearance }) }
     wanted.add(key)
   }
 
   for key in @feeds.keys_in(:all) {
+    invariant every kept in wanted { was.feeds.row(kept) is none or @agree_at(was, kept) }
+
     if not wanted.has(key) { @close(key) }
   }
 }
 
 fn Feeds.close(edit self, key: FeedKey) {
+  claim every other: FeedKey { other == key or @agree_at(old self, other) }
+
   @feeds.remove(key)
   @backlogs.remove(key)
   _ = @changes.remove_range(:under(key))

@@ -149,6 +149,20 @@ pub fn AccessRequest.to_order(
   names: LabelNames,
   numbers: Numbering,
 ) -> Order {
+  // **Labels.** A name that isn't one of the asker's labels is refused alike, whether or not it
+  // exists.
+  claim (fails Refusal.not_cleared) == every label in asker { not names.is_called(label, @label()) }
+
+  claim if succeeds {
+    names.is_called(result.label, @label()) and match self {
+      :grant(asked) => result.action is :grant(name, base)
+        and name == asked.name
+        and numbers.means(asked.revision, base)
+      :revoke(asked) => result.action is :revoke(name) and name == asked.name
+      :insiders(_) => result.action is :list
+    }
+  }
+
   label = names.find(@label(), among: asker) else fail Refusal.not_cleared
   match self {
     :grant(grant) => Order {

@@ -11,7 +11,7 @@ import ./protocol { AccessRequest, EditRequest, Farewell, Request }
 import ./redaction { Clearance }
 import ./refusal { Refusal }
 import ./roster { LabelNames }
-import ./state { database, Order }
+import ./state { database, Order, State }
 
 pub const max_request_size = 1 << 20
 const view_memory = 32 << 20  // About what it takes to build and send a million characters.
@@ -21,19 +21,39 @@ const view_memory = 32 << 20  // About what it takes to build and send a million
 type Session { access: Access, is_steward: Bool, labels: LabelNames, numbering: Numbering }
 
 pub fn run(edit connection: listener.Connection, name: Str, is_steward: Bool, labels: LabelNames) {
-  // **Clearance.** A session reads and edits with its own person's clearance, and never another.
-  claim before state.State.view(_, reader) { was_just_found(name, reader) }
-  claim before state.State.apply(_, writer, _, _) { was_just_found(name, writer) }
-  claim before feeds.Feeds.since(_, reader, _) { was_just_found(name, reader) }
-  claim before feeds.Feeds.revision(_, reader) { was_just_found(name, reader) }
-  claim before protocol.EditRequest.to_edit(_, writer, _) { was_just_found(name, writer) }
+  // **Clearance.** A session reads and edits as its own person, and never another.
+  claim before State.snapshot_for(_, reader) { reader == name }
+  claim before State.changes_for(_, reader, _) { reader.name == name }
+  claim before State.has_news_for(_, reader, _) { reader.name == name }
+  claim before State.apply_as(_, writer, _, _) { writer.name == name }
+
+  // Those use the labels that the person has at that moment, and there's no way around them.
+  claim never uses State.view except [State.snapshot_for]
+  claim never uses State.apply except [State.apply_as]
+  claim never uses feeds.Feeds.since except [State.changes_for, State.apply_as]
+  claim never uses feeds.Feeds.revision except [
+    State.snapshot_for,
+    State.changes_for,
+    State.has_news_for,
+    State.apply_as,
+  ]
+
+  // **Stewards.** It gives orders and reads lists only as that person, and with their rank.
+  claim before State.permit(_, asker, as_steward, _) {
+    asker.name == name and as_steward == is_steward
+  }
+
+  claim never uses Insiders.list except [State.list_for]
+  claim never uses Insiders.grant except [State.carry_out]
+  claim never uses Insiders.revoke except [State.carry_out]
 
   // **Saving.** An edit is only confirmed with the revision that the store returned for it.
-  claim before protocol.done(number) { last Numbering.for_done returned given and given == number }
   claim before Numbering.for_done(_, revision) {
     last saved_state.Database<state.State>.change<Revision>(_, _, _) returned saved
       and saved == revision
   }
+
+  claim never uses protocol.done except [Session.answer]
 
   // **Waiting.** An answer's number is drawn after its edit is read, and before the next one is.
   claim before protocol.done(number) { is_fresh(number) }
@@ -57,10 +77,6 @@ pub fn run(edit connection: listener.Connection, name: Str, is_steward: Bool, la
   }
 }
 
-spec fn was_just_found(name: Str, clearance: Clearance) -> Bool {
-  last Insiders.access_of returned found and found.name == name and found.clearance == clearance
-}
-
 spec fn has_drawn_since_request() -> Bool {
   after protocol.parse_request returned _ { FreshNumber.draw called }
 }
@@ -75,10 +91,9 @@ fn Session.is_outdated(self) -> Bool { not database.state().insiders.is_current(
 fn Session.send_view(edit self, edit connection: listener.Connection, is_first: Bool = false) {
   connection.reserve_memory(view_memory)
   messages = {
-    saved = database.state()
-    earlier = replace(edit @access, saved.insiders.access_of(@access.name))
-    number = @numbering.for_view(saved.feeds.revision(@access.clearance))
-    view = protocol.view(number, saved.view(@access.clearance), @labels)
+    snapshot = database.state().snapshot_for(@access.name)
+    earlier = replace(edit @access, snapshot.access)
+    view = protocol.view(@numbering.for_view(snapshot.revision), snapshot.view, @labels)
     if is_first or @access != earlier {
       protocol.welcome(@access.name, @access.clearance, @labels) + view
     } else {
@@ -101,6 +116,11 @@ fn Session.catch_up(edit self, edit connection: listener.Connection) {
 }
 
 fn Session.answer(edit self, edit connection: listener.Connection, request: Request) {
+  // **Saving.** Any request but for a list is only confirmed once the store has returned from it.
+  claim before protocol.done(_) {
+    request is :managing(:insiders(_)) or saved_state.Database.change returned _
+  }
+
   // The request is judged by the labels that the person has now, and earlier screens are stale.
   if @is_outdated() { @send_view(edit connection) }
 
@@ -133,6 +153,8 @@ fn Session.make_edit(edit self, edit connection: listener.Connection, request: E
 }
 
 fn Session.save(self, request: EditRequest) -> Revision {
+  claim before EditRequest.to_edit(_, writer, _) { writer == @access.clearance }
+
   // A label that the writer lacks comes before any other reason to refuse.
   claim if request is :hide(hide)
       and every label in @access.clearance { not @labels.is_called(label, hide.label) } {

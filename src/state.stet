@@ -33,6 +33,9 @@ pub State is saved_state.Stored {
   fn rules(before: State, after: State, edit _tx: saved_state.Tx) {
     proved require if before.is_valid() { after.is_valid() }
     proved require after.labels.extends(before.labels)
+
+    // **Rule 10.** A label and its row are saved together, and no list ever loses a row.
+    proved require after.insiders.keeps_lists(before.insiders)
   }
 }
 
@@ -52,6 +55,9 @@ pub fn State.enroll(edit self, grants: Grants, now: Moment) -> Roster {
   claim succeeds == (old self).is_valid()
   claim if succeeds { @is_valid() and @report() == (old self).report() }
   claim if succeeds { result.follows(grants) and @labels == result.labels }
+  claim if succeeds {
+    @insiders.has_followed((old self).insiders, result.clearances)
+  }
 
   if not (@blocks.is_intact() and symbols.is_balanced(@blocks.joined())) {
     fail error.failed("the saved report is damaged", :damaged, :app)
@@ -227,17 +233,51 @@ fn outgrows_view(patch: Patch, report: [Symbol], writer: Clearance) -> Bool {
 // ## Reading and editing as a person
 // A session's `Access` may be out of date by the time that it's used, so these check it.
 
+pub data Snapshot { access: Access, revision: Revision, view: List<Symbol> }
+
+pub fn State.snapshot_for(self, name: Str) -> Snapshot {
+  // **Rules 9 and 10.** A view is for just the labels that its reader has in that same state.
+  claim result.access.name == name and @insiders.gives(result.access)
+  claim result.view == view_of(@report(), result.access.clearance)
+  claim result.revision == @feeds.latest(result.access.clearance)
+
+  access = @insiders.access_of(name)
+  Snapshot { access, revision: @feeds.revision(access.clearance), view: @view(access.clearance) }
+}
+
 // Returns the changes after a revision, or none if the reader needs a whole view.
 pub fn State.changes_for(self, reader: Access, revision: Revision) -> List<feeds.Change>? {
+  // **Rule 9.** Changes only come from a state in which the reader still has those very labels.
+  claim if result is some(changes) {
+    @insiders.gives(reader)
+      and @feeds.missed(reader.clearance, revision) is some(missed)
+      and identical(missed, changes[..])
+  }
+
   if @insiders.is_current(reader) { @feeds.since(reader.clearance, revision) } else { none }
 }
 
 pub fn State.has_news_for(self, reader: Access, revision: Revision) -> Bool {
+  // A session never sleeps through a change to its labels or its view.
+  claim result or (@insiders.gives(reader) and @feeds.latest(reader.clearance) <= revision)
+
   not @insiders.is_current(reader) or @feeds.revision(reader.clearance) > revision
 }
 
 // Makes an edit, unless its writer's labels have changed since the screen that it was made on.
 pub fn State.apply_as(edit self, writer: Access, base: Revision, change: Edit) -> Revision {
+  spec was = old self
+  claim if fails { identical(self, was) }
+  claim identical(@insiders, was.insiders)
+
+  // **Rule 9.** An edit is only made with the labels that its writer has as it's saved.
+  claim before State.apply(state, clearance, _, _) { state.insiders.clears(writer.name, clearance) }
+  claim if change is :hide(_, label) and not was.insiders.has(writer.name, label) {
+    fails Refusal.not_cleared
+  } else if not was.insiders.gives(writer) {
+    fails Refusal.stale
+  }
+
   if change is :hide(_, label) { @check_cleared(writer.name, label) }
   if not @insiders.is_current(writer) { fail Refusal.stale }
   @apply(writer.clearance, base, change)
@@ -254,6 +294,23 @@ pub type Action = grant(name: Text, base: Revision) | revoke(name: Text) | list
 
 // Fails with the first refusal that applies.
 pub fn State.permit(self, asker: Access, is_steward: Bool, order: Order) {
+  // **Rule 11.** A label that the asker lacks always gets the same answer, whoever has it.
+  claim (fails Refusal.not_cleared) == not @insiders.has(asker.name, order.label)
+
+  claim if succeeds { is_steward and order.action != :revoke(asker.name) }
+  claim if succeeds and order.action is :grant(_, base) {
+    @insiders.gives(asker) and @feeds.missed(asker.clearance, base) is not none
+  }
+
+  // Nothing that has been typed stops a steward from revoking someone else's label.
+  claim if is_steward
+      and @insiders.has(asker.name, order.label)
+      and order.action is :revoke(name)
+      and name != asker.name
+      and @insiders.version_of(name) is not none {
+    succeeds
+  }
+
   @check_cleared(asker.name, order.label)
   if order.action is :grant(_, base) and @changes_for(asker, base) is none { fail Refusal.stale }
   if not is_steward or order.action == :revoke(asker.name) { fail Refusal.not_allowed }
@@ -263,6 +320,24 @@ pub fn State.permit(self, asker: Access, is_steward: Bool, order: Order) {
 }
 
 pub fn State.carry_out(edit self, asker: Access, is_steward: Bool, order: Order, now: Moment) {
+  spec was = old self
+  claim if fails { identical(self, was) }
+  claim @report() == was.report()
+
+  // **Rule 9.** Only a steward who has the label as this is saved changes who has it.
+  claim if succeeds { is_steward and was.insiders.has(asker.name, order.label) }
+
+  // They still have it afterward, so stewards can't lock each other out of a label.
+  claim if succeeds { @insiders.has(asker.name, order.label) }
+
+  claim if succeeds {
+    match order.action {
+      :grant(name, _) => @insiders.has_set(was.insiders, name, order.label, true)
+      :revoke(name) => @insiders.has_set(was.insiders, name, order.label, false)
+      :list => identical(self, was)
+    }
+  }
+
   @permit(asker, is_steward, order)
   act = Act { at: now, by: asker.name }
   match order.action {
@@ -275,6 +350,9 @@ pub fn State.carry_out(edit self, asker: Access, is_steward: Bool, order: Order,
 }
 
 pub fn State.list_for(self, asker: Access, is_steward: Bool, label: Label) -> List<Period> {
+  // **Rule 11.** A list is only for a steward who has its label now.
+  claim succeeds == (is_steward and @insiders.has(asker.name, label))
+
   @permit(asker, is_steward, Order { label, action: :list })
   @insiders.list(label)
 }
