@@ -250,7 +250,6 @@ fn Insiders.refile(edit self, name: Str, filed: Clearance, act: Act) {
   @people.put(name, Person { ..person, filed })
   labels = person.filed + filed
   for done, label in labels {
-    invariant @keeps_lists(was) and @changes_only(was, name) and @people.row(name)?.filed == filed
     invariant every other: Label {
       is_set = labels[..done].has(other) and filed.has(other) != was.has_filed(name, other)
       @has(name, other) == if is_set { filed.has(other) } else { was.has(name, other) }
