@@ -132,3 +132,14 @@ test "a grant that can't be saved shows nothing, and other refusals come first" 
     expect deal.di.news() == ["change", "change", "done"]
   })
 }
+
+test "a revoke on a disk that takes no more at all is refused, and leaves the label as it was" {
+  with_deal((edit deal) => {
+    set_disk_fault(:full)
+    expect deal.ann.revoke("bob", "price") == "unavailable"
+    expect deal.bob.news().is_empty()
+
+    set_disk_fault(:ok)
+    expect deal.bob.insert(7, "$") == "done"
+  })
+}
