@@ -85,10 +85,16 @@ spec fn is_fresh(number: Number) -> Bool {
   has_drawn_since_request() and last FreshNumber.draw returned drawn and drawn == Int(number)
 }
 
+spec fn Session.is_same_person(self, earlier: Session) -> Bool {
+  @access.name == earlier.access.name and @is_steward == earlier.is_steward
+}
+
 fn Session.is_outdated(self) -> Bool { not database.state().insiders.is_current(@access) }
 
 // Sends a whole view for the labels that the person has now, after a welcome if those have changed.
 fn Session.send_view(edit self, edit connection: listener.Connection, is_first: Bool = false) {
+  claim @is_same_person(old self)
+
   connection.reserve_memory(view_memory)
   messages = {
     snapshot = database.state().snapshot_for(@access.name)
@@ -107,6 +113,8 @@ fn Session.send_view(edit self, edit connection: listener.Connection, is_first: 
 // A client starts again from a whole view if its labels have changed, or if it has fallen further
 // behind than its feed goes back.
 fn Session.catch_up(edit self, edit connection: listener.Connection) {
+  claim @is_same_person(old self)
+
   changes =
     database.state().changes_for(@access, @numbering.sent) else return @send_view(edit connection)
   for change in changes {
@@ -116,6 +124,8 @@ fn Session.catch_up(edit self, edit connection: listener.Connection) {
 }
 
 fn Session.answer(edit self, edit connection: listener.Connection, request: Request) {
+  claim @is_same_person(old self)
+
   // **Saving.** Any request but for a list is only confirmed once the store has returned from it.
   claim before protocol.done(_) {
     request is :managing(:insiders(_)) or saved_state.Database.change returned _
@@ -138,6 +148,15 @@ fn Session.carry_out(edit self, edit connection: listener.Connection, request: R
 }
 
 fn Session.make_edit(edit self, edit connection: listener.Connection, request: EditRequest) {
+  claim @is_same_person(old self)
+
+  // Unless the writer's labels have changed, `done` comes after the check that they have the edit.
+  claim before protocol.done(number) {
+    State.snapshot_for called or (last Numbering.for_done returned given and given == number)
+  }
+
+  claim if succeeds and @access.version == old @access.version { Numbering.for_done called }
+
   version = @access.version
   revision = @save(request)
   @catch_up(edit connection)
