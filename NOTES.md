@@ -38,6 +38,9 @@ An edit is *late* if the writer's view has changed since the revision that it na
 - A steward's grants last after the steward has lost the label, or is no longer a steward.
 - When a slow client's labels change, the changes that the server hasn't begun to send it are dropped, and the new `view` takes their place. An edit that was saved just before is still `done`, which may come after that `view`.
 - A `revoke` may use the room that the store holds back, so it can be `done` when a full disk or memory makes edits `unavailable`. `insiders` saves nothing, so it's never `unavailable`.
+- With too little memory left to build a view, a connection whose labels change waits 30 seconds for some, and is then closed with `try_later`, as one that's signing in would be. It's sent nothing meanwhile.
+- The server doesn't start if a person's name is over about 8,000 bytes, which is the store's limit on a key.
+- A `revoke` or `insiders` that names a revision isn't a request, like any line with a field too many.
 - A list's times are those of the server's clock, rounded down to the second. If that's set back, rows keep their true order, though their times don't show it.
 - A client has 30 seconds to start signing in, with a line of at most 1 KiB. Any line has to arrive within 2 minutes, with no pause of 30 seconds. After signing in, a client may stay silent, but is dropped if it reads nothing that's waiting for it for a minute.
 - A line that isn't a request closes the connection, and so does a position that isn't a whole number from 0 to 2^32 - 1.

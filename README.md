@@ -11,7 +11,7 @@ Build it with `stet build`. The clearances file lists the labels that each perso
 
     echo '{"ann": ["price", "names"], "cy": []}' > tmp/people.json
     TOKENS=ann:ann-0123456789abcdef,cy:cy-0123456789abcdef \
-      tmp/main --listen 127.0.0.1:7000 --clearances tmp/people.json --data tmp/data
+      tmp/main --listen 127.0.0.1:7000 --clearances tmp/people.json --data tmp/data --stewards ann
 
 In another bash shell, Ann writes a sentence and hides the price, and Cy then deletes all that he can see:
 
@@ -25,9 +25,13 @@ In another bash shell, Ann writes a sentence and hides the price, and Cy then de
     edit 4 '"type":"delete","from":0,"to":8'
     edit 3 '"type":"insert","at":10,"text":" cash"'
 
-Cy is left with `█`. Ann's last edit was made before she saw his, and still lands in the passage, giving `⟦4bn cash⟧`.
+Cy is left with `█`. Ann's last edit was made before she saw his, and still lands in the passage, giving `⟦4bn cash⟧`. She's a steward, so she can let him in, shut him out again, and list who has seen prices:
 
-Tokens and clearances are read at startup. The server doesn't encrypt tokens or text, so beyond one machine, put it behind a TLS or SSH tunnel. The data folder holds the whole report.
+    edit 3 '"type":"grant","name":"cy","label":"price"'
+    say 3 '{"type":"revoke","name":"cy","label":"price"}'
+    say 3 '{"type":"insiders","label":"price"}'
+
+Tokens, stewards and the clearances file are read at startup. The server doesn't encrypt tokens or text, so beyond one machine, put it behind a TLS or SSH tunnel. The data folder holds the whole report.
 
 ## The protocol
 Each message is a JSON object on one line, and `type` says which it is.
@@ -43,14 +47,18 @@ Anyone with a label may hide or release under it, even around a placeholder. The
 | `delete` | `revision`, `from`, `to` | Delete a range's text. Marks and placeholders stay, so an emptied passage is still there. |
 | `hide` | `revision`, `from`, `to`, `label` | Make a range a passage. To write a new secret, hide an empty range and type in it. |
 | `release` | `revision`, `from`, `to` | Take the marks off a passage. The range is the passage with both marks. |
+| `grant` | `revision`, `name`, `label` | Give that person the label. |
+| `revoke` | `name`, `label` | Take it away, even if the clearances file gave it. |
+| `insiders` | `label` | Get the label's insider list. |
 
 | The server sends | Fields | Meaning |
 |-|-|-|
-| `welcome` | `name`, `clearance` | You've signed in. |
+| `welcome` | `name`, `clearance` | You've signed in, or your labels have changed. |
 | `view` | `revision`, `text`, `labels` | Your whole view, with the label of each `⟦` in order. It follows `welcome`, and is sent again if you fall too far behind. |
 | `change` | `revision`, `splices` | Your view has changed, by anyone's edit, including your own. Apply the splices in order. Each replaces `delete` characters at `at` with `text`, and has `labels` as a view does. |
-| `done` | `revision` | Your edit is on disk, and you've been sent whatever it changed. |
-| `refused` | `revision`, `reason` | Your edit changed nothing. |
+| `insiders` | `label`, `rows` | The list that you asked for. Its `done` follows. |
+| `done` | `revision` | Your edit, grant or revoke is on disk, and you've been sent whatever it changed. |
+| `refused` | `revision`, `reason` | Your request changed nothing. |
 | `goodbye` | `reason` | The connection is closing, for `bad_request`, `bad_token`, `too_long`, `try_later` or `outcome_unknown`. |
 
 **Keep the revision in the last message that you applied, answers included,** and name it in your next edit. Revisions belong to one connection. The first `view` has a random one below 2^48, and so does every `done` and `refused`, even if the edit changed nothing. An answer's revision stands for your view with every `view` and `change` before it applied. Each later `view` or `change` takes the next number.
@@ -59,7 +67,7 @@ An edit's positions are those of your view at the `revision` that it names, and 
 
 | Refusal | Why |
 |-|-|
-| `stale` | The revision isn't that of your last answer or `view`, or of a `change` since, or it's too old. Only `not_cleared` comes before a wrong revision. |
+| `stale` | The revision isn't that of your last answer or `view`, or of a `change` since, or it's too old, or your labels have changed since. Only `not_cleared` comes before a wrong revision. |
 | `conflict` | A change that you hadn't seen has made the edit unsafe. NOTES.md lists the cases. |
 | `out_of_range` | A position is outside your view, or `from` is after `to`. |
 | `reserved_character` | The text has `⟦`, `⟧` or `█` in it. |
@@ -67,9 +75,24 @@ An edit's positions are those of your view at the `revision` that it names, and 
 | `crosses_passage` | The range to hide has only one of a passage's marks. |
 | `not_a_passage` | The range to release isn't exactly one passage that you can see. |
 | `too_large` | An `insert` would leave your view with over 1,000,000 characters, counting marks and placeholders. No other edit is `too_large`, so you can hide in a view of any size. |
+| `not_allowed` | You aren't a steward, or you're revoking your own label. |
+| `no_such_person` | The clearances file doesn't list the name. |
 | `unavailable` | The server can't save anything just now. |
 
-A line may be 1 MiB long. Each edit reads through the report once for each different clearance, which with four clearances and a million characters took about 17 ms. Other edits wait meanwhile. In a view of 130 million characters, hiding three took 1 s, and hiding them all took 20 s and 6 GB.
+A line may be 1 MiB long. Each edit reads through the report once for each different clearance that someone has now, which with four clearances and a million characters took about 17 ms. Other edits wait meanwhile. In a view of 130 million characters, hiding three took 1 s, and hiding them all took 20 s and 6 GB.
+
+## Stewards and insider lists
+`--stewards ann,cy` names the people who may send `grant`, `revoke` and `insiders`, each for just the labels that they have at the time. Without it, nobody may. If a name isn't in the clearances file, the server exits with 2.
+
+These requests are answered as edits are. The refusals come in the order `not_cleared`, `stale`, `not_allowed`, `no_such_person`, `unavailable`, and only a `grant` can be `stale`. Granting a label that someone has, or revoking one that they lack, is `done` and changes nothing.
+
+When your labels change, each of your connections is sent a new `welcome` and a whole `view`, and nobody else is told. Changes close together may bring just one such pair. An edit or `grant` from an earlier screen that hadn't been saved by then is `stale`, unless it's `not_cleared`.
+
+A list has a row for each unbroken period for which someone had the label: `name`, `from`, `granted_by`, `until` and `revoked_by`. The last two are null while it lasts. Times are in UTC, as `2027-01-06T09:30:00Z`. Rows are in the order in which they began, and those from one start are in order of name.
+
+All of this survives a restart. At each start, a label that the clearances file newly gives someone is granted, one that it no longer gives them is revoked, and someone whom it no longer lists loses every label. Those changes have the time of that start, and null for who made them. All else stays as the stewards left it, so **the file doesn't show who has a label now.** A report from before there were lists starts as though the last file had been empty, and the older server can't open it after that.
+
+With 200,000 people on one list, a grant or a revoke took 0.1 s, and the list 1 s.
 
 ## What a reader can still tell
 "Nothing sent" in SPEC.md means the bytes, and not when they're sent. On one machine, a reader with no labels could tell 1,000 hidden characters from 10,000 by timing refusals (0.05 ms and 0.08 ms), but not 10 from 1,000.
@@ -77,7 +100,7 @@ A line may be 1 MiB long. Each edit reads through the report once for each diffe
 The whole report has no size limit, since reaching one would measure hidden text. But running out of disk or memory tells roughly how much is hidden: with 256 MB, deleting across five million hidden characters resets the connection, where four million is `done`.
 
 ## What's proved
-The rules are numbered in NOTES.md. Most of the claims are on `State.apply`, which makes every edit, and hold however late the edit is. The proofs trust the store's tables, and are about calls that return, so they don't rule out a panic.
+The rules are numbered in NOTES.md. Most of the claims are on `State.apply`, which makes every edit, and hold however late the edit is. An edit only gets that far if its writer's labels haven't changed. The proofs trust the store's tables, and are about calls that return, so they don't rule out a panic.
 
 **Secrecy (rule 1)**
 - A view shows a passage that you aren't cleared for as one placeholder, whatever its words or length. With every label, you see the whole report.
@@ -86,7 +109,7 @@ The rules are numbered in NOTES.md. Most of the claims are on `State.apply`, whi
 - Someone else's edit that leaves your view as it was leaves your revision and your feed as they were too.
 - When an edit does change your view, your splices are worked out from just the part of it that you can see. Whatever it finds or does in a passage that stays hidden adds nothing to that part.
 - Hiding under a name that isn't one of your labels is `not_cleared`, whether or not the label exists, and whatever the revision and range.
-- A session reads and edits with the clearance of the person whose token was accepted, and no other. That has just the labels that the clearances file gave them, and a label never changes its name.
+- A session reads and edits as the person whose token was accepted, and no other. A label never changes its name.
 
 **Editing (rules 2 to 4, and 8)**
 - No edit changes any text behind its writer's placeholders.
@@ -98,22 +121,32 @@ The rules are numbered in NOTES.md. Most of the claims are on `State.apply`, whi
 **Screens and saving (rules 5 and 6)**
 - If you start from a view, then after any edits, the changes that are kept for you since then turn it into exactly your current view.
 - The saved blocks hold exactly the edited report, and every change to the store leaves each passage with both of its marks.
-- `done` is sent only after the store has returned from the edit.
+- `done` is sent only after the store has returned from the edit, grant or revoke.
 
 **Waiting (rule 7)**
 - Each answer's revision is drawn after its edit is read, and before the next edit is.
 - Numbering an answer or a view leaves that number as the only one that an edit may name.
 - An edit that names a number that it may not is `stale` or `not_cleared`, and never reaches the report.
 
+**Labels and lists (rules 9 to 11)**
+- Each view and each batch of changes is read with just the labels that its reader has in that same state. Each edit is made with just those that its writer has as it's saved, and one from a screen with other labels is `stale` or `not_cleared`.
+- A grant, a revoke or a list succeeds only for a steward who has the label at that moment, and they still have it afterward. Anyone who lacks it gets `not_cleared`, whether or not it exists and whoever has it.
+- A grant or a revoke sets just that label of that person, or changes no label or list if it was set already.
+- A steward's revoke of someone else in the file passes every check, whatever has been typed.
+- Every change to the store leaves each person with one lasting row for each label that they have, and none for any other. No row is lost or moved, and none changes except to end once. This starts from empty lists, and isn't checked again when they're read from the disk.
+- A start changes just the labels that have changed in the file, and takes all from those who have left it.
+
 ## What's checked at run time
-- At each `done`, that the client has been sent the edit's change, or a view with it in.
+- At each edit's `done`, that the client has been sent its change, or a view with it in, unless they've had a new view since for a change of labels.
 - At startup, that the report on the disk has both marks of each passage, and no block twice. The proofs about edits start from that.
 - At each use of a feed, that it's the one for the reader's own clearance.
 
 ## What's only tested
-- Rule 1 for the bytes on the wire. The proofs stop before the JSON, and don't follow two states through a restart or through someone else's visible edit. src/secrecy.tests plays random scenes in two worlds with different secrets and label names, and compares every byte that others are sent, with each random revision fixed at 0. It includes those cases, second views, dropped backlogs, and text that was written in the open and then hidden.
+- Rule 1 for the bytes on the wire. The proofs stop before the JSON, and don't follow two states through a restart or through someone else's visible edit. src/secrecy.tests plays random scenes in two worlds with different secrets and label names, and compares every byte that others are sent, with each random revision fixed at 0. It includes those cases, second views, dropped backlogs, and text that was written in the open and then hidden. The worlds also differ in who has the secret label, and the others grant, revoke and ask for lists, which tests rule 11. The times in lists aren't compared.
 - That a session sends each change once and in order, with the right numbers and labels, and refuses an edit from another connection.
 - Rule 7 from end to end: src/waiting.tests sends random edits right behind one another. That a revision can't be guessed rests on Stet's random numbers.
 - Which other late edits are a `conflict`, and how far back a feed goes. Random edits from four clearances are also checked against the rules.
-- Reading requests and tokens, and that the store keeps the report through crashes, power cuts and full disks.
-- The built server with 40 clients, with a full view, and with eleven million characters, both hidden and in one view, in test/run.py.
+- That a change of labels reaches each of that person's screens and nobody else's, that requests aren't `stale` while labels stay the same, and the order of a steward's other refusals.
+- The times and stewards in a list's rows, their order, and that the list that's sent has them all. src/insiders.tests checks random histories against a plain model.
+- Reading requests, tokens and stewards, and that the store keeps the report, labels and lists through crashes, power cuts and full disks.
+- The built server with 40 clients, with a full view, and with eleven million characters, both hidden and in one view, in test/run.py. That also has revokes under load, 2,500 labels, and a report saved before there were lists.
