@@ -1,7 +1,9 @@
 # Notes
 
 ## Open questions
-None.
+**What should a steward be shown of someone who has a label that the steward lacks?** The request for previews asks for that person's whole copy and all their labels. But Cy, with only `names`, could then read the price by previewing Bob, without being on its list, and would learn that `price` exists and that Bob has it. That breaks rules 1, 9, 10 and 11. A refusal or a warning would break rule 11 too.
+
+So a preview uses just the labels that both have, and doesn't say whether any were left out. The cost is that a `█` in Cy's preview of Bob may be a passage that Bob can read, if Cy can't. To check a whole copy, a steward needs every label that's in it.
 
 ## Rules that must always hold
 1. Nothing that I'm sent tells me the words or the length of a passage that's hidden from me. That includes revision numbers and refusals.
@@ -15,6 +17,8 @@ None.
 9. From when my label is revoked until it's given back, I'm sent nothing newly written behind it, and I can't change what's behind it or who has it, even by a request that was already on its way.
 10. Nobody is shown the inside of a passage unless they're already on its label's saved list, and no list ever loses a row.
 11. No answer or list tells me whether a label that I lack exists, or who has it.
+12. A preview never shows me words that are hidden from the person whom I named.
+13. A preview changes nothing in the report, the labels or the lists, and nobody else is told of it.
 
 ## Other rules
 An edit is *late* if the writer's view has changed since the revision that it names.
@@ -35,12 +39,13 @@ An edit is *late* if the writer's view has changed since the revision that it na
 - The server doesn't start if someone has a token but isn't in the clearances file.
 - `--stewards` takes each name exactly as it's written, so an empty list, or a space after a comma, is a bad setting.
 - Someone who is in the clearances file but has no token can be granted labels, and is on their lists.
+- A steward needs no label to ask for a preview.
 - A steward's grants last after the steward has lost the label, or is no longer a steward.
 - When a slow client's labels change, the changes that the server hasn't begun to send it are dropped, and the new `view` takes their place. An edit that was saved just before is still `done`, which may come after that `view`.
-- A `revoke` may use the room that the store holds back, so it can be `done` when a full disk or memory makes edits `unavailable`. `insiders` saves nothing, so it's never `unavailable`.
-- With too little memory left to build a view, a connection whose labels change waits 30 seconds for some, and is then closed with `try_later`, as one that's signing in would be. It's sent nothing meanwhile.
+- A `revoke` may use the room that the store holds back, so it can be `done` when a full disk or memory makes edits `unavailable`. `insiders` and `preview` save nothing, so they're never `unavailable`.
+- With too little memory left to build a view, a connection whose labels change waits 30 seconds for some, and is then closed with `try_later`, as one that's signing in would be. It's sent nothing meanwhile. A `preview` waits in the same way, unless it's refused.
 - The server doesn't start if a person's name is over about 8,000 bytes, which is the store's limit on a key.
-- A `revoke` or `insiders` that names a revision isn't a request, like any line with a field too many.
+- A `revoke`, `insiders` or `preview` that names a revision isn't a request, like any line with a field too many.
 - A list's times are those of the server's clock, rounded down to the second. If that's set back, rows keep their true order, though their times don't show it.
 - A client has 30 seconds to start signing in, with a line of at most 1 KiB. Any line has to arrive within 2 minutes, with no pause of 30 seconds. After signing in, a client may stay silent, but is dropped if it reads nothing that's waiting for it for a minute.
 - A line that isn't a request closes the connection, and so does a position that isn't a whole number from 0 to 2^32 - 1.
