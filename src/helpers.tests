@@ -32,8 +32,16 @@ fn run_server(file: Str, options: [Text], scenario: fn()) {
 pub data Deal { ann: Client, bob: Client, cy: Client, di: Client }
 
 // Ann and cy are stewards, and everyone has just signed in to "Offer ⟦4bn⟧ for ⟦Acme⟧."
-pub fn with_deal(scenario: fn(edit Deal)) {
-  file = `{"di":[],"bob":["price"],"cy":["names"],"ann":["price","names","bank"]}`
+pub fn with_deal(scenario: fn(edit Deal)) { run_deal(`{` + signed_in + `}`, scenario) }
+
+// The file also lists ed, who has no token.
+pub fn with_deal_and_ed(scenario: fn(edit Deal)) {
+  run_deal(`{` + signed_in + `,"ed":["price","names"]}`, scenario)
+}
+
+const signed_in = `"di":[],"bob":["price"],"cy":["names"],"ann":["price","names","bank"]`
+
+fn run_deal(file: Str, scenario: fn(edit Deal)) {
   run_server(file, ["--stewards", "ann,cy"], () => {
     var ann = sign_in("ann")
     expect ann.insert(0, "Offer 4bn for Acme.") == "done"
@@ -60,6 +68,9 @@ pub fn hello(name: Str) -> Text {
 pub data Row { name: Text, from: Text, granted_by: Text?, until: Text?, revoked_by: Text? }
 Row is json.Json
 
+pub data Preview { clearance: List<Text>, text: Text, labels: List<Text> }
+Preview is json.Json
+
 // The last list without its times, as in "ann file.., bob file..ann, di ann..".
 pub fn Client.periods(self) -> Text {
   @rows
@@ -77,8 +88,9 @@ pub data Client {
   screen: List<Char> = [],
   labels: List<Text> = [],  // The label of each open mark on the screen, in order.
   revision: Int = 0,
-  answers: List<Text> = [],  // Each is "done", or the reason for a refusal or a goodbye.
-  rows: List<Row> = [],      // The last insider list.
+  answers: List<Text> = [],    // Each is "done", or the reason for a refusal or a goodbye.
+  rows: List<Row> = [],        // The last insider list.
+  previewed: Preview? = none,  // The last preview.
   received: Text = "",
   kinds: List<Text> = [],  // The type of each message since `news` was last called.
   unfinished_line: List<u8> = [],
@@ -134,6 +146,10 @@ pub fn revocation(name: Str, label: Str) -> Text {
   with_label("revoke", label).put("name", name).finish()
 }
 
+pub fn preview_request(name: Str) -> Text {
+  json.object().put("type", "preview").put("name", name).finish()
+}
+
 // Each edit uses the positions of the screen as it was last read, and returns its answer.
 pub fn Client.insert(edit self, at: Int, text: Str) -> Text {
   @send(request(@revision, :insert(at, text)))
@@ -159,6 +175,15 @@ pub fn Client.revoke(edit self, name: Str, label: Str) -> Text { @send(revocatio
 
 pub fn Client.insiders(edit self, label: Str) -> Text {
   @send(with_label("insiders", label).finish())
+}
+
+pub fn Client.preview(edit self, name: Str) -> Text { @send(preview_request(name)) }
+
+// Asks for a preview, which has to be sent.
+pub fn Client.copy_of(edit self, name: Str) -> Preview {
+  @previewed = none
+  expect @preview(name) == "done"
+  @previewed else panic("no preview came")
 }
 
 pub fn Client.send(edit self, line: Str) -> Text {
@@ -208,6 +233,7 @@ fn Client.read(edit self, line: Str) {
       }
     }
     "insiders" => @rows = message.at("rows").decode<List<Row>>()
+    "preview" => @previewed = message.root().decode<Preview>()
     "done" => @take_answer("done", message.at("revision").int())
     "refused" => @take_answer(message.at("reason").text(), message.at("revision").int())
     "goodbye" => @answers.push(message.at("reason").text())

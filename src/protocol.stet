@@ -35,6 +35,7 @@ type Line =
   | grant(Grant)
   | revoke(Revoke)
   | insiders(Listing)
+  | preview(Subject)
 
 pub data Insert { revision: Number, at: Position, text: Text }
 pub data Hide { revision: Number, from: Position, to: Position, label: Text }
@@ -42,10 +43,11 @@ pub data Range { revision: Number, from: Position, to: Position }
 pub data Grant { revision: Number, name: Text, label: Text }
 pub data Revoke { name: Text, label: Text }
 pub data Listing { label: Text }
+data Subject { name: Text }
 Line is Json { tag = :member("type") }
 
-// A line, sorted by whether it's about the report or about who may see it.
-pub type Request = editing(EditRequest) | managing(AccessRequest)
+// A line, sorted by whether it's about the report, about who may see it, or about someone's copy.
+pub type Request = editing(EditRequest) | managing(AccessRequest) | previewing(name: Text)
 pub type EditRequest = insert(Insert) | delete(Range) | hide(Hide) | release(Range)
 pub type AccessRequest = grant(Grant) | revoke(Revoke) | insiders(Listing)
 
@@ -73,6 +75,7 @@ pub fn parse_request(line: [u8]) -> Request {
     :grant(grant) => :managing(:grant(grant))
     :revoke(revoke) => :managing(:revoke(revoke))
     :insiders(listing) => :managing(:insiders(listing))
+    :preview(subject) => :previewing(subject.name)
   }
 }
 
@@ -184,6 +187,7 @@ type Message =
   | view(View)
   | change(Change)
   | insiders(InsiderList)
+  | preview(Preview)
   | done(Done)
   | refused(Refused)
   | goodbye(Goodbye)
@@ -198,6 +202,7 @@ Row is Json { writes_null = true }
 data Welcome { name: Text, clearance: List<Text> }
 data Change { revision: Number, splices: List<Replacement> }
 data InsiderList { label: Text, rows: List<Row> }
+data Preview { name: Text, clearance: List<Text>, text: Text, labels: List<Text> }
 data Done { revision: Number }
 data Refused { revision: Number, reason: Refusal }
 data Goodbye { reason: Farewell }
@@ -206,7 +211,11 @@ Message is Json { tag = :member("type") }
 fn line_of(message: Message) -> Text { json.encode(message) + "\n" }
 
 pub fn welcome(name: Str, clearance: Clearance, names: LabelNames) -> Text {
-  line_of(:welcome(Welcome { name, clearance: clearance.map(label => "{names.name_of(label)}") }))
+  line_of(:welcome(Welcome { name, clearance: names_in(clearance, names) }))
+}
+
+fn names_in(clearance: Clearance, names: LabelNames) -> List<Text> {
+  clearance.map(label => "{names.name_of(label)}")
 }
 
 pub fn view(revision: Number, symbols: [Symbol], names: LabelNames) -> Text {
@@ -236,6 +245,11 @@ pub fn insider_list(label: Str, periods: [Period]) -> Text {
 }
 
 fn time_of(act: Act) -> Timestamp { Timestamp.of(act.at.round_down(1s)) }
+
+pub fn preview(name: Str, clearance: Clearance, symbols: [Symbol], names: LabelNames) -> Text {
+  (text, labels) = spell(symbols, names)
+  line_of(:preview(Preview { name, clearance: names_in(clearance, names), text, labels }))
+}
 
 pub fn done(revision: Number) -> Text { line_of(:done(Done { revision })) }
 

@@ -28,7 +28,7 @@ pub fn run(edit connection: listener.Connection, name: Str, is_steward: Bool, la
   claim before State.apply_as(_, writer, _, _) { writer.name == name }
 
   // Those use the labels that the person has at that moment, and there's no way around them.
-  claim never uses State.view except [State.snapshot_for]
+  claim never uses State.view except [State.snapshot_for, State.preview_for]
   claim never uses State.apply except [State.apply_as]
   claim never uses feeds.Feeds.since except [State.changes_for, State.apply_as]
   claim never uses feeds.Feeds.revision except [
@@ -38,9 +38,14 @@ pub fn run(edit connection: listener.Connection, name: Str, is_steward: Bool, la
     State.apply_as,
   ]
 
-  // **Stewards.** It gives orders and reads lists only as that person, and with their rank.
+  // **Stewards.** It gives orders, and reads lists and previews, only as that person and with their
+  // rank.
   claim before State.permit(_, asker, as_steward, _) {
     asker.name == name and as_steward == is_steward
+  }
+
+  claim before State.preview_for(_, asker, as_steward, _) {
+    asker == name and as_steward == is_steward
   }
 
   claim never uses Insiders.list except [State.list_for]
@@ -126,9 +131,10 @@ fn Session.catch_up(edit self, edit connection: listener.Connection) {
 fn Session.answer(edit self, edit connection: listener.Connection, request: Request) {
   claim @is_same_person(old self)
 
-  // **Saving.** Any request but for a list is only confirmed once the store has returned from it.
+  // **Saving.** Any request but for a list or a preview is only confirmed once the store has
+  // returned from it.
   claim before protocol.done(_) {
-    request is :managing(:insiders(_)) or saved_state.Database.change returned _
+    request is :managing(:insiders(_)) | :previewing(_) or saved_state.Database.change returned _
   }
 
   // The request is judged by the labels that the person has now, and earlier screens are stale.
@@ -144,6 +150,7 @@ fn Session.carry_out(edit self, edit connection: listener.Connection, request: R
   match request {
     :editing(asked) => @make_edit(edit connection, asked)
     :managing(asked) => @manage(edit connection, asked)
+    :previewing(name) => @send_preview(edit connection, name)
   }
 }
 
@@ -221,6 +228,21 @@ fn Session.save_order(self, order: Order) {
   }) catch error.Error(failure) {
     fail refusal_after(failure)
   }
+}
+
+fn Session.send_preview(edit self, edit connection: listener.Connection, name: Str) {
+  // A refusal doesn't wait for memory. The preview is read after that wait, since labels may change
+  // during it.
+  database.state().permit_preview(@is_steward, name)
+  connection.reserve_memory(view_memory)
+  message = {
+    preview = database.state().preview_for(@access.name, @is_steward, name)
+    protocol.preview(name, preview.clearance, preview.view, @labels)
+  }
+
+  connection.send(message)
+  @catch_up(edit connection)
+  connection.send(protocol.done(@numbering.for_answer()))
 }
 
 // Ends the session instead if the change may have been saved.

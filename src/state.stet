@@ -356,3 +356,23 @@ pub fn State.list_for(self, asker: Access, is_steward: Bool, label: Label) -> Li
   @permit(asker, is_steward, Order { label, action: :list })
   @insiders.list(label)
 }
+
+// ## Previews
+
+pub data Preview { clearance: Clearance, view: List<Symbol> }
+
+// Fails with the first refusal that applies.
+pub fn State.permit_preview(self, is_steward: Bool, name: Str) {
+  if not is_steward { fail Refusal.not_allowed }
+  if not @insiders.knows(name) { fail Refusal.no_such_person }
+}
+
+// Returns someone's labels and their view, leaving out each label that the asker lacks. Otherwise a
+// steward could read any passage by naming one of its readers.
+pub fn State.preview_for(self, asker: Str, is_steward: Bool, name: Str) -> Preview {
+  @permit_preview(is_steward, name)
+  own = @insiders.access_of(asker).clearance
+  theirs = @insiders.access_of(name).clearance
+  clearance = own.filter(label => theirs.has(label))
+  Preview { clearance, view: @view(clearance) }
+}
