@@ -125,6 +125,14 @@ fn check_edit(screen: Screen, change: Edit, before: [Symbol], after: [Symbol]) {
   }
 }
 
+// A preview is the person's copy, with anything that's hidden from the steward hidden again.
+fn check_preview(saved: State, clearances: Map<Text, Clearance>) {
+  (steward, person) = (sim.one_of(clearances.keys()), sim.one_of(clearances.keys()))
+  theirs = expected_view(saved.view(everything), clearances[person])
+  preview = saved.preview_for(steward, true, person)
+  expect preview.view == expected_view(theirs, clearances[steward])
+}
+
 test "late edits from four clearances keep every rule" {
   simulate(() => {
     var saved = State.new()
@@ -158,6 +166,7 @@ test "late edits from four clearances keep every rule" {
 
       after = saved.view(everything)
       check_edit(screen, change, before, after)
+      check_preview(saved, roster.clearances)
       screen.catch_up(saved)
       for edit other in screens {
         visible = letters_in(expected_view(after, other.clearance))

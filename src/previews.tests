@@ -1,6 +1,7 @@
 // A steward's preview of someone's copy.
-import server/scenarios { write_bytes }
-import ./helpers { Preview, preview_request, request, with_deal_and_ed }
+import tasks
+import server/scenarios { set_disk_fault, write_bytes }
+import ./helpers { Ask, Preview, preview_request, request, with_deal_and_ed }
 
 with scenarios
 
@@ -103,5 +104,58 @@ test "a preview shows neither the words nor the name of a label that the steward
     expect deal.cy.copy_of("ann") == redacted
     expect deal.ann.grant("cy", "price") == "done"
     expect deal.cy.copy_of("bob").text == "Offer ⟦4bn⟧ for █."
+  })
+}
+
+// ## Races and failures
+
+test "a preview isn't kept up to date, and needs no room on the disk" {
+  with_deal_and_ed((edit deal) => {
+    set_disk_fault(:full)
+    expect deal.ann.insert(0, "lost") == "unavailable"
+    expect deal.ann.copy_of("di") == redacted
+
+    set_disk_fault(:ok)
+    expect deal.di.insert(0, "Our ") == "done"
+    expect deal.ann.news() == ["refused", "preview", "done", "change"]
+  })
+}
+
+test "a preview shows no edit or grant until it's on disk" {
+  with_deal_and_ed((edit deal) => {
+    set_disk_fault(:slow(3s))
+    line = request(deal.cy.revision, each(Ask.release(12, 18), Ask.grant("di", "names")))
+    _ = write_bytes("cy", line + "\n", 500ms)
+    expect deal.ann.copy_of("di") == redacted
+    expect deal.cy.news().has("done")
+    expect deal.ann.copy_of("di").text.contains("Acme")
+  })
+}
+
+test "a preview that waits behind a slow steward's changes goes by the labels that are left" {
+  with_deal_and_ed((edit deal) => {
+    expect deal.ann.insert(0, "x".repeat(300_000)) == "done"  // This stalls cy's session.
+    expect deal.ann.delete(0, 300_000) == "done"
+    expect deal.ann.revoke(each("cy", "ed"), "names") == "done"
+    expect deal.cy.copy_of("ed") == redacted
+  })
+}
+
+test "whatever the order, a preview has nothing that was typed after either person's revoke" {
+  with_deal_and_ed((edit deal) => {
+    revoked = each("cy", "ed")
+    var clients = [deal.ann, deal.cy]
+    simulate(only: [], () => tasks.each(edit clients, (index, client) => {
+      if index == 0 {
+        expect client.revoke(revoked, "names") == "done"
+        expect client.insert(21, " Ltd") == "done"
+        return
+      }
+
+      before = Preview { clearance: ["names"], text: "Offer █ for ⟦Acme⟧.", labels: ["names"] }
+      for _ in 0..3 { expect [before, redacted].has(client.copy_of("ed")) }
+    }))
+
+    expect clients[1].copy_of("ed") == redacted
   })
 }

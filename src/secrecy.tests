@@ -3,7 +3,7 @@
 // and cy have to be sent the same bytes, though they're stewards. That's rule 11 too.
 import json
 import server/scenarios { close, power_loss, start, write_file }
-import ./helpers { arguments, AtZero, Client, sign_in, with_server }
+import ./helpers { arguments, AtZero, Client, people, sign_in, with_server }
 import ./numbering { FreshNumber }
 
 with scenarios
@@ -26,11 +26,12 @@ type Event =
   | draft([Move; 3])  // Ann writes in the open while the others are away, and then hides it.
   | reclear(Outsider, Bool)  // Ann grants or revokes their label for prices.
   | manage(Outsider, Guess, Bool)  // They grant or revoke di's label, and ask for its list.
+  | preview(Outsider)  // They ask for everyone's copy.
   | sign_in_again(Outsider)
   | restart
 
-// In the busy world, ann makes a move inside one of her passages before each event, and grants or
-// revokes her own label for di.
+// In the busy world, ann makes a move inside one of her passages before each event, grants or
+// revokes her own label for di, and previews bob's copy.
 type Turn { passage: Small, secret_move: Move, event: Event }
 
 type World { name: Text, label: Text, is_busy: Bool, ann: Client, others: List<Client> }
@@ -163,6 +164,7 @@ fn World.play(edit self, turn: Turn) {
   if @is_busy {
     @move_secretly(turn.passage, turn.secret_move)
     expect @ann.set_label("di", @label, turn.passage % 2 == 0) == "done"
+    expect @ann.preview("bob") == "done"
   }
 
   match turn.event {
@@ -186,6 +188,7 @@ fn World.play(edit self, turn: Turn) {
       _ = @others[Int(who)].set_label("di", guess.name, has)
       _ = @others[Int(who)].insiders(guess.name)
     }
+    :preview(who) => for name in people { expect @others[Int(who)].preview(name) == "done" }
     :sign_in_again(who) => @others[Int(who)].reconnect(who.name)
     :restart => {
       @look()
