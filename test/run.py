@@ -65,6 +65,8 @@ class Client:
                 self.screen[splice["at"] : splice["at"] + splice["delete"]] = splice["text"]
         elif message["type"] == "insiders":
             self.rows = message["rows"]
+        elif message["type"] == "preview":
+            self.previewed = message
         elif message["type"] in ("done", "refused"):
             self.revision = message["revision"]
             assert 0 <= self.revision < 1 << 48
@@ -81,6 +83,11 @@ class Client:
 
     def span(self, kind, start, end, **fields):
         return self.edit(kind, **{"from": start, "to": end}, **fields)
+
+    def copy_of(self, name):
+        self.previewed = None
+        expect(self.ask("preview", name=name), "done")
+        return self.previewed
 
     def check_screen(self):
         # An answer comes after all the changes so far.
@@ -146,6 +153,11 @@ def largest_report():
     with ThreadPoolExecutor(20) as pool:
         timed("20 sign-ins at once", lambda: list(pool.map(lambda _: Client("bob").revision, range(20))))
 
+        def preview(_):
+            assert Client("ann").copy_of("di")["text"] == "".join(di.screen)
+
+        timed("20 sign-ins and previews at once", lambda: list(pool.map(preview, range(20))))
+
 
 def after_restart():
     ann = Client("ann")
@@ -175,6 +187,8 @@ def overfull_view():
     """The partner has every adviser's label, and so a view eleven times the limit on typing."""
     partner = Client("partner")
     assert len(partner.screen) > 10 * MAX_VIEW
+    timed("previewing it", lambda: partner.copy_of("partner"))
+    assert partner.previewed["text"] == "".join(partner.screen)
     timed("hiding a little of it", lambda: expect(partner.span("hide", 1, 4, label="adviser0"), "done"))
     size = len(partner.screen)
     timed("hiding all of it", lambda: expect(partner.span("hide", 0, size, label="adviser0"), "done"))
@@ -219,6 +233,8 @@ def thousands_of_labels(labels):
     timed("granting it", lambda: expect(ann.edit("grant", name="di", label=labels[-1]), "done"))
     expect(di.read()["clearance"], labels)
     expect(len(di.read()["text"]), MAX_VIEW + 2)
+    timed("previewing it", lambda: expect(ann.copy_of("di")["clearance"], labels))
+    expect(len(ann.previewed["text"]), MAX_VIEW + 2)
 
 
 def now():
@@ -236,7 +252,7 @@ def report_from_before_lists(started):
 
 with Server("busy"):
     many_clients()
-with Server("large"):
+with Server("large", stewards="ann"):
     largest_report()
 with Server("large"):
     after_restart()
@@ -245,7 +261,7 @@ ADVISERS = [f"adviser{number}" for number in range(11)]
 SEPARATE = {"di": [], "partner": ADVISERS, **{name: [name] for name in ADVISERS}}
 with Server("secrets", SEPARATE):
     long_secrets(ADVISERS)
-with Server("secrets", SEPARATE):
+with Server("secrets", SEPARATE, stewards="partner"):
     expect(Client("di").screen, ["█"] * len(ADVISERS))
     overfull_view()
 
