@@ -5,9 +5,10 @@ import ./edits { Edit }
 import ./feeds { Revision }
 import ./redaction { Clearance, view_of }
 import ./refusal { Refusal }
-import ./state { State }
+import ./state { Preview, State }
+import ./symbols { Label }
 
-// These are all that a session reads.
+// These are all that a session reads of the report, apart from previews.
 pub fn reads_the_same(
   one: State,
   other: State,
@@ -24,6 +25,49 @@ pub fn reads_the_same(
   proof_only(
     if one.looks_like(other, reader) {
       views.0 == views.1 and revisions.0 == revisions.1 and identical(changes.0, changes.1)
+    }
+  )
+}
+
+type Showing = shown(Preview) | refused(Refusal)
+
+fn showing_for(state: State, asker: Str, is_steward: Bool, name: Str) -> Showing {
+  :shown(state.preview_for(asker, is_steward, name) catch reason { return :refused(reason) })
+}
+
+// A preview depends only on the asker's own view, on whether the name is in the file, and on which
+// of the asker's own labels that person has. That's rule 11 too.
+pub fn preview_tells_nothing(
+  one: State,
+  other: State,
+  asker: Str,
+  is_steward: Bool,
+  name: Str,
+) -> ProofOnly<Bool> fails nothing {
+  claim result
+
+  own = one.insiders.access_of(asker).clearance
+  has_same_labels = other.insiders.access_of(asker).clearance == own
+  first = showing_for(one, asker, is_steward, name)
+  second = showing_for(other, asker, is_steward, name)
+  proof if first is :shown(preview) {
+    redaction.view_of_view(one.report(), own, preview.clearance)
+    redaction.view_of_view(other.report(), own, preview.clearance)
+  }
+
+  spec agree = has_same_labels and every label in own {
+    one.insiders.has(name, label) == other.insiders.has(name, label)
+  }
+
+  prove if agree and first is :shown(a) and second is :shown(b) { a.clearance == b.clearance }
+  proof_only(
+    if has_same_labels
+        and view_of(one.report(), own) == view_of(other.report(), own)
+        and (one.insiders.version_of(name) is none) == (other.insiders.version_of(name) is none)
+        and every label in own {
+          one.insiders.has(name, label) == other.insiders.has(name, label)
+        } {
+      first == second
     }
   )
 }

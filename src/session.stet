@@ -231,6 +231,17 @@ fn Session.save_order(self, order: Order) {
 }
 
 fn Session.send_preview(edit self, edit connection: listener.Connection, name: Str) {
+  // **Rule 13.** Nothing is saved, and other sessions only hear of what's saved.
+  claim saved_state.Database.change never called
+
+  // **Rule 12.** What's sent is the preview that was just read, of the person who was named.
+  claim before protocol.preview(named, clearance, symbols, _) {
+    named == name
+      and last State.preview_for(_, _, _, name) returned preview
+      and clearance == preview.clearance
+      and symbols == preview.view
+  }
+
   // A refusal doesn't wait for memory. The preview is read after that wait, since labels may change
   // during it.
   database.state().permit_preview(@is_steward, name)

@@ -370,6 +370,49 @@ pub fn State.permit_preview(self, is_steward: Bool, name: Str) {
 // Returns someone's labels and their view, leaving out each label that the asker lacks. Otherwise a
 // steward could read any passage by naming one of its readers.
 pub fn State.preview_for(self, asker: Str, is_steward: Bool, name: Str) -> Preview {
+  claim if not is_steward {
+    fails Refusal.not_allowed
+  } else if @insiders.version_of(name) is none {
+    fails Refusal.no_such_person
+  } else {
+    succeeds and result.view == view_of(@report(), result.clearance)
+  }
+
+  // **Rule 11.** It names just the labels that both have in that same state.
+  claim if succeeds {
+    every label: Label {
+      result.clearance.has(label) == (@insiders.has(asker, label) and @insiders.has(name, label))
+    }
+  }
+
+  claim if succeeds {
+    result.clearance
+      == @insiders.access_of(asker).clearance.filter(label => @insiders.has(name, label))
+  }
+
+  // **Rules 1 and 12.** It can be made from the copy of either one, so it has nothing that's hidden
+  // from either.
+  claim every reader: Clearance {
+    if succeeds and (@insiders.clears(asker, reader) or @insiders.clears(name, reader)) {
+      result.view == view_of(view_of(@report(), reader), result.clearance)
+    }
+  } by {
+    if succeeds { redaction.view_of_view(@report(), reader, result.clearance) }
+  }
+
+  // It's their whole copy if the asker has all of their labels.
+  claim every reader: Clearance {
+    if succeeds
+        and @insiders.clears(name, reader)
+        and every label in reader { @insiders.has(asker, label) } {
+      result.view == view_of(@report(), reader)
+    }
+  } by {
+    if succeeds {
+      redaction.same_labels_same_view(@report(), reader, result.clearance)
+    }
+  }
+
   @permit_preview(is_steward, name)
   own = @insiders.access_of(asker).clearance
   theirs = @insiders.access_of(name).clearance

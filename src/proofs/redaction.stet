@@ -86,6 +86,26 @@ pub proof fn depth_through_view(start: [Symbol], writer: Clearance, reader: Clea
   if start.size > 0 { depth_through_view(start[..start.size - 1], writer, reader) }
 }
 
+// Someone with more labels can work out a reader's view from their own.
+pub proof fn view_of_view(text: [Symbol], wider: Clearance, reader: Clearance) {
+  claim if every label in reader { wider.has(label) } {
+    view_of(view_of(text, wider), reader) == view_of(text, reader)
+      and depth_after(text, reader, 0)
+        == depth_after(view_of(text, wider), reader, 0) + depth_after(text, wider, 0)
+  }
+
+  if text.size > 0 { view_of_view(text[..text.size - 1], wider, reader) }
+}
+
+pub proof fn same_labels_same_view(text: [Symbol], one: Clearance, other: Clearance) {
+  claim if every label: Label { one.has(label) == other.has(label) } {
+    view_of(text, one) == view_of(text, other)
+      and depth_after(text, one, 0) == depth_after(text, other, 0)
+  }
+
+  if text.size > 0 { same_labels_same_view(text[..text.size - 1], one, other) }
+}
+
 pub proof fn closed_passage_hides(seen: [Symbol], reader: Clearance) {
   claim if ends_in_passage_closed_to(seen, reader) { depth_after(seen, reader, 0) > 0 }
 
