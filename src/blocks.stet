@@ -128,14 +128,9 @@ fn Blocks.rewrite(edit self, first: Int, last: Int, symbols: [Symbol]) {
 
   spec middle = ids
   proof if was.is_valid() { parts_are_distinct(left, ids, right, @next_id) }
-  proof if was.is_valid() {
-    parts_are_distinct(left, was.order[first..last], right, was.next_id)
-  }
 
   share_out(edit @rows, ids, symbols)
   if count != last - first { @order = @order[..first] + ids + @order[last..] }
-
-  prove @order == left + middle + right
 
   // The blocks on either side are untouched.
   proof if was.is_valid() { same_blocks(@rows, was.rows, left) }

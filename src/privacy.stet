@@ -6,7 +6,6 @@ import ./feeds { Revision }
 import ./redaction { Clearance, view_of }
 import ./refusal { Refusal }
 import ./state { Preview, State }
-import ./symbols { Label }
 
 // These are all that a session reads of the report, apart from previews.
 pub fn reads_the_same(
@@ -50,23 +49,19 @@ pub fn preview_tells_nothing(
   has_same_labels = other.insiders.access_of(asker).clearance == own
   first = showing_for(one, asker, is_steward, name)
   second = showing_for(other, asker, is_steward, name)
-  proof if first is :shown(preview) {
-    redaction.view_of_view(one.report(), own, preview.clearance)
-    redaction.view_of_view(other.report(), own, preview.clearance)
-  }
 
-  spec agree = has_same_labels and every label in own {
+  spec shares_the_same = has_same_labels and every label in own {
     one.insiders.has(name, label) == other.insiders.has(name, label)
   }
 
-  prove if agree and first is :shown(a) and second is :shown(b) { a.clearance == b.clearance }
+  prove if shares_the_same and first is :shown(in_one) and second is :shown(in_other) {
+    in_one.clearance == in_other.clearance
+  }
+
   proof_only(
-    if has_same_labels
+    if shares_the_same
         and view_of(one.report(), own) == view_of(other.report(), own)
-        and (one.insiders.version_of(name) is none) == (other.insiders.version_of(name) is none)
-        and every label in own {
-          one.insiders.has(name, label) == other.insiders.has(name, label)
-        } {
+        and (one.insiders.version_of(name) is none) == (other.insiders.version_of(name) is none) {
       first == second
     }
   )

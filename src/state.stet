@@ -385,6 +385,7 @@ pub fn State.preview_for(self, asker: Str, is_steward: Bool, name: Str) -> Previ
     }
   }
 
+  // They're in the order of the asker's own, so the order tells nothing either.
   claim if succeeds {
     result.clearance
       == @insiders.access_of(asker).clearance.filter(label => @insiders.has(name, label))

@@ -179,7 +179,6 @@ proof fn mark_hides_more(
   }
 
   symbols.nesting_joined(start, inside[count..])
-  redaction.joined(left, start, reader, 0)
   redaction.joined(left + [mark], start, reader, 0)
   redaction.never_surfaces(start, reader, depth_after(left + [mark], reader, 0))
 }
