@@ -25,11 +25,12 @@ In another bash shell, Ann writes a sentence and hides the price, and Cy then de
     edit 4 '"type":"delete","from":0,"to":8'
     edit 3 '"type":"insert","at":10,"text":" cash"'
 
-Cy is left with `█`. Ann's last edit was made before she saw his, and still lands in the passage, giving `⟦4bn cash⟧`. She's a steward, so she can let him in, shut him out again, and list who has seen prices:
+Cy is left with `█`. Ann's last edit was made before she saw his, and still lands in the passage, giving `⟦4bn cash⟧`. She's a steward, so she can let him in, shut him out again, list who has seen prices, and check his copy:
 
     edit 3 '"type":"grant","name":"cy","label":"price"'
     say 3 '{"type":"revoke","name":"cy","label":"price"}'
     say 3 '{"type":"insiders","label":"price"}'
+    say 3 '{"type":"preview","name":"cy"}'
 
 Tokens, stewards and the clearances file are read at startup. The server doesn't encrypt tokens or text, so beyond one machine, put it behind a TLS or SSH tunnel. The data folder holds the whole report.
 
@@ -50,6 +51,7 @@ Anyone with a label may hide or release under it, even around a placeholder. The
 | `grant` | `revision`, `name`, `label` | Give that person the label. |
 | `revoke` | `name`, `label` | Take it away, even if the clearances file gave it. |
 | `insiders` | `label` | Get the label's insider list. |
+| `preview` | `name` | See the report as that person does. |
 
 | The server sends | Fields | Meaning |
 |-|-|-|
@@ -57,6 +59,7 @@ Anyone with a label may hide or release under it, even around a placeholder. The
 | `view` | `revision`, `text`, `labels` | Your whole view, with the label of each `⟦` in order. It follows `welcome`, and is sent again if you fall too far behind. |
 | `change` | `revision`, `splices` | Your view has changed, by anyone's edit, including your own. Apply the splices in order. Each replaces `delete` characters at `at` with `text`, and has `labels` as a view does. |
 | `insiders` | `label`, `rows` | The list that you asked for. Its `done` follows. |
+| `preview` | `name`, `clearance`, `text`, `labels` | That person's labels, as in a `welcome`, and their copy, as in a `view`, but for any label that you lack. Its `done` follows. |
 | `done` | `revision` | Your edit, grant or revoke is on disk, and you've been sent whatever it changed. |
 | `refused` | `revision`, `reason` | Your request changed nothing. |
 | `goodbye` | `reason` | The connection is closing, for `bad_request`, `bad_token`, `too_long`, `try_later` or `outcome_unknown`. |
@@ -93,6 +96,13 @@ A list has a row for each unbroken period for which someone had the label: `name
 All of this survives a restart. At each start, a label that the clearances file newly gives someone is granted, one that it no longer gives them is revoked, and someone whom it no longer lists loses every label. Those changes have the time of that start, and null for who made them. All else stays as the stewards left it, so **the file doesn't show who has a label now.** A report from before there were lists starts as though the last file had been empty, and the older server can't open it after that.
 
 With 200,000 people on one list, a grant or a revoke took 0.1 s, and the list 1 s.
+
+## Previews
+A steward may `preview` anyone in the clearances file, including themselves and people who aren't signed in or have no token. It takes in every edit, grant and revoke that was confirmed before it was asked for. It's sent once, whatever its size, and isn't kept up to date, and your edits still use the positions of your own view. The answer has a fresh revision, and the refusals are `not_allowed` and then `no_such_person`.
+
+**A preview uses just the labels that you both have.** If they have one that you lack, it's left out of `clearance`, its passages are placeholders, and nothing tells you so. So a passage that's hidden from you is hidden in every preview, even if that person can read it. To check the whole of someone's copy, ask a steward who has no placeholder in their own view.
+
+A preview costs about as much as signing in. One of 60 million characters took 1.2 s.
 
 ## What a reader can still tell
 "Nothing sent" in SPEC.md means the bytes, and not when they're sent. On one machine, a reader with no labels could tell 1,000 hidden characters from 10,000 by timing refusals (0.05 ms and 0.08 ms), but not 10 from 1,000.
@@ -136,17 +146,24 @@ The rules are numbered in NOTES.md. Most of the claims are on `State.apply`, whi
 - Every change to the store leaves each person with one lasting row for each label that they have, and none for any other. No row is lost or moved, and none changes except to end once. This starts from empty lists, and isn't checked again when they're read from the disk.
 - A start changes just the labels that have changed in the file, and takes all from those who have left it.
 
+**Previews (rules 12 and 13, with 1 and 9 to 11)**
+- A steward who names someone in the file gets a preview. Anyone else gets `not_allowed`, and a steward who names anyone else gets `no_such_person`.
+- It has just the labels that both people have in the state that it's read from, and the view for those. That view can be made from the copy of either one, so it has nothing that's hidden from either. If the steward has all of the person's labels, it's exactly their copy.
+- Take two states in which you have the same labels and view, the name is in both files or neither, and that person has the same ones of your labels. Both give you the same preview or refusal, whatever else differs (src/privacy.stet).
+- A session asks as its own person and with their rank, builds the message from the preview of the person who was named, and saves nothing to do so.
+
 ## What's checked at run time
 - At each edit's `done`, that the client has been sent its change, or a view with it in, unless they've had a new view since for a change of labels.
 - At startup, that the report on the disk has both marks of each passage, and no block twice. The proofs about edits start from that.
 - At each use of a feed, that it's the one for the reader's own clearance.
 
 ## What's only tested
-- Rule 1 for the bytes on the wire. The proofs stop before the JSON, and don't follow two states through a restart or through someone else's visible edit. src/secrecy.tests plays random scenes in two worlds with different secrets and label names, and compares every byte that others are sent, with each random revision fixed at 0. It includes those cases, second views, dropped backlogs, and text that was written in the open and then hidden. The worlds also differ in who has the secret label, and the others grant, revoke and ask for lists, which tests rule 11. The times in lists aren't compared.
+- Rule 1 for the bytes on the wire. The proofs stop before the JSON, and don't follow two states through a restart or through someone else's visible edit. src/secrecy.tests plays random scenes in two worlds with different secrets and label names, and compares every byte that others are sent, with each random revision fixed at 0. It includes those cases, second views, dropped backlogs, and text that was written in the open and then hidden. The worlds also differ in who has the secret label, and the others grant, revoke and ask for lists and previews, which tests rule 11. The times in lists aren't compared.
 - That a session sends each change once and in order, with the right numbers and labels, and refuses an edit from another connection.
 - Rule 7 from end to end: src/waiting.tests sends random edits right behind one another. That a revision can't be guessed rests on Stet's random numbers.
 - Which other late edits are a `conflict`, and how far back a feed goes. Random edits from four clearances are also checked against the rules.
 - That a change of labels reaches each of that person's screens and nobody else's, that requests aren't `stale` while labels stay the same, and the order of a steward's other refusals.
 - The times and stewards in a list's rows, their order, and that the list that's sent has them all. src/insiders.tests checks random histories against a plain model.
+- That a preview takes in all that was confirmed and nothing that's still being saved, that its message is sent once with the right label names, and that nobody else is sent anything. Random previews are also checked against a plain model.
 - Reading requests, tokens and stewards, and that the store keeps the report, labels and lists through crashes, power cuts and full disks.
-- The built server with 40 clients, with a full view, and with eleven million characters, both hidden and in one view, in test/run.py. That also has revokes under load, 2,500 labels, and a report saved before there were lists.
+- The built server with 40 clients, with a full view, and with eleven million characters, both hidden and in one view, in test/run.py. That also has previews of those views, revokes under load, 2,500 labels, and a report saved before there were lists.
