@@ -110,60 +110,69 @@ A preview costs about as much as signing in. One of 60 million characters took 1
 The whole report has no size limit, since reaching one would measure hidden text. But running out of disk or memory tells roughly how much is hidden: with 256 MB, deleting across five million hidden characters resets the connection, where four million is `done`.
 
 ## What's proved
-The rules are numbered in NOTES.md. Most of the claims are on `State.apply`, which makes every edit, and hold however late the edit is. An edit only gets that far if its writer's labels haven't changed. The proofs trust the store's tables, and are about calls that return, so they don't rule out a panic.
+The rules are numbered in NOTES.md. Those about edits hold however late the edit is. All the proofs share two gaps:
+- They're about the code that decides each edit, order and view. That a connection hands your request to that code as you sent it, and sends you the result, is only tested, except where a line below says more.
+- They trust the store, and don't rule out a panic or running out of memory. Too little memory can close a connection, or keep everyone from signing in (see REVIEWS.md).
 
 **Secrecy (rule 1)**
 - A view shows a passage that you aren't cleared for as one placeholder, whatever its words or length. With every label, you see the whole report.
-- Take two states in which you have the same view and the same feed of recent changes, whatever else differs. Both give you the same view and changes. Any edit of yours is accepted by both, or gets the same refusal from both, and they still look alike to you afterward (src/privacy.stet).
-- The number for a `view` or a `change` is one more than the connection's last, however many changes it wasn't sent. An answer's is just the number that was drawn for it.
-- Someone else's edit that leaves your view as it was leaves your revision and your feed as they were too.
-- When an edit does change your view, your splices are worked out from just the part of it that you can see. Whatever it finds or does in a passage that stays hidden adds nothing to that part.
+- If two reports give you the same view and the same recent changes, no edit of yours tells them apart. Both accept it or both refuse it for the same reason, and they still look alike afterward (src/privacy.stet).
+- Someone else's edit that leaves your view as it was adds no change for you, and doesn't move your revision.
+- When an edit does change your view, your splices are worked out from just the part of it that you can see. They don't depend on what's in a passage that stays hidden.
+- The number for a `view` or a `change` is one more than the connection's last, however many changes it wasn't sent. An answer's number is drawn afresh.
 - Hiding under a name that isn't one of your labels is `not_cleared`, whether or not the label exists, and whatever the revision and range.
-- A session reads and edits as the person whose token was accepted, and no other. A label never changes its name.
+- A connection reads and edits as the person whose token was accepted, and no other. A label never changes its name.
 
 **Editing (rules 2 to 4, and 8)**
 - No edit changes any text behind its writer's placeholders.
 - Words that you type inside a passage on your screen make no difference to the view of anyone without that label, whatever has been hidden or released since.
-- An accepted edit changes your view just as you asked. Typing lands between the same neighbors. Deleting takes just the letters that you chose, and no mark, placeholder or text that has been typed or released since. Hiding puts the label that you named around what's left of your range, and around nothing else that you had seen. Releasing takes one pair of marks off just the passage that you saw.
-- A refused edit changes nothing. If it's on time, has no reserved character and can be saved, it's refused only for its positions, its label or, if it's typing, the size of your view. A late deletion is never a `conflict`, and nor is late typing or hiding if only letters have changed.
+- An accepted edit changes your view just as you asked:
+  - Typing lands between the same neighbors.
+  - Deleting takes just the letters that you chose, and no mark, placeholder or text that has been typed or released since.
+  - Hiding puts the label that you named around what's left of your range, and around nothing else that you had seen.
+  - Releasing takes one pair of marks off just the passage that you saw.
+- A refused edit changes nothing.
+- An edit to your current view that has no reserved character and can be saved is refused only for its positions, its label or, if it's typing, the size of your view.
+- A late deletion is never a `conflict`, and nor is late typing or hiding if only letters have changed.
 - However large your view is, a `hide` under one of your labels is accepted if its range is in the view and splits no passage, unless it's `stale` or a `conflict`, or can't be saved.
 
 **Screens and saving (rules 5 and 6)**
-- If you start from a view, then after any edits, the changes that are kept for you since then turn it into exactly your current view.
-- The saved blocks hold exactly the edited report, and every change to the store leaves each passage with both of its marks.
-- `done` is sent only after the store has returned from the edit, grant or revoke.
+- After any edits, the changes since your view turn it into exactly your current view, as long as the server still keeps them all.
+- The store is given exactly the edited report, and every change to it leaves each passage with both of its marks.
+- A connection sends `done` for an edit, grant or revoke only after the store has accepted a change from it.
 
 **Waiting (rule 7)**
-- Each answer's revision is drawn after its edit is read, and before the next edit is.
-- Numbering an answer or a view leaves that number as the only one that an edit may name.
-- An edit that names a number that it may not is `stale` or `not_cleared`, and never reaches the report.
+- A connection draws each answer's revision after it reads the request, and before it reads the next.
+- Once an answer or a view has its number, no earlier revision can be used.
+- An edit that names a revision that can't be used is `stale` or `not_cleared`, and never reaches the report.
 
 **Labels and lists (rules 9 to 11)**
-- Each view and each batch of changes is read with just the labels that its reader has in that same state. Each edit is made with just those that its writer has as it's saved, and one from a screen with other labels is `stale` or `not_cleared`.
+- Each view and each batch of changes is read with just the labels that you have at that moment.
+- Each edit is made with just the labels that you have as it's saved. It's `stale` or `not_cleared` if they've changed since your last `view`. That the new `view` makes edits from older screens `stale` is only tested.
 - A grant, a revoke or a list succeeds only for a steward who has the label at that moment, and they still have it afterward. Anyone who lacks it gets `not_cleared`, whether or not it exists and whoever has it.
 - A grant or a revoke sets just that label of that person, or changes no label or list if it was set already.
-- A steward's revoke of someone else in the file passes every check, whatever has been typed.
-- Every change to the store leaves each person with one lasting row for each label that they have, and none for any other. No row is lost or moved, and none changes except to end once. This starts from empty lists, and isn't checked again when they're read from the disk.
+- A steward who has a label is always allowed to revoke it from someone else in the file, whatever has been typed. The revoke still has to be saved.
+- A label's list has one open row for each person who has the label, and none for anyone else. No row is lost or moved, and none changes except to end once. The lists aren't checked again when they're read from the disk.
 - A start changes just the labels that have changed in the file, and takes all from those who have left it.
 
 **Previews (rules 12 and 13, with 1 and 9 to 11)**
-- A steward who names someone in the file gets a preview. Anyone else gets `not_allowed`, and a steward who names anyone else gets `no_such_person`.
-- It has just the labels that both people have in the state that it's read from, and the view for those. That view can be made from the copy of either one, so it has nothing that's hidden from either. If the steward has all of the person's labels, it's exactly their copy.
-- Take two states in which you have the same labels and view, the name is in both files or neither, and that person has the same ones of your labels. Both give you the same preview or refusal, whatever else differs (src/privacy.stet).
-- A session asks as its own person and with their rank, builds the message from the preview of the person who was named, and saves nothing to do so.
+- A steward is allowed a preview of anyone in the file, and gets `no_such_person` for any other name. Someone who isn't a steward gets `not_allowed`.
+- A preview has just the labels that you both have as it's read, and nothing that's hidden from either of you. If you have all of the person's labels, it's exactly their copy. If not, **they may be able to read what it shows as hidden.**
+- A preview or its refusal tells you nothing beyond your own view, whether the name is in the file, and which of your own labels that person has (src/privacy.stet).
+- A connection asks for a preview as its own person, and as a steward only if they are one. It builds the message from that preview, and saves nothing to do so.
 
 ## What's checked at run time
 - At each edit's `done`, that the client has been sent its change, or a view with it in, unless they've had a new view since for a change of labels.
 - At startup, that the report on the disk has both marks of each passage, and no block twice. The proofs about edits start from that.
-- At each use of a feed, that it's the one for the reader's own clearance.
+- Each time that recent changes are read, that they're the ones kept for the reader's own labels.
 
 ## What's only tested
 - Rule 1 for the bytes on the wire. The proofs stop before the JSON, and don't follow two states through a restart or through someone else's visible edit. src/secrecy.tests plays random scenes in two worlds with different secrets and label names, and compares every byte that others are sent, with each random revision fixed at 0. It includes those cases, second views, dropped backlogs, and text that was written in the open and then hidden. The worlds also differ in who has the secret label, and the others grant, revoke and ask for lists and previews, which tests rule 11. The times in lists aren't compared.
 - That a session sends each change once and in order, with the right numbers and labels, and refuses an edit from another connection.
 - Rule 7 from end to end: src/waiting.tests sends random edits right behind one another. That a revision can't be guessed rests on Stet's random numbers.
-- Which other late edits are a `conflict`, and how far back a feed goes. Random edits from four clearances are also checked against the rules.
+- That late typing at the edge of newly hidden text goes inside it, which other late edits are a `conflict`, and how long changes are kept. Random edits from four clearances are also checked against the rules.
 - That a change of labels reaches each of that person's screens and nobody else's, that requests aren't `stale` while labels stay the same, and the order of a steward's other refusals.
-- The times and stewards in a list's rows, their order, and that the list that's sent has them all. src/insiders.tests checks random histories against a plain model.
+- The times and stewards in a list's rows, their order, and that the list that's sent has them all, and none from another label's list. src/insiders.tests checks random histories against a plain model.
 - That a preview takes in all that was confirmed and nothing that's still being saved, that its message is sent once with the right label names, and that nobody else is sent anything. Random previews are also checked against a plain model.
 - Reading requests, tokens and stewards, and that the store keeps the report, labels and lists through crashes, power cuts and full disks.
 - The built server with 40 clients, with a full view, and with eleven million characters, both hidden and in one view, in test/run.py. That also has previews of those views, revokes under load, 2,500 labels, and a report saved before there were lists.
