@@ -1,10 +1,5 @@
 # Notes
 
-## Open questions
-**What should a steward be shown of someone who has a label that the steward lacks?** The request for previews asks for that person's whole copy and all their labels. But Cy, with only `names`, could then read the price by previewing Bob, without being on its list, and would learn that `price` exists and that Bob has it. That breaks rules 1, 9, 10 and 11. A refusal or a warning would break rule 11 too.
-
-So a preview uses just the labels that both have, and doesn't say whether any were left out. The cost is that a `█` in Cy's preview of Bob may be a passage that Bob can read, if Cy can't. To check a whole copy, a steward needs every label that's in it.
-
 ## Rules that must always hold
 1. Nothing that I'm sent tells me the words or the length of a passage that's hidden from me. That includes revision numbers and refusals.
 2. When I delete across a placeholder, the text behind it stays, even if it's hidden or released while my request is on its way.
@@ -19,6 +14,7 @@ So a preview uses just the labels that both have, and doesn't say whether any we
 11. No answer or list tells me whether a label that I lack exists, or who has it.
 12. A preview never shows me words that are hidden from the person whom I named.
 13. A preview changes nothing in the report, the labels or the lists, and nobody else is told of it.
+14. A preview uses just the labels that the person and I both have, and doesn't say whether any were left out.
 
 ## Other rules
 An edit is *late* if the writer's view has changed since the revision that it names.

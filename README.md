@@ -155,7 +155,7 @@ The rules are numbered in NOTES.md. Those about edits hold however late the edit
 - A label's list has one open row for each person who has the label, and none for anyone else. No row is lost or moved, and none changes except to end once. The lists aren't checked again when they're read from the disk.
 - A start changes just the labels that have changed in the file, and takes all from those who have left it.
 
-**Previews (rules 12 and 13, with 1 and 9 to 11)**
+**Previews (rules 12 to 14, with 1 and 9 to 11)**
 - A steward is allowed a preview of anyone in the file, and gets `no_such_person` for any other name. Someone who isn't a steward gets `not_allowed`.
 - A preview has just the labels that you both have as it's read, and nothing that's hidden from either of you. If you have all of the person's labels, it's exactly their copy. If not, **they may be able to read what it shows as hidden.**
 - A preview or its refusal tells you nothing beyond your own view, whether the name is in the file, and which of your own labels that person has (src/privacy.stet).

@@ -378,7 +378,7 @@ pub fn State.preview_for(self, asker: Str, is_steward: Bool, name: Str) -> Previ
     succeeds and result.view == view_of(@report(), result.clearance)
   }
 
-  // **Rule 11.** It names just the labels that both have in that same state.
+  // **Rules 11 and 14.** It names just the labels that both have in that same state.
   claim if succeeds {
     every label: Label {
       result.clearance.has(label) == (@insiders.has(asker, label) and @insiders.has(name, label))
