@@ -17,10 +17,24 @@ pub fn tokens_for(names: [Str]) -> Text {
   "TOKENS=" + names.map(name => "{name}:{token_of(name)}").join(",")
 }
 
-pub fn with_server(scenario: fn()) { run_server(clearances, [], scenario) }
+pub fn with_server(scenario: fn()) { run_server(clearances, people, [], scenario) }
 
-fn run_server(file: Str, options: [Text], scenario: fn()) {
-  settings = arguments("data") + options + [tokens_for(people)]
+pub const team = ["ann", "bob", "cy", "di", "ed"]
+
+pub const team_file =
+  `{"ann":["price","names"],"ed":["price","names"],` + `"bob":["price"],"cy":["names"],"di":[]}`
+
+// All five have tokens, and ann is the steward. She has signed in and written this text.
+pub fn with_team(text: Str, scenario: fn(edit Client)) {
+  run_server(team_file, team, ["--stewards", "ann"], () => {
+    var ann = sign_in("ann")
+    expect ann.insert(0, text) == "done"
+    scenario(edit ann)
+  })
+}
+
+fn run_server(file: Str, names: [Str], options: [Text], scenario: fn()) {
+  settings = arguments("data") + options + [tokens_for(names)]
   scenarios.run(
     main.main,
     settings: settings.map(each => each[..]),
@@ -42,7 +56,7 @@ pub fn with_deal_and_ed(scenario: fn(edit Deal)) {
 const signed_in = `"di":[],"bob":["price"],"cy":["names"],"ann":["price","names","bank"]`
 
 fn run_deal(file: Str, scenario: fn(edit Deal)) {
-  run_server(file, ["--stewards", "ann,cy"], () => {
+  run_server(file, people, ["--stewards", "ann,cy"], () => {
     var ann = sign_in("ann")
     expect ann.insert(0, "Offer 4bn for Acme.") == "done"
     expect ann.hide(14, 18, "names") == "done"
