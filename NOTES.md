@@ -15,6 +15,7 @@
 12. A preview never shows me words that are hidden from the person whom I named.
 13. A preview changes nothing in the report, the labels or the lists, and nobody else is told of it.
 14. A preview uses just the labels that the person and I both have, and doesn't say whether any were left out.
+15. A start that never listens changes nobody's labels, and no list.
 
 ## Other rules
 An edit is *late* if the writer's view has changed since the revision that it names.
@@ -32,6 +33,7 @@ An edit is *late* if the writer's view has changed since the revision that it na
 - A passage whose label nobody has stays hidden from everyone, until the clearances file gives that label out again.
 - A label's name is kept from those who don't have it, since it may name the target.
 - The server doesn't start on a saved report that's damaged, such as one in which a passage lacks a mark. It exits with 4.
+- A start applies the clearances file once it has its port, and before it prints `listening on` or accepts anyone. If it's killed or its disk fails just then, the file may have been applied.
 - The server doesn't start if someone has a token but isn't in the clearances file.
 - `--stewards` takes each name exactly as it's written, so an empty list, or a space after a comma, is a bad setting.
 - Someone who is in the clearances file but has no token can be granted labels, and is on their lists.

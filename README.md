@@ -93,7 +93,11 @@ When your labels change, each of your connections is sent a new `welcome` and a 
 
 A list has a row for each unbroken period for which someone had the label: `name`, `from`, `granted_by`, `until` and `revoked_by`. The last two are null while it lasts. Times are in UTC, as `2027-01-06T09:30:00Z`. Rows are in the order in which they began, and those from one start are in order of name.
 
-All of this survives a restart. At each start, a label that the clearances file newly gives someone is granted, one that it no longer gives them is revoked, and someone whom it no longer lists loses every label. Those changes have the time of that start, and null for who made them. All else stays as the stewards left it, so **the file doesn't show who has a label now.** A report from before there were lists starts as though the last file had been empty, and the older server can't open it after that.
+All of this survives a restart. At each start, a label that the clearances file newly gives someone is granted, one that it no longer gives them is revoked, and someone whom it no longer lists loses every label. Those changes have the time of that start, and null for who made them. All else stays as the stewards left it, so **the file doesn't show who has a label now.** A start that exits without listening changes no label or list, and its file isn't the one that the next start compares with.
+
+**Leaving someone out of the file and putting them back undoes their grants and revokes.** They return with just what the file gives them, even a label that a steward had revoked. So check the file before a start.
+
+A report from before there were lists starts as though the last file had been empty, and the older server can't open it after that.
 
 With 200,000 people on one list, a grant or a revoke took 0.1 s, and the list 1 s.
 
@@ -174,5 +178,6 @@ The rules are numbered in NOTES.md. Those about edits hold however late the edit
 - That a change of labels reaches each of that person's screens and nobody else's, that requests aren't `stale` while labels stay the same, and the order of a steward's other refusals.
 - The times and stewards in a list's rows, their order, and that the list that's sent has them all, and none from another label's list. src/insiders.tests checks random histories against a plain model.
 - That a preview takes in all that was confirmed and nothing that's still being saved, that its message is sent once with the right label names, and that nobody else is sent anything. Random previews are also checked against a plain model.
+- Rule 15: src/starts.tests makes starts fail in three ways, with random files.
 - Reading requests, tokens and stewards, and that the store keeps the report, labels and lists through crashes, power cuts and full disks.
 - The built server with 40 clients, with a full view, and with eleven million characters, both hidden and in one view, in test/run.py. That also has previews of those views, revokes under load, 2,500 labels, and a report saved before there were lists.

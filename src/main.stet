@@ -13,7 +13,7 @@ import server/listener
 import server/rules
 import server/saved_state
 import ./privacy
-import ./roster { Grants, Roster }
+import ./roster { Grants }
 import ./state { database }
 import ./talk
 
@@ -51,13 +51,24 @@ fn read_stewards(option: Text?, grants: Grants) -> List<Text> {
   stewards
 }
 
-fn serve(address: net.Address, tokens: config.Tokens, roster: Roster, stewards: [Text]) {
+// The clearances file only takes effect once the server is listening, and before it accepts anyone.
+// A start that fails sooner may have had the wrong file, which would undo what stewards have done.
+fn on_listening(address: net.Address, port: Int, grants: Grants) {
+  _ = database.change(rules.no_caller(), (state, tx) => state.enroll(grants, tx.now)) catch e {
+    Log.line("{e}")
+    tasks.quit(e.exit_code())
+  }
+
+  Console.line("listening on {address.line_with_port(port)}")
+}
+
+fn serve(address: net.Address, tokens: config.Tokens, grants: Grants, stewards: [Text]) {
   has_listened = listener.serve(
     address.host,
     address.port,
     talk.options,
-    port => Console.line("listening on {address.line_with_port(port)}"),
-    connection => talk.handle_connection(edit connection, tokens, roster, stewards),
+    port => on_listening(address, port, grants),
+    connection => talk.handle_connection(edit connection, tokens, stewards),
     talk.send_goodbye,
   )
   if not has_listened { tasks.quit(1) }
@@ -66,6 +77,9 @@ fn serve(address: net.Address, tokens: config.Tokens, roster: Roster, stewards: 
 // The exit code is 2 for a bad setting, 3 if the data is in use, 4 if it's damaged, and 1 for any
 // other failure.
 fn main() {
+  // **Rule 15.** Nothing else applies the clearances file.
+  claim never uses state.State.enroll except [on_listening]
+
   system.private_file_modes()  // so that this machine's other users can't read the report
   options = cli.read<Options>("redactions")
   tokens = config.tokens_from_env("TOKENS")
@@ -73,7 +87,6 @@ fn main() {
   stewards = read_stewards(options.stewards, grants)
   data: Path = options.data?.path() else "data"
   with saved_state.Store = database.open_in(data, store_options) {
-    roster = database.change(rules.no_caller(), (state, tx) => state.enroll(grants, tx.now))
-    database.upkeep().run(() => serve(options.listen, tokens, roster, stewards))
+    database.upkeep().run(() => serve(options.listen, tokens, grants, stewards))
   }
 }

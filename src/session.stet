@@ -20,7 +20,7 @@ const view_memory = 32 << 20  // About what it takes to build and send a million
 // feed.
 type Session { access: Access, is_steward: Bool, labels: LabelNames, numbering: Numbering }
 
-pub fn run(edit connection: listener.Connection, name: Str, is_steward: Bool, labels: LabelNames) {
+pub fn run(edit connection: listener.Connection, name: Str, is_steward: Bool) {
   // **Clearance.** A session reads and edits as its own person, and never another.
   claim before State.snapshot_for(_, reader) { reader == name }
   claim before State.changes_for(_, reader, _) { reader.name == name }
@@ -66,6 +66,7 @@ pub fn run(edit connection: listener.Connection, name: Str, is_steward: Bool, la
   claim before protocol.parse_request(_) { has_drawn_since_request() }
 
   access = database.state().insiders.access_of(name)
+  labels = copy database.state().labels
   var session = Session { access, is_steward, labels, numbering: Numbering() }
   session.send_view(edit connection, is_first: true)
   loop {

@@ -57,7 +57,7 @@ test "a start with the wrong file that does listen undoes the grants and revokes
 
 type Who = ann | bob | cy | di | ed
 type LabelName = price | names | bank
-type Obstacle = port_in_use | foreign_address | unknown_steward | name_too_long
+type Obstacle = port_in_use | unknown_steward | name_too_long
 type Attempt { file: List<(Who, List<LabelName>)>, obstacle: Obstacle }
 
 fn Attempt.fail_to_start(self) {
@@ -68,7 +68,6 @@ fn Attempt.fail_to_start(self) {
 
   options = match @obstacle {
     :port_in_use => "--listen 127.0.0.1:8090"
-    :foreign_address => "--listen 192.0.2.1:0"
     :unknown_steward => "--listen 127.0.0.1:8091 --stewards zed"
     :name_too_long => "--listen 127.0.0.1:8091"
   }

@@ -20,7 +20,7 @@ const max_view_size = 1_000_000
 // `blocks` is private, so other modules can read the report only through a view or a feed.
 pub type State {
   blocks: Blocks = Blocks(),
-  labels: LabelNames = LabelNames(),
+  pub readonly labels: LabelNames = LabelNames(),
   pub readonly feeds: Feeds = Feeds(),
   pub readonly insiders: Insiders = Insiders(),
 }

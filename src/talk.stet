@@ -4,7 +4,6 @@ import server/auth_throttle
 import server/config
 import server/listener
 import ./protocol { Farewell }
-import ./roster { Roster }
 import ./session
 
 const max_hello_size = 1_024
@@ -20,10 +19,9 @@ pub const options: listener.Options = listener.Options {
 pub fn handle_connection(
   edit connection: listener.Connection,
   tokens: config.Tokens,
-  roster: Roster,
   stewards: [Text],
 ) {
-  converse(edit connection, tokens, roster, stewards) catch Farewell(reason) {
+  converse(edit connection, tokens, stewards) catch Farewell(reason) {
     connection.send(protocol.goodbye(reason))
   }
 }
@@ -37,15 +35,10 @@ pub fn send_goodbye(socket: net.Conn, reason: listener.EndReason) {
   }
 }
 
-fn converse(
-  edit connection: listener.Connection,
-  tokens: config.Tokens,
-  roster: Roster,
-  stewards: [Text],
-) {
+fn converse(edit connection: listener.Connection, tokens: config.Tokens, stewards: [Text]) {
   // A session is for the person whose token was accepted, who is a steward just if they were named
   // one.
-  claim before session.run(_, given, is_steward, _) {
+  claim before session.run(_, given, is_steward) {
     last auth_throttle.verify_token_text returned :valid(owner)
       and owner == given
       and is_steward == stewards.has(owner)
@@ -53,7 +46,7 @@ fn converse(
 
   name = sign_in(edit connection, tokens)
   connection.idle_timeout = forever  // TCP keepalive drops a client that has vanished.
-  session.run(edit connection, name, stewards.has(name), roster.labels)
+  session.run(edit connection, name, stewards.has(name))
 }
 
 // Returns the name of the token's owner.
