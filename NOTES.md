@@ -16,6 +16,7 @@
 13. A preview changes nothing in the report, the labels or the lists, and nobody else is told of it.
 14. A preview uses just the labels that the person and I both have, and doesn't say whether any were left out.
 15. A start that never listens changes nobody's labels, and no list.
+16. When my hide is `done`, every letter that I chose is inside it.
 
 ## Other rules
 An edit is *late* if the writer's view has changed since the revision that it names.

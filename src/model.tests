@@ -108,10 +108,11 @@ fn check_edit(screen: Screen, change: Edit, before: [Symbol], after: [Symbol]) {
       expect new_letters == old_letters and marks_in(after).size == marks_in(before).size + 2
       for index, symbol in screen.symbols {
         :letter(letter) = symbol else continue
-        if not old_letters.has(letter) { continue }
+        is_chosen = span.from <= index < span.to
+        if not is_chosen and not old_letters.has(letter) { continue }
         gained = labels_of(after, letter).count(each => each == label)
           - labels_of(before, letter).count(each => each == label)
-        expect gained == if span.from <= index < span.to { 1 } else { 0 }
+        expect gained == if is_chosen { 1 } else { 0 }
       }
     }
     :release(span) => {

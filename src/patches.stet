@@ -111,6 +111,17 @@ pub spec fn Splice.origin_of(self, position: Int) -> Int? {
   if position < @at + @added.size { none } else { position - @added.size + @removed.size }
 }
 
+// Where the symbol that was at a position is after these splices, or none if they removed it.
+pub spec fn destination(splices: [Splice], position: Int) -> Int? {
+  last = splices.last() else return position
+  last.destination_of(try destination(splices[..splices.size - 1], position))
+}
+
+pub spec fn Splice.destination_of(self, position: Int) -> Int? {
+  if position < @at { return position }
+  if position < @at + @removed.size { none } else { position - @removed.size + @added.size }
+}
+
 // The steps as a reader sees them, who starts at one depth before the edit and another after it.
 pub spec fn seen_steps(steps: [Step], clearance: Clearance, before: Int, after: Int) -> [Step] {
   last = steps.last() else return []

@@ -4,7 +4,7 @@ part proofs/cursors, proofs/rebase
 
 import ./edits { Edit }
 import ./feeds { Change, replayed, Screen, splices_in }
-import ./patches { as_runs, is_orderly, origin, Splice, spliced }
+import ./patches { as_runs, destination, is_orderly, origin, Splice, spliced }
 import ./redaction { Clearance, depth_after, is_hidden_at }
 import ./refusal { Refusal }
 import ./spans { any_has, Span }
@@ -54,6 +54,14 @@ spec fn keeps_text(span: Span, moved: Span, splices: [Splice]) -> Bool {
   }
 }
 
+// If it's a hide, every symbol that its writer chose is still there, and is in the range to hide.
+pub spec fn hides_all_chosen(late: Edit, moved: Edit, splices: [Splice]) -> Bool {
+  :hide(chosen, _) = late else return true
+  moved is :hide(span, _) and every position in chosen.from..chosen.to {
+    destination(splices, position) is some(later) and span.from <= later < span.to
+  }
+}
+
 // Where an edit puts words, or brings them out.
 pub spec fn landing_place(change: Edit) -> Int? {
   match change {
@@ -80,6 +88,9 @@ pub fn past_all(take late: Edit, missed: [Change]) -> Edit {
 
   // **Late edits.** However many changes it missed, an edit still means what it did.
   claim if succeeds { means_the_same(asked, result, splices_in(missed)) }
+
+  // **Late hiding.** Nothing that was chosen is left out.
+  claim if succeeds { hides_all_chosen(asked, result, splices_in(missed)) }
 
   // **Late typing and releasing.** The words stay behind every label that they were behind.
   claim if succeeds {

@@ -142,10 +142,12 @@ pub fn State.apply(edit self, writer: Clearance, base: Revision, change: Edit) -
     }
   }
 
-  // **Rule 4.** The writer's view changes just as they meant it to, whatever they had missed.
+  // **Rules 4 and 16.** The writer's view changes just as they meant it to, whatever they had
+  // missed.
   claim if was.is_valid() and succeeds {
     was.feeds.missed(writer, base) is some(missed) and any moved: Edit {
       rebase.means_the_same(change, moved, splices_in(missed))
+        and rebase.hides_all_chosen(change, moved, splices_in(missed))
         and refusal_for(view, writer, moved) is none
         and view_of(@report(), writer) == edits.intended(view, moved)
     }
@@ -200,6 +202,7 @@ pub fn State.rebased(self, writer: Clearance, base: Revision, change: Edit) -> E
   claim if succeeds {
     @feeds.missed(writer, base) is some(missed)
       and rebase.means_the_same(change, result, splices_in(missed))
+      and rebase.hides_all_chosen(change, result, splices_in(missed))
   }
 
   claim every screen: Screen {
