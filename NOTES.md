@@ -24,7 +24,7 @@ An edit is *late* if the writer's view has changed since the revision that it na
 - Late typing or releasing is a `conflict` if a passage around it has since been released.
 - When two people type at one spot, the words that arrive later go first.
 - A late deletion spares whatever has since been typed, released, or hidden from its writer.
-- Late hiding takes in what has since been typed in its range or at its edges. It's a `conflict` if a mark or a placeholder has come or gone there.
+- Late hiding takes in what has since been typed in its range or at its edges. It's a `conflict` if a mark or a placeholder has come or gone there, or if a letter that its writer chose has been deleted. Letters that were typed since, or that are behind the writer's placeholders, weren't chosen.
 - A late release is a `conflict` if anything that its writer can see in the passage has changed, or if text right before it has been hidden from them.
 - An edit is `stale` once its view has had about 10,000 more keystrokes, or 2,000,000 characters of changes. A client that's that far behind is sent a new `view`.
 - An edit that changes nothing is `done`, and nobody is sent a `change`.

@@ -41,6 +41,8 @@ A *view* is a text. A passage that you're cleared for lies between the marks `‚ü
 
 Anyone with a label may hide or release under it, even around a placeholder. The inner passage keeps its own label, so releasing the outer one shows it to those who have just that label.
 
+**A hide covers only its range,** and no copy of those words elsewhere in the report.
+
 | A client sends | Fields | To |
 |-|-|-|
 | `hello` | `token` | Sign in. It has to come first. |
@@ -127,17 +129,17 @@ The rules are numbered in NOTES.md. Those about edits hold however late the edit
 - Hiding under a name that isn't one of your labels is `not_cleared`, whether or not the label exists, and whatever the revision and range.
 - A connection reads and edits as the person whose token was accepted, and no other. A label never changes its name.
 
-**Editing (rules 2 to 4, and 8)**
+**Editing (rules 2 to 4, 8 and 16)**
 - No edit changes any text behind its writer's placeholders.
 - Words that you type inside a passage on your screen make no difference to the view of anyone without that label, whatever has been hidden or released since.
 - An accepted edit changes your view just as you asked:
   - Typing lands between the same neighbors.
   - Deleting takes just the letters that you chose, and no mark, placeholder or text that has been typed or released since.
-  - Hiding puts the label that you named around what's left of your range, and around nothing else that you had seen.
+  - Hiding puts the label that you named around every character that you chose, and around nothing else that you had seen.
   - Releasing takes one pair of marks off just the passage that you saw.
 - A refused edit changes nothing.
 - An edit to your current view that has no reserved character and can be saved is refused only for its positions, its label or, if it's typing, the size of your view.
-- A late deletion is never a `conflict`, and nor is late typing or hiding if only letters have changed.
+- A late deletion is never a `conflict`, and nor is late typing if only letters have changed. Nor is late hiding then, unless a letter that you chose has gone.
 - However large your view is, a `hide` under one of your labels is accepted if its range is in the view and splits no passage, unless it's `stale` or a `conflict`, or can't be saved.
 
 **Screens and saving (rules 5 and 6)**

@@ -62,6 +62,15 @@ pub spec fn hides_all_chosen(late: Edit, moved: Edit, splices: [Splice]) -> Bool
   }
 }
 
+// It's a hide, and these splices have removed some symbol that its writer chose.
+pub spec fn has_lost_chosen(late: Edit, splices: [Splice]) -> Bool {
+  late is :hide(chosen, _) and not all_stay(chosen, splices)
+}
+
+spec fn all_stay(span: Span, splices: [Splice]) -> Bool {
+  every position in span.from..span.to { destination(splices, position) is not none }
+}
+
 // Where an edit puts words, or brings them out.
 pub spec fn landing_place(change: Edit) -> Int? {
   match change {
@@ -106,8 +115,13 @@ pub fn past_all(take late: Edit, missed: [Change]) -> Edit {
 
   // It's only refused as a conflict, and then only if some change was in its way.
   claim if fails {
-    fails Refusal.conflict and any change in missed { may_conflict(asked, change.value) }
+    fails Refusal.conflict
+      and (has_lost_chosen(asked, splices_in(missed))
+        or any change in missed { may_conflict(asked, change.value) })
   }
+
+  // What was deleted may have been pasted somewhere else, where the hide wouldn't cover it.
+  if late is :hide(chosen, _) and not survives(chosen, missed) { fail Refusal.conflict }
 
   var moved = late
   for index, change in missed {
@@ -127,10 +141,37 @@ pub fn past_all(take late: Edit, missed: [Change]) -> Edit {
     }
   }
 
+  proof what_stays_is_hidden(asked, moved, splices_in(missed))
   moved
 }
 
-// Nothing is in the way of a deletion, and typing or deleting is only in the way of a release.
+// Whether these changes have removed none of the symbols that were in the span before them.
+fn survives(span: Span, missed: [Change]) -> Bool {
+  claim result == all_stay(span, splices_in(missed))
+
+  var chosen: List<Span> = [span]
+  for count, change in missed {
+    invariant keeps_choice([span], chosen, splices_in(missed[..count]))
+    invariant all_stay(span, splices_in(missed[..count]))
+
+    spec earlier = splices_in(missed[..count])
+    proof splices_so_far(missed, count + 1)
+    for index, splice in change.value {
+      invariant keeps_choice([span], chosen, earlier + change.value[..index])
+      invariant all_stay(span, earlier + change.value[..index])
+
+      proof one_more_splice(span, chosen, earlier + change.value[..index], splice)
+      proof loss_is_final(span, earlier + change.value[..index + 1], splices_in(missed))
+      if chosen.any(part => max(part.from, splice.at) < min(part.to, splice.end())) { return false }
+      chosen = deletion_past(chosen, splice)
+    }
+  }
+
+  true
+}
+
+// Nothing is in the way of a deletion. Typing or deleting is only in the way of a release, or of a
+// hide that `has_lost_chosen`.
 pub spec fn may_conflict(late: Edit, change: [Splice]) -> Bool {
   match late {
     :delete(_) => false

@@ -12,14 +12,14 @@ fn releasing(from: Size, to: Size) -> Edit { :release(Span { from, to }) }
 // The insider makes some edits, and then `late` arrives from a writer who has seen none of them.
 // Returns the whole report.
 fn race(start: Str, earlier: [Edit], writer: Clearance, late: Edit) -> Text {
-  var report = parse(start), moved = late
+  var report = parse(start), missed = List<Change>()
   for change in earlier {
     patch = edits.translate(report, insider, change)
-    moved = past(moved, patch.change_for(report, writer))
+    missed.push(Frozen.of(patch.change_for(report, writer)))
     report = patched(report, patch)
   }
 
-  show(patched(report, edits.translate(report, writer, moved)))
+  show(patched(report, edits.translate(report, writer, past_all(late, missed))))
 }
 
 fn patched(report: [Symbol], patch: patches.Patch) -> List<Symbol> {
@@ -63,7 +63,8 @@ test "a late deletion spares what has been typed, hidden or released since" {
 test "late hiding takes in what has been typed there, and gives way to other marks" {
   expect race("abc", [typing(2, "2"), typing(1, "1"), typing(0, "0")], insider, hiding(1, 2))
     == "0a(1b2)c"
-  expect race("abcd", [deleting(0, 2)], insider, hiding(1, 3)) == "(c)d"
+  expect race("abcd", [deleting(0, 1)], insider, hiding(1, 3)) == "(bc)d"
+  expect race("abcd", [deleting(0, 2)], insider, hiding(1, 3)) fails :conflict
   expect race("abcd", [hiding(0, 2)], insider, hiding(1, 3)) fails :conflict
   expect race("abc", [hiding(0, 3)], insider, hiding(1, 2)) == "(a(b)c)"
 }

@@ -195,7 +195,9 @@ pub fn State.apply(edit self, writer: Clearance, base: Revision, change: Edit) -
 pub fn State.rebased(self, writer: Clearance, base: Revision, change: Edit) -> Edit {
   claim (fails Refusal.stale) == (@feeds.missed(writer, base) is none)
   claim if fails and @feeds.missed(writer, base) is some(missed) {
-    fails Refusal.conflict and any each in missed { rebase.may_conflict(change, each.value) }
+    fails Refusal.conflict
+      and (rebase.has_lost_chosen(change, splices_in(missed))
+        or any each in missed { rebase.may_conflict(change, each.value) })
   }
 
   claim if base == @feeds.latest(writer) { succeeds and result == change }

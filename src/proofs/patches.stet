@@ -28,6 +28,35 @@ pub proof fn origin_joined(first: [Splice], second: [Splice], position: Int) {
   }
 }
 
+pub proof fn destination_joined(first: [Splice], second: [Splice], position: Int) {
+  claim destination(first + second, position)
+    == if destination(first, position) is some(between) {
+      destination(second, between)
+    } else {
+      none
+    }
+
+  if second.size > 0 {
+    destination_joined(first, second[..second.size - 1], position)
+  }
+}
+
+pub proof fn destination_undoes_origin(splices: [Splice], later: Int) {
+  claim if origin(splices, later) is some(earlier) { destination(splices, earlier) == later }
+
+  if splices.last() is some(last) and last.origin_of(later) is some(between) {
+    destination_undoes_origin(splices[..splices.size - 1], between)
+  }
+}
+
+pub proof fn origin_undoes_destination(splices: [Splice], earlier: Int) {
+  claim if destination(splices, earlier) is some(later) { origin(splices, later) == earlier }
+
+  if splices.size > 0 {
+    origin_undoes_destination(splices[..splices.size - 1], earlier)
+  }
+}
+
 pub proof fn steps_joined(left: [Step], right: [Step]) {
   claim befores(left + right) == befores(left) + befores(right)
   claim afters(left + right) == afters(left) + afters(right)
