@@ -49,3 +49,46 @@ test "a late hide is done if the letters that have gone were behind its writer's
     expect ann.look() == "⟦Offer ⟦⟧⟧."
   })
 }
+
+test "late typing between two new passages is refused, whichever was hidden first" {
+  with_team("Acme4bn", (edit ann) => {
+    var writer = sign_in(each("ed", "bob", "cy"))
+    if each(true, false) {
+      expect ann.hide(4, 7, "price") == "done" and ann.hide(0, 4, "names") == "done"
+    } else {
+      expect ann.hide(0, 4, "names") == "done" and ann.hide(6, 9, "price") == "done"
+    }
+
+    expect writer.insert(4, " Ltd") == "conflict"
+    expect ann.look() == "⟦Acme⟧⟦4bn⟧"
+  })
+}
+
+test "late typing that lands inside both of two new passages is done" {
+  with_team("Acme4bn", (edit ann) => {
+    var ed = sign_in("ed")
+    expect ann.hide(4, 7, "price") == "done" and ann.hide(0, 9, "names") == "done"
+    expect ed.insert(4, "$") == "done"
+    expect ann.look() == "⟦Acme⟦$4bn⟧⟧"
+  })
+}
+
+test "a digit that's typed late in front of a price is refused if it would be left in the open" {
+  with_team("Tax 9m.", (edit ann) => {
+    var writer = sign_in(each("bob", "di"))
+    expect ann.insert(4, "is ") == "done" and ann.hide(7, 9, "price") == "done"
+    expect writer.insert(4, "1") == "conflict"
+    expect sign_in("di", "later").screen == "Tax is █.".char_list()
+  })
+}
+
+test "that digit is done if it lands in the passage, or if nothing was hidden" {
+  with_team("Tax 9m.", (edit ann) => {
+    var bob = sign_in("bob")
+    is_hidden = each(true, false)
+    if is_hidden { expect ann.hide(4, 6, "price") == "done" }
+    expect ann.insert(4, "is ") == "done"
+    expect bob.insert(4, "1") == "done"
+    expect ann.look() == if is_hidden { "Tax is ⟦19m⟧." } else { "Tax 1is 9m." }
+  })
+}
