@@ -17,6 +17,7 @@
 14. A preview uses just the labels that the person and I both have, and doesn't say whether any were left out.
 15. A start that never listens changes nobody's labels, and no list.
 16. When my hide is `done`, every letter that I chose is inside it.
+17. When my typing is `done`, it's inside every passage that has since hidden a character next to my cursor.
 
 ## Other rules
 An edit is *late* if the writer's view has changed since the revision that it names.

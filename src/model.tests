@@ -18,6 +18,10 @@ data Screen {
 
 const everything: Clearance = [Label(0), Label(1)]
 
+fn four_clearances() -> Map<Text, List<Text>> {
+  Map.of_pairs([("ann", ["price", "names"]), ("bob", ["price"]), ("cy", ["names"]), ("di", [])])
+}
+
 // The labels of the passages around a position.
 fn labels_at(text: [Symbol], position: Int) -> List<Label> {
   var labels = List<Label>()
@@ -137,16 +141,7 @@ fn check_preview(saved: State, clearances: Map<Text, Clearance>) {
 test "late edits from four clearances keep every rule" {
   simulate(() => {
     var saved = State.new()
-    roster = saved.enroll(
-      Map.of_pairs([
-        ("ann", ["price", "names"]),
-        ("bob", ["price"]),
-        ("cy", ["names"]),
-        ("di", []),
-      ]),
-      Moment.epoch(),
-    )
-
+    roster = saved.enroll(four_clearances(), Moment.epoch())
     var screens = roster.clearances.values().map(clearance => Screen { clearance })
     for turn in 0..60 {
       edit screen = screens[Sim.below(screens.size)]
@@ -172,6 +167,110 @@ test "late edits from four clearances keep every rule" {
       for edit other in screens {
         visible = letters_in(expected_view(after, other.clearance))
         other.hidden_since.extend(letters_in(after).filter(letter => not visible.has(letter)))
+      }
+    }
+  })
+}
+
+// ## Late typing
+// A writer's cursor is kept in the whole report while someone else edits, to say exactly what has
+// to become of their typing.
+
+// `is_neighbor` is for the characters on each side of the cursor on the writer's screen. A
+// placeholder is its passage's open mark.
+data Cell { symbol: Symbol, is_neighbor: Bool = false }
+data Typist { clearance: Clearance, cells: List<Cell>, cursor: Int, is_refused: Bool = false }
+
+fn Typist.new(report: [Symbol], clearance: Clearance, at: Int) -> Typist {
+  shown = List
+    .filled_by(report.size, index => index)
+    .filter(index => labels_at(report, index).all(label => clearance.has(label)))
+  neighbors = [shown.get(at - 1), shown.get(at)]
+  cells = List.filled_by(report.size, index => Cell {
+    symbol: report[index],
+    is_neighbor: neighbors.has(index),
+  })
+
+  Typist { clearance, cells, cursor: shown.get(at) else report.size }
+}
+
+fn Typist.remove(edit self, index: Int) {
+  _ = @cells.remove(index)
+  if index < @cursor { @cursor -= 1 }
+}
+
+// Follows an edit by someone with every label. If the typist couldn't see it, one placeholder may
+// have taken another's place, and by rule 1 that has to make no difference.
+fn Typist.follow(edit self, change: Edit, is_seen: Bool) {
+  match change {
+    :insert(at, typed) => {
+      @cells.insert(at, Cell { symbol: :letter(typed[0]) })
+      if at < @cursor { @cursor += 1 }
+    }
+    :delete(spans) => for index in reverse spans[0].from..spans[0].to {
+      if @cells[index].symbol is :letter(_) { @remove(index) }
+    }
+    :hide(span, label) => {
+      is_inside = is_seen and span.size() > 0 and span.from <= @cursor <= span.to
+      hides_neighbor = is_seen and @cells[span.from..span.to].any(cell => cell.is_neighbor)
+      if is_inside and not @clearance.has(label) { @is_refused = true }
+      if hides_neighbor and not is_inside { @is_refused = true }
+
+      @cells.insert(span.to, Cell { symbol: :close })
+      @cells.insert(span.from, Cell { symbol: :open(label) })
+      @cursor += if is_inside { 1 } else if span.from < @cursor { 2 } else { 0 }
+      if not is_seen { @swap_neighbors(span.from) }
+    }
+    :release(span) => {
+      if span.from < @cursor < span.to { @is_refused = true }
+      if not is_seen { @swap_neighbors(span.from) }
+      @remove(span.to - 1)
+      @remove(span.from)
+    }
+  }
+}
+
+fn Typist.swap_neighbors(edit self, index: Int) {
+  (first, second) = (@cells[index].is_neighbor, @cells[index + 1].is_neighbor)
+  @cells[index].is_neighbor = second
+  @cells[index + 1].is_neighbor = first
+}
+
+// Makes a random edit with every label, and returns it unless it's refused.
+fn State.edit_at_random(edit self) -> Edit? {
+  change = Screen { clearance: everything, symbols: @view(everything) }.random_edit('a')
+  _ = @apply(everything, @feeds.revision(everything), change) catch _ { return none }
+  change
+}
+
+test "late typing lands at its cursor, in every passage that has hidden a neighbor, or is refused" {
+  simulate(() => {
+    var saved = State.new()
+    clearances = saved.enroll(four_clearances(), Moment.epoch()).clearances.values()
+    for _ in 0..20 {
+      report = saved.view(everything)
+      clearance = sim.one_of(clearances)
+      base = saved.feeds.revision(clearance)
+      size = expected_view(report, clearance).size
+      var typists = List.filled_by(size + 1, at => Typist(report, clearance, at))
+      for _ in 0..4 {
+        screen = expected_view(saved.view(everything), clearance)
+        change = saved.edit_at_random() else continue
+        is_seen = expected_view(saved.view(everything), clearance) != screen
+        for edit typist in typists { typist.follow(change, is_seen) }
+      }
+
+      for at, typist in typists {
+        var trial = copy saved
+        if typist.is_refused {
+          expect trial.apply(clearance, base, :insert(at, ['x'])) fails :conflict
+          continue
+        }
+
+        _ = trial.apply(clearance, base, :insert(at, ['x']))
+        var expected = typist.cells.map(cell => cell.symbol)
+        expected.insert(typist.cursor, :letter('x'))
+        expect trial.view(everything) == expected
       }
     }
   })
