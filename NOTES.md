@@ -22,6 +22,7 @@
 ## Other rules
 An edit is *late* if the writer's view has changed since the revision that it names.
 - Late typing in text that has since been hidden, or at either edge of it, goes inside the new passage. If the writer isn't cleared for that passage, it's a `conflict`.
+- Late typing is a `conflict` if the character on either side of its cursor, on the writer's screen, has since been put in a new passage that the words wouldn't land in, even one that has been released again. A mark or a placeholder is such a character too. But if the new passage is just one placeholder, under a label that the writer lacks, their view hasn't changed, so by rule 1 it doesn't count.
 - Late typing or releasing is a `conflict` if a passage around it has since been released.
 - When two people type at one spot, the words that arrive later go first.
 - A late deletion spares whatever has since been typed, released, or hidden from its writer.

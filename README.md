@@ -176,7 +176,8 @@ The rules are numbered in NOTES.md. Those about edits hold however late the edit
 - Rule 1 for the bytes on the wire. The proofs stop before the JSON, and don't follow two states through a restart or through someone else's visible edit. src/secrecy.tests plays random scenes in two worlds with different secrets and label names, and compares every byte that others are sent, with each random revision fixed at 0. It includes those cases, second views, dropped backlogs, and text that was written in the open and then hidden. The worlds also differ in who has the secret label, and the others grant, revoke and ask for lists and previews, which tests rule 11. The times in lists aren't compared.
 - That a session sends each change once and in order, with the right numbers and labels, and refuses an edit from another connection.
 - Rule 7 from end to end: src/waiting.tests sends random edits right behind one another. That a revision can't be guessed rests on Stet's random numbers.
-- That late typing at the edge of newly hidden text goes inside it, which other late edits are a `conflict`, and how long changes are kept. Random edits from four clearances are also checked against the rules.
+- Rule 17, and that late typing at the edge of newly hidden text goes inside it: src/model.tests checks typing at every cursor of random reports against a plain model.
+- Which other late edits are a `conflict`, and how long changes are kept. Random edits from four clearances are also checked against the rules.
 - That a change of labels reaches each of that person's screens and nobody else's, that requests aren't `stale` while labels stay the same, and the order of a steward's other refusals.
 - The times and stewards in a list's rows, their order, and that the list that's sent has them all, and none from another label's list. src/insiders.tests checks random histories against a plain model.
 - That a preview takes in all that was confirmed and nothing that's still being saved, that its message is sent once with the right label names, and that nobody else is sent anything. Random previews are also checked against a plain model.

@@ -123,10 +123,11 @@ pub fn past_all(take late: Edit, missed: [Change]) -> Edit {
   // What was deleted may have been pasted somewhere else, where the hide wouldn't cover it.
   if late is :hide(chosen, _) and not survives(chosen, missed) { fail Refusal.conflict }
 
-  var moved = late
+  var neighbors = neighbors_of(late), moved = late
   for index, change in missed {
     invariant means_the_same(asked, moved, splices_in(missed[..index]))
 
+    if moved is :insert(at, _) { neighbors = neighbors_past(neighbors, at, change.value) }
     spec earlier = moved
     moved = past(moved, change.value)
     proof meaning_carries_on(asked, earlier, moved, splices_in(missed[..index]), change.value)
@@ -162,12 +163,44 @@ fn survives(span: Span, missed: [Change]) -> Bool {
 
       proof one_more_splice(span, chosen, earlier + change.value[..index], splice)
       proof loss_is_final(span, earlier + change.value[..index + 1], splices_in(missed))
-      if chosen.any(part => max(part.from, splice.at) < min(part.to, splice.end())) { return false }
+      if spans.any_overlaps(chosen, splice.at, splice.end()) { return false }
       chosen = deletion_past(chosen, splice)
     }
   }
 
   true
+}
+
+// The characters on each side of a typist's cursor.
+fn neighbors_of(late: Edit) -> List<Span> {
+  if late is :insert(at, _) { [Span { from: max(at - 1, 0), to: at + 1 }] } else { [] }
+}
+
+// Words belong with their neighbors, even once other typing or marks have come between them. A
+// cursor never enters a passage that's already there, so one that misses a new passage stays out.
+fn neighbors_past(neighbors: [Span], cursor: Size, change: [Splice]) -> List<Span> {
+  claim if fails {
+    fails Refusal.conflict and any splice in change { not splice.has_only_letters() }
+  }
+
+  if newly_hidden(change) is some((from, to))
+      and spans.any_overlaps(neighbors, from, to)
+      and not (from <= cursor <= to) {
+    fail Refusal.conflict
+  }
+
+  var moved = copy neighbors
+  for splice in change { moved = deletion_past(moved, splice) }
+  moved
+}
+
+// The range that a change puts in a new passage, in the positions from before it.
+fn newly_hidden(change: [Splice]) -> (Int, Int)? {
+  match change {
+    [only] if only.conceals() => (only.at, only.end())
+    [first, second] if first.added is [:open(_)] => (first.at, second.at - 1)
+    else => none
+  }
 }
 
 // Nothing is in the way of a deletion. Typing or deleting is only in the way of a release, or of a

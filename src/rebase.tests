@@ -41,6 +41,22 @@ test "typing in or at the edge of text that has just been hidden is hidden too" 
   expect race("abcd", [hiding(1, 3)], outsider, typing(4, "x")) == "a(bc)dx"
 }
 
+test "typing is refused if a neighbor has been hidden without it, and not if that had gone" {
+  writer = each(insider, outsider)
+  pushed = [typing(1, "12"), hiding(3, 4)]
+  expect race("ab", pushed, writer, typing(1, "x")) fails :conflict
+  expect race("ab", pushed + [releasing(3, 6)], writer, typing(1, "x")) fails :conflict
+  expect race("ab", pushed + [deleting(1, 5)], writer, typing(1, "x")) fails :conflict
+  expect race("abc", [typing(1, "1"), deleting(2, 3), hiding(2, 3)], writer, typing(1, "x"))
+    == "ax1(c)"
+}
+
+test "a mark or a placeholder is a neighbor too, unless its new passage can't be seen" {
+  expect race("<b)", [typing(0, "1"), hiding(1, 4)], insider, typing(0, "x")) fails :conflict
+  expect race("<b)c", [typing(0, "1"), hiding(1, 5)], outsider, typing(0, "x")) fails :conflict
+  expect race("<b)", [typing(0, "1"), hiding(1, 4)], outsider, typing(0, "x")) == "x1(<b))"
+}
+
 test "typing stays in a passage that has just been emptied" {
   expect race("a(bc)d", [deleting(0, 6)], insider, typing(3, "x")) == "(x)"
 }

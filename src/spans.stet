@@ -9,6 +9,11 @@ pub spec fn any_has(spans: [Span], position: Int) -> Bool {
   any span in spans { span.from <= position < span.to }
 }
 
+// Whether some position in from..to is in one of the spans.
+pub fn any_overlaps(spans: [Span], from: Int, to: Int) -> Bool {
+  spans.any(span => max(span.from, from) < min(span.to, to))
+}
+
 // Returns the smallest span that holds all of these.
 pub fn extent_of(spans: [Span]) -> Span {
   claim every span in spans { result.from <= span.from and span.to <= result.to }
