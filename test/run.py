@@ -1,108 +1,12 @@
 #!/usr/bin/env python3
 """Runs the built server on real sockets, with many clients and with the largest report."""
-import json
 import os
 import random
-import socket
-import subprocess
 import tarfile
 import time
 from concurrent.futures import ThreadPoolExecutor
 
-PORT = int(os.environ["PORT"])
-MAX_VIEW = 1_000_000
-CLEARANCES = {"ann": ["price", "names"], "bob": ["price"], "cy": ["names"], "di": []}
-
-
-def token_of(name):
-    return f"token-of-{name}-0123456789"
-
-
-class Server:
-    def __init__(self, folder, clearances=CLEARANCES, stewards=None):
-        self.folder = folder
-        self.clearances = clearances
-        self.options = ["--stewards", stewards] if stewards else []
-
-    def __enter__(self):
-        with open("people.json", "w") as file:
-            json.dump(self.clearances, file)
-        tokens = ",".join(f"{name}:{token_of(name)}" for name in self.clearances)
-        self.process = subprocess.Popen(
-            [os.environ["PROGRAM"], "--listen", f"127.0.0.1:{PORT}"]
-            + ["--clearances", "people.json", "--data", self.folder]
-            + self.options,
-            env={**os.environ, "TOKENS": tokens},
-            stdout=subprocess.PIPE,
-        )
-        assert self.process.stdout.readline().startswith(b"listening on")
-
-    def __exit__(self, *_):
-        self.process.terminate()
-        assert self.process.wait(30) == 0
-
-
-class Client:
-    def __init__(self, name):
-        self.name = name
-        self.socket = socket.create_connection(("127.0.0.1", PORT), timeout=60)
-        self.lines = self.socket.makefile("rb")
-        self.write(type="hello", token=token_of(name))
-        assert self.read()["type"] == "welcome"
-        assert self.read()["type"] == "view"
-
-    def write(self, **message):
-        self.socket.sendall(json.dumps(message, ensure_ascii=False).encode() + b"\n")
-
-    def read(self):
-        message = json.loads(self.lines.readline())
-        if message["type"] == "view":
-            self.screen, self.revision = list(message["text"]), message["revision"]
-        elif message["type"] == "change":
-            self.revision += 1
-            assert message["revision"] == self.revision
-            for splice in message["splices"]:
-                self.screen[splice["at"] : splice["at"] + splice["delete"]] = splice["text"]
-        elif message["type"] == "insiders":
-            self.rows = message["rows"]
-        elif message["type"] == "preview":
-            self.previewed = message
-        elif message["type"] in ("done", "refused"):
-            self.revision = message["revision"]
-            assert 0 <= self.revision < 1 << 48
-        return message
-
-    def edit(self, kind, **fields):
-        return self.ask(kind, revision=self.revision, **fields)
-
-    def ask(self, kind, **fields):
-        self.write(type=kind, **fields)
-        while (message := self.read())["type"] not in ("done", "refused"):
-            pass
-        return message.get("reason", "done")
-
-    def span(self, kind, start, end, **fields):
-        return self.edit(kind, **{"from": start, "to": end}, **fields)
-
-    def copy_of(self, name):
-        self.previewed = None
-        expect(self.ask("preview", name=name), "done")
-        return self.previewed
-
-    def check_screen(self):
-        # An answer comes after all the changes so far.
-        expect(self.span("hide", 0, 0, label="nobody's"), "not_cleared")
-        assert self.screen == Client(self.name).screen
-
-
-def timed(what, action):
-    start = time.monotonic()
-    action()
-    print(f"{what}: {time.monotonic() - start:.2f} s")
-
-
-def expect(actual, expected):
-    assert actual == expected, actual
+from harness import CLEARANCES, MAX_VIEW, Client, Server, expect, timed
 
 
 def edit_at_random(client, seed):
