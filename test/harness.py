@@ -15,10 +15,11 @@ def token_of(name):
 
 
 class Server:
-    def __init__(self, folder, clearances=CLEARANCES, stewards=None):
+    def __init__(self, folder, clearances=CLEARANCES, stewards=None, memory=None):
         self.folder = folder
         self.clearances = clearances
         self.options = ["--stewards", stewards] if stewards else []
+        self.limit = {"STET_MEMORY": memory} if memory else {}
 
     def __enter__(self):
         with open("people.json", "w") as file:
@@ -28,7 +29,7 @@ class Server:
             [os.environ["PROGRAM"], "--listen", f"127.0.0.1:{PORT}"]
             + ["--clearances", "people.json", "--data", self.folder]
             + self.options,
-            env={**os.environ, "TOKENS": tokens},
+            env={**os.environ, "TOKENS": tokens, **self.limit},
             stdout=subprocess.PIPE,
         )
         assert self.process.stdout.readline().startswith(b"listening on")
@@ -44,8 +45,11 @@ class Client:
         self.socket = socket.create_connection(("127.0.0.1", PORT), timeout=60)
         self.lines = self.socket.makefile("rb")
         self.write(type="hello", token=token_of(name))
-        assert self.read()["type"] == "welcome"
+        assert (first := self.read())["type"] == "welcome", first
         assert self.read()["type"] == "view"
+
+    def close(self):
+        self.socket.shutdown(socket.SHUT_RDWR)
 
     def write(self, **message):
         self.socket.sendall(json.dumps(message, ensure_ascii=False).encode() + b"\n")

@@ -1,0 +1,64 @@
+#!/usr/bin/env python3
+"""Runs the built server with little memory, where nobody should be able to lock the others out."""
+import threading
+import time
+
+from harness import Client, Server, expect
+
+
+def every_mix(count):
+    """p0 has no labels, the last person has them all, and the others have each other mix."""
+    labels = [f"label{bit}" for bit in range(count)]
+    return {f"p{mix}": [label for bit, label in enumerate(labels) if mix >> bit & 1] for mix in range(1 << count)}
+
+
+def promptly(action):
+    start = time.monotonic()
+    result = action()
+    assert time.monotonic() - start < 10
+    return result
+
+
+class Reader(threading.Thread):
+    """Keeps reading until the screen ends with an exclamation mark."""
+
+    def __init__(self, name):
+        super().__init__(daemon=True)
+        self.client = Client(name)
+        self.start()
+
+    def run(self):
+        while self.client.screen[-1:] != ["!"]:
+            self.client.read()
+
+    def last_screen(self):
+        self.join()
+        return "".join(self.client.screen)
+
+
+def expect_steward_gets_in(steward, text):
+    client = promptly(lambda: Client(steward))
+    expect("".join(client.screen), text)
+    expect(promptly(lambda: client.copy_of("p0"))["text"], text)
+    expect(promptly(lambda: client.edit("insert", at=len(text), text="!")), "done")
+
+
+def pasting_and_deleting(memory, labels, is_read):
+    people = every_mix(labels)
+    steward = list(people)[-1]
+    with Server(f"pasted-{memory}-{is_read}", people, steward, memory):
+        expect(Client(steward).edit("insert", at=0, text="Offer 4bn."), "done")
+        readers = [Reader(name) for name in people if is_read]
+        writer = Client("p0")
+        for _ in range(20):
+            expect(writer.edit("insert", at=0, text="x" * 50_000), "done")
+            expect(writer.span("delete", 0, 50_000), "done")
+
+        expect_steward_gets_in(steward, "Offer 4bn.")
+        for reader in readers:
+            expect(reader.last_screen(), "Offer 4bn.!")
+
+
+for is_read in [False, True]:
+    pasting_and_deleting("256M", 4, is_read)
+    pasting_and_deleting("1G", 7, is_read)
