@@ -18,6 +18,7 @@
 15. A start that never listens changes nobody's labels, and no list.
 16. When my hide is `done`, every letter that I chose is inside it.
 17. When my typing is `done`, it's inside every passage that has since hidden a character next to my cursor.
+18. Text that has been deleted never stops me from signing in, previewing or editing.
 
 ## Other rules
 An edit is *late* if the writer's view has changed since the revision that it names.

@@ -1,5 +1,6 @@
 #!/usr/bin/env python3
 """Runs the built server with little memory, where nobody should be able to lock the others out."""
+import random
 import threading
 import time
 
@@ -58,6 +59,36 @@ def pasting_and_deleting(memory, labels, is_read):
         for reader in readers:
             expect(reader.last_screen(), "Offer 4bn.!")
 
+
+def anything_that_is_deleted(memory, labels):
+    """Anyone pastes any amount, in the open or in a passage, and deletes it whole or in parts."""
+    choose = random.Random(labels)
+    people = every_mix(labels)
+    steward = list(people)[-1]
+    with Server(f"deleted-{labels}", people, steward, memory):
+        for size in choose.sample([1_000, 70_000, 140_000, 300_000, 530_000, 999_000], 6):
+            name = choose.choice(list(people))
+            writer, at = Client(name), 0
+            if people[name] and choose.random() < 0.5:
+                expect(writer.span("hide", 0, 0, label=choose.choice(people[name])), "done")
+                at = 1
+
+            pastes, cuts = choose.choice([1, 5]), choose.choice([1, 5])
+            for _ in range(pastes):
+                expect(writer.edit("insert", at=at, text="x" * (size // pastes)), "done")
+            for _ in range(cuts):
+                expect(writer.span("delete", at, at + size // cuts), "done")
+
+            client = promptly(lambda: Client(steward))
+            assert "x" not in client.screen and "x" not in promptly(lambda: client.copy_of(name))["text"]
+
+        # There's room again for a late edit.
+        expect(client.edit("insert", at=0, text="a"), "done")
+        expect(writer.edit("insert", at=0, text="b"), "done")
+
+
+for memory, labels in [("128M", 2), ("256M", 4), ("256M", 6), ("512M", 5)]:
+    anything_that_is_deleted(memory, labels)
 
 for is_read in [False, True]:
     pasting_and_deleting("256M", 4, is_read)
