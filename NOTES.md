@@ -1,7 +1,7 @@
 # Notes
 
 ## Rules that must always hold
-1. Nothing that I'm sent tells me the words or the length of a passage that's hidden from me. That includes revision numbers and refusals.
+1. Nothing that I'm sent tells me the words or the length of a passage that's hidden from me. That includes revision numbers and refusals. A shortage of memory can tell roughly how much is hidden, as README.md says.
 2. When I delete across a placeholder, the text behind it stays, even if it's hidden or released while my request is on its way.
 3. What I type inside a restricted passage is restricted from its first character, even if the passage is hidden or released while I type.
 4. My edit lands where I made it in my own copy, whatever others have done since, or else it's refused and changes nothing.
@@ -11,7 +11,7 @@
 8. However much anyone has typed, the size of my view never stops me from hiding a passage.
 9. From when my label is revoked until it's given back, I'm sent nothing newly written behind it, and I can't change what's behind it or who has it, even by a request that was already on its way.
 10. Nobody is shown the inside of a passage unless they're already on its label's saved list, and no list ever loses a row.
-11. No answer or list tells me whether a label that I lack exists, or who has it.
+11. No answer or list tells me whether a label that I lack exists, or who has it. A shortage of memory can tell roughly how many mixes of labels there are.
 12. A preview never shows me words that are hidden from the person whom I named.
 13. A preview changes nothing in the report, the labels or the lists, and nobody else is told of it.
 14. A preview uses just the labels that the person and I both have, and doesn't say whether any were left out.
@@ -29,7 +29,7 @@ An edit is *late* if the writer's view has changed since the revision that it na
 - A late deletion spares whatever has since been typed, released, or hidden from its writer.
 - Late hiding takes in what has since been typed in its range or at its edges. It's a `conflict` if a mark or a placeholder has come or gone there, or if a letter that its writer chose has been deleted. Letters that were typed since, or that are behind the writer's placeholders, weren't chosen.
 - A late release is a `conflict` if anything that its writer can see in the passage has changed, or if text right before it has been hidden from them.
-- An edit is `stale` once its view has had about 10,000 more keystrokes, or 2,000,000 characters of changes. A client that's that far behind is sent a new `view`.
+- An edit is `stale` once its view has had about 10,000 more keystrokes, or 2,000,000 characters of changes. A client that's that far behind is sent a new `view`. Both come sooner when memory is short, and so does a `stale` for a `grant`.
 - An edit that changes nothing is `done`, and nobody is sent a `change`.
 - Hiding in a full view adds its marks all the same, so a view can grow without limit. Like any edit, a `hide` still needs the server to have disk and memory for it.
 - A placeholder doesn't show its label, and passages side by side each have their own.

@@ -110,20 +110,27 @@ A steward may `preview` anyone in the clearances file, including themselves and 
 
 A preview costs about as much as signing in. One of 60 million characters took 1.2 s.
 
+## Memory
+`STET_MEMORY=256M` gives the server a limit, which is otherwise the machine's memory. For late edits and slow clients, it keeps the recent changes to the view of each mix of labels, at up to about 16 MB a mix. They include deleted text, so they're only given part of what's free: with a small report, about a sixth of the limit in all, and less as the report grows.
+
+**When memory is short, an edit can be `stale` sooner, and a client that's behind can be sent a new `view` sooner.** A change that's too large to keep at all reaches even the clients that are up to date as a `view`. A mix of labels whose changes are within an even share of that memory loses none of them.
+
 ## What a reader can still tell
 "Nothing sent" in SPEC.md means the bytes, and not when they're sent. On one machine, a reader with no labels could tell 1,000 hidden characters from 10,000 by timing refusals (0.05 ms and 0.08 ms), but not 10 from 1,000.
 
 The whole report has no size limit, since reaching one would measure hidden text. But running out of disk or memory tells roughly how much is hidden: with 256 MB, deleting across five million hidden characters resets the connection, where four million is `done`.
 
+So does an early `stale` or `view`. When memory is short, a reader who tests how many changes are kept for them can tell roughly how much is hidden, that hidden text is being typed or deleted, and roughly how many mixes of labels people have. It doesn't tell them any words, or any label's name. With enough memory it tells nothing.
+
 ## What's proved
 The rules are numbered in NOTES.md. Those about edits hold however late the edit is. All the proofs share two gaps:
 - They're about the code that decides each edit, order and view. That a connection hands your request to that code as you sent it, and sends you the result, is only tested, except where a line below says more.
-- They trust the store, and don't rule out a panic or running out of memory. Too little memory can close a connection, or keep everyone from signing in (see REVIEWS.md).
+- They trust the store, and don't rule out a panic or running out of memory. A report that's too large for the memory can close a connection, or keep everyone from signing in.
 
 **Secrecy (rule 1)**
 - A view shows a passage that you aren't cleared for as one placeholder, whatever its words or length. With every label, you see the whole report.
-- If two reports give you the same view and the same recent changes, no edit of yours tells them apart. Both accept it or both refuse it for the same reason, and they still look alike afterward (src/privacy.stet).
-- Someone else's edit that leaves your view as it was adds no change for you, and doesn't move your revision.
+- If two reports give you the same view and the same recent changes, no edit of yours tells them apart. Both accept it or both refuse it for the same reason, and your views still match afterward. So do your recent changes, if they fit in your share of the memory in both (src/privacy.stet).
+- Someone else's edit that leaves your view as it was adds no change for you, and doesn't move your revision. It drops none of your recent changes either, if they fit in your share of the memory. Here that's reckoned at 8 bytes for each character and 1,600 for each splice.
 - When an edit does change your view, your splices are worked out from just the part of it that you can see. They don't depend on what's in a passage that stays hidden.
 - The number for a `view` or a `change` is one more than the connection's last, however many changes it wasn't sent. An answer's number is drawn afresh.
 - Hiding under a name that isn't one of your labels is `not_cleared`, whether or not the label exists, and whatever the revision and range.
@@ -182,5 +189,6 @@ The rules are numbered in NOTES.md. Those about edits hold however late the edit
 - The times and stewards in a list's rows, their order, and that the list that's sent has them all, and none from another label's list. src/insiders.tests checks random histories against a plain model.
 - That a preview takes in all that was confirmed and nothing that's still being saved, that its message is sent once with the right label names, and that nobody else is sent anything. Random previews are also checked against a plain model.
 - Rule 15: src/starts.tests makes starts fail in three ways, with random files.
+- Rule 18, and how much memory the recent changes are given and take. test/memory.py pastes and deletes up to a million letters in the built server, with 128 MB to 1 GB and up to 128 mixes of labels.
 - Reading requests, tokens and stewards, and that the store keeps the report, labels and lists through crashes, power cuts and full disks.
 - The built server with 40 clients, with a full view, and with eleven million characters, both hidden and in one view, in test/run.py. That also has previews of those views, revokes under load, 2,500 labels, and a report saved before there were lists.

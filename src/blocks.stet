@@ -53,12 +53,14 @@ pub fn Blocks.is_intact(self) -> Bool {
   true
 }
 
+pub fn Blocks.size(self) -> Int { @order.sum(id => @size_of(id)) }
+
 // Returns the whole report.
 pub fn Blocks.joined(self) -> List<Symbol> {
   claim result == @text()
 
   var all = List<Symbol>()
-  all.reserve(@order.sum(id => @size_of(id)))
+  all.reserve(@size())
   for index, id in @order {
     invariant all == text_of(@rows, @order[..index])
 

@@ -2,19 +2,23 @@
 //
 // A feed has its own revision numbers and its own limit, and is never told of an edit that its
 // readers can't see. A count or a limit that feeds shared would measure the typing in hidden text.
+// So the one that they do share, on memory, never touches a feed that's within its even share.
 part proofs/feeds
 
 import codec
 import sha256
 import server/store
+import ./memory { symbol_bytes }
 import ./patches { as_runs, is_orderly, Patch, Run, Splice, spliced }
 import ./redaction { Clearance, view_of }
 import ./symbols { Symbol }
 
-// A feed keeps its latest change, and earlier ones up to this weight, which is about 10,000
-// keystrokes.
+// Given the memory, a feed keeps its latest change, and earlier ones up to this weight, which is
+// about 10,000 keystrokes.
 const max_backlog_weight = 2_000_000
 const splice_weight = 200  // Each symbol in a splice weighs 1 more.
+
+const change_bytes = 200  // About the memory that a change takes, apart from its symbols.
 
 const max_key_size = 8_000  // The store refuses keys that are much longer.
 
@@ -39,7 +43,7 @@ pub spec fn replayed(screen: [Symbol], changes: [Change]) -> [Symbol]? {
 
 type FeedKey = Text
 data Feed { clearance: Clearance, revision: Revision = 0 }
-data Backlog { count: Int = 0, weight: Int = 0 }
+data Backlog { count: Size = 0, weight: Int = 0 }
 type Changes = store.Table<(FeedKey, Int), Change, store.Unsaved>
 
 // Only the revision numbers are saved, since every client starts from a whole view.
@@ -168,9 +172,23 @@ pub fn Feeds.since(self, reader: Clearance, revision: Revision) -> List<Change>?
   changes
 }
 
-// This reader's feed is `was` with this change added, or just `was` if the change is empty.
-pub spec fn Feeds.has_added(self, was: Feeds, reader: Clearance, change: [Run]) -> Bool {
-  key_for(reader) is some(key) and @has_added_at(was, key, change)
+// This reader's recent changes, and this one too, fit in an even share of the room.
+pub spec fn Feeds.has_room_for(self, reader: Clearance, change: [Run], room: Size) -> Bool {
+  key_for(reader) is some(key) and @fits_at(key, change, @even_share(room))
+}
+
+// This reader's feed is `was` with this change added, or just `was` if the change is empty. Unless
+// it had room for that, it may also have lost some changes.
+pub spec fn Feeds.has_added(
+  self,
+  was: Feeds,
+  reader: Clearance,
+  change: [Run],
+  room: Size,
+) -> Bool {
+  key_for(reader) is some(key)
+    and @has_moved_on_at(was, key, change)
+    and if was.has_room_for(reader, change, room) { @has_added_at(was, key, change) }
 }
 
 // A client that shows `screen` at this revision will show `view` once it has been sent the changes
@@ -188,20 +206,23 @@ pub spec fn Feeds.leads(
 }
 
 // Adds a patch to the feed of each view that it changes. `report` is the text before the patch.
-pub fn Feeds.publish(edit self, patch: Patch, report: [Symbol]) {
+//
+// `room` is the memory for all the feeds' changes, in bytes. Each feed may keep whatever the others
+// leave, or an even share if that's more, so together they never keep more than twice `room`.
+pub fn Feeds.publish(edit self, patch: Patch, report: [Symbol], room: Size) {
   proved require patch.fits(report) and patch.is_contained() and patch.is_simple()
 
   // **Feeds.** Each feed gains just the change that its readers can see, if there is one.
   spec was = old self
   claim every reader: Clearance {
     if was.serves(reader) {
-      @serves(reader) and @has_added(was, reader, patch.seen_by(report, reader))
+      @serves(reader) and @has_added(was, reader, patch.seen_by(report, reader), room)
     }
   }
 
   claim every reader: Clearance {
     if was.serves(reader) and view_of(patch.applied_to(report), reader) == view_of(report, reader) {
-      @agree_for(was, reader)
+      @has_added(was, reader, [], room)
     }
   }
 
@@ -210,44 +231,77 @@ pub fn Feeds.publish(edit self, patch: Patch, report: [Symbol]) {
       @leads(reader, revision, screen.symbols, view_of(patch.applied_to(report), reader))
     }
   } by {
-    still_leads(self, was, reader, revision, screen.symbols, patch, report)
+    still_leads(self, was, reader, revision, screen.symbols, patch, report, was.even_share(room))
   }
 
   all = @feeds.all().to_map()
+  share = @even_share(room)
+  var taken = all.keys().sum(key => @backlog(key).bytes())
   for key, feed in all {
     invariant every other: FeedKey {
       if all.get(other) is some(done) and not _rest.has(other) {
-        @has_published_at(was, other, done.clearance, patch, report)
+        @has_published_at(was, other, done.clearance, patch, report, share)
       } else {
         @agree_at(was, other)
       }
     }
 
-    splices = patch.change_for(report, feed.clearance)
-    if splices.is_empty() { continue }
     spec earlier = self
-    revision = feed.revision + 1
-    @feeds.put(key, Feed { ..feed, revision })
-    @remember(key, revision, Frozen.of(splices))
-    proof same_backlog(earlier, was, key, revision)
-    prove @has_published_at(was, key, feed.clearance, patch, report)
+    taken -= @backlog(key).bytes()
+    @add(key, feed, patch.change_for(report, feed.clearance), max(share, room - taken))
+    taken += @backlog(key).bytes()
+
+    proof same_backlog(earlier, was, key, feed.revision + 1)
+    prove @has_published_at(was, key, feed.clearance, patch, report, share)
     prove every other: FeedKey { other == key or @agree_at(earlier, other) }
     prove every other: FeedKey {
       if other != key
           and all.get(other) is some(done)
-          and earlier.has_published_at(was, other, done.clearance, patch, report) {
-        @has_published_at(was, other, done.clearance, patch, report)
+          and earlier.has_published_at(was, other, done.clearance, patch, report, share) {
+        @has_published_at(was, other, done.clearance, patch, report, share)
       }
     }
   }
 }
 
+// Adds a change to one feed unless it's empty, and leaves that feed within `allowance` bytes. That
+// can't wait until every feed has the change, since so many copies of it may not fit in memory.
+fn Feeds.add(edit self, key: FeedKey, feed: Feed, splices: [Splice], allowance: Int) {
+  spec was = old self
+  proved require identical(@feeds.row(key), some(feed))
+  claim every other: FeedKey { other == key or @agree_at(was, other) }
+  claim @has_moved_on_at(was, key, as_runs(splices))
+  claim if was.fits_at(key, as_runs(splices), allowance) {
+    @has_added_at(was, key, as_runs(splices))
+  }
+
+  claim if splices.size > 0 and @changes.row((key, feed.revision + 1)) is some(added) {
+    identical(added.value[..], splices)
+  }
+
+  var revision = feed.revision
+  if not splices.is_empty() {
+    revision += 1
+    @feeds.put(key, Feed { ..feed, revision })
+    change = Frozen.of(copy splices)  // A copy has no spare capacity.
+    proof runs_weigh_the_same(change.value)
+    @remember(key, revision, change)
+  }
+
+  @shed(key, revision, allowance)
+}
+
+fn Feeds.even_share(self, room: Size) -> Size { room / max(@feeds.size(), 1) }
+
+fn Feeds.backlog(self, key: FeedKey) -> Backlog { @backlogs.get(key) else Backlog {} }
+
 fn Feeds.remember(edit self, key: FeedKey, revision: Revision, change: Change) {
   spec was = old self
   claim @has_remembered(was, key, revision, change) and identical(@feeds, was.feeds)
   claim every other: FeedKey { other == key or @agree_at(was, other) }
+  claim @backlog(key).weight <= was.tally_with(key, change).weight
 
-  var backlog = @backlogs.get(key) else Backlog {}
+  var backlog = @backlog(key)
   @changes.insert((key, revision), change)
   backlog.count += 1
   backlog.weight += weight_of(change)
@@ -260,13 +314,41 @@ fn Feeds.remember(edit self, key: FeedKey, revision: Revision, change: Change) {
 
     invariant @keeps_just(was, key, revision, change, full.count, backlog.count)
 
-    oldest = (key, revision + 1 - backlog.count)
-    backlog.weight -= weight_of(@changes.get(oldest) else panic("a backlog has no gaps"))
-    backlog.count -= 1
-    @changes.remove(oldest)
+    @drop_oldest(key, revision, edit backlog)
   }
 
   @backlogs.put(key, backlog)
+}
+
+// Drops a feed's oldest changes, and even its latest, until the rest fit in this many bytes.
+fn Feeds.shed(edit self, key: FeedKey, revision: Revision, allowance: Int) {
+  spec was = old self
+  claim identical(@feeds, was.feeds)
+  claim every other: FeedKey { other == key or @agree_at(was, other) }
+  claim every number: Int {
+    @changes.row((key, number)) is none
+      or identical(@changes.row((key, number)), was.changes.row((key, number)))
+  }
+
+  claim if was.fits_at(key, [], allowance) { identical(self, was) }
+
+  var backlog = @backlog(key)
+  while backlog.bytes() > allowance {
+    @drop_oldest(key, revision, edit backlog)
+    @backlogs.put(key, backlog)
+  }
+}
+
+fn Feeds.drop_oldest(edit self, key: FeedKey, latest: Revision, edit backlog: Backlog) {
+  oldest = (key, latest + 1 - backlog.count)
+  backlog.weight -= weight_of(@changes.get(oldest) else panic("a backlog has no gaps"))
+  backlog.count -= 1
+  @changes.remove(oldest)
+}
+
+// Any splice after a change's first counts by its weight, which is more than it really takes.
+fn Backlog.bytes(self) -> Int {
+  change_bytes * @count + symbol_bytes * (@weight - splice_weight * @count)
 }
 
 fn weight_of(change: Change) -> Int {

@@ -10,10 +10,10 @@ fn two_feeds() -> Feeds {
 }
 
 // Publishes the typing of `count` letters at an index of the report "()".
-fn Feeds.type_at(edit self, index: Size, count: Int) {
+fn Feeds.type_at(edit self, index: Size, count: Int, room: Size = Size.max_items()) {
   var patch = Patch(index)
   for _ in 0..count { patch.push(patches.add(:letter('x'))) }
-  @publish(patch, parse("()"))
+  @publish(patch, parse("()"), room)
 }
 
 test "hidden typing neither moves a reader's revision nor pushes out their changes" {
@@ -71,4 +71,45 @@ test "clearances with thousands of labels each have their own feed" {
   feeds.open_for([most, all])
   feeds.type_at(1, 1)
   expect (feeds.revision(most), feeds.revision(all)) == (0, 1)
+}
+
+test "a feed may keep what the others leave of the room, and otherwise its even share" {
+  room = 100 * (change_bytes + symbol_bytes)
+  var feeds = two_feeds()
+  for _ in 0..200 { feeds.type_at(1, 1, room) }
+  expect feeds.changes.count_under(key_of(insider)) == 100
+
+  for _ in 0..200 { feeds.type_at(0, 1, room) }
+  for reader in [insider, outsider] { expect feeds.changes.count_under(key_of(reader)) == 50 }
+}
+
+test "a change that has no room moves the revision on, and later changes are kept again" {
+  var feeds = two_feeds()
+  feeds.type_at(0, 1_000, room: 4_000)
+  expect feeds.revision(outsider) == 1 and feeds.since(outsider, 0) is none
+  expect feeds.changes.size() == 0
+
+  feeds.type_at(0, 1, room: 4_000)
+  expect feeds.since(outsider, 1)?.size == 1
+}
+
+type Typing { is_hidden: Bool, count: u8, room: u16 }
+
+test "however the room varies, the feeds keep at most twice that, and lose nothing within a share" (
+  edits: [Typing; 40],
+) {
+  var feeds = two_feeds()
+  for typing in edits {
+    size_before = feeds.bytes_kept_for(outsider)
+    feeds.type_at(if typing.is_hidden { 1 } else { 0 }, typing.count, typing.room)
+    expect feeds.bytes_kept_for(insider) + feeds.bytes_kept_for(outsider) <= 2 * Int(typing.room)
+    if typing.is_hidden and size_before <= typing.room / 2 {
+      expect feeds.bytes_kept_for(outsider) == size_before
+    }
+  }
+}
+
+fn Feeds.bytes_kept_for(self, reader: Clearance) -> Int {
+  kept = @changes.all().under(key_of(reader)).values()
+  kept.sum(change => change_bytes + symbol_bytes * change.value[0].added.size)
 }

@@ -69,17 +69,26 @@ pub fn preview_tells_nothing(
 
 type Answer = done(Revision) | refused(Refusal)
 
-fn answer_to(edit state: State, writer: Clearance, base: Revision, change: Edit) -> Answer {
-  :done(state.apply(writer, base, change) catch reason { return :refused(reason) })
+fn answer_to(
+  edit state: State,
+  writer: Clearance,
+  base: Revision,
+  change: Edit,
+  room: Size,
+) -> Answer {
+  :done(state.apply(writer, base, change, room) catch reason { return :refused(reason) })
 }
 
-// Any edit of the reader's own gets the same answer, and adds the same change to their feed.
+// Any edit of the reader's own gets the same answer. It adds the same change to their feed, if both
+// states have room for that.
 pub fn own_edit_tells_nothing(
   edit one: State,
   edit other: State,
   writer: Clearance,
   base: Revision,
   change: Edit,
+  room: Size,
+  other_room: Size,
 ) -> ProofOnly<Bool> fails nothing {
   claim result
 
@@ -87,33 +96,44 @@ pub fn own_edit_tells_nothing(
   spec was_other = other
   proof feeds.agreeing_feeds_miss_the_same(one.feeds, other.feeds, writer, base)
   moved = one.rebased(writer, base, change) catch _ { change }
-  first = answer_to(edit one, writer, base, change)
-  second = answer_to(edit other, writer, base, change)
+  first = answer_to(edit one, writer, base, change, room)
+  second = answer_to(edit other, writer, base, change, other_room)
 
   spec echo = edits.echo_of(view_of(was_one.report(), writer), moved)
+  spec both_have_room = was_one.feeds.has_room_for(writer, echo, room)
+    and was_other.feeds.has_room_for(writer, echo, other_room)
+
   proof feeds.same_change_keeps_agreement(
-    was_one.feeds, one.feeds, was_other.feeds, other.feeds, writer, echo,
+    was_one.feeds, one.feeds, was_other.feeds, other.feeds, writer, echo, room, other_room,
   )
   proof_only(
-    if was_one.looks_like(was_other, writer) { first == second and one.looks_like(other, writer) }
+    if was_one.looks_like(was_other, writer) {
+      first == second
+        and view_of(one.report(), writer) == view_of(other.report(), writer)
+        and if both_have_room { one.looks_like(other, writer) }
+    }
   )
 }
 
-// Someone else's edit that leaves the reader's view as it was leaves no other trace for them.
+// Someone else's edit that leaves the reader's view as it was leaves no other trace for them, if
+// their recent changes are within their share of the room.
 pub fn unseen_edit_tells_nothing(
   edit state: State,
   reader: Clearance,
   writer: Clearance,
   base: Revision,
   change: Edit,
+  room: Size,
 ) -> ProofOnly<Bool> fails nothing {
   claim result
 
   _ = state.feeds.revision(reader)  // The reader has a feed.
   spec was = state
-  _ = answer_to(edit state, writer, base, change)
+  _ = answer_to(edit state, writer, base, change, room)
   proof_only(
-    if was.is_valid() and view_of(state.report(), reader) == view_of(was.report(), reader) {
+    if was.is_valid()
+        and was.feeds.has_room_for(reader, [], room)
+        and view_of(state.report(), reader) == view_of(was.report(), reader) {
       state.looks_like(was, reader)
     }
   )

@@ -6,6 +6,7 @@ import server/rules
 import server/saved_state
 import ./feeds { Revision }
 import ./insiders { Access, Insiders }
+import ./memory
 import ./numbering { FreshNumber, Number, Numbering }
 import ./protocol { AccessRequest, EditRequest, Farewell, Request }
 import ./redaction { Clearance }
@@ -25,7 +26,7 @@ pub fn run(edit connection: listener.Connection, name: Str, is_steward: Bool) {
   claim before State.snapshot_for(_, reader) { reader == name }
   claim before State.changes_for(_, reader, _) { reader.name == name }
   claim before State.has_news_for(_, reader, _) { reader.name == name }
-  claim before State.apply_as(_, writer, _, _) { writer.name == name }
+  claim before State.apply_as(_, writer, _, _, _) { writer.name == name }
 
   // Those use the labels that the person has at that moment, and there's no way around them.
   claim never uses State.view except [State.snapshot_for, State.preview_for]
@@ -189,7 +190,7 @@ fn Session.save(self, request: EditRequest) -> Revision {
   }
 
   // **Waiting.** An edit only reaches the report if it names a number that it may.
-  claim before state.State.apply(_, writer, base, _) {
+  claim before state.State.apply(_, writer, base, _, _) {
     writer == @access.clearance and @numbering.means(request.number(), base)
   }
 
@@ -198,9 +199,10 @@ fn Session.save(self, request: EditRequest) -> Revision {
   }
 
   (base, change) = request.to_edit(@access.clearance, @labels, @numbering)
+  measured = memory.measure()
   database.change(
     rules.no_caller(),
-    (state, _) => state.apply_as(@access, base, change),
+    (state, _) => state.apply_as(@access, base, change, measured),
   ) catch error.Error(failure) {
     fail refusal_after(failure)
   }

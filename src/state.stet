@@ -6,6 +6,7 @@ import ./blocks { Blocks }
 import ./edits { Edit }
 import ./feeds { Feeds, Revision, Screen, splices_in }
 import ./insiders { Access, Act, Insiders, Period }
+import ./memory { Memory }
 import ./patches { Patch }
 import ./rebase
 import ./redaction { Clearance, ends_in_passage_closed_to, hidden_from, view_of }
@@ -104,20 +105,28 @@ pub proof fn new_view_is_in_step(state: State, reader: Clearance) {
 }
 
 // Makes an edit whose positions are those of the writer's view at revision `base`. Returns that
-// view's revision after it.
-pub fn State.apply(edit self, writer: Clearance, base: Revision, change: Edit) -> Revision {
+// view's revision after it. `room` is the memory for recent changes (see `Feeds.publish`).
+pub fn State.apply(
+  edit self,
+  writer: Clearance,
+  base: Revision,
+  change: Edit,
+  room: Size = Size.max_items(),
+) -> Revision {
   spec was = old self
   spec view = view_of(was.report(), writer)
   claim if fails { identical(self, was) }
   claim if succeeds { result == @feeds.latest(writer) }
   claim if was.is_valid() { @is_valid() }
 
-  // **Rule 1.** An edit that leaves a reader's view as it was leaves all that's kept for them too.
+  // **Rule 1.** An edit that leaves a reader's view as it was leaves their revision too, and all
+  // that's kept for them if that's within their share of the room.
   claim every reader: Clearance {
     if was.is_valid()
         and was.feeds.serves(reader)
         and view_of(@report(), reader) == view_of(was.report(), reader) {
-      @feeds.agree_for(was.feeds, reader)
+      @feeds.latest(reader) == was.feeds.latest(reader)
+        and if was.feeds.has_room_for(reader, [], room) { @feeds.agree_for(was.feeds, reader) }
     }
   }
 
@@ -178,7 +187,7 @@ pub fn State.apply(edit self, writer: Clearance, base: Revision, change: Edit) -
     if refusal_for(view, writer, moved) is some(reason) {
       fails reason
     } else {
-      succeeds and @feeds.has_added(was.feeds, writer, edits.echo_of(view, moved))
+      succeeds and @feeds.has_added(was.feeds, writer, edits.echo_of(view, moved), room)
     }
   }
 
@@ -186,7 +195,7 @@ pub fn State.apply(edit self, writer: Clearance, base: Revision, change: Edit) -
   report = @blocks.joined()
   patch = edits.translate(report, writer, moved)
   if moved is :insert(_, _) and outgrows_view(patch, report, writer) { fail Refusal.too_large }
-  @feeds.publish(patch, report)
+  @feeds.publish(patch, report, room)
   @blocks.replace(patch.at, patch.at + patch.before.size, patch.after)
   @feeds.revision(writer)
 }
@@ -270,13 +279,22 @@ pub fn State.has_news_for(self, reader: Access, revision: Revision) -> Bool {
 }
 
 // Makes an edit, unless its writer's labels have changed since the screen that it was made on.
-pub fn State.apply_as(edit self, writer: Access, base: Revision, change: Edit) -> Revision {
+pub fn State.apply_as(
+  edit self,
+  writer: Access,
+  base: Revision,
+  change: Edit,
+  available: Memory,
+) -> Revision {
   spec was = old self
   claim if fails { identical(self, was) }
   claim identical(@insiders, was.insiders)
 
   // **Rule 9.** An edit is only made with the labels that its writer has as it's saved.
-  claim before State.apply(state, clearance, _, _) { state.insiders.clears(writer.name, clearance) }
+  claim before State.apply(state, clearance, _, _, _) {
+    state.insiders.clears(writer.name, clearance)
+  }
+
   claim if change is :hide(_, label) and not was.insiders.has(writer.name, label) {
     fails Refusal.not_cleared
   } else if not was.insiders.gives(writer) {
@@ -285,7 +303,7 @@ pub fn State.apply_as(edit self, writer: Access, base: Revision, change: Edit) -
 
   if change is :hide(_, label) { @check_cleared(writer.name, label) }
   if not @insiders.is_current(writer) { fail Refusal.stale }
-  @apply(writer.clearance, base, change)
+  @apply(writer.clearance, base, change, available.room_for_changes(@blocks.size()))
 }
 
 fn State.check_cleared(self, name: Str, label: Label) {

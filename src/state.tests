@@ -1,3 +1,4 @@
+import ./memory { plenty }
 import ./notation { names, price }
 import ./spans { Span }
 
@@ -82,8 +83,8 @@ test "a request on its way is refused once its label is revoked, even if that's 
 
   reason = if is_given_back { Refusal.stale } else { Refusal.not_cleared }
   expect state.changes_for(cy, 0) is none and state.has_news_for(cy, 0)
-  expect state.apply_as(cy, 0, :insert(0, letters(1))) fails :stale
-  expect state.apply_as(cy, 0, :hide(Span { from: 0, to: 0 }, price)) fails reason
+  expect state.apply_as(cy, 0, :insert(0, letters(1)), plenty) fails :stale
+  expect state.apply_as(cy, 0, :hide(Span { from: 0, to: 0 }, price), plenty) fails reason
   expect state.order(cy, price, :grant("ann", 0)) fails reason
 }
 
@@ -99,4 +100,20 @@ test "a grant is stale once its feed has dropped the changes that it missed, but
   expect state.permit(ann, each(true, false), late) fails :stale
   state.order(ann, price, :grant("cy", 3))
   state.order(ann, price, :revoke("cy"))
+}
+
+test "an edit is stale sooner if the report or anything else has taken the memory for changes" {
+  var state = enrolled()
+  cy = state.insiders.access_of("cy")
+  (hidden, used, is_short) = each((0, 0, false), (0, 500_000, true), (60_000, 0, true))
+  state.apply_now(insider, :hide(Span { from: 0, to: 0 }, price))
+  state.apply_now(insider, :insert(1, letters(hidden)))
+
+  available = Memory { limit: 1_000_000, used }
+  expect state.apply_as(cy, 1, :insert(0, letters(5_000)), available) == 2
+  if is_short {
+    expect state.apply_as(cy, 1, :insert(0, letters(1)), available) fails :stale
+  } else {
+    expect state.apply_as(cy, 1, :insert(0, letters(1)), available) == 3
+  }
 }

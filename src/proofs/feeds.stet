@@ -77,6 +77,40 @@ spec fn Feeds.has_added_at(self, was: Feeds, key: FeedKey, change: [Run]) -> Boo
     and @has_remembered(was, key, feed.revision, added)
 }
 
+spec fn weight_of_runs(change: [Run]) -> Int {
+  change.sum(run => splice_weight + run.removed.size + run.added.size)
+}
+
+proof fn runs_weigh_the_same(splices: [Splice]) {
+  claim weight_of_runs(as_runs(splices))
+    == splices.sum(splice => splice_weight + splice.removed.size + splice.added.size)
+
+  if splices.size > 0 { runs_weigh_the_same(splices[..splices.size - 1]) }
+}
+
+spec fn Feeds.fits_at(self, key: FeedKey, change: [Run], share: Int) -> Bool {
+  backlog = @backlogs.row(key) else Backlog {}
+  symbol_bytes * (backlog.weight + weight_of_runs(change)) <= share
+}
+
+// The change has the next revision, unless it's empty. Whatever is still kept is that change, or is
+// as it was.
+spec fn Feeds.has_moved_on_at(self, was: Feeds, key: FeedKey, change: [Run]) -> Bool {
+  earlier = was.feeds.row(key) else return false
+  feed = @feeds.row(key) else return false
+  feed.clearance == earlier.clearance
+    and feed.revision == earlier.revision + (if change.size == 0 { 0 } else { 1 })
+    and every number: Int {
+      if @changes.row((key, number)) is some(kept) {
+        if change.size > 0 and number == feed.revision {
+          as_runs(kept.value) == change
+        } else {
+          identical(some(kept), was.changes.row((key, number)))
+        }
+      }
+    }
+}
+
 spec fn Feeds.has_published_at(
   self,
   was: Feeds,
@@ -84,17 +118,19 @@ spec fn Feeds.has_published_at(
   reader: Clearance,
   patch: Patch,
   report: [Symbol],
+  share: Int,
 ) -> Bool {
   before = view_of(report, reader)
   after = view_of(patch.applied_to(report), reader)
   change = patch.seen_by(report, reader)
-  @has_added_at(was, key, change)
+  @has_moved_on_at(was, key, change)
+    and (if was.fits_at(key, change, share) { @has_added_at(was, key, change) })
     and (change.size == 0) == (before == after)
-    and (change.size == 0
-      or (@feeds.row(key) is some(feed)
-        and @changes.row((key, feed.revision)) is some(added)
-        and is_orderly(before, as_runs(added.value))
-        and spliced(before, added.value) == after))
+    and if change.size > 0
+        and @feeds.row(key) is some(feed)
+        and @changes.row((key, feed.revision)) is some(added) {
+          is_orderly(before, as_runs(added.value)) and spliced(before, added.value) == after
+        }
 }
 
 proof fn same_trimming(
@@ -152,16 +188,17 @@ proof fn still_leads(
   screen: [Symbol],
   patch: Patch,
   report: [Symbol],
+  share: Int,
 ) {
   claim if was.leads(reader, revision, screen, view_of(report, reader))
       and key_for(reader) is some(key)
-      and now.has_published_at(was, key, reader, patch, report) {
+      and now.has_published_at(was, key, reader, patch, report, share) {
     now.leads(reader, revision, screen, view_of(patch.applied_to(report), reader))
   }
 
   if was.serves(reader)
       and key_for(reader) is some(key)
-      and now.has_published_at(was, key, reader, patch, report) {
+      and now.has_published_at(was, key, reader, patch, report, share) {
     kept_changes_stay(now.changes, was.changes, key, revision, was.latest(reader))
   }
 }
@@ -178,7 +215,7 @@ pub proof fn agreeing_feeds_miss_the_same(
   }
 }
 
-// Feeds that agree for a reader still do once each has gained the same change.
+// Feeds that agree for a reader still do once each has gained the same change, with room for it.
 pub proof fn same_change_keeps_agreement(
   one: Feeds,
   next_one: Feeds,
@@ -186,10 +223,14 @@ pub proof fn same_change_keeps_agreement(
   next_other: Feeds,
   reader: Clearance,
   change: [Run],
+  room: Size,
+  other_room: Size,
 ) {
   claim if one.agree_for(other, reader)
-      and next_one.has_added(one, reader, change)
-      and next_other.has_added(other, reader, change) {
+      and one.has_room_for(reader, change, room)
+      and other.has_room_for(reader, change, other_room)
+      and next_one.has_added(one, reader, change, room)
+      and next_other.has_added(other, reader, change, other_room) {
     next_one.agree_for(next_other, reader)
   }
 
