@@ -1,10 +1,12 @@
 #!/usr/bin/env python3
 """Runs the built server with little memory, where nobody should be able to lock the others out."""
+import json
 import random
+import socket
 import threading
 import time
 
-from harness import Client, Server, expect
+from harness import PORT, Client, Server, expect, token_of
 
 
 def every_mix(count):
@@ -86,6 +88,51 @@ def anything_that_is_deleted(memory, labels):
         expect(client.edit("insert", at=0, text="a"), "done")
         expect(writer.edit("insert", at=0, text="b"), "done")
 
+
+def keep_connections(name, tries):
+    """Says hello that many times, and returns the connections that weren't turned away."""
+    kept = []
+    for _ in range(tries):
+        connection = socket.socket()
+        connection.setsockopt(socket.SOL_SOCKET, socket.SO_RCVBUF, 4096)
+        connection.connect(("127.0.0.1", PORT))
+        connection.sendall(json.dumps({"type": "hello", "token": token_of(name)}).encode() + b"\n")
+        with connection.makefile("rb") as lines:
+            first = json.loads(lines.readline())
+            if first["type"] == "welcome":
+                kept.append(connection)
+            else:
+                expect((first, lines.read()), ({"type": "goodbye", "reason": "too_many_connections"}, b""))
+                connection.close()
+    return kept
+
+
+def silent_connections():
+    kept = keep_connections("bob", 128)
+    expect(promptly(lambda: Client("ann")).ask("revoke", name="bob", label="price"), "done")
+    expect(len(kept), 8)
+
+    kept.pop().close()
+    time.sleep(1)
+    expect(len(keep_connections("bob", 2)), 1)
+
+
+def slow_connections():
+    di = Client("di")
+    slow = keep_connections("di", 120)
+    for _ in range(3):
+        expect(di.edit("insert", at=0, text="😀" * 250_000), "done")
+        for connection in slow:
+            connection.recv(4096)
+
+    expect(len(promptly(lambda: Client("ann")).screen), 750_000)
+    expect(len(slow), 7)
+
+
+with Server("silent", stewards="ann", memory="256M"):
+    silent_connections()
+with Server("slow", memory="256M"):
+    slow_connections()
 
 for memory, labels in [("128M", 2), ("256M", 4), ("256M", 6), ("512M", 5)]:
     anything_that_is_deleted(memory, labels)
