@@ -19,6 +19,7 @@
 16. When my hide is `done`, every letter that I chose is inside it.
 17. When my typing is `done`, it's inside every passage that has since hidden a character next to my cursor.
 18. Text that has been deleted never stops me from signing in, previewing or editing.
+19. One other person's connections never keep me from signing in.
 
 ## Other rules
 An edit is *late* if the writer's view has changed since the revision that it names.
