@@ -1,5 +1,8 @@
 # Notes
 
+## Open questions
+**Should the server guard against a flood of connections that aren't signed in?** After any `goodbye` but `too_many_connections`, it reads on for up to 8 seconds while the client keeps sending, so that the goodbye isn't lost. Such a connection counts for no person, but still takes one of the server's places. Anyone who can reach the port, with or without a token, can keep others out that way for as long as they keep reconnecting. Closing at once would stop it, but could lose a goodbye, so it's as it was.
+
 ## Rules that must always hold
 1. Nothing that I'm sent tells me the words or the length of a passage that's hidden from me. That includes revision numbers and refusals. A shortage of memory can tell roughly how much is hidden, as README.md says.
 2. When I delete across a placeholder, the text behind it stays, even if it's hidden or released while my request is on its way.
@@ -19,7 +22,7 @@
 16. When my hide is `done`, every letter that I chose is inside it.
 17. When my typing is `done`, it's inside every passage that has since hidden a character next to my cursor.
 18. Text that has been deleted never stops me from signing in, previewing or editing.
-19. One other person's connections never keep me from signing in.
+19. One other person's connections never keep me from signing in, however many they open. The open question has what this leaves out.
 
 ## Other rules
 An edit is *late* if the writer's view has changed since the revision that it names.

@@ -64,7 +64,7 @@ Anyone with a label may hide or release under it, even around a placeholder. The
 | `preview` | `name`, `clearance`, `text`, `labels` | That person's labels, as in a `welcome`, and their copy, as in a `view`, but for any label that you lack. Its `done` follows. |
 | `done` | `revision` | Your edit, grant or revoke is on disk, and you've been sent whatever it changed. |
 | `refused` | `revision`, `reason` | Your request changed nothing. |
-| `goodbye` | `reason` | The connection is closing, for `bad_request`, `bad_token`, `too_long`, `try_later` or `outcome_unknown`. |
+| `goodbye` | `reason` | The connection is closing, for `bad_request`, `bad_token`, `too_long`, `too_many_connections`, `try_later` or `outcome_unknown`. |
 
 **Keep the revision in the last message that you applied, answers included,** and name it in your next edit. Revisions belong to one connection. The first `view` has a random one below 2^48, and so does every `done` and `refused`, even if the edit changed nothing. An answer's revision stands for your view with every `view` and `change` before it applied. Each later `view` or `change` takes the next number.
 
@@ -109,6 +109,11 @@ A steward may `preview` anyone in the clearances file, including themselves and 
 **A preview uses just the labels that you both have.** If they have one that you lack, it's left out of `clearance`, its passages are placeholders, and nothing tells you so. So a passage that's hidden from you is hidden in every preview, even if that person can read it. To check the whole of someone's copy, ask a steward who has no placeholder in their own view.
 
 A preview costs about as much as signing in. One of 60 million characters took 1.2 s.
+
+## Connections
+**A person may have eight connections at once.** A further `hello` with their token gets just a `goodbye` for `too_many_connections`, and their others carry on. One that has ended no longer counts, though one whose client has vanished without closing it counts until TCP notices.
+
+The server's limit on all connections is one for each 2 MB of its memory limit, so 128 with 256 MB and 512 with 1 GB. It's also a little under half of its limit on file descriptors. Past that, a new client takes the place of one that hasn't begun to sign in, or else gets `try_later`. So allow 16 MB for each person, or 16 people with eight connections each can fill a server with 256 MB.
 
 ## Memory
 `STET_MEMORY=256M` gives the server a limit, which is otherwise the machine's memory. For late edits and slow clients, it keeps the recent changes to the view of each mix of labels, at up to about 16 MB a mix. They include deleted text, so they're only given part of what's free: with a small report, about a sixth of the limit in all, and less as the report grows.
@@ -174,6 +179,9 @@ The rules are numbered in NOTES.md. Those about edits hold however late the edit
 - A preview or its refusal tells you nothing beyond your own view, whether the name is in the file, and which of your own labels that person has (src/privacy.stet).
 - A connection asks for a preview as its own person, and as a steward only if they are one. It builds the message from that preview, and saves nothing to do so.
 
+**Connections (rule 19)**
+- A connection only signs in after it has been given one of its person's eight places, and it's refused one just when all eight are taken.
+
 ## What's checked at run time
 - At each edit's `done`, that the client has been sent its change, or a view with it in, unless they've had a new view since for a change of labels.
 - At startup, that the report on the disk has both marks of each passage, and no block twice. The proofs about edits start from that.
@@ -190,5 +198,6 @@ The rules are numbered in NOTES.md. Those about edits hold however late the edit
 - That a preview takes in all that was confirmed and nothing that's still being saved, that its message is sent once with the right label names, and that nobody else is sent anything. Random previews are also checked against a plain model.
 - Rule 15: src/starts.tests makes starts fail in three ways, with random files.
 - Rule 18, and how much memory the recent changes are given and take. test/memory.py pastes and deletes up to a million letters in the built server, with 128 MB to 1 GB and up to 128 mixes of labels.
+- That a connection keeps its place until it ends and then gives it back, however it ends, and that one person's connections leave enough memory for others to sign in.
 - Reading requests, tokens and stewards, and that the store keeps the report, labels and lists through crashes, power cuts and full disks.
 - The built server with 40 clients, with a full view, and with eleven million characters, both hidden and in one view, in test/run.py. That also has previews of those views, revokes under load, 2,500 labels, and a report saved before there were lists.

@@ -5,8 +5,8 @@ import ./helpers { Client, hello, preview_request, sign_in, with_team }
 
 with scenarios
 
-fn expect_too_many(name: Str, connection: Str) {
-  reply = write_bytes(connection, "{hello(name)}\n", 1s)
+fn expect_too_many(name: Str, connection: Str, behind: Str = "") {
+  reply = write_bytes(connection, "{hello(name)}\n{behind}", 1s)
   expect reply.bytes() == `{"type":"goodbye","reason":"too_many_connections"}` + "\n"
   expect reply.is_closed()
 }
@@ -27,6 +27,7 @@ test "a ninth connection is turned away, and the first eight carry on" {
     wait(1s)
     expect sign_in("bob", "once more").kinds == ["welcome", "view"]
     expect_too_many("bob", "twice more")
+    expect_too_many("bob", "without waiting", behind: "{preview_request("di")}\n".repeat(1_000))
   })
 }
 

@@ -14,6 +14,7 @@ import server/rules
 import server/saved_state
 import ./privacy
 import ./roster { Grants }
+import ./seats { Seating, Seats }
 import ./state { database }
 import ./talk
 
@@ -86,7 +87,7 @@ fn main() {
   grants = read_grants(options.clearances.path(), tokens)
   stewards = read_stewards(options.stewards, grants)
   data: Path = options.data?.path() else "data"
-  with saved_state.Store = database.open_in(data, store_options) {
+  with saved_state.Store = database.open_in(data, store_options), Seats = Seating() {
     database.upkeep().run(() => serve(options.listen, tokens, grants, stewards))
   }
 }

@@ -180,7 +180,13 @@ pub fn AccessRequest.to_order(
 // ## To a client
 
 // Why the server is closing a connection.
-pub type Farewell = bad_request | bad_token | try_later | too_long | outcome_unknown
+pub type Farewell =
+  | bad_request
+  | bad_token
+  | try_later
+  | too_long
+  | too_many_connections
+  | outcome_unknown
 
 type Message =
   | welcome(Welcome)

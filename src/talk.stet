@@ -4,6 +4,7 @@ import server/auth_throttle
 import server/config
 import server/listener
 import ./protocol { Farewell }
+import ./seats { Seat, Seats }
 import ./session
 
 const max_hello_size = 1_024
@@ -21,9 +22,23 @@ pub fn handle_connection(
   tokens: config.Tokens,
   stewards: [Text],
 ) {
-  converse(edit connection, tokens, stewards) catch Farewell(reason) {
+  // The seat is held until the goodbye has gone, since a slow reader can make that last.
+  var seat: Seat? = none
+  converse(edit connection, edit seat, tokens, stewards) catch Farewell(reason) {
     connection.send(protocol.goodbye(reason))
+    connection.flush()
+    if reason is :too_many_connections { hang_up(connection.socket) }
   }
+}
+
+// The listener would keep its place for as long as 8 s if the client went on sending, so that those
+// who were turned away could still fill the server.
+fn hang_up(socket: net.Conn) {
+  var unread = List<u8>()
+
+  // Or the close would be a reset.
+  _ = Net.read_some(socket, edit unread, session.max_request_size)
+  Net.close(socket)
 }
 
 // The listener calls this whenever a connection ends, unless handle_connection returned normally.
@@ -35,7 +50,12 @@ pub fn send_goodbye(socket: net.Conn, reason: listener.EndReason) {
   }
 }
 
-fn converse(edit connection: listener.Connection, tokens: config.Tokens, stewards: [Text]) {
+fn converse(
+  edit connection: listener.Connection,
+  edit seat: Seat?,
+  tokens: config.Tokens,
+  stewards: [Text],
+) {
   // A session is for the person whose token was accepted, who is a steward just if they were named
   // one.
   claim before session.run(_, given, is_steward) {
@@ -44,7 +64,13 @@ fn converse(edit connection: listener.Connection, tokens: config.Tokens, steward
       and is_steward == stewards.has(owner)
   }
 
+  // **Rule 19.** It takes one of that person's seats.
+  claim before session.run(_, given, _) {
+    any Seats.take_for(owner) returned taken { owner == given and taken is not none }
+  }
+
   name = sign_in(edit connection, tokens)
+  seat = Seats.take_for(name) else fail Farewell.too_many_connections
   connection.idle_timeout = forever  // TCP keepalive drops a client that has vanished.
   session.run(edit connection, name, stewards.has(name))
 }

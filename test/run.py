@@ -9,13 +9,22 @@ from concurrent.futures import ThreadPoolExecutor
 from harness import CLEARANCES, MAX_VIEW, Client, Server, expect, timed
 
 
+# A person may have only eight connections, so these are the same four people five times over.
+CROWD = {name + suffix: labels for suffix in ["", "2", "3", "4", "5"] for name, labels in CLEARANCES.items()}
+
+
+def namesakes(name, count):
+    names = [other for other in CROWD if other.startswith(name)]
+    return [names[index % len(names)] for index in range(count)]
+
+
 def edit_at_random(client, seed):
     """Types digits only inside passages, which nobody releases, so di must never see one."""
     choose = random.Random(seed)
     for _ in range(50):
         at = choose.randint(0, len(client.screen))
         end = min(at + choose.randint(0, 4), len(client.screen))
-        labels, move = CLEARANCES[client.name], choose.random()
+        labels, move = CROWD[client.name], choose.random()
         if move < 0.1 and labels:
             answer = client.span("hide", at, end, label=choose.choice(labels))
         elif move < 0.3:
@@ -24,11 +33,11 @@ def edit_at_random(client, seed):
             is_inside = client.screen[:at].count("⟦") > client.screen[:at].count("⟧")
             answer = client.edit("insert", at=at, text="123" if is_inside else "abc")
         assert answer in ("done", "conflict", "crosses_passage"), answer
-        assert client.name != "di" or not set("123") & set(client.screen)
+        assert not client.name.startswith("di") or not set("123") & set(client.screen)
 
 
 def many_clients():
-    clients = [Client(name) for name in CLEARANCES for _ in range(10)]
+    clients = [Client(name) for name in CROWD for _ in range(2)]
     with ThreadPoolExecutor(len(clients)) as pool:
         timed("2,000 edits by 40 clients", lambda: list(pool.map(edit_at_random, clients, range(40))))
     for client in clients:
@@ -55,12 +64,12 @@ def largest_report():
     expect(len(di.screen), MAX_VIEW - 2)
 
     with ThreadPoolExecutor(20) as pool:
-        timed("20 sign-ins at once", lambda: list(pool.map(lambda _: Client("bob").revision, range(20))))
+        timed("20 sign-ins at once", lambda: list(pool.map(lambda name: Client(name).revision, namesakes("bob", 20))))
 
-        def preview(_):
-            assert Client("ann").copy_of("di")["text"] == "".join(di.screen)
+        def preview(steward):
+            assert Client(steward).copy_of("di")["text"] == "".join(di.screen)
 
-        timed("20 sign-ins and previews at once", lambda: list(pool.map(preview, range(20))))
+        timed("20 sign-ins and previews at once", lambda: list(pool.map(preview, namesakes("ann", 20))))
 
 
 def after_restart():
@@ -101,7 +110,7 @@ def overfull_view():
 
 
 def comings_and_goings():
-    """Ann types a price only while bob is out, and his ten screens keep trying to release it."""
+    """Ann types a price only while bob is out, and his eight screens keep trying to release it."""
     ann = Client("ann")
     expect(ann.span("hide", 0, 0, label="price"), "done")
 
@@ -111,8 +120,8 @@ def comings_and_goings():
             while (message := bob.read())["type"] != "refused":
                 assert message["type"] != "done" and "4" not in bob.screen
 
-    with ThreadPoolExecutor(10) as pool:
-        screens = [pool.submit(pry, Client("bob")) for _ in range(10)]
+    with ThreadPoolExecutor(8) as pool:
+        screens = [pool.submit(pry, Client("bob")) for _ in range(8)]
         try:
             for _ in range(100):
                 expect(ann.ask("revoke", name="bob", label="price"), "done")
@@ -154,9 +163,9 @@ def report_from_before_lists(started):
     assert all(started <= row["from"] <= now() and row["granted_by"] is None for row in ann.rows)
 
 
-with Server("busy"):
+with Server("busy", CROWD):
     many_clients()
-with Server("large", stewards="ann"):
+with Server("large", CROWD, stewards=",".join(namesakes("ann", 5))):
     largest_report()
 with Server("large"):
     after_restart()
