@@ -198,6 +198,6 @@ The rules are numbered in NOTES.md. Those about edits hold however late the edit
 - That a preview takes in all that was confirmed and nothing that's still being saved, that its message is sent once with the right label names, and that nobody else is sent anything. Random previews are also checked against a plain model.
 - Rule 15: src/starts.tests makes starts fail in three ways, with random files.
 - Rule 18, and how much memory the recent changes are given and take. test/memory.py pastes and deletes up to a million letters in the built server, with 128 MB to 1 GB and up to 128 mixes of labels.
-- That a connection keeps its place until it ends and then gives it back, however it ends, and that one person's connections leave enough memory for others to sign in.
+- That a connection keeps its place until it ends and then gives it back, however it ends, and that one person's connections leave enough memory for others to sign in (src/connections.tests and test/connections.py).
 - Reading requests, tokens and stewards, and that the store keeps the report, labels and lists through crashes, power cuts and full disks.
 - The built server with 40 clients, with a full view, and with eleven million characters, both hidden and in one view, in test/run.py. That also has previews of those views, revokes under load, 2,500 labels, and a report saved before there were lists.

@@ -101,5 +101,12 @@ def timed(what, action):
     print(f"{what}: {time.monotonic() - start:.2f} s")
 
 
+def promptly(action):
+    start = time.monotonic()
+    result = action()
+    assert time.monotonic() - start < 10
+    return result
+
+
 def expect(actual, expected):
     assert actual == expected, actual
