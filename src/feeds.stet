@@ -284,7 +284,6 @@ fn Feeds.add(edit self, key: FeedKey, feed: Feed, splices: [Splice], allowance: 
     revision += 1
     @feeds.put(key, Feed { ..feed, revision })
     change = Frozen.of(copy splices)  // A copy has no spare capacity.
-    proof runs_weigh_the_same(change.value)
     @remember(key, revision, change)
   }
 

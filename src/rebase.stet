@@ -152,11 +152,9 @@ fn survives(span: Span, missed: [Change]) -> Bool {
 
   var chosen: List<Span> = [span]
   for count, change in missed {
-    invariant keeps_choice([span], chosen, splices_in(missed[..count]))
     invariant all_stay(span, splices_in(missed[..count]))
 
     spec earlier = splices_in(missed[..count])
-    proof splices_so_far(missed, count + 1)
     for index, splice in change.value {
       invariant keeps_choice([span], chosen, earlier + change.value[..index])
       invariant all_stay(span, earlier + change.value[..index])

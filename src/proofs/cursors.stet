@@ -178,7 +178,6 @@ proof fn mark_hides_more(
     depth_after(left + [mark] + start, reader, 0) > 0
   }
 
-  symbols.nesting_joined(start, inside[count..])
   redaction.joined(left + [mark], start, reader, 0)
   redaction.never_surfaces(start, reader, depth_after(left + [mark], reader, 0))
 }

@@ -81,13 +81,6 @@ spec fn weight_of_runs(change: [Run]) -> Int {
   change.sum(run => splice_weight + run.removed.size + run.added.size)
 }
 
-proof fn runs_weigh_the_same(splices: [Splice]) {
-  claim weight_of_runs(as_runs(splices))
-    == splices.sum(splice => splice_weight + splice.removed.size + splice.added.size)
-
-  if splices.size > 0 { runs_weigh_the_same(splices[..splices.size - 1]) }
-}
-
 spec fn Feeds.fits_at(self, key: FeedKey, change: [Run], share: Int) -> Bool {
   backlog = @backlogs.row(key) else Backlog {}
   symbol_bytes * (backlog.weight + weight_of_runs(change)) <= share

@@ -48,7 +48,6 @@ proof fn one_more_splice(span: Span, chosen: [Span], done: [Splice], splice: Spl
     }
   } by {
     removed = Position { index: max(part.from, splice.at) }
-    prove any_has(chosen, removed.index)
     patches.destination_undoes_origin(done, removed.index)
     prove origin(done, removed.index) is some(earlier)
       and span.from <= earlier < span.to
@@ -59,10 +58,6 @@ proof fn one_more_splice(span: Span, chosen: [Span], done: [Splice], splice: Spl
     removes_any(splice, chosen) or destination(done + [splice], position) is not none
   } by {
     patches.origin_undoes_destination(done, position)
-    if destination(done, position) is some(index) {
-      later = Position { index }
-      prove any_has(chosen, later.index)
-    }
   }
 }
 
@@ -72,20 +67,11 @@ proof fn loss_is_final(span: Span, done: [Splice], all: [Splice]) {
 
   claim if all_stay(span, all) { all_stay(span, done) }
 
-  prove all == done + all[done.size..]
   prove every position in span.from..span.to {
     destination(all, position) is none or destination(done, position) is not none
   } by {
     patches.destination_joined(done, all[done.size..], position)
   }
-}
-
-proof fn splices_so_far(missed: [Change], count: Int) {
-  require 0 <= count <= missed.size
-
-  claim splices_in(missed[..count]).is_prefix_of(splices_in(missed))
-
-  if count < missed.size { splices_so_far(missed[..missed.size - 1], count) }
 }
 
 proof fn what_stays_is_hidden(late: Edit, moved: Edit, splices: [Splice]) {
@@ -98,10 +84,6 @@ proof fn what_stays_is_hidden(late: Edit, moved: Edit, splices: [Splice]) {
       destination(splices, position) is some(later) and span.from <= later < span.to
     } by {
       patches.origin_undoes_destination(splices, position)
-      if destination(splices, position) is some(index) {
-        later = Position { index }
-        prove origin(splices, later.index) == position
-      }
     }
   }
 }
