@@ -113,7 +113,7 @@ A preview costs about as much as signing in. One of 60 million characters took 1
 ## Connections
 **A person may have eight connections at once.** A further `hello` with their token gets just a `goodbye` for `too_many_connections`, and their others carry on. One that has ended no longer counts, though one whose client has vanished without closing it counts until TCP notices.
 
-The server's limit on all connections is one for each 2 MB of its memory limit, so 128 with 256 MB and 512 with 1 GB. It's also a little under half of its limit on file descriptors. Past that, a new client takes the place of one that hasn't begun to sign in, or else gets `try_later`. So allow 16 MB for each person, or 16 people with eight connections each can fill a server with 256 MB.
+The server's limit on all connections is one for each 2 MB of its memory limit, so 128 with 256 MB and 512 with 1 GB. It's also a little under half of its limit on file descriptors. Past that, a new client takes the place of one that hasn't begun to sign in, or else gets `try_later`. Sixteen people with eight connections each can fill a server with 256 MB, so allow 16 MB for each person.
 
 ## Memory
 `STET_MEMORY=256M` gives the server a limit, which is otherwise the machine's memory. For late edits and slow clients, it keeps the recent changes to the view of each mix of labels, at up to about 16 MB a mix. They include deleted text, so they're only given part of what's free: with a small report, about a sixth of the limit in all, and less as the report grows.
@@ -180,7 +180,7 @@ The rules are numbered in NOTES.md. Those about edits hold however late the edit
 - A connection asks for a preview as its own person, and as a steward only if they are one. It builds the message from that preview, and saves nothing to do so.
 
 **Connections (rule 19)**
-- A connection only signs in after it has been given one of its person's eight places, and it's refused one just when all eight are taken.
+- A connection only signs in after it has been given one of its person's places, and it's refused one just when that person's are all taken.
 
 ## What's checked at run time
 - At each edit's `done`, that the client has been sent its change, or a view with it in, unless they've had a new view since for a change of labels.
@@ -198,6 +198,6 @@ The rules are numbered in NOTES.md. Those about edits hold however late the edit
 - That a preview takes in all that was confirmed and nothing that's still being saved, that its message is sent once with the right label names, and that nobody else is sent anything. Random previews are also checked against a plain model.
 - Rule 15: src/starts.tests makes starts fail in three ways, with random files.
 - Rule 18, and how much memory the recent changes are given and take. test/memory.py pastes and deletes up to a million letters in the built server, with 128 MB to 1 GB and up to 128 mixes of labels.
-- That a connection keeps its place until it ends and then gives it back, however it ends, and that one person's connections leave enough memory for others to sign in (src/connections.tests and test/connections.py).
+- That each person has eight places, that a connection keeps its place until it ends and then gives it back, however it ends, and that one person's connections leave enough memory for others to sign in (src/connections.tests and test/connections.py).
 - Reading requests, tokens and stewards, and that the store keeps the report, labels and lists through crashes, power cuts and full disks.
 - The built server with 40 clients, with a full view, and with eleven million characters, both hidden and in one view, in test/run.py. That also has previews of those views, revokes under load, 2,500 labels, and a report saved before there were lists.

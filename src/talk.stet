@@ -31,12 +31,11 @@ pub fn handle_connection(
   }
 }
 
-// The listener would keep its place for as long as 8 s if the client went on sending, so that those
-// who were turned away could still fill the server.
+// The listener gives a closing connection up to 8 s if its client goes on sending, so without this,
+// those that were turned away could still fill the server.
 fn hang_up(socket: net.Conn) {
+  // Closing with input unread would reset the connection, which can lose the goodbye.
   var unread = List<u8>()
-
-  // Or the close would be a reset.
   _ = Net.read_some(socket, edit unread, session.max_request_size)
   Net.close(socket)
 }
