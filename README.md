@@ -115,10 +115,14 @@ A preview costs about as much as signing in. One of 60 million characters took 1
 
 The server's limit on all connections is one for each 2 MB of its memory limit, so 128 with 256 MB and 512 with 1 GB. It's also a little under half of its limit on file descriptors. Past that, a new client takes the place of one that hasn't begun to sign in, or else gets `try_later`. Sixteen people with eight connections each can fill a server with 256 MB, so allow 16 MB for each person.
 
+**Only the team should be able to reach the port.** Anyone who can reach it can keep others out, by flooding it with connections that aren't signed in.
+
 ## Memory
 `STET_MEMORY=256M` gives the server a limit, which is otherwise the machine's memory. For late edits and slow clients, it keeps the recent changes to the view of each mix of labels, at up to about 16 MB a mix. They include deleted text, so they're only given part of what's free: with a small report, about a sixth of the limit in all, and less as the report grows.
 
 **When memory is short, an edit can be `stale` sooner, and a client that's behind can be sent a new `view` sooner.** A change that's too large to keep at all reaches even the clients that are up to date as a `view`. A mix of labels whose changes are within an even share of that memory loses none of them.
+
+With too little memory for a view, any connection that needs one waits 30 seconds and is closed with `try_later`, even a writer's or a steward's. That has happened with 256 MB and 120 stalled connections. A client that was slow to read can be reset instead, with no `goodbye`.
 
 ## What a reader can still tell
 "Nothing sent" in SPEC.md means the bytes, and not when they're sent. On one machine, a reader with no labels could tell 1,000 hidden characters from 10,000 by timing refusals (0.05 ms and 0.08 ms), but not 10 from 1,000.
@@ -141,7 +145,7 @@ The rules are numbered in NOTES.md. Those about edits hold however late the edit
 - Hiding under a name that isn't one of your labels is `not_cleared`, whether or not the label exists, and whatever the revision and range.
 - A connection reads and edits as the person whose token was accepted, and no other. A label never changes its name.
 
-**Editing (rules 2 to 4, 8 and 16)**
+**Editing (rules 2 to 4, and 8)**
 - No edit changes any text behind its writer's placeholders.
 - Words that you type inside a passage on your screen make no difference to the view of anyone without that label, whatever has been hidden or released since.
 - An accepted edit changes your view just as you asked:
@@ -173,13 +177,13 @@ The rules are numbered in NOTES.md. Those about edits hold however late the edit
 - A label's list has one open row for each person who has the label, and none for anyone else. No row is lost or moved, and none changes except to end once. The lists aren't checked again when they're read from the disk.
 - A start changes just the labels that have changed in the file, and takes all from those who have left it.
 
-**Previews (rules 12 to 14, with 1 and 9 to 11)**
+**Previews (rules 12 and 13, with 1 and 9 to 11)**
 - A steward is allowed a preview of anyone in the file, and gets `no_such_person` for any other name. Someone who isn't a steward gets `not_allowed`.
 - A preview has just the labels that you both have as it's read, and nothing that's hidden from either of you. If you have all of the person's labels, it's exactly their copy. If not, **they may be able to read what it shows as hidden.**
 - A preview or its refusal tells you nothing beyond your own view, whether the name is in the file, and which of your own labels that person has (src/privacy.stet).
 - A connection asks for a preview as its own person, and as a steward only if they are one. It builds the message from that preview, and saves nothing to do so.
 
-**Connections (rule 19)**
+**Connections (rule 16)**
 - A connection only signs in after it has been given one of its person's places, and it's refused one just when that person's are all taken.
 
 ## What's checked at run time
@@ -191,13 +195,13 @@ The rules are numbered in NOTES.md. Those about edits hold however late the edit
 - Rule 1 for the bytes on the wire. The proofs stop before the JSON, and don't follow two states through a restart or through someone else's visible edit. src/secrecy.tests plays random scenes in two worlds with different secrets and label names, and compares every byte that others are sent, with each random revision fixed at 0. It includes those cases, second views, dropped backlogs, and text that was written in the open and then hidden. The worlds also differ in who has the secret label, and the others grant, revoke and ask for lists and previews, which tests rule 11. The times in lists aren't compared.
 - That a session sends each change once and in order, with the right numbers and labels, and refuses an edit from another connection.
 - Rule 7 from end to end: src/waiting.tests sends random edits right behind one another. That a revision can't be guessed rests on Stet's random numbers.
-- Rule 17, and that late typing at the edge of newly hidden text goes inside it: src/model.tests checks typing at every cursor of random reports against a plain model.
+- The second half of rule 3, and that late typing at the edge of newly hidden text goes inside it: src/model.tests checks typing at every cursor of random reports against a plain model.
 - Which other late edits are a `conflict`, and how long changes are kept. Random edits from four clearances are also checked against the rules.
 - That a change of labels reaches each of that person's screens and nobody else's, that requests aren't `stale` while labels stay the same, and the order of a steward's other refusals.
 - The times and stewards in a list's rows, their order, and that the list that's sent has them all, and none from another label's list. src/insiders.tests checks random histories against a plain model.
 - That a preview takes in all that was confirmed and nothing that's still being saved, that its message is sent once with the right label names, and that nobody else is sent anything. Random previews are also checked against a plain model.
-- Rule 15: src/starts.tests makes starts fail in three ways, with random files.
-- Rule 18, and how much memory the recent changes are given and take. test/memory.py pastes and deletes up to a million letters in the built server, with 128 MB to 1 GB and up to 128 mixes of labels.
+- Rule 14: src/starts.tests makes starts fail in three ways, with random files.
+- Rule 15, and how much memory the recent changes are given and take. test/memory.py pastes and deletes up to a million letters in the built server, with 128 MB to 1 GB and up to 128 mixes of labels.
 - That each person has eight places, that a connection keeps its place until it ends and then gives it back, however it ends, and that one person's connections leave enough memory for others to sign in (src/connections.tests and test/connections.py).
 - Reading requests, tokens and stewards, and that the store keeps the report, labels and lists through crashes, power cuts and full disks.
 - The built server with 40 clients, with a full view, and with eleven million characters, both hidden and in one view, in test/run.py. That also has previews of those views, revokes under load, 2,500 labels, and a report saved before there were lists.

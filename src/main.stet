@@ -78,7 +78,7 @@ fn serve(address: net.Address, tokens: config.Tokens, grants: Grants, stewards: 
 // The exit code is 2 for a bad setting, 3 if the data is in use, 4 if it's damaged, and 1 for any
 // other failure.
 fn main() {
-  // **Rule 15.** Nothing else applies the clearances file.
+  // **Rule 14.** Nothing else applies the clearances file.
   claim never uses state.State.enroll except [on_listening]
 
   system.private_file_modes()  // so that this machine's other users can't read the report

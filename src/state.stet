@@ -151,8 +151,7 @@ pub fn State.apply(
     }
   }
 
-  // **Rules 4 and 16.** The writer's view changes just as they meant it to, whatever they had
-  // missed.
+  // **Rule 4.** The writer's view changes just as they meant it to, whatever they had missed.
   claim if was.is_valid() and succeeds {
     was.feeds.missed(writer, base) is some(missed) and any moved: Edit {
       rebase.means_the_same(change, moved, splices_in(missed))
@@ -401,7 +400,7 @@ pub fn State.preview_for(self, asker: Str, is_steward: Bool, name: Str) -> Previ
     succeeds and result.view == view_of(@report(), result.clearance)
   }
 
-  // **Rules 11 and 14.** It names just the labels that both have in that same state.
+  // **Rules 11 and 12.** It names just the labels that both have in that same state.
   claim if succeeds {
     every label: Label {
       result.clearance.has(label) == (@insiders.has(asker, label) and @insiders.has(name, label))

@@ -63,7 +63,7 @@ fn converse(
       and is_steward == stewards.has(owner)
   }
 
-  // **Rule 19.** It takes one of that person's seats.
+  // **Rule 16.** It takes one of that person's seats.
   claim before session.run(_, given, _) {
     any Seats.take_for(owner) returned taken { owner == given and taken is not none }
   }
