@@ -1,7 +1,7 @@
 // The limit on each person's connections.
 import tasks
 import server/scenarios { close, wait, write_bytes, write_bytes_until }
-import ./helpers { Client, hello, preview_request, sign_in, with_team }
+import ./helpers { ann_writes, Client, hello, led_by_ann, preview_request, sign_in, with_server }
 
 with scenarios
 
@@ -12,7 +12,8 @@ fn expect_too_many(name: Str, connection: Str, behind: Str = "") {
 }
 
 test "a ninth connection is turned away, and the first eight carry on" {
-  with_team("Offer 4bn.", (edit ann) => {
+  with_server(led_by_ann, () => {
+    var ann = ann_writes("Offer 4bn.")
     expect ann.hide(6, 9, "price") == "done"
     var screens = List.filled_by(8, index => sign_in("bob", "bob {index}"))
     for index in 8..128 { expect_too_many("bob", "bob {index}") }
@@ -59,7 +60,8 @@ fn Ending.bring_about(self, client: Client) {
 test "someone gets in just if they have under eight connections, however their others ended" (
   events: [Event; 12],
 ) {
-  with_team("Offer", (edit _ann) => {
+  with_server(led_by_ann, () => {
+    _ = ann_writes("Offer")
     var open =
       Who.all.map(who => List.filled_by(7, index => sign_in(who.name, "{who.name} {index}")))
     for turn, event in events {

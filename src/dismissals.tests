@@ -23,7 +23,7 @@ test "a request that arrives while its sender's label is being revoked changes n
     expect deal.cy.news() == ["welcome", "view", "refused"]
     expect deal.ann.news() == ["done"]
     expect deal.ann.insiders("names") == "done"
-    expect deal.ann.periods() == "ann file.., cy file..ann"
+    expect deal.ann.periods() == "ann file.., cy file..ann, ed file.."
   })
 }
 
@@ -109,9 +109,10 @@ test "whatever fails, a label and its list change together, and stay changed if 
     if other.clearance.has("price") == is_granting {
       expect deal.ann.answer() != "unavailable"
       expect ann.periods()
-        == "ann file.., bob file.." + if is_granting { ", di ann.." } else { "ann" }
+        == "ann file.., bob file.."
+          + if is_granting { ", ed file.., di ann.." } else { "ann, ed file.." }
     } else {
-      expect not was_told and ann.periods() == "ann file.., bob file.."
+      expect not was_told and ann.periods() == "ann file.., bob file.., ed file.."
     }
   })
 }
@@ -124,7 +125,7 @@ test "a grant that can't be saved shows nothing, and other refusals come first" 
     expect deal.ann.grant("zed", "price") == "no_such_person"
     expect deal.bob.revoke("ann", "price") == "not_allowed"
     expect deal.ann.insiders("price") == "done"
-    expect deal.ann.periods() == "ann file.., bob file.."
+    expect deal.ann.periods() == "ann file.., bob file.., ed file.."
 
     // The grant would have closed di's feed, which still has the change that she missed.
     set_disk_fault(:ok)

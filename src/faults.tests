@@ -1,18 +1,18 @@
 // Crashes, bad disks and restarts.
 import tasks
-import server/scenarios { power_loss, set_disk_fault, start, wait, write_file }
-import ./helpers { sign_in, with_server }
+import server/scenarios { power_loss, set_disk_fault, wait }
+import ./helpers { ann_writes, restart, Setup, sign_in, with_server }
 
 with scenarios
 
 // This runs many times, each with a different crash, power loss or disk fault inside `simulate`.
 test "whatever fails, an edit happens whole or not at all, and is kept if anyone was told of it" {
   with_server(() => {
-    var ann = sign_in("ann"), cy = sign_in("cy")
+    var ann = sign_in("ann"), di = sign_in("di")
     long = "4".repeat(1_500)  // The passage's marks are in different blocks.
     expect ann.insert(0, "a{long}b") == "done"
     simulate(() => { _ = ann.hide(1, 1_501, "price") })
-    was_told = ann.answer() == "done" or cy.look() == "a█b"
+    was_told = ann.answer() == "done" or di.look() == "a█b"
 
     var later = sign_in("ann", "later")
     was_saved = later.look() == "a⟦{long}⟧b"
@@ -36,22 +36,21 @@ test "an edit that's sent again on a new connection is stale, even after a crash
 
 test "an edit that can't be saved is shown to nobody" {
   with_server(() => {
-    var ann = sign_in("ann"), cy = sign_in("cy")
+    var ann = sign_in("ann"), di = sign_in("di")
     set_disk_fault(:full)
     expect ann.insert(0, "lost") == "unavailable"
-    expect cy.look() == ""
+    expect di.look() == ""
 
     set_disk_fault(:ok)
     expect ann.insert(0, "kept") == "done"
-    expect cy.look() == "kept"
+    expect di.look() == "kept"
   })
 }
 
 test "an answer that depends on an edit that's still being saved comes after that edit" {
   with_server(() => {
-    var ann = sign_in("ann")
-    expect ann.insert(0, "abc") == "done"
-    var pair = [sign_in("bob"), sign_in("cy")]
+    var ann = ann_writes("abc")
+    var pair = [sign_in("bob"), sign_in("di")]
     after_hiding = pair[1].revision + 1
     is_deleting = each(true, false)
 
@@ -82,14 +81,16 @@ test "an answer that depends on an edit that's still being saved comes after tha
 
 test "passages keep their labels when clearances change between runs" {
   with_server(() => {
-    var ann = sign_in("ann")
-    expect ann.insert(0, "4bn Acme") == "done"
+    var ann = ann_writes("4bn Acme")
     expect ann.hide(4, 8, "names") == "done"
     expect ann.hide(0, 3, "price") == "done"
 
-    write_file("people.json", `{"ann":["dates"],"bob":["names"],"cy":[],"di":["dates","names"]}`)
     power_loss()
-    start([])
+    restart(Setup {
+      file: Map.of_pairs([("ann", ["dates"]), ("bob", ["names"]), ("di", ["dates", "names"])]),
+      tokens: ["ann", "bob"],
+    })
+
     var demoted = sign_in("ann", "demoted"), bob = sign_in("bob")
     expect demoted.look() == "█ █"
     expect bob.look() == "█ ⟦Acme⟧"

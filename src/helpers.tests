@@ -1,40 +1,61 @@
 // For tests that run the real main on a simulated network, disk and clock.
 import json
-import server/scenarios { write_bytes }
+import server/scenarios { CommandResult, write_bytes }
 import ./main
 import ./numbering { FreshNumber }
 
-pub const people = ["ann", "bob", "cy", "di"]
-const clearances = `{"ann":["price","names"],"bob":["price"],"cy":[],"di":[]}`
+// ## Servers
+
+pub const people: List<Text> = ["ann", "bob", "cy", "di", "ed"]
+
+// The clearances file. It isn't in order of name, so that tests show that the lists are.
+pub const team: Map<Text, List<Text>> = Map.of_pairs([
+  ("di", []),
+  ("bob", ["price"]),
+  ("cy", ["names"]),
+  ("ed", ["price", "names"]),
+  ("ann", ["price", "names"]),
+])
+
+// What a server is started with.
+pub data Setup {
+  file: Map<Text, List<Text>> = team,
+  tokens: List<Text> = people,  // Who has one.
+  stewards: Text? = none,
+  folder: Text = "data",
+  port: Int = 8090,
+}
+
+pub const led_by_ann: Setup = Setup { stewards: "ann" }
+
+// Returns this setup with other labels for one person.
+pub fn Setup.giving(self, name: Str, labels: List<Text>) -> Setup {
+  var file = @file
+  file[name] = labels
+  Setup { ..self, file }
+}
+
+// Returns this setup without these people or their tokens.
+pub fn Setup.without(self, names: [Text]) -> Setup {
+  var setup = self
+  setup.file.retain((name, _) => not names.has(name))
+  setup.tokens.retain(name => not names.has(name))
+  setup
+}
+
+fn Setup.settings(self) -> List<Text> {
+  tokens = @tokens.map(name => "{name}:{token_of(name)}").join(",")
+  var settings: List<Text> = ["TOKENS={tokens}", "--listen", "127.0.0.1:{@port}"]
+  settings += ["--clearances", "people.json", "--data", @folder]
+  if @stewards is some(names) { settings += ["--stewards", names] }
+  settings
+}
 
 fn token_of(name: Str) -> Text { "token-of-{name}-0123456789" }
 
-pub fn arguments(data_folder: Str) -> List<Text> {
-  ["--listen", "127.0.0.1:8090", "--clearances", "people.json", "--data", data_folder]
-}
-
-pub fn tokens_for(names: [Str]) -> Text {
-  "TOKENS=" + names.map(name => "{name}:{token_of(name)}").join(",")
-}
-
-pub fn with_server(scenario: fn()) { run_server(clearances, people, [], scenario) }
-
-pub const team = ["ann", "bob", "cy", "di", "ed"]
-
-pub const team_file =
-  `{"ann":["price","names"],"ed":["price","names"],` + `"bob":["price"],"cy":["names"],"di":[]}`
-
-// All five have tokens, and ann is the steward. She has signed in and written this text.
-pub fn with_team(text: Str, scenario: fn(edit Client)) {
-  run_server(team_file, team, ["--stewards", "ann"], () => {
-    var ann = sign_in("ann")
-    expect ann.insert(0, text) == "done"
-    scenario(edit ann)
-  })
-}
-
-fn run_server(file: Str, names: [Str], options: [Text], scenario: fn()) {
-  settings = arguments("data") + options + [tokens_for(names)]
+pub fn with_server(setup: Setup = Setup {}, scenario: fn()) {
+  settings = setup.settings()
+  file = json.encode(setup.file)
   scenarios.run(
     main.main,
     settings: settings.map(each => each[..]),
@@ -43,22 +64,30 @@ fn run_server(file: Str, names: [Str], options: [Text], scenario: fn()) {
   )
 }
 
-pub data Deal { ann: Client, bob: Client, cy: Client, di: Client }
-
-// Ann and cy are stewards, and everyone has just signed in to "Offer ⟦4bn⟧ for ⟦Acme⟧."
-pub fn with_deal(scenario: fn(edit Deal)) { run_deal(`{` + signed_in + `}`, scenario) }
-
-// The file also lists ed, who has no token.
-pub fn with_deal_and_ed(scenario: fn(edit Deal)) {
-  run_deal(`{` + signed_in + `,"ed":["price","names"]}`, scenario)
+// Stops the server if it's running, and starts this one.
+pub fn restart(setup: Setup) {
+  scenarios.write_file("people.json", json.encode(setup.file))
+  scenarios.start(setup.settings())
 }
 
-const signed_in = `"di":[],"bob":["price"],"cy":["names"],"ann":["price","names","bank"]`
+// Runs a second server, which has to exit by itself.
+pub fn failed_start(setup: Setup) -> CommandResult {
+  scenarios.write_file("people.json", json.encode(setup.file))
+  scenarios.run_command(setup.settings().join(" "))
+}
 
-fn run_deal(file: Str, scenario: fn(edit Deal)) {
-  run_server(file, people, ["--stewards", "ann,cy"], () => {
-    var ann = sign_in("ann")
-    expect ann.insert(0, "Offer 4bn for Acme.") == "done"
+// Ann and Cy are stewards, Ann also has `bank`, and Ed has no token.
+pub const deal_setup: Setup = Setup {
+  stewards: "ann,cy",
+  tokens: ["ann", "bob", "cy", "di"],
+}.giving("ann", ["price", "names", "bank"])
+
+pub data Deal { ann: Client, bob: Client, cy: Client, di: Client }
+
+// Everyone with a token has just signed in to "Offer ⟦4bn⟧ for ⟦Acme⟧."
+pub fn with_deal(scenario: fn(edit Deal)) {
+  with_server(deal_setup, () => {
+    var ann = ann_writes("Offer 4bn for Acme.")
     expect ann.hide(14, 18, "names") == "done"
     expect ann.hide(6, 9, "price") == "done"
 
@@ -74,6 +103,8 @@ pub data AtZero {}
 pub AtZero is FreshNumber {
   fn draw(self) -> Int { 0 }
 }
+
+// ## Clients
 
 pub fn hello(name: Str) -> Text {
   json.object().put("type", "hello").put("token", token_of(name)).finish()
@@ -114,6 +145,20 @@ pub fn sign_in(name: Str, connection: Str = "") -> Client {
   var client = Client { connection: if connection.is_empty() { name } else { connection } }
   client.exchange("{hello(name)}\n")
   client
+}
+
+// Ann signs in and begins the report.
+pub fn ann_writes(text: Str) -> Client {
+  var ann = sign_in("ann")
+  expect ann.insert(0, text) == "done"
+  ann
+}
+
+// What someone sees by signing in now.
+pub fn screen_of(name: Str) -> Text {
+  client = sign_in(name, "{name} for a moment")
+  scenarios.close(client.connection)
+  Text.from_chars(client.screen)
 }
 
 // Reads what has arrived, and returns the screen.

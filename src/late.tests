@@ -1,12 +1,13 @@
 // Late hiding and typing that could leave words outside their passage. Each writer signs in before
 // the edits that they miss.
 import server/scenarios
-import ./helpers { sign_in, with_team }
+import ./helpers { ann_writes, screen_of, sign_in, with_server }
 
 with scenarios
 
 test "a late hide is refused if its text has been cut and pasted elsewhere" {
-  with_team("Offer 4bn. Done.", (edit ann) => {
+  with_server(() => {
+    var ann = ann_writes("Offer 4bn. Done.")
     var di = sign_in("di")
     expect di.delete(0, 11) == "done"
     expect di.insert(5, " Offer 4bn.") == "done"
@@ -19,7 +20,8 @@ test "a late hide is refused if its text has been cut and pasted elsewhere" {
 }
 
 test "a late hide is refused if just one of its letters has been deleted" {
-  with_team("Offer 4bn. Done.", (edit ann) => {
+  with_server(() => {
+    var ann = ann_writes("Offer 4bn. Done.")
     var di = sign_in("di")
     at = each(6..9)
     expect di.delete(at, at + 1) == "done"
@@ -28,7 +30,8 @@ test "a late hide is refused if just one of its letters has been deleted" {
 }
 
 test "a late hide is done if the letters that have gone were outside it, or typed since" {
-  with_team("Offer 4bn. Done.", (edit ann) => {
+  with_server(() => {
+    var ann = ann_writes("Offer 4bn. Done.")
     var di = sign_in("di")
     expect di.insert(7, ".5") == "done"
     expect di.delete(0, 6) == "done"
@@ -41,7 +44,8 @@ test "a late hide is done if the letters that have gone were outside it, or type
 }
 
 test "a late hide is done if the letters that have gone were behind its writer's placeholder" {
-  with_team("Offer 4bn.", (edit ann) => {
+  with_server(() => {
+    var ann = ann_writes("Offer 4bn.")
     expect ann.hide(6, 9, "price") == "done"
     var bob = sign_in("bob"), cy = sign_in("cy")
     expect bob.delete(7, 10) == "done"
@@ -51,7 +55,8 @@ test "a late hide is done if the letters that have gone were behind its writer's
 }
 
 test "late typing between two new passages is refused, whichever was hidden first" {
-  with_team("Acme4bn", (edit ann) => {
+  with_server(() => {
+    var ann = ann_writes("Acme4bn")
     var writer = sign_in(each("ed", "bob", "cy"))
     if each(true, false) {
       expect ann.hide(4, 7, "price") == "done" and ann.hide(0, 4, "names") == "done"
@@ -65,7 +70,8 @@ test "late typing between two new passages is refused, whichever was hidden firs
 }
 
 test "late typing that lands inside both of two new passages is done" {
-  with_team("Acme4bn", (edit ann) => {
+  with_server(() => {
+    var ann = ann_writes("Acme4bn")
     var ed = sign_in("ed")
     expect ann.hide(4, 7, "price") == "done" and ann.hide(0, 9, "names") == "done"
     expect ed.insert(4, "$") == "done"
@@ -74,16 +80,18 @@ test "late typing that lands inside both of two new passages is done" {
 }
 
 test "a digit that's typed late in front of a price is refused if it would be left in the open" {
-  with_team("Tax 9m.", (edit ann) => {
+  with_server(() => {
+    var ann = ann_writes("Tax 9m.")
     var writer = sign_in(each("bob", "di"))
     expect ann.insert(4, "is ") == "done" and ann.hide(7, 9, "price") == "done"
     expect writer.insert(4, "1") == "conflict"
-    expect sign_in("di", "later").screen == "Tax is █.".char_list()
+    expect screen_of("di") == "Tax is █."
   })
 }
 
 test "that digit is done if it lands in the passage, or if nothing was hidden" {
-  with_team("Tax 9m.", (edit ann) => {
+  with_server(() => {
+    var ann = ann_writes("Tax 9m.")
     var bob = sign_in("bob")
     is_hidden = each(true, false)
     if is_hidden { expect ann.hide(4, 6, "price") == "done" }

@@ -1,6 +1,6 @@
 // The insider lists on the wire, and through restarts.
-import server/scenarios { kill, move_clock, start, write_file }
-import ./helpers { Client, people, sign_in, tokens_for, with_deal }
+import server/scenarios { kill, move_clock, start }
+import ./helpers { Client, deal_setup, restart, screen_of, sign_in, with_deal }
 
 with scenarios
 
@@ -21,6 +21,7 @@ test "a list has a row for each period, in the order in which they began" {
       `{"type":"insiders","label":"price","rows":[`,
       `{"name":"ann","from":#0,"granted_by":null,"until":null,"revoked_by":null},`,
       `{"name":"bob","from":#0,"granted_by":null,"until":#2,"revoked_by":"ann"},`,
+      `{"name":"ed","from":#0,"granted_by":null,"until":null,"revoked_by":null},`,
       `{"name":"di","from":#1,"granted_by":"ann","until":null,"revoked_by":null},`,
       `{"name":"bob","from":#3,"granted_by":"ann","until":null,"revoked_by":null}]}`,
     ].join("")
@@ -30,13 +31,6 @@ test "a list has a row for each period, in the order in which they began" {
 
     expect deal.ann.received.lines().last_items(2)[0] == expected
   })
-}
-
-fn screen_of(name: Str) -> Text {
-  var client = sign_in(name, "{name} again")
-  screen = client.look()
-  scenarios.close(client.connection)
-  screen
 }
 
 fn ann_with_prices(connection: Str) -> Client {
@@ -58,18 +52,16 @@ test "a start keeps what stewards did, and makes just the changes that the file 
     expect screen_of("di") == "Offer ⟦4bn⟧ for █."
     expect ann_with_prices("second").rows == first.rows
 
-    without_di = `"ann":["price","names","bank"],"bob":["price"],"cy":["price"]}`
-    write_file("people.json", `{` + without_di)
+    changed = deal_setup.giving("cy", ["price"])
     move_clock(1h)
-    start([tokens_for(["ann", "bob", "cy"])])
+    restart(changed.without(["di"]))
     expect screen_of("cy") == "Offer ⟦4bn⟧ for █."
     var third = ann_with_prices("third")
-    expect third.periods() == "ann file.., bob file..ann, di ann..file, cy file.."
-    expect third.rows[2].until == third.rows[3].from and third.rows[3].from > first.rows[2].from
+    expect third.periods() == "ann file.., bob file..ann, ed file.., di ann..file, cy file.."
+    expect third.rows[3].until == third.rows[4].from and third.rows[4].from > first.rows[3].from
     expect third.grant("di", "price") == "no_such_person"
 
-    write_file("people.json", `{"di":[],` + without_di)
-    start([tokens_for(people)])
+    restart(changed)
     expect screen_of("di") == "Offer █ for █."
     expect ann_with_prices("fourth").rows == third.rows
   })

@@ -1,9 +1,7 @@
 // These tests run the real main on a simulated network, disk and clock.
 import tasks
-import server/scenarios {
-  checkpoint, power_loss, run_command, send_sigterm, start, write_bytes, write_file,
-}
-import ./helpers { hello, people, sign_in, with_server }
+import server/scenarios { checkpoint, power_loss, send_sigterm, start, write_bytes }
+import ./helpers { ann_writes, failed_start, hello, people, Setup, sign_in, with_server }
 import ./numbering { FreshNumber }
 
 with scenarios
@@ -44,10 +42,10 @@ test "what one person types is saved, and the next one sees it" with FreshNumber
 
 test "an edit reaches every open screen" {
   with_server(() => {
-    var ann = sign_in("ann"), laptop = sign_in("ann", "laptop"), cy = sign_in("cy")
+    var ann = sign_in("ann"), laptop = sign_in("ann", "laptop"), di = sign_in("di")
     expect ann.insert(0, "Offer\n") == "done"
-    expect cy.look() == "Offer\n"
-    expect cy.insert(6, "🙂") == "done"
+    expect di.look() == "Offer\n"
+    expect di.insert(6, "🙂") == "done"
     expect ann.look() == "Offer\n🙂"
     expect laptop.look() == "Offer\n🙂"
   })
@@ -55,15 +53,15 @@ test "an edit reaches every open screen" {
 
 test "hiding reaches open screens as an ordinary change" {
   with_server(() => {
-    var ann = sign_in("ann"), bob = sign_in("bob"), cy = sign_in("cy")
+    var ann = sign_in("ann"), bob = sign_in("bob"), di = sign_in("di")
     expect ann.insert(0, "Offer 4bn for Acme.") == "done"
     expect ann.hide(14, 18, "names") == "done"
     expect ann.hide(6, 9, "price") == "done"
 
     expect ann.look() == "Offer ⟦4bn⟧ for ⟦Acme⟧."
     expect bob.look() == "Offer ⟦4bn⟧ for █."
-    expect cy.look() == "Offer █ for █."
-    expect cy.received.ends_with(`"splices":[{"at":6,"delete":3,"text":"█","labels":[]}]}` + "\n")
+    expect di.look() == "Offer █ for █."
+    expect di.received.ends_with(`"splices":[{"at":6,"delete":3,"text":"█","labels":[]}]}` + "\n")
     expect bob.received.contains(`{"at":6,"delete":0,"text":"⟦","labels":["price"]}`)
     expect sign_in("ann", "laptop").received.contains(`"labels":["price","names"]`)
   })
@@ -71,7 +69,7 @@ test "hiding reaches open screens as an ordinary change" {
 
 test "releasing reaches open screens as an ordinary change, and keeps inner passages hidden" {
   with_server(() => {
-    var ann = sign_in("ann"), bob = sign_in("bob"), cy = sign_in("cy")
+    var ann = sign_in("ann"), bob = sign_in("bob"), di = sign_in("di")
     expect ann.insert(0, "Acme for 4bn") == "done"
     expect ann.hide(9, 12, "price") == "done"
     expect ann.hide(0, 14, "names") == "done"
@@ -81,18 +79,14 @@ test "releasing reaches open screens as an ordinary change, and keeps inner pass
     expect ann.release(0, 16) == "done"
     expect ann.look() == "Acme for ⟦4bn⟧"
     expect bob.look() == "Acme for ⟦4bn⟧"
-    expect cy.look() == "Acme for █"
-    expect cy.received.ends_with(`[{"at":0,"delete":1,"text":"Acme for █","labels":[]}]}` + "\n")
+    expect di.look() == "Acme for █"
+    expect di.received.ends_with(`[{"at":0,"delete":1,"text":"Acme for █","labels":[]}]}` + "\n")
   })
 }
 
 test "a passage can be hidden and released around a placeholder, which keeps its own label" {
   with_server(() => {
-    write_file("people.json", `{"ann":["price","names"],"bob":["price"],"cy":["names"],"di":[]}`)
-    power_loss()
-    start([])
-    var ann = sign_in("ann")
-    expect ann.insert(0, "4bn for Acme") == "done"
+    var ann = ann_writes("4bn for Acme")
     expect ann.hide(8, 12, "names") == "done"
 
     var bob = sign_in("bob"), cy = sign_in("cy"), di = sign_in("di")
@@ -108,36 +102,36 @@ test "a passage can be hidden and released around a placeholder, which keeps its
 
 test "words typed in a passage never reach anyone else, and each edits in their own positions" {
   with_server(() => {
-    var bob = sign_in("bob"), cy = sign_in("cy")
+    var bob = sign_in("bob"), di = sign_in("di")
     expect bob.hide(0, 0, "price") == "done"
-    expect cy.look() == "█"
-    before = copy cy.received
+    expect di.look() == "█"
+    before = copy di.received
 
     for index, letter in ["4", "b", "n"] { expect bob.insert(1 + index, letter) == "done" }
-    expect cy.look() == "█"
-    expect cy.received == before
+    expect di.look() == "█"
+    expect di.received == before
 
-    expect cy.insert(1, " in cash") == "done"
+    expect di.insert(1, " in cash") == "done"
     expect bob.look() == "⟦4bn⟧ in cash"
   })
 }
 
 test "deleting everything on a screen spares what's hidden from it" {
   with_server(() => {
-    var bob = sign_in("bob"), cy = sign_in("cy")
+    var bob = sign_in("bob"), di = sign_in("di")
     expect bob.insert(0, "Offer 4bn today") == "done"
     expect bob.hide(6, 9, "price") == "done"
-    expect cy.look() == "Offer █ today"
-    expect cy.delete(2, 1) == "out_of_range"
-    expect cy.delete(0, 13) == "done"
-    expect cy.look() == "█"
+    expect di.look() == "Offer █ today"
+    expect di.delete(2, 1) == "out_of_range"
+    expect di.delete(0, 13) == "done"
+    expect di.look() == "█"
     expect bob.look() == "⟦4bn⟧"
   })
 }
 
 test "a label that someone lacks is refused just like one that doesn't exist" {
   with_server(() => {
-    var ann = sign_in("ann"), guesser = sign_in(each("bob", "cy"))
+    var ann = sign_in("ann"), guesser = sign_in(each("bob", "di"))
     expect ann.insert(0, "Acme") == "done"
     expect guesser.look() == "Acme"
     expect ann.hide(0, 4, "names") == "done"
@@ -155,11 +149,10 @@ test "a label that someone lacks is refused just like one that doesn't exist" {
 
 test "people who edit at once, each from their own copy, all get what they meant" {
   with_server(() => {
-    var ann = sign_in("ann")
-    expect ann.insert(0, "Offer 4 for Acme today") == "done"
+    var ann = ann_writes("Offer 4 for Acme today")
     expect ann.hide(6, 7, "price") == "done"
 
-    var clients = people.map(name => sign_in(name, "{name} again"))
+    var clients = List.filled_by(4, index => sign_in(["ann", "bob", "di", "di"][index], "{index}"))
     simulate(only: [], () => tasks.each(edit clients, (index, client) => {
       answer = match index {
         0 => client.hide(14, 18, "names")
@@ -180,7 +173,7 @@ test "people who edit at once, each from their own copy, all get what they meant
 
 test "when typing races with a release, one is refused, and the words stay restricted" {
   with_server(() => {
-    var ann = sign_in("ann"), cy = sign_in("cy")
+    var ann = sign_in("ann"), di = sign_in("di")
     expect ann.hide(0, 0, "price") == "done"
     var pair = [sign_in("ann", "laptop"), sign_in("bob")]
 
@@ -189,8 +182,8 @@ test "when typing races with a release, one is refused, and the words stay restr
     }))
 
     expect pair.map(client => client.answer()).sorted() == ["conflict", "done"]
-    expect cy.look() == if pair[0].answer() == "done" { "" } else { "█" }
-    expect not cy.received.contains("4bn")
+    expect di.look() == if pair[0].answer() == "done" { "" } else { "█" }
+    expect not di.received.contains("4bn")
   })
 }
 
@@ -232,15 +225,15 @@ test "nobody can type a mark or a placeholder" {
 
 test "a client that stops reading holds nobody up, and then gets a whole view" {
   with_server(() => {
-    var ann = sign_in("ann"), cy = sign_in("cy")
+    var ann = sign_in("ann"), di = sign_in("di")
     for letter in ["a", "b"] {
       expect ann.insert(0, letter.repeat(700_000)) == "done"
       expect ann.delete(1, 700_000) == "done"
     }
 
     expect ann.look() == "ba"
-    expect cy.look() == ann.look()
-    expect cy.received.count(`"type":"view"`) == 2
+    expect di.look() == ann.look()
+    expect di.received.count(`"type":"view"`) == 2
   })
 }
 
@@ -260,8 +253,13 @@ test "a client that doesn't sign in is told why, and nothing else" {
 
 test "the server doesn't start if someone with a token has no clearance" {
   with_server(() => {
-    write_file("few.json", `{"ann":[],"bob":[],"cy":[]}`)
-    result = run_command("--listen 127.0.0.1:8091 --clearances few.json --data other")
+    result = failed_start(Setup {
+      ..Setup {}.without(["di"]),
+      tokens: people,
+      folder: "other",
+      port: 8091,
+    })
+
     expect result.exit_code == 2
     expect result.stderr.contains("doesn't list di, who has a token")
   })

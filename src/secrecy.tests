@@ -1,9 +1,9 @@
 // Rule 1 for the whole server. A scene is played in two worlds, which differ only in what's behind
 // ann's own label, in how that was written, in what the label is called and in who else has it. Bob
-// and cy have to be sent the same bytes, though they're stewards. That's rule 11 too.
+// and di have to be sent the same bytes, though they're stewards. That's rule 11 too.
 import json
-import server/scenarios { close, power_loss, start, write_file }
-import ./helpers { arguments, AtZero, Client, people, sign_in, with_server }
+import server/scenarios { close, power_loss, start }
+import ./helpers { AtZero, Client, restart, Setup, sign_in, with_server }
 import ./numbering { FreshNumber }
 
 with scenarios
@@ -12,7 +12,7 @@ with FreshNumber = AtZero {}
 type Kind = insert | delete | hide | release
 type Small = Int where 0 <= it <= 9
 type Move { kind: Kind, from: Small, size: Small }
-type Outsider = bob | cy
+type Outsider = bob | di
 
 // One that bob has, one that ann has in the quiet world, and one that she has in the busy world.
 type Guess = price | names | acme
@@ -25,21 +25,24 @@ type Event =
   | declassify(Small)  // Ann rewrites one of her passages, and releases it.
   | draft([Move; 3])  // Ann writes in the open while the others are away, and then hides it.
   | reclear(Outsider, Bool)  // Ann grants or revokes their label for prices.
-  | manage(Outsider, Guess, Bool)  // They grant or revoke di's label, and ask for its list.
+  | manage(Outsider, Guess, Bool)  // They grant or revoke the guest's label, and ask for its list.
   | preview(Outsider)  // They ask for everyone's copy.
   | sign_in_again(Outsider)
   | restart
 
 // In the busy world, ann makes a move inside one of her passages before each event, grants or
-// revokes her own label for di, and previews bob's copy.
+// revokes her own label for the guest, and previews bob's copy.
 type Turn { passage: Small, secret_move: Move, event: Event }
 
 type World { name: Text, label: Text, is_busy: Bool, ann: Client, others: List<Client> }
 
 fn World.new(name: Str, is_busy: Bool) -> World {
   label = if is_busy { "acme" } else { "names" }
-  write_file("people.json", `{"ann":["price","` + label + `"],"bob":["price"],"cy":[],"di":[]}`)
-  start(arguments(name) + ["--stewards", "ann,bob,cy"])
+  restart(
+    Setup { stewards: "ann,bob,di", folder: name }.without(["cy", "ed"])
+      .giving("ann", ["price", label])
+      .giving("guest", [])
+  )
   var ann = sign_in("ann", "ann {name}")
   expect ann.insert(0, "abcdef") == "done"
   expect ann.hide(4, 5, label) == "done"
@@ -163,7 +166,7 @@ fn World.play(edit self, turn: Turn) {
   _ = @ann.look()
   if @is_busy {
     @move_secretly(turn.passage, turn.secret_move)
-    expect @ann.set_label("di", @label, turn.passage % 2 == 0) == "done"
+    expect @ann.set_label("guest", @label, turn.passage % 2 == 0) == "done"
     expect @ann.preview("bob") == "done"
   }
 
@@ -185,10 +188,12 @@ fn World.play(edit self, turn: Turn) {
     :draft(moves) => @while_others_are_away((edit alone) => alone.draft(moves))
     :reclear(who, has) => expect @ann.set_label(who.name, "price", has) == "done"
     :manage(who, guess, has) => {
-      _ = @others[Int(who)].set_label("di", guess.name, has)
+      _ = @others[Int(who)].set_label("guest", guess.name, has)
       _ = @others[Int(who)].insiders(guess.name)
     }
-    :preview(who) => for name in people { expect @others[Int(who)].preview(name) == "done" }
+    :preview(who) => for name in ["ann", "bob", "di", "guest"] {
+      expect @others[Int(who)].preview(name) == "done"
+    }
     :sign_in_again(who) => @others[Int(who)].reconnect(who.name)
     :restart => {
       @look()
@@ -204,7 +209,7 @@ fn World.look(edit self) {
   for edit client in @others { _ = client.look() }
 }
 
-// Returns all that bob and cy have been sent, ending with a new view. Their open screens have to
+// Returns all that bob and di have been sent, ending with a new view. Their open screens have to
 // match it, labels and all.
 fn World.transcripts(edit self) -> List<Text> {
   @look()

@@ -1,11 +1,13 @@
 // Starts that fail.
-import json
-import server/scenarios { run_command, start, write_file }
-import ./helpers { arguments, Client, Row, sign_in, team, tokens_for, with_team }
+import server/scenarios
+import ./helpers {
+  ann_writes, Client, failed_start, led_by_ann, people, restart, Row, screen_of, Setup, sign_in,
+  with_server,
+}
 
 with scenarios
 
-const without_bob_and_di = `{"ann":["price","names"],"ed":["price","names"],"cy":["names"]}`
+const without_bob_and_di: Setup = Setup {}.without(["bob", "di"])
 
 fn move_price_from_bob_to_di(edit ann: Client) {
   expect ann.hide(6, 9, "price") == "done"
@@ -15,23 +17,16 @@ fn move_price_from_bob_to_di(edit ann: Client) {
 }
 
 // Stops the server, and has one with another report take its port.
-fn occupy_port() { start(arguments("other")) }
-
-fn start_as_at_first() {
-  start(arguments("data") + ["--stewards", "ann", tokens_for(team)])
-}
-
-fn screen_of(name: Str) -> Text { Text.from_chars(sign_in(name).screen) }
+fn occupy_port() { restart(Setup { folder: "other" }) }
 
 test "a start with the wrong file that can't listen gives no label back" {
-  with_team("Offer 4bn.", (edit ann) => {
+  with_server(led_by_ann, () => {
+    var ann = ann_writes("Offer 4bn.")
     move_price_from_bob_to_di(edit ann)
     occupy_port()
-    write_file("wrong.json", without_bob_and_di)
-    options = "--listen 127.0.0.1:8090 --clearances wrong.json --data data"
-    expect run_command("{tokens_for(["ann", "cy", "ed"])} {options}").exit_code == 1
+    expect failed_start(without_bob_and_di).exit_code == 1
 
-    start_as_at_first()
+    restart(led_by_ann)
     expect (screen_of("bob"), screen_of("di")) == ("Offer █.", "Offer ⟦4bn⟧.")
     var later = sign_in("ann", "later")
     expect later.insiders("price") == "done"
@@ -41,13 +36,12 @@ test "a start with the wrong file that can't listen gives no label back" {
 }
 
 test "a start with the wrong file that does listen undoes the grants and revokes of those left out" {
-  with_team("Offer 4bn.", (edit ann) => {
+  with_server(led_by_ann, () => {
+    var ann = ann_writes("Offer 4bn.")
     move_price_from_bob_to_di(edit ann)
-    write_file("wrong.json", without_bob_and_di)
-    options: List<Text> = ["--listen", "127.0.0.1:8090", "--clearances", "wrong.json"]
-    start(options + [tokens_for(["ann", "cy", "ed"])])
+    restart(without_bob_and_di)
 
-    start_as_at_first()
+    restart(led_by_ann)
     expect (screen_of("bob"), screen_of("di")) == ("Offer ⟦4bn⟧.", "Offer █.")
     var later = sign_in("ann", "later")
     expect later.insiders("price") == "done"
@@ -64,15 +58,14 @@ fn Attempt.fail_to_start(self) {
   var file: Map<Text, List<Text>> = Map.of_pairs([("ann", [])])
   for (who, labels) in @file { file[who.name] = labels.map(label => "{label.name}") }
   if @obstacle is :name_too_long { file["z".repeat(9_000)] = [] }
-  write_file("wrong.json", json.encode(file))
 
-  options = match @obstacle {
-    :port_in_use => "--listen 127.0.0.1:8090"
-    :unknown_steward => "--listen 127.0.0.1:8091 --stewards zed"
-    :name_too_long => "--listen 127.0.0.1:8091"
-  }
+  result = failed_start(Setup {
+    file,
+    tokens: ["ann"],
+    stewards: if @obstacle is :unknown_steward { "zed" } else { none },
+    port: if @obstacle is :port_in_use { 8090 } else { 8091 },
+  })
 
-  result = run_command("{tokens_for(["ann"])} {options} --clearances wrong.json --data data")
   expect result.exit_code == if @obstacle is :unknown_steward { 2 } else { 1 }
   expect result.stdout.is_empty()
 }
@@ -85,19 +78,20 @@ fn standing(stage: Str) -> (List<List<Text>>, List<List<Row>>) {
     copy ann.rows
   })
 
-  (team.map(name => copy sign_in(name, "{name} {stage}").clearance), lists)
+  (people.map(name => copy sign_in(name, "{name} {stage}").clearance), lists)
 }
 
 test "starts that never listen change no label or list, whatever their files and whatever stops them" (
   attempts: [Attempt; 3],
 ) {
-  with_team("Offer 4bn.", (edit ann) => {
+  with_server(led_by_ann, () => {
+    var ann = ann_writes("Offer 4bn.")
     move_price_from_bob_to_di(edit ann)
     before = standing("before")
     occupy_port()
     for attempt in attempts { attempt.fail_to_start() }
 
-    start_as_at_first()
+    restart(led_by_ann)
     expect standing("after") == before
   })
 }

@@ -1,7 +1,9 @@
 // Granting and revoking labels while people work.
 import tasks
-import server/scenarios { run_command, start }
-import ./helpers { arguments, request, revocation, sign_in, with_deal }
+import server/scenarios
+import ./helpers {
+  deal_setup, failed_start, request, restart, revocation, Setup, sign_in, with_deal,
+}
 
 with scenarios
 
@@ -47,6 +49,7 @@ test "someone whose label is revoked can't read or release what's behind it, or 
 
 test "a mix of labels that nobody had works like any other" {
   with_deal((edit deal) => {
+    expect deal.ann.grant("ed", "bank") == "done"  // Now nobody has just `price` and `names`.
     expect deal.ann.hide(0, 23, "names") == "done"
     _ = deal.di.news()
     expect deal.ann.grant("di", "price") == "done"
@@ -95,7 +98,7 @@ test "a steward's request gets the first refusal that applies" {
     expect deal.ann.revoke("di", "price") == "done"
     expect deal.di.news().is_empty()
     expect deal.ann.insiders("price") == "done"
-    expect deal.ann.periods() == "ann file.., bob file.."
+    expect deal.ann.periods() == "ann file.., bob file.., ed file.."
   })
 }
 
@@ -146,11 +149,11 @@ test "a steward manages a label from when they're granted it" {
 
 test "there are no stewards unless they're named, and each has to be in the file" {
   with_deal((edit _deal) => {
-    start(arguments("data"))
+    restart(Setup { ..deal_setup, stewards: none })
     var ann = sign_in("ann", "again")
     expect ann.grant("di", "price") == "not_allowed"
 
-    result = run_command(arguments("other").join(" ") + " --stewards " + each("ann,zed", "ann,"))
+    result = failed_start(Setup { stewards: each("ann,zed", "ann,"), folder: "other" })
     expect result.exit_code == 2
     expect result.stderr.contains("who isn't in the clearances file")
   })

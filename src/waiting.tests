@@ -1,14 +1,13 @@
 // Edits that are sent before the answer to the last one.
 import tasks
 import server/scenarios
-import ./helpers { Ask, Client, people, request, sign_in, with_server }
+import ./helpers { ann_writes, Ask, Client, people, request, sign_in, with_server }
 
 with scenarios
 
 // Ann writes a text, and hides a range of it as a price.
 fn ann_with_passage(text: Str, from: Int, to: Int) -> Client {
-  var ann = sign_in("ann")
-  expect ann.insert(0, text) == "done"
+  var ann = ann_writes(text)
   expect ann.hide(from, to, "price") == "done"
   ann
 }
@@ -30,8 +29,7 @@ test "a price that's sent right behind a refused hide reaches nobody" {
 
 test "a price that's sent right behind a late hide is refused, and can then be typed again" {
   with_server(() => {
-    var ann = sign_in("ann")
-    expect ann.insert(0, "Offer .") == "done"
+    var ann = ann_writes("Offer .")
     var di = sign_in("di")
     expect di.insert(0, "Our final ") == "done"
 
@@ -67,8 +65,7 @@ test "a price that's sent right behind a deletion that had nothing left to do re
 
 test "an edit that didn't wait is refused even when nobody else is editing" {
   with_server(() => {
-    var ann = sign_in("ann")
-    expect ann.insert(0, "Offer .") == "done"
+    var ann = ann_writes("Offer .")
     behind_hiding = ann.send_together([
       request(ann.revision, :hide(6, 6, "price")),
       request(ann.revision + 1, :insert(7, "4bn")),
@@ -174,6 +171,6 @@ test "when everyone edits at once without waiting, just the first edit of each g
       expect answers == ["done", "stale", "stale", "stale", "stale", "stale"]
     }))
 
-    for edit client in clients { expect client.look() == "aaaa" }
+    for edit client in clients { expect client.look() == "aaaaa" }
   })
 }
