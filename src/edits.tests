@@ -1,10 +1,9 @@
-import ./notation { names, parse, price, show }
+import ./notation { names, parse, patched, price, show }
 
 // Returns the whole report after the edit.
 fn edited(report: Str, writer: Clearance, change: Edit) -> Text {
   text = parse(report)
-  patch = translate(text, writer, change)
-  show(text[..patch.at] + patch.after + text[patch.at + patch.before.size..])
+  show(patched(text, translate(text, writer, change)))
 }
 
 test "typing beside a placeholder lands outside its passage" {

@@ -1,7 +1,4 @@
-import ./notation { parse, price }
-
-const insider: Clearance = [price]
-const outsider: Clearance = []
+import ./notation { insider, outsider, parse, price }
 
 fn two_feeds() -> Feeds {
   var feeds = Feeds()

@@ -7,7 +7,7 @@ type Event = grant(Who, Small) | revoke(Who, Small) | start(List<(Who, List<Smal
 
 fn label_of(number: Small) -> Label { Label(u32(number)) }
 
-// The ticket's rules, on one plain list of every label's rows.
+// What README.md says of grants, revokes and starts, on one plain list of every label's rows.
 type Model { rows: List<(Label, Period)> = [], file: Map<Text, Clearance> = Map() }
 
 fn Model.lasting(self, name: Str, label: Label) -> Size? {

@@ -2,6 +2,7 @@
 // so the checks can follow it around. They use none of the code's ways of reading a report.
 import sim
 import ./edits { Edit }
+import ./notation { insider }
 import ./redaction { Clearance }
 import ./spans { Span }
 import ./state { State }
@@ -15,8 +16,6 @@ data Screen {
   revision: Size = 0,
   hidden_since: Set<Char> = Set(),
 }
-
-const everything: Clearance = [Label(0), Label(1)]
 
 fn four_clearances() -> Map<Text, List<Text>> {
   Map.of_pairs([("ann", ["price", "names"]), ("bob", ["price"]), ("cy", ["names"]), ("di", [])])
@@ -65,7 +64,7 @@ fn Screen.catch_up(edit self, saved: State) {
   }
 
   @hidden_since = Set()
-  expect @symbols == expected_view(saved.view(everything), @clearance)
+  expect @symbols == expected_view(saved.view(insider), @clearance)
   expect @symbols == saved.view(@clearance)
 }
 
@@ -133,7 +132,7 @@ fn check_edit(screen: Screen, change: Edit, before: [Symbol], after: [Symbol]) {
 // A preview is the person's copy, with anything that's hidden from the steward hidden again.
 fn check_preview(saved: State, clearances: Map<Text, Clearance>) {
   (steward, person) = (sim.one_of(clearances.keys()), sim.one_of(clearances.keys()))
-  theirs = expected_view(saved.view(everything), clearances[person])
+  theirs = expected_view(saved.view(insider), clearances[person])
   preview = saved.preview_for(steward, true, person)
   expect preview.view == expected_view(theirs, clearances[steward])
 }
@@ -148,9 +147,9 @@ test "late edits from four clearances keep every rule" {
       if Sim.below(2) == 0 { screen.catch_up(saved) }
       change = screen.random_edit(Char.of(u32(0x100 + turn)) else panic("it's a letter"))
       is_late = screen.revision != saved.feeds.revision(screen.clearance)
-      before = saved.view(everything)
+      before = saved.view(insider)
       _ = saved.apply(screen.clearance, screen.revision, change) catch refusal {
-        expect saved.view(everything) == before
+        expect saved.view(insider) == before
         match refusal {
           :conflict => expect is_late and change is not :delete(_)
           :crosses_passage => expect change is :hide(_, _)
@@ -160,7 +159,7 @@ test "late edits from four clearances keep every rule" {
         continue
       }
 
-      after = saved.view(everything)
+      after = saved.view(insider)
       check_edit(screen, change, before, after)
       check_preview(saved, roster.clearances)
       screen.catch_up(saved)
@@ -238,8 +237,8 @@ fn Typist.swap_neighbors(edit self, index: Int) {
 
 // Makes a random edit with every label, and returns it unless it's refused.
 fn State.edit_at_random(edit self) -> Edit? {
-  change = Screen { clearance: everything, symbols: @view(everything) }.random_edit('a')
-  _ = @apply(everything, @feeds.revision(everything), change) catch _ { return none }
+  change = Screen { clearance: insider, symbols: @view(insider) }.random_edit('a')
+  _ = @apply(insider, @feeds.revision(insider), change) catch _ { return none }
   change
 }
 
@@ -248,15 +247,15 @@ test "late typing lands at its cursor, in every passage that has hidden a neighb
     var saved = State.new()
     clearances = saved.enroll(four_clearances(), Moment.epoch()).clearances.values()
     for _ in 0..20 {
-      report = saved.view(everything)
+      report = saved.view(insider)
       clearance = sim.one_of(clearances)
       base = saved.feeds.revision(clearance)
       size = expected_view(report, clearance).size
       var typists = List.filled_by(size + 1, at => Typist(report, clearance, at))
       for _ in 0..4 {
-        screen = expected_view(saved.view(everything), clearance)
+        screen = expected_view(saved.view(insider), clearance)
         change = saved.edit_at_random() else continue
-        is_seen = expected_view(saved.view(everything), clearance) != screen
+        is_seen = expected_view(saved.view(insider), clearance) != screen
         for edit typist in typists { typist.follow(change, is_seen) }
       }
 
@@ -270,7 +269,7 @@ test "late typing lands at its cursor, in every passage that has hidden a neighb
         _ = trial.apply(clearance, base, :insert(at, ['x']))
         var expected = typist.cells.map(cell => cell.symbol)
         expected.insert(typist.cursor, :letter('x'))
-        expect trial.view(everything) == expected
+        expect trial.view(insider) == expected
       }
     }
   })

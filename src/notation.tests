@@ -1,9 +1,14 @@
-// A short way for tests to write symbols. `(…)` is a passage of prices, `<…)` is a passage of
-// names, and `#` is a placeholder.
+// For tests that run no server. They write symbols in a short way, in which `(…)` is a passage of
+// prices, `<…)` is a passage of names, and `#` is a placeholder.
+import ./patches { Patch }
+import ./redaction { Clearance }
 import ./symbols { Label, Symbol }
 
 pub const price = Label(0)
 pub const names = Label(1)
+
+pub const insider: Clearance = [price, names]
+pub const outsider: Clearance = []
 
 pub fn parse(text: Str) -> List<Symbol> {
   text.char_list().map(letter => match letter {
@@ -22,4 +27,8 @@ pub fn show(text: [Symbol]) -> Text {
     :placeholder => '#'
     :letter(letter) => letter
   }))
+}
+
+pub fn patched(report: [Symbol], patch: Patch) -> List<Symbol> {
+  report[..patch.at] + patch.after + report[patch.at + patch.before.size..]
 }

@@ -1,8 +1,5 @@
-import ./notation { names, parse, price, show }
+import ./notation { insider, outsider, parse, patched, price, show }
 import ./redaction { Clearance }
-
-const insider: Clearance = [price, names]
-const outsider: Clearance = []
 
 fn typing(at: Size, text: Str) -> Edit { :insert(at, text.char_list()) }
 fn deleting(from: Size, to: Size) -> Edit { :delete([Span { from, to }]) }
@@ -20,10 +17,6 @@ fn race(start: Str, earlier: [Edit], writer: Clearance, late: Edit) -> Text {
   }
 
   show(patched(report, edits.translate(report, writer, past_all(late, missed))))
-}
-
-fn patched(report: [Symbol], patch: patches.Patch) -> List<Symbol> {
-  report[..patch.at] + patch.after + report[patch.at + patch.before.size..]
 }
 
 test "late typing lands between the same neighbors" {

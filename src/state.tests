@@ -1,9 +1,6 @@
 import ./memory { plenty }
-import ./notation { names, price }
+import ./notation { insider, names, outsider, price }
 import ./spans { Span }
-
-const insider: Clearance = [price, names]
-const outsider: Clearance = []
 
 fn enrolled() -> State {
   var state = State.new()

@@ -2,25 +2,18 @@
 """Runs the built server with little memory, where one person's connections must not keep anyone out."""
 import contextlib
 import json
-import socket
 import time
 
-from harness import PORT, Client, Server, expect, promptly, token_of
+from harness import Client, Server, expect, promptly, say_hello, separate_advisers, write_secrets
 
-
-def say_hello(name):
-    connection = socket.socket()
-    connection.setsockopt(socket.SOL_SOCKET, socket.SO_RCVBUF, 4096)
-    connection.connect(("127.0.0.1", PORT))
-    connection.sendall(json.dumps({"type": "hello", "token": token_of(name)}).encode() + b"\n")
-    return connection
+SMALL_BUFFER = 4096  # The server soon stalls on a client with this, if it doesn't read.
 
 
 def keep_connections(name, tries):
     """Says hello that many times, and returns the connections that weren't turned away."""
     kept = []
     for _ in range(tries):
-        connection = say_hello(name)
+        connection = say_hello(name, SMALL_BUFFER)
         with connection.makefile("rb") as lines:
             first = json.loads(lines.readline())
             if first["type"] == "welcome":
@@ -56,7 +49,7 @@ def slow_connections():
 def connections_that_talk_past_their_goodbye():
     connections = []
     for _ in range(200):
-        connections.append(say_hello("cy"))
+        connections.append(say_hello("cy", SMALL_BUFFER))
         assert b"try_later" not in connections[-1].recv(4096)
         for connection in connections:
             with contextlib.suppress(ConnectionError):
@@ -67,12 +60,7 @@ def connections_that_talk_past_their_goodbye():
 
 def connections_that_run_out_of_memory(advisers):
     """Di's deletion spans more hidden text than the server can work on, so it ends her connection."""
-    expect(Client("di").edit("insert", at=0, text="ab"), "done")
-    for name in advisers:
-        adviser = Client(name)
-        expect(adviser.span("hide", 1, 1, label=name), "done")
-        expect(adviser.edit("insert", at=2, text="x" * 900_000), "done")
-
+    write_secrets(advisers, ["x" * 900_000])
     for _ in range(9):
         di = Client("di")
         with contextlib.suppress(ConnectionResetError):
@@ -86,6 +74,6 @@ with Server("slow", memory="256M"):
 with Server("talkative", memory="256M"):
     connections_that_talk_past_their_goodbye()
 
-ADVISERS = [f"adviser{number}" for number in range(9)]
-with Server("killed", {"di": [], **{name: [name] for name in ADVISERS}}, memory="256M"):
+ADVISERS = separate_advisers(9)
+with Server("killed", {"di": [], **ADVISERS}, memory="256M"):
     connections_that_run_out_of_memory(ADVISERS)

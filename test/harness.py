@@ -39,12 +39,25 @@ class Server:
         assert self.process.wait(30) == 0
 
 
+def say_hello(name, receive_buffer=None):
+    connection = socket.socket()
+    connection.settimeout(60)
+    if receive_buffer:
+        connection.setsockopt(socket.SOL_SOCKET, socket.SO_RCVBUF, receive_buffer)
+    connection.connect(("127.0.0.1", PORT))
+    write_line(connection, type="hello", token=token_of(name))
+    return connection
+
+
+def write_line(connection, **message):
+    connection.sendall(json.dumps(message, ensure_ascii=False).encode() + b"\n")
+
+
 class Client:
     def __init__(self, name):
         self.name = name
-        self.socket = socket.create_connection(("127.0.0.1", PORT), timeout=60)
+        self.socket = say_hello(name)
         self.lines = self.socket.makefile("rb")
-        self.write(type="hello", token=token_of(name))
         assert (first := self.read())["type"] == "welcome", first
         assert self.read()["type"] == "view"
 
@@ -52,7 +65,7 @@ class Client:
         self.socket.shutdown(socket.SHUT_RDWR)
 
     def write(self, **message):
-        self.socket.sendall(json.dumps(message, ensure_ascii=False).encode() + b"\n")
+        write_line(self.socket, **message)
 
     def read(self):
         message = json.loads(self.lines.readline())
@@ -93,6 +106,21 @@ class Client:
         # An answer comes after all the changes so far.
         expect(self.span("hide", 0, 0, label="nobody's"), "not_cleared")
         assert self.screen == Client(self.name).screen
+
+
+def separate_advisers(count):
+    """Returns that many people's clearances, each with just a label of their own name."""
+    return {f"adviser{number}": [f"adviser{number}"] for number in range(count)}
+
+
+def write_secrets(advisers, pastes):
+    """Di writes two letters, and between them each adviser pastes these texts in a passage of their own."""
+    expect(Client("di").edit("insert", at=0, text="ab"), "done")
+    for name in advisers:
+        adviser = Client(name)
+        expect(adviser.span("hide", 1, 1, label=name), "done")
+        for text in pastes:
+            expect(adviser.edit("insert", at=2, text=text), "done")
 
 
 def timed(what, action):

@@ -6,7 +6,7 @@ import tarfile
 import time
 from concurrent.futures import ThreadPoolExecutor
 
-from harness import CLEARANCES, MAX_VIEW, Client, Server, expect, timed
+from harness import CLEARANCES, MAX_VIEW, Client, Server, expect, separate_advisers, timed, write_secrets
 
 
 # A person may have only eight connections, so these are the same four people five times over.
@@ -84,13 +84,7 @@ def after_restart():
 
 def long_secrets(advisers):
     """Each adviser fills a passage of their own, so di's deletion spans over 64 MiB of saved text."""
-    expect(Client("di").edit("insert", at=0, text="ab"), "done")
-    for name in advisers:
-        adviser = Client(name)
-        expect(adviser.span("hide", 1, 1, label=name), "done")
-        for _ in range(4):
-            expect(adviser.edit("insert", at=2, text="🙂" * (MAX_VIEW // 4 - 50)), "done")
-
+    write_secrets(advisers, ["🙂" * (MAX_VIEW // 4 - 50)] * 4)
     di = Client("di")
     timed("deleting across them", lambda: expect(di.span("delete", 0, len(di.screen)), "done"))
     expect(di.screen, ["█"] * len(advisers))
@@ -170,8 +164,8 @@ with Server("large", CROWD, stewards=",".join(namesakes("ann", 5))):
 with Server("large"):
     after_restart()
 
-ADVISERS = [f"adviser{number}" for number in range(11)]
-SEPARATE = {"di": [], "partner": ADVISERS, **{name: [name] for name in ADVISERS}}
+ADVISERS = separate_advisers(11)
+SEPARATE = {"di": [], "partner": list(ADVISERS), **ADVISERS}
 with Server("secrets", SEPARATE):
     long_secrets(ADVISERS)
 with Server("secrets", SEPARATE, stewards="partner"):
