@@ -1,4 +1,4 @@
-// The limit on each person's connections.
+// The limits on each person's connections, and on silent ones.
 import tasks
 import server/scenarios { close, wait, write_bytes, write_bytes_until }
 import ./helpers { ann_writes, Client, hello, led_by_ann, preview_request, sign_in, with_server }
@@ -29,6 +29,19 @@ test "a ninth connection is turned away, and the first eight carry on" {
     expect sign_in("bob", "once more").kinds == ["welcome", "view"]
     expect_too_many("bob", "twice more")
     expect_too_many("bob", "without waiting", behind: "{preview_request("di")}\n".repeat(1_000))
+  })
+}
+
+test "a connection has 30 seconds to sign in, and may then stay silent" {
+  with_server(() => {
+    var ann = ann_writes("Offer")
+    early = write_bytes("stranger", "", 29s)
+    expect early.bytes().is_empty() and not early.is_closed()
+    late = write_bytes("stranger", "", 2s)
+    expect late.bytes().is_empty() and late.is_closed()
+
+    wait(3m)
+    expect ann.insert(5, ".") == "done" and ann.look() == "Offer."
   })
 }
 

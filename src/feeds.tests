@@ -90,6 +90,32 @@ test "a change that has no room moves the revision on, and later changes are kep
   expect feeds.since(outsider, 1)?.size == 1
 }
 
+// Publishes a change in the open that has this many splices, each of `count` letters.
+fn Feeds.splice(edit self, splices: Int, count: Int, room: Size) {
+  var patch = Patch(0)
+  for _ in 0..splices {
+    for _ in 0..count { patch.push(patches.add(:letter('x'))) }
+    patch.push(patches.keep(:letter('a')))
+  }
+
+  @publish(patch, patch.before, room)
+}
+
+test "how many changes are kept depends on their splices and letters, and on the room" {
+  (splices, count, room, kept) = each(
+    (100, 1, 1 << 40, 99),
+    (1, 19_800, 1 << 40, 100),
+    (1, 19_801, 1 << 40, 99),
+    (3, 10, 36_400, 10),
+    (3, 10, 36_399, 9),
+  )
+
+  var feeds = Feeds()
+  feeds.open_for([outsider])
+  for _ in 0..110 { feeds.splice(splices, count, room) }
+  expect feeds.changes.size() == kept and feeds.since(outsider, 110 - kept)?.size == kept
+}
+
 type Typing { is_hidden: Bool, count: u8, room: u16 }
 
 test "however the room varies, the feeds keep at most twice that, and lose nothing within a share" (

@@ -154,6 +154,13 @@ pub fn ann_writes(text: Str) -> Client {
   ann
 }
 
+// She goes on to hide a range of it.
+pub fn ann_hides(text: Str, from: Int, to: Int, label: Str) -> Client {
+  var ann = ann_writes(text)
+  expect ann.hide(from, to, label) == "done"
+  ann
+}
+
 // What someone sees by signing in now.
 pub fn screen_of(name: Str) -> Text {
   client = sign_in(name, "{name} for a moment")

@@ -1,7 +1,7 @@
-// Late hiding and typing that could leave words outside their passage. Each writer signs in before
-// the edits that they miss.
+// Late edits that could leave words outside their passage. Each writer signs in before the edits
+// that they miss.
 import server/scenarios
-import ./helpers { ann_writes, screen_of, sign_in, with_server }
+import ./helpers { ann_hides, ann_writes, screen_of, sign_in, with_server }
 
 with scenarios
 
@@ -98,5 +98,16 @@ test "that digit is done if it lands in the passage, or if nothing was hidden" {
     expect ann.insert(4, "is ") == "done"
     expect bob.insert(4, "1") == "done"
     expect ann.look() == if is_hidden { "Tax is ⟦19m⟧." } else { "Tax 1is 9m." }
+  })
+}
+
+test "a late release is refused if the text right before it has been hidden from its writer" {
+  with_server(() => {
+    var ann = ann_hides("Acme4bn", 4, 7, "price"), bob = sign_in("bob"), ed = sign_in("ed")
+    expect ann.hide(0, 4, "names") == "done"
+    expect bob.release(4, 9) == "conflict"
+    expect ann.look() == "⟦Acme⟧⟦4bn⟧"
+    expect ed.release(4, 9) == "done"
+    expect ann.look() == "⟦Acme⟧4bn"
   })
 }

@@ -1,7 +1,10 @@
 // These tests run the real main on a simulated network, disk and clock.
 import tasks
 import server/scenarios { checkpoint, power_loss, send_sigterm, start, write_bytes }
-import ./helpers { ann_writes, failed_start, hello, people, Setup, sign_in, with_server }
+import ./helpers {
+  ann_hides, ann_writes, failed_start, hello, led_by_ann, people, request, screen_of, Setup,
+  sign_in, with_server,
+}
 import ./numbering { FreshNumber }
 
 with scenarios
@@ -215,6 +218,15 @@ test "a price can be hidden in a view that someone else has filled" {
   })
 }
 
+test "positions count code points, so an accent is one and so is an emoji" {
+  with_server(led_by_ann, () => {
+    var ann = ann_hides("Cafe\u{301} 😀 4bn", 8, 11, "price"), di = sign_in("di")
+    expect di.look() == "Cafe\u{301} 😀 █"
+    expect di.delete(4, 5) == "done"
+    expect ann.look() == "Cafe 😀 ⟦4bn⟧"
+  })
+}
+
 test "nobody can type a mark or a placeholder" {
   with_server(() => {
     var ann = sign_in("ann")
@@ -248,6 +260,29 @@ test "a client that doesn't sign in is told why, and nothing else" {
       expect reply.bytes() == `{"type":"goodbye","reason":"` + reason + "\"}\n"
       expect reply.is_closed()
     }
+  })
+}
+
+test "a position past the view is refused, but a line that isn't a request closes the connection" {
+  with_server(led_by_ann, () => {
+    var ann = ann_hides("Offer 4bn.", 6, 9, "price"), bob = sign_in("bob")
+    expect ann.insert(4_294_967_295, "x") == "out_of_range"
+
+    again = sign_in("ann", "again")
+    revision = `"revision":` + "{again.revision}\}"
+    line = each(
+      request(again.revision, :insert(4_294_967_296, "x")),
+      request(again.revision, :insert(-1, "x")),
+      `{"type":"insert","at":0.5,"text":"x",` + revision,
+      `{"type":"revoke","name":"bob","label":"price",` + revision,
+      `{"type":"insiders","label":"price",` + revision,
+      hello("ann"),
+    )
+
+    reply = write_bytes("again", "{line}\n", 1s)
+    expect reply.bytes() == `{"type":"goodbye","reason":"bad_request"}` + "\n"
+    expect reply.is_closed()
+    expect bob.look() == "Offer ⟦4bn⟧." and screen_of("bob") == "Offer ⟦4bn⟧."
   })
 }
 

@@ -1,8 +1,8 @@
-// Starts that fail.
+// Starts that fail, and starts with other settings.
 import server/scenarios
 import ./helpers {
-  ann_writes, Client, failed_start, led_by_ann, people, restart, Row, screen_of, Setup, sign_in,
-  with_server,
+  ann_hides, ann_writes, Client, failed_start, led_by_ann, people, restart, Row, screen_of, Setup,
+  sign_in, with_server,
 }
 
 with scenarios
@@ -46,6 +46,56 @@ test "a start with the wrong file that does listen undoes the grants and revokes
     var later = sign_in("ann", "later")
     expect later.insiders("price") == "done"
     expect later.periods() == "ann file.., bob file..ann, ed file.., di ann..file, bob file.."
+  })
+}
+
+test "a second server on the same data exits with 3, and changes nothing" {
+  with_server(led_by_ann, () => {
+    var ann = ann_hides("Offer 4bn.", 6, 9, "price")
+    expect ann.revoke("bob", "price") == "done"
+    expect ann.insiders("price") == "done"
+
+    file: Map<Text, List<Text>> = Map.of_pairs([("ann", []), ("di", ["price"])])
+    result = failed_start(Setup { file, tokens: ["ann"], port: 8091 })
+    expect result.exit_code == 3 and result.stdout.is_empty()
+    expect ann.insert(0, "Our ") == "done"
+
+    restart(led_by_ann)
+    expect (screen_of("bob"), screen_of("di")) == ("Our Offer █.", "Our Offer █.")
+    var later = sign_in("ann", "later")
+    expect later.insiders("price") == "done"
+    expect later.rows == ann.rows
+  })
+}
+
+test "a grant lasts after its steward has lost the label, and is no longer a steward" {
+  with_server(Setup { stewards: "ann,ed" }, () => {
+    var ann = ann_hides("Offer 4bn.", 6, 9, "price"), ed = sign_in("ed")
+    expect ed.grant("di", "price") == "done"
+    expect ann.revoke("ed", "price") == "done"
+
+    restart(led_by_ann)
+    expect (screen_of("di"), screen_of("ed")) == ("Offer ⟦4bn⟧.", "Offer █.")
+    var later = sign_in("ann", "later")
+    expect later.insiders("price") == "done"
+    expect later.periods() == "ann file.., bob file.., ed file..ann, di ed.."
+  })
+}
+
+test "a passage whose label nobody has stays hidden until the file gives that label out again" {
+  with_server(led_by_ann, () => {
+    _ = ann_hides("Buy Acme.", 4, 8, "names")
+    nameless = led_by_ann.giving("ann", ["price"]).giving("cy", []).giving("ed", ["price"])
+    restart(nameless)
+    for name in people { expect screen_of(name) == "Buy █." }
+    var ann = sign_in("ann", "later")
+    expect ann.grant("di", "names") == "not_cleared"
+    expect ann.delete(0, 6) == "done" and ann.look() == "█"
+
+    restart(nameless.giving("di", ["names"]))
+    var di = sign_in("di")
+    expect di.look() == "⟦Acme⟧" and di.labels == ["names"]
+    expect screen_of("ann") == "█"
   })
 }
 

@@ -1,20 +1,13 @@
 // Edits that are sent before the answer to the last one.
 import tasks
 import server/scenarios
-import ./helpers { ann_writes, Ask, Client, people, request, sign_in, with_server }
+import ./helpers { ann_hides, ann_writes, Ask, Client, people, request, sign_in, with_server }
 
 with scenarios
 
-// Ann writes a text, and hides a range of it as a price.
-fn ann_with_passage(text: Str, from: Int, to: Int) -> Client {
-  var ann = ann_writes(text)
-  expect ann.hide(from, to, "price") == "done"
-  ann
-}
-
 test "a price that's sent right behind a refused hide reaches nobody" {
   with_server(() => {
-    var ann = ann_with_passage("Offer cash today.", 6, 10)
+    var ann = ann_hides("Offer cash today.", 6, 10, "price")
     var bob = sign_in("bob"), di = sign_in("di")
     expect bob.release(6, 12) == "done"
 
@@ -51,7 +44,7 @@ test "a price that's sent right behind a late hide is refused, and can then be t
 
 test "a price that's sent right behind a deletion that had nothing left to do reaches nobody" {
   with_server(() => {
-    var ann = ann_with_passage("Our offer  in cash today.", 10, 10), di = sign_in("di")
+    var ann = ann_hides("Our offer  in cash today.", 10, 10, "price"), di = sign_in("di")
     expect di.delete(0, 4) == "done"
 
     answers = ann.send_together([
@@ -85,7 +78,7 @@ test "an edit that didn't wait is refused even when nobody else is editing" {
 
 test "a client that waits may name its last answer, or a change since" {
   with_server(() => {
-    var ann = ann_with_passage("Offer .", 6, 6), di = sign_in("di")
+    var ann = ann_hides("Offer .", 6, 6, "price"), di = sign_in("di")
     answered = ann.revision
     expect di.insert(0, "Our ") == "done"
     expect ann.look() == "Our Offer ⟦⟧."
@@ -140,7 +133,7 @@ test "no edit gets in behind another, whatever the first one's answer and whatev
   behind: [Guess; 3],
 ) {
   with_server(() => {
-    var ann = ann_with_passage("abcd", 1, 3), others = [sign_in("bob"), sign_in("di")]
+    var ann = ann_hides("abcd", 1, 3, "price"), others = [sign_in("bob"), sign_in("di")]
     for index, move in missed.filter_map(each => each) {
       edit other = others[index % 2]
       _ = other.send(request(other.revision, move.ask()))
