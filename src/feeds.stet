@@ -2,7 +2,10 @@
 //
 // A feed has its own revision numbers and its own limit, and is never told of an edit that its
 // readers can't see. A count or a limit that feeds shared would measure the typing in hidden text.
-// So the one that they do share, on memory, never touches a feed that's within its even share.
+// So the one that they have in common, on memory, never touches a feed that's within an even share.
+//
+// What's kept is reckoned in bytes. The *room* is the memory for all the feeds, and a *share* is
+// one feed's part of it.
 part proofs/feeds
 
 import codec
@@ -13,12 +16,15 @@ import ./patches { as_runs, is_orderly, Patch, Run, Splice, spliced }
 import ./redaction { Clearance, view_of }
 import ./symbols { Symbol }
 
-// Given the memory, a feed keeps its latest change, and earlier ones up to this weight, which is
-// about 10,000 keystrokes.
-const max_backlog_weight = 2_000_000
-const splice_weight = 200  // Each symbol in a splice weighs 1 more.
+// About the memory that a change takes, apart from its symbols. That includes its first splice, and
+// each further one is reckoned at more than it really takes.
+const change_bytes = 200
+const further_splice_bytes = 1_600
 
-const change_bytes = 200  // About the memory that a change takes, apart from its symbols.
+// However large its share, a backlog has this ceiling, which each change in it lowers. So it stops
+// at about 2,000,000 characters, or at about 10,000 keystrokes, though those take far less memory.
+const ceiling_bytes = 16_000_000
+const ceiling_drop_per_change = 1_400
 
 const max_key_size = 8_000  // The store refuses keys that are much longer.
 
@@ -43,7 +49,7 @@ pub spec fn replayed(screen: [Symbol], changes: [Change]) -> [Symbol]? {
 
 type FeedKey = Text
 data Feed { clearance: Clearance, revision: Revision = 0 }
-data Backlog { count: Size = 0, weight: Int = 0 }
+data Backlog { count: Size = 0, bytes: Int = 0 }  // A feed's kept changes, which are its latest.
 type Changes = store.Table<(FeedKey, Int), Change, store.Unsaved>
 
 // Only the revision numbers are saved, since every client starts from a whole view.
@@ -174,7 +180,7 @@ pub fn Feeds.since(self, reader: Clearance, revision: Revision) -> List<Change>?
 
 // This reader's recent changes, and this one too, fit in an even share of the room.
 pub spec fn Feeds.has_room_for(self, reader: Clearance, change: [Run], room: Size) -> Bool {
-  key_for(reader) is some(key) and @fits_at(key, change, @even_share(room))
+  key_for(reader) is some(key) and @bytes_with(key, change) <= @even_share(room)
 }
 
 // This reader's feed is `was` with this change added, or just `was` if the change is empty. Unless
@@ -186,9 +192,7 @@ pub spec fn Feeds.has_added(
   change: [Run],
   room: Size,
 ) -> Bool {
-  key_for(reader) is some(key)
-    and @has_moved_on_at(was, key, change)
-    and if was.has_room_for(reader, change, room) { @has_added_at(was, key, change) }
+  key_for(reader) is some(key) and @has_added_at(was, key, change, was.even_share(room))
 }
 
 // A client that shows `screen` at this revision will show `view` once it has been sent the changes
@@ -207,8 +211,8 @@ pub spec fn Feeds.leads(
 
 // Adds a patch to the feed of each view that it changes. `report` is the text before the patch.
 //
-// `room` is the memory for all the feeds' changes, in bytes. Each feed may keep whatever the others
-// leave, or an even share if that's more, so together they never keep more than twice `room`.
+// Each feed's share is whatever the others leave of the room, or an even share if that's more. So
+// together they never keep more than twice the room.
 pub fn Feeds.publish(edit self, patch: Patch, report: [Symbol], room: Size) {
   proved require patch.fits(report) and patch.is_contained() and patch.is_simple()
 
@@ -231,96 +235,73 @@ pub fn Feeds.publish(edit self, patch: Patch, report: [Symbol], room: Size) {
       @leads(reader, revision, screen.symbols, view_of(patch.applied_to(report), reader))
     }
   } by {
-    still_leads(self, was, reader, revision, screen.symbols, patch, report, was.even_share(room))
+    still_leads(self, was, reader, revision, screen.symbols, patch, report, room)
   }
 
   all = @feeds.all().to_map()
-  share = @even_share(room)
-  var taken = all.keys().sum(key => @backlog(key).bytes())
+  even_share = @even_share(room)
+  var taken = all.keys().sum(key => @backlog(key).bytes)
   for key, feed in all {
     invariant every other: FeedKey {
       if all.get(other) is some(done) and not _rest.has(other) {
-        @has_published_at(was, other, done.clearance, patch, report, share)
+        @has_added_at(was, other, patch.seen_by(report, done.clearance), even_share)
+          and @keeps_in_step(other, done.clearance, patch, report)
       } else {
         @agree_at(was, other)
       }
     }
 
     spec earlier = self
-    taken -= @backlog(key).bytes()
-    @add(key, feed, patch.change_for(report, feed.clearance), max(share, room - taken))
-    taken += @backlog(key).bytes()
+    taken -= @backlog(key).bytes
+    @add(key, feed, patch.change_for(report, feed.clearance), max(even_share, room - taken))
+    taken += @backlog(key).bytes
 
     proof same_backlog(earlier, was, key, feed.revision + 1)
-    prove @has_published_at(was, key, feed.clearance, patch, report, share)
+    prove @has_added_at(was, key, patch.seen_by(report, feed.clearance), even_share)
+    prove @keeps_in_step(key, feed.clearance, patch, report)
     prove every other: FeedKey { other == key or @agree_at(earlier, other) }
     prove every other: FeedKey {
       if other != key
           and all.get(other) is some(done)
-          and earlier.has_published_at(was, other, done.clearance, patch, report, share) {
-        @has_published_at(was, other, done.clearance, patch, report, share)
+          and earlier.has_added_at(was, other, patch.seen_by(report, done.clearance), even_share) {
+        @has_added_at(was, other, patch.seen_by(report, done.clearance), even_share)
       }
     }
   }
-}
-
-// Adds a change to one feed unless it's empty, and leaves that feed within `allowance` bytes. That
-// can't wait until every feed has the change, since so many copies of it may not fit in memory.
-fn Feeds.add(edit self, key: FeedKey, feed: Feed, splices: [Splice], allowance: Int) {
-  spec was = old self
-  proved require identical(@feeds.row(key), some(feed))
-  claim every other: FeedKey { other == key or @agree_at(was, other) }
-  claim @has_moved_on_at(was, key, as_runs(splices))
-  claim if was.fits_at(key, as_runs(splices), allowance) {
-    @has_added_at(was, key, as_runs(splices))
-  }
-
-  claim if splices.size > 0 and @changes.row((key, feed.revision + 1)) is some(added) {
-    identical(added.value[..], splices)
-  }
-
-  var revision = feed.revision
-  if not splices.is_empty() {
-    revision += 1
-    @feeds.put(key, Feed { ..feed, revision })
-    change = Frozen.of(copy splices)  // A copy has no spare capacity.
-    @remember(key, revision, change)
-  }
-
-  @shed(key, revision, allowance)
 }
 
 fn Feeds.even_share(self, room: Size) -> Size { room / max(@feeds.size(), 1) }
 
 fn Feeds.backlog(self, key: FeedKey) -> Backlog { @backlogs.get(key) else Backlog {} }
 
-fn Feeds.remember(edit self, key: FeedKey, revision: Revision, change: Change) {
+// Adds a change to one feed unless it's empty, and trims that feed. That can't wait until every
+// feed has the change, since so many copies of it may not fit in memory.
+fn Feeds.add(edit self, key: FeedKey, feed: Feed, splices: [Splice], share: Int) {
   spec was = old self
-  claim @has_remembered(was, key, revision, change) and identical(@feeds, was.feeds)
+  proved require identical(@feeds.row(key), some(feed))
   claim every other: FeedKey { other == key or @agree_at(was, other) }
-  claim @backlog(key).weight <= was.tally_with(key, change).weight
-
-  var backlog = @backlog(key)
-  @changes.insert((key, revision), change)
-  backlog.count += 1
-  backlog.weight += weight_of(change)
-  spec full = Tally { count: backlog.count, weight: backlog.weight }
-  while backlog.weight > max_backlog_weight and backlog.count > 1 {
-    invariant trimmed(was.changes, key, revision, Tally {
-      count: backlog.count,
-      weight: backlog.weight,
-    }) == trimmed(was.changes, key, revision, full)
-
-    invariant @keeps_just(was, key, revision, change, full.count, backlog.count)
-
-    @drop_oldest(key, revision, edit backlog)
+  claim @has_added_at(was, key, as_runs(splices), share)
+  claim if splices.size > 0 and @changes.row((key, feed.revision + 1)) is some(added) {
+    identical(added.value[..], splices)
   }
 
-  @backlogs.put(key, backlog)
+  backlog = @backlog(key)
+  if splices.is_empty() {
+    if backlog.bytes > share { @trim(key, feed.revision, backlog, share) }
+    return
+  }
+
+  revision = feed.revision + 1
+  change = Frozen.of(copy splices)  // A copy has no spare capacity.
+  @feeds.put(key, Feed { ..feed, revision })
+  @changes.insert((key, revision), change)
+  full = Backlog { count: backlog.count + 1, bytes: backlog.bytes + bytes_of(change) }
+  proof same_trimming(@changes, was.changes, key, revision, full.tally())
+  @trim(key, revision, full, share)
 }
 
-// Drops a feed's oldest changes, and even its latest, until the rest fit in this many bytes.
-fn Feeds.shed(edit self, key: FeedKey, revision: Revision, allowance: Int) {
+// Drops a feed's oldest changes until the rest are within their limits, and stores what's left.
+fn Feeds.trim(edit self, key: FeedKey, latest: Revision, full: Backlog, share: Int) {
   spec was = old self
   claim identical(@feeds, was.feeds)
   claim every other: FeedKey { other == key or @agree_at(was, other) }
@@ -329,29 +310,40 @@ fn Feeds.shed(edit self, key: FeedKey, revision: Revision, allowance: Int) {
       or identical(@changes.row((key, number)), was.changes.row((key, number)))
   }
 
-  claim if was.fits_at(key, [], allowance) { identical(self, was) }
-
-  var backlog = @backlog(key)
-  while backlog.bytes() > allowance {
-    @drop_oldest(key, revision, edit backlog)
-    @backlogs.put(key, backlog)
+  claim if full.bytes <= share {
+    @backlogs.row(key) is some(kept)
+      and kept.tally() == trimmed(was.changes, key, latest, full.tally())
+      and kept.count >= min(full.count, 1)
+      and @has_cut(was, key, latest, full.count, kept.count)
   }
+
+  var backlog = full
+  while backlog.is_over(share) {
+    invariant backlog.bytes <= full.bytes and backlog.count <= full.count
+    invariant @has_cut(was, key, latest, full.count, backlog.count)
+    invariant if full.bytes <= share {
+      trimmed(was.changes, key, latest, backlog.tally())
+          == trimmed(was.changes, key, latest, full.tally())
+        and backlog.count >= min(full.count, 1)
+    }
+
+    oldest = (key, latest + 1 - backlog.count)
+    backlog.bytes -= bytes_of(@changes.get(oldest) else panic("a backlog has no gaps"))
+    backlog.count -= 1
+    @changes.remove(oldest)
+  }
+
+  @backlogs.put(key, backlog)
 }
 
-fn Feeds.drop_oldest(edit self, key: FeedKey, latest: Revision, edit backlog: Backlog) {
-  oldest = (key, latest + 1 - backlog.count)
-  backlog.weight -= weight_of(@changes.get(oldest) else panic("a backlog has no gaps"))
-  backlog.count -= 1
-  @changes.remove(oldest)
+// The ceiling spares the latest change however large it is, but a share doesn't.
+fn Backlog.is_over(self, share: Int) -> Bool {
+  @bytes > share or (@count > 1 and @bytes > ceiling_bytes - ceiling_drop_per_change * @count)
 }
 
-// Any splice after a change's first counts by its weight, which is more than it really takes.
-fn Backlog.bytes(self) -> Int {
-  change_bytes * @count + symbol_bytes * (@weight - splice_weight * @count)
-}
+fn bytes_of(change: Change) -> Size {
+  claim result == bytes_in(as_runs(change.value))
 
-fn weight_of(change: Change) -> Int {
-  claim result == weight(change)
-
-  change.value.sum(splice => splice_weight + splice.removed.size + splice.added.size)
+  symbols = change.value.sum(splice => splice.removed.size + splice.added.size)
+  change_bytes + further_splice_bytes * (change.value.size - 1) + symbol_bytes * symbols
 }

@@ -22,7 +22,7 @@ test "hidden typing neither moves a reader's revision nor pushes out their chang
   expect feeds.since(outsider, 0)?.size == 1
 
   expect feeds.revision(insider) == 10_001
-  kept = max_backlog_weight / (splice_weight + 1)
+  kept = 9_950
   expect feeds.since(insider, 10_001 - kept)?.size == kept
   expect feeds.since(insider, 10_000 - kept) is none
   expect feeds.changes.size() == kept + 1
@@ -31,7 +31,7 @@ test "hidden typing neither moves a reader's revision nor pushes out their chang
 test "the latest change is kept however large it is" {
   var feeds = two_feeds()
   feeds.type_at(1, 1)
-  feeds.type_at(1, max_backlog_weight)
+  feeds.type_at(1, 2_000_000)
   expect feeds.since(insider, 0) is none
   expect feeds.since(insider, 1)?.size == 1
 }

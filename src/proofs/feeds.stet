@@ -1,99 +1,63 @@
 // What adding a change does to one feed's rows, and lemmas about that.
 part of feeds
 
-spec data Tally { count: Int, weight: Int }
+// A `Backlog` whose numbers have no bounds.
+spec data Tally { count: Int, bytes: Int }
 
-spec fn weight(change: Change) -> Int {
-  change.value.sum(splice => splice_weight + splice.removed.size + splice.added.size)
+spec fn Backlog.tally(self) -> Tally { Tally { count: @count, bytes: @bytes } }
+
+spec fn bytes_in(change: [Run]) -> Int {
+  if change.size == 0 { return 0 }
+  change_bytes
+    + further_splice_bytes * (change.size - 1)
+    + symbol_bytes * change.sum(run => run.removed.size + run.added.size)
+}
+
+// What this feed would keep if it gained this change, and dropped nothing.
+spec fn Feeds.bytes_with(self, key: FeedKey, change: [Run]) -> Int {
+  (@backlogs.row(key) else Backlog {}).bytes + bytes_in(change)
 }
 
 spec fn change_at(changes: Changes, key: FeedKey, revision: Int) -> Change? {
   if Int.min_value() <= revision <= Int.max_value() { changes.row((key, revision)) } else { none }
 }
 
-// What's left of a backlog that ends at this revision, once it's within the limit.
+// What's left of a backlog that ends at this revision, once it's under the ceiling.
 spec fn trimmed(changes: Changes, key: FeedKey, revision: Int, tally: Tally) -> Tally {
   decreases max(tally.count, 0)
 
-  if tally.weight <= max_backlog_weight or tally.count <= 1 { return tally }
+  is_under = tally.bytes + ceiling_drop_per_change * tally.count <= ceiling_bytes
+  if is_under or tally.count <= 1 { return tally }
   oldest = change_at(changes, key, revision + 1 - tally.count) else return tally
   trimmed(changes, key, revision, Tally {
     count: tally.count - 1,
-    weight: tally.weight - weight(oldest),
+    bytes: tally.bytes - bytes_in(as_runs(oldest.value)),
   })
 }
 
-spec fn Feeds.tally_with(self, key: FeedKey, change: Change) -> Tally {
-  backlog = @backlogs.row(key) else Backlog {}
-  Tally { count: backlog.count + 1, weight: backlog.weight + weight(change) }
+spec fn Feeds.tally_with(self, key: FeedKey, change: [Run]) -> Tally {
+  Tally { count: (@backlogs.row(key) else Backlog {}).count + 1, bytes: @bytes_with(key, change) }
 }
 
-// This feed's changes are those of `was` and a new one, cut from the last `full` to the last
-// `count`.
-spec fn Feeds.keeps_just(
-  self,
-  was: Feeds,
-  key: FeedKey,
-  revision: Int,
-  change: Change,
-  full: Int,
-  count: Int,
-) -> Bool {
+// This feed's changes are those of `was`, cut from the last `full` to the last `count`.
+spec fn Feeds.has_cut(self, was: Feeds, key: FeedKey, latest: Int, full: Int, count: Int) -> Bool {
   every number: Int {
-    row = @changes.row((key, number))
-    if number == revision {
-      identical(row, some(change))
-    } else if revision - full < number <= revision - count {
-      row is none
+    if latest - full < number <= latest - count {
+      @changes.row((key, number)) is none
     } else {
-      identical(row, was.changes.row((key, number)))
+      identical(@changes.row((key, number)), was.changes.row((key, number)))
     }
   }
 }
 
-spec fn Feeds.has_remembered(
-  self,
-  was: Feeds,
-  key: FeedKey,
-  revision: Int,
-  change: Change,
-) -> Bool {
-  full = was.tally_with(key, change)
-  kept = trimmed(was.changes, key, revision, full)
-  @backlogs.row(key) is some(backlog)
-    and backlog.count == kept.count
-    and backlog.weight == kept.weight
-    and @keeps_just(was, key, revision, change, full.count, kept.count)
-}
-
-spec fn Feeds.has_added_at(self, was: Feeds, key: FeedKey, change: [Run]) -> Bool {
-  if change.size == 0 { return @agree_at(was, key) }
-  earlier = was.feeds.row(key) else return false
-  feed = @feeds.row(key) else return false
-  added = @changes.row((key, feed.revision)) else return false
-  feed.clearance == earlier.clearance
-    and feed.revision == earlier.revision + 1
-    and as_runs(added.value) == change
-    and @has_remembered(was, key, feed.revision, added)
-}
-
-spec fn weight_of_runs(change: [Run]) -> Int {
-  change.sum(run => splice_weight + run.removed.size + run.added.size)
-}
-
-spec fn Feeds.fits_at(self, key: FeedKey, change: [Run], share: Int) -> Bool {
-  backlog = @backlogs.row(key) else Backlog {}
-  symbol_bytes * (backlog.weight + weight_of_runs(change)) <= share
-}
-
-// The change has the next revision, unless it's empty. Whatever is still kept is that change, or is
-// as it was.
-spec fn Feeds.has_moved_on_at(self, was: Feeds, key: FeedKey, change: [Run]) -> Bool {
+// `has_added` for the feed with this key. The change has the next revision, unless it's empty, and
+// whatever is still kept is that change or is as it was.
+spec fn Feeds.has_added_at(self, was: Feeds, key: FeedKey, change: [Run], share: Int) -> Bool {
   earlier = was.feeds.row(key) else return false
   feed = @feeds.row(key) else return false
   feed.clearance == earlier.clearance
     and feed.revision == earlier.revision + (if change.size == 0 { 0 } else { 1 })
-    and every number: Int {
+    and (every number: Int {
       if @changes.row((key, number)) is some(kept) {
         if change.size > 0 and number == feed.revision {
           as_runs(kept.value) == change
@@ -101,25 +65,42 @@ spec fn Feeds.has_moved_on_at(self, was: Feeds, key: FeedKey, change: [Run]) -> 
           identical(some(kept), was.changes.row((key, number)))
         }
       }
-    }
+    })
+    and if was.bytes_with(key, change) <= share { @keeps_all_it_may(was, key, change) }
 }
 
-spec fn Feeds.has_published_at(
+// This feed has the change, and has dropped only what was over the ceiling. That doesn't depend on
+// the room or on any other feed.
+spec fn Feeds.keeps_all_it_may(self, was: Feeds, key: FeedKey, change: [Run]) -> Bool {
+  if change.size == 0 { return @agree_at(was, key) }
+  feed = @feeds.row(key) else return false
+  full = was.tally_with(key, change)
+  kept = trimmed(was.changes, key, feed.revision, full)
+  @backlogs.row(key) is some(backlog) and backlog.tally() == kept and every number: Int {
+    row = @changes.row((key, number))
+    if number == feed.revision {
+      row is not none
+    } else if feed.revision - full.count < number <= feed.revision - kept.count {
+      row is none
+    } else {
+      identical(row, was.changes.row((key, number)))
+    }
+  }
+}
+
+// The patch has a change for this reader just if their view differs after it. That change is this
+// feed's latest, and turns the one view into the other, if it's still kept.
+spec fn Feeds.keeps_in_step(
   self,
-  was: Feeds,
   key: FeedKey,
   reader: Clearance,
   patch: Patch,
   report: [Symbol],
-  share: Int,
 ) -> Bool {
   before = view_of(report, reader)
   after = view_of(patch.applied_to(report), reader)
-  change = patch.seen_by(report, reader)
-  @has_moved_on_at(was, key, change)
-    and (if was.fits_at(key, change, share) { @has_added_at(was, key, change) })
-    and (change.size == 0) == (before == after)
-    and if change.size > 0
+  (patch.seen_by(report, reader).size == 0) == (before == after)
+    and if before != after
         and @feeds.row(key) is some(feed)
         and @changes.row((key, feed.revision)) is some(added) {
           is_orderly(before, as_runs(added.value)) and spliced(before, added.value) == after
@@ -134,7 +115,7 @@ proof fn same_trimming(
   tally: Tally,
 ) {
   require every number: Int {
-    identical(changes.row((key, number)), others.row((key, number)))
+    number == revision or identical(changes.row((key, number)), others.row((key, number)))
   }
 
   decreases max(tally.count, 0)
@@ -144,7 +125,7 @@ proof fn same_trimming(
   if tally.count > 1 and change_at(changes, key, revision + 1 - tally.count) is some(oldest) {
     same_trimming(changes, others, key, revision, Tally {
       count: tally.count - 1,
-      weight: tally.weight - weight(oldest),
+      bytes: tally.bytes - bytes_in(as_runs(oldest.value)),
     })
   }
 }
@@ -181,17 +162,18 @@ proof fn still_leads(
   screen: [Symbol],
   patch: Patch,
   report: [Symbol],
-  share: Int,
+  room: Size,
 ) {
   claim if was.leads(reader, revision, screen, view_of(report, reader))
+      and now.has_added(was, reader, patch.seen_by(report, reader), room)
       and key_for(reader) is some(key)
-      and now.has_published_at(was, key, reader, patch, report, share) {
+      and now.keeps_in_step(key, reader, patch, report) {
     now.leads(reader, revision, screen, view_of(patch.applied_to(report), reader))
   }
 
   if was.serves(reader)
       and key_for(reader) is some(key)
-      and now.has_published_at(was, key, reader, patch, report, share) {
+      and now.has_added(was, reader, patch.seen_by(report, reader), room) {
     kept_changes_stay(now.changes, was.changes, key, revision, was.latest(reader))
   }
 }
@@ -230,11 +212,9 @@ pub proof fn same_change_keeps_agreement(
   if key_for(reader) is some(key)
       and change.size > 0
       and one.agree_at(other, key)
-      and next_one.has_added_at(one, key, change)
-      and next_other.has_added_at(other, key, change)
       and next_one.feeds.row(key) is some(feed)
       and next_one.changes.row((key, feed.revision)) is some(first)
       and next_other.changes.row((key, feed.revision)) is some(second) {
-    same_trimming(one.changes, other.changes, key, feed.revision, one.tally_with(key, first))
+    same_trimming(one.changes, other.changes, key, feed.revision, one.tally_with(key, change))
   }
 }
