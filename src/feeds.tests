@@ -1,4 +1,4 @@
-import ./notation { insider, outsider, parse, price }
+import ./notation { ample_room, insider, outsider, parse, price }
 
 fn two_feeds() -> Feeds {
   var feeds = Feeds()
@@ -7,7 +7,7 @@ fn two_feeds() -> Feeds {
 }
 
 // Publishes the typing of `count` letters at an index of the report "()".
-fn Feeds.type_at(edit self, index: Size, count: Int, room: Size = Size.max_items()) {
+fn Feeds.type_at(edit self, index: Size, count: Int, room: Size = ample_room) {
   var patch = Patch(index)
   for _ in 0..count { patch.push(patches.add(:letter('x'))) }
   @publish(patch, parse("()"), room)
@@ -103,9 +103,9 @@ fn Feeds.splice(edit self, splices: Int, count: Int, room: Size) {
 
 test "how many changes are kept depends on their splices and letters, and on the room" {
   (splices, count, room, kept) = each(
-    (100, 1, 1 << 40, 99),
-    (1, 19_800, 1 << 40, 100),
-    (1, 19_801, 1 << 40, 99),
+    (100, 1, ample_room, 99),
+    (1, 19_800, ample_room, 100),
+    (1, 19_801, ample_room, 99),
     (3, 10, 36_400, 10),
     (3, 10, 36_399, 9),
   )

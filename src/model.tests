@@ -2,7 +2,7 @@
 // so the checks can follow it around. They use none of the code's ways of reading a report.
 import sim
 import ./edits { Edit }
-import ./notation { insider }
+import ./notation { ample_room, insider }
 import ./redaction { Clearance }
 import ./spans { Span }
 import ./state { State }
@@ -148,7 +148,7 @@ test "late edits from four clearances keep every rule" {
       change = screen.random_edit(Char.of(u32(0x100 + turn)) else panic("it's a letter"))
       is_late = screen.revision != saved.feeds.revision(screen.clearance)
       before = saved.view(insider)
-      _ = saved.apply(screen.clearance, screen.revision, change) catch refusal {
+      _ = saved.apply(screen.clearance, screen.revision, change, ample_room) catch refusal {
         expect saved.view(insider) == before
         match refusal {
           :conflict => expect is_late and change is not :delete(_)
@@ -238,7 +238,7 @@ fn Typist.swap_neighbors(edit self, index: Int) {
 // Makes a random edit with every label, and returns it unless it's refused.
 fn State.edit_at_random(edit self) -> Edit? {
   change = Screen { clearance: insider, symbols: @view(insider) }.random_edit('a')
-  _ = @apply(insider, @feeds.revision(insider), change) catch _ { return none }
+  _ = @apply(insider, @feeds.revision(insider), change, ample_room) catch _ { return none }
   change
 }
 
@@ -262,11 +262,11 @@ test "late typing lands at its cursor, in every passage that has hidden a neighb
       for at, typist in typists {
         var trial = copy saved
         if typist.is_refused {
-          expect trial.apply(clearance, base, :insert(at, ['x'])) fails :conflict
+          expect trial.apply(clearance, base, :insert(at, ['x']), ample_room) fails :conflict
           continue
         }
 
-        _ = trial.apply(clearance, base, :insert(at, ['x']))
+        _ = trial.apply(clearance, base, :insert(at, ['x']), ample_room)
         var expected = typist.cells.map(cell => cell.symbol)
         expected.insert(typist.cursor, :letter('x'))
         expect trial.view(insider) == expected

@@ -1,5 +1,6 @@
 // For tests that run no server. They write symbols in a short way, in which `(…)` is a passage of
 // prices, `<…)` is a passage of names, and `#` is a placeholder.
+import ./memory
 import ./patches { Patch }
 import ./redaction { Clearance }
 import ./symbols { Label, Symbol }
@@ -9,6 +10,8 @@ pub const names = Label(1)
 
 pub const insider: Clearance = [price, names]
 pub const outsider: Clearance = []
+
+pub const ample_room: Size = memory.plenty.room_for_changes(0)
 
 pub fn parse(text: Str) -> List<Symbol> {
   text.char_list().map(letter => match letter {

@@ -111,7 +111,7 @@ pub fn State.apply(
   writer: Clearance,
   base: Revision,
   change: Edit,
-  room: Size = Size.max_items(),
+  room: Size,
 ) -> Revision {
   spec was = old self
   spec view = view_of(was.report(), writer)

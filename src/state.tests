@@ -1,5 +1,5 @@
 import ./memory { plenty }
-import ./notation { insider, names, outsider, price }
+import ./notation { ample_room, insider, names, outsider, price }
 import ./spans { Span }
 
 fn enrolled() -> State {
@@ -9,7 +9,7 @@ fn enrolled() -> State {
 }
 
 fn State.apply_now(edit self, writer: Clearance, change: Edit) {
-  _ = @apply(writer, @feeds.revision(writer), change)
+  _ = @apply(writer, @feeds.revision(writer), change, ample_room)
 }
 
 fn letters(count: Int) -> List<Char> { List.filled(count, 'x') }
@@ -37,7 +37,12 @@ test "any range can be hidden in a view that's nearly full, full or overfull, ev
   base = state.feeds.revision(insider)
   state.apply_now(outsider, :insert(0, letters(1)))
 
-  _ = state.apply(insider, base, :hide(Span { from: 0, to: each(0, 3, size - 1) }, price))
+  _ = state.apply(
+    insider,
+    base,
+    :hide(Span { from: 0, to: each(0, 3, size - 1) }, price),
+    ample_room,
+  )
   expect state.view(insider).size == size + 2
 
   // The new marks count against typing.
@@ -51,9 +56,9 @@ test "an edit is refused once its feed has dropped the changes that it missed" {
     state.apply_now(outsider, :delete([Span { from: 0, to: max_view_size }]))
   }
 
-  expect state.apply(outsider, 2, :insert(0, letters(1))) fails :stale
-  expect state.apply(outsider, 5, :insert(0, letters(1))) fails :stale
-  expect state.apply(outsider, 3, :insert(0, letters(1))) == 5
+  expect state.apply(outsider, 2, :insert(0, letters(1)), ample_room) fails :stale
+  expect state.apply(outsider, 5, :insert(0, letters(1)), ample_room) fails :stale
+  expect state.apply(outsider, 3, :insert(0, letters(1)), ample_room) == 5
 }
 
 test "the server doesn't start on a report in which a passage lacks a mark" {

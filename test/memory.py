@@ -1,5 +1,5 @@
 #!/usr/bin/env python3
-"""Runs the built server with little memory, where deleted text must not keep anyone out."""
+"""Runs the built server with little memory, where deleted text must not keep anyone out (rule 15)."""
 import random
 import threading
 
