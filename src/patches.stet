@@ -80,9 +80,6 @@ pub fn Splice.shift(self, position: Size) -> Size {
   max(position, @end()) - @removed.size + @added.size
 }
 
-// Whether a placeholder takes the place of text that the reader could see.
-pub fn Splice.conceals(self) -> Bool { @added is [:placeholder] and not @removed.is_empty() }
-
 pub fn Splice.has_only_letters(self) -> Bool {
   @removed.all(each => each is :letter(_)) and @added.all(each => each is :letter(_))
 }

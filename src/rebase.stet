@@ -64,11 +64,13 @@ pub spec fn hides_all_chosen(late: Edit, moved: Edit, splices: [Splice]) -> Bool
 
 // It's a hide, and these splices have removed some symbol that its writer chose.
 pub spec fn has_lost_chosen(late: Edit, splices: [Splice]) -> Bool {
-  late is :hide(chosen, _) and not all_stay(chosen, splices)
+  late is :hide(chosen, _) and not all_stay([chosen], splices)
 }
 
-spec fn all_stay(span: Span, splices: [Splice]) -> Bool {
-  every position in span.from..span.to { destination(splices, position) is not none }
+spec fn all_stay(chosen: [Span], splices: [Splice]) -> Bool {
+  every position: Position {
+    if any_has(chosen, position.index) { destination(splices, position.index) is not none }
+  }
 }
 
 // Where an edit puts words, or brings them out.
@@ -92,16 +94,39 @@ spec fn is_as_hidden(screen: [Symbol], at: Int, later: [Symbol], moved: Int) -> 
   }
 }
 
+// Nothing is in the way of a deletion. Typing or deleting is only in the way of a release, or of a
+// hide that `has_lost_chosen`.
+pub spec fn may_conflict(late: Edit, change: [Splice]) -> Bool {
+  match late {
+    :delete(_) => false
+    :insert(_, _) | :hide(_, _) => changes_marks(change)
+    :release(_) => true
+  }
+}
+
+// A mark or a placeholder comes or goes.
+spec fn changes_marks(change: [Splice]) -> Bool {
+  any splice in change { not splice.has_only_letters() }
+}
+
+// `is_as_hidden` for any screen, and whatever these changes make of it.
+spec fn stays_as_hidden(at: Int, moved: Int, missed: [Change]) -> Bool {
+  every screen: Screen {
+    if replayed(screen.symbols, missed) is some(later) {
+      is_as_hidden(screen.symbols, at, later, moved)
+    }
+  }
+}
+
 pub fn past_all(take late: Edit, missed: [Change]) -> Edit {
   spec asked = old late
 
-  // **Late edits.** However many changes it missed, an edit still means what it did.
+  // **Rule 4.** However many changes it missed, an edit still means what it did, and a hide leaves
+  // out nothing that was chosen.
   claim if succeeds { means_the_same(asked, result, splices_in(missed)) }
-
-  // **Late hiding.** Nothing that was chosen is left out.
   claim if succeeds { hides_all_chosen(asked, result, splices_in(missed)) }
 
-  // **Late typing and releasing.** The words stay behind every label that they were behind.
+  // **Rule 3.** Words that are typed or released stay behind every label that they were behind.
   claim if succeeds {
     every screen: Screen {
       if replayed(screen.symbols, missed) is some(later) {
@@ -120,132 +145,86 @@ pub fn past_all(take late: Edit, missed: [Change]) -> Edit {
         or any change in missed { may_conflict(asked, change.value) })
   }
 
-  // What was deleted may have been pasted somewhere else, where the hide wouldn't cover it.
-  if late is :hide(chosen, _) and not survives(chosen, missed) { fail Refusal.conflict }
-
-  var neighbors = neighbors_of(late), moved = late
-  for index, change in missed {
-    invariant means_the_same(asked, moved, splices_in(missed[..index]))
-
-    if moved is :insert(at, _) { neighbors = neighbors_past(neighbors, at, change.value) }
-    spec earlier = moved
-    moved = past(moved, change.value)
-    proof meaning_carries_on(asked, earlier, moved, splices_in(missed[..index]), change.value)
-    prove every screen: Screen {
-      if replayed(screen.symbols, missed[..index + 1]) is some(later) {
-        stays_hidden(screen.symbols, asked, later, moved)
-      }
-    } by {
-      if replayed(screen.symbols, missed[..index]) is some(symbols) {
-        hidden_after(Screen { symbols }, earlier, moved, change.value)
-      }
-    }
+  moved: Edit = match take late {
+    :insert(at, letters) => :insert(typing_past(at, missed), letters)
+    :delete(chosen) => :delete(deletion_past(chosen, missed))
+    :hide(span, label) => :hide(hiding_past(span, missed), label)
+    :release(span) => :release(release_past(span, missed))
   }
 
   proof what_stays_is_hidden(asked, moved, splices_in(missed))
   moved
 }
 
-// Whether these changes have removed none of the symbols that were in the span before them.
-fn survives(span: Span, missed: [Change]) -> Bool {
-  claim result == all_stay(span, splices_in(missed))
+// ## Late typing
 
-  var chosen: List<Span> = [span]
-  for count, change in missed {
-    invariant all_stay(span, splices_in(missed[..count]))
-
-    spec earlier = splices_in(missed[..count])
-    for index, splice in change.value {
-      invariant keeps_choice([span], chosen, earlier + change.value[..index])
-      invariant all_stay(span, earlier + change.value[..index])
-
-      proof one_more_splice(span, chosen, earlier + change.value[..index], splice)
-      proof loss_is_final(span, earlier + change.value[..index + 1], splices_in(missed))
-      if spans.any_overlaps(chosen, splice.at, splice.end()) { return false }
-      chosen = deletion_past(chosen, splice)
-    }
+fn typing_past(at: Size, missed: [Change]) -> Size {
+  claim if succeeds {
+    keeps_sides(at, result, splices_in(missed)) and stays_as_hidden(at, result, missed)
   }
 
-  true
-}
-
-// The characters on each side of a typist's cursor.
-fn neighbors_of(late: Edit) -> List<Span> {
-  if late is :insert(at, _) { [Span { from: max(at - 1, 0), to: at + 1 }] } else { [] }
-}
-
-// Words belong with their neighbors, even once other typing or marks have come between them. A
-// cursor never enters a passage that's already there, so one that misses a new passage stays out.
-fn neighbors_past(neighbors: [Span], cursor: Size, change: [Splice]) -> List<Span> {
+  claim if missed.is_empty() { succeeds and result == at }
   claim if fails {
-    fails Refusal.conflict and any splice in change { not splice.has_only_letters() }
+    fails Refusal.conflict and any change in missed { changes_marks(change.value) }
   }
 
-  if newly_hidden(change) is some((from, to))
-      and spans.any_overlaps(neighbors, from, to)
-      and not (from <= cursor <= to) {
-    fail Refusal.conflict
+  var cursor = at, neighbors = Selection { spans: [Span { from: max(at - 1, 0), to: at + 1 }] }
+  for index, change in missed {
+    invariant keeps_sides(at, cursor, splices_in(missed[..index]))
+    invariant stays_as_hidden(at, cursor, missed[..index])
+
+    // Words belong with their neighbors, even once other typing or marks have come between them. A
+    // cursor never enters a passage that's already there, so one that misses a new passage stays
+    // out.
+    if new_passage_in(change.value) is some(passage)
+        and spans.any_overlaps(neighbors.spans, passage.from, passage.to)
+        and not passage.takes_in(cursor) {
+      fail Refusal.conflict
+    }
+
+    spec earlier = cursor
+    cursor = cursor_past(cursor, change.value)
+    neighbors.follow(change.value)
+    proof sides_carry_on(at, earlier, cursor, splices_in(missed[..index]), change.value)
+    proof hiddenness_carries_on(at, earlier, cursor, missed[..index + 1])
   }
 
-  var moved = copy neighbors
-  for splice in change { moved = deletion_past(moved, splice) }
-  moved
+  cursor
 }
 
-// The range that a change puts in a new passage, in the positions from before it.
-fn newly_hidden(change: [Splice]) -> (Int, Int)? {
+// The range that a change hides, in the positions from before it. It's concealed if the writer
+// isn't cleared for it.
+data NewPassage { from: Int, to: Int, is_concealed: Bool }
+
+fn new_passage_in(change: [Splice]) -> NewPassage? {
   match change {
-    [only] if only.conceals() => (only.at, only.end())
-    [first, second] if first.added is [:open(_)] => (first.at, second.at - 1)
+    [only] if only.added is [:placeholder] and not only.removed.is_empty() => NewPassage {
+      from: only.at,
+      to: only.end(),
+      is_concealed: true,
+    }
+
+    // The second splice's position counts the open mark that the first has added.
+    [first, second] if adds_just_marks(first, second) => NewPassage {
+      from: first.at,
+      to: second.at - 1,
+      is_concealed: false,
+    }
     else => none
   }
 }
 
-// Nothing is in the way of a deletion. Typing or deleting is only in the way of a release, or of a
-// hide that `has_lost_chosen`.
-pub spec fn may_conflict(late: Edit, change: [Splice]) -> Bool {
-  match late {
-    :delete(_) => false
-    :insert(_, _) | :hide(_, _) => any splice in change { not splice.has_only_letters() }
-    :release(_) => true
-  }
-}
-
-pub fn past(take late: Edit, change: [Splice]) -> Edit {
-  spec asked = old late
-  claim if succeeds { means_the_same(asked, result, change) }
-  claim if succeeds { keeps_passages(asked, result, change) }
-  claim if fails { fails Refusal.conflict and may_conflict(asked, change) }
-
-  match take late {
-    :insert(at, letters) => :insert(cursor_past(at, change), letters)
-    :delete(chosen) => {
-      var moved = chosen
-      for splice in change { moved = deletion_past(moved, splice) }
-      :delete(moved)
-    }
-    :hide(span, label) => {
-      var moved = span
-      for splice in change { moved = hiding_past(moved, splice) }
-      :hide(moved, label)
-    }
-    :release(span) => {
-      _ = cursor_past(span.from, change)  // The writer may have relied on a passage around it.
-      var moved = span
-      for index, splice in change {
-        invariant keeps_text(span, moved, change[..index])
-
-        moved = release_past(moved, splice)
-      }
-
-      :release(moved)
-    }
-  }
+fn adds_just_marks(first: Splice, second: Splice) -> Bool {
+  (first.added is [:open(_)] and first.removed.is_empty())
+    and (second.added is [:close] and second.removed.is_empty())
+    and first.at + 1 < second.at
 }
 
 // The edges of newly hidden text count as inside it, since someone may be in the middle of a word.
+fn NewPassage.takes_in(self, cursor: Size) -> Bool { @from <= cursor <= @to }
+
 fn cursor_past(at: Size, change: [Splice]) -> Size {
-  // **Late typing.** Words never land in fewer passages than they were typed in.
+  // **Rule 3.** Words never land in fewer passages than they were typed in.
   claim if succeeds {
     every screen: List<Symbol> {
       if at <= screen.size and spliced(screen, change) is some(later) {
@@ -255,12 +234,15 @@ fn cursor_past(at: Size, change: [Splice]) -> Size {
   }
 
   claim if succeeds { keeps_sides(at, result, change) }
-  claim if succeeds {
-    result == cursor_after(at, change) and gained_by(at, change) >= 0
-  }
+  claim if succeeds { keeps_passages(at, result, change) }
 
-  claim if fails {
-    fails Refusal.conflict and any splice in change { not splice.has_only_letters() }
+  claim if fails { fails Refusal.conflict and changes_marks(change) }
+
+  if new_passage_in(change) is some(passage) and passage.takes_in(at) {
+    // The writer couldn't see or mend what they typed there.
+    if passage.is_concealed { fail Refusal.conflict }
+    proof just_past_open_mark(at, change)
+    return at + 1  // Just the open mark has come before the cursor.
   }
 
   var position = at, passages_gained = 0
@@ -279,14 +261,13 @@ fn cursor_past(at: Size, change: [Splice]) -> Size {
       }
     }
 
-    // The writer couldn't see or mend what they typed there.
-    if splice.conceals() and splice.at <= position <= splice.end() { fail Refusal.conflict }
     moved = move_cursor(position, splice)
     proof sides_carry_on(at, position, moved.position, change[..index], [splice])
     position = moved.position
     passages_gained += moved.passages_gained
   }
 
+  // A passage around the cursor has been released.
   if passages_gained < 0 { fail Refusal.conflict }
   position
 }
@@ -308,9 +289,7 @@ fn move_cursor(position: Size, splice: Splice) -> Cursor {
   claim if splice.has_only_letters() { result.passages_gained == 0 }
 
   // On a tie with other typing it stays first, so that two people's words don't interleave.
-  if position < splice.at or (position == splice.at and splice.added is not [:open(_)]) {
-    return Cursor { position, passages_gained: 0 }
-  }
+  if position <= splice.at { return Cursor { position, passages_gained: 0 } }
 
   passed = splice.removed.first_items(position - splice.at)
   moved = position - passed.size + splice.added.size
@@ -328,14 +307,166 @@ fn move_cursor(position: Size, splice: Splice) -> Cursor {
   }
 }
 
-fn deletion_past(chosen: [Span], splice: Splice) -> List<Span> {
-  // **Late deleting.** Just the symbols that were chosen are still chosen. Nothing that was typed
-  // or released since is among them.
+// ## Late deleting
+
+// Whatever has been typed or released since wasn't chosen, so it's spared.
+fn deletion_past(take chosen: List<Span>, missed: [Change]) -> List<Span> {
+  spec asked = old chosen
+  claim keeps_choice(asked, result, splices_in(missed))
+  claim if missed.is_empty() { result == asked }
+
+  var selection = Selection { spans: chosen }
+  for index, change in missed {
+    invariant keeps_choice(asked, selection.spans, splices_in(missed[..index]))
+
+    spec earlier = selection.spans
+    selection.follow(change.value)
+    proof choice_carries_on(
+      asked,
+      earlier,
+      selection.spans,
+      splices_in(missed[..index]),
+      change.value,
+    )
+  }
+
+  selection.spans
+}
+
+// ## Late hiding
+
+fn hiding_past(span: Span, missed: [Change]) -> Span {
+  claim if succeeds {
+    keeps_span(span, result, splices_in(missed)) and all_stay([span], splices_in(missed))
+  }
+
+  claim if missed.is_empty() { succeeds and result == span }
+  claim if fails {
+    fails Refusal.conflict
+      and (not all_stay([span], splices_in(missed))
+        or any change in missed { changes_marks(change.value) })
+  }
+
+  var range = span, chosen = Selection { spans: [span] }
+  for count, change in missed {
+    invariant keeps_span(span, range, splices_in(missed[..count]))
+    invariant keeps_choice([span], chosen.spans, splices_in(missed[..count]))
+    invariant chosen.is_whole and all_stay([span], splices_in(missed[..count]))
+
+    spec done = splices_in(missed[..count])
+    spec earlier = chosen.spans
+    chosen.follow(change.value)
+    proof choice_carries_on([span], earlier, chosen.spans, done, change.value)
+    proof loss_is_final([span], splices_in(missed[..count + 1]), splices_in(missed))
+
+    // What was deleted may have been pasted somewhere else, where the hide wouldn't cover it.
+    if not chosen.is_whole { fail Refusal.conflict }
+    for index, splice in change.value {
+      invariant keeps_span(span, range, done + change.value[..index])
+
+      spec last = range
+      range = range_to_hide_past(range, splice)
+      proof sides_carry_on(span.from, last.from, range.from, done + change.value[..index], [splice])
+      proof sides_carry_on(span.to, last.to, range.to, done + change.value[..index], [splice])
+    }
+  }
+
+  range
+}
+
+// What others have typed in the span, or at its edges, is hidden with it.
+fn range_to_hide_past(span: Span, splice: Splice) -> Span {
+  claim if succeeds { keeps_span(span, result, [splice]) }
+
+  if span.to < splice.at { return span }
+  if splice.end() < span.from {
+    return Span { from: splice.shift(span.from), to: splice.shift(span.to) }
+  }
+
+  if not splice.has_only_letters() { fail Refusal.conflict }
+  Span { from: min(span.from, splice.at), to: splice.shift(span.to) }
+}
+
+// ## Late releasing
+
+fn release_past(span: Span, missed: [Change]) -> Span {
+  claim if succeeds { keeps_text(span, result, splices_in(missed)) }
+  claim if succeeds and span.size() > 0 { stays_as_hidden(span.from, result.from, missed) }
+  claim if missed.is_empty() { succeeds and result == span }
+  claim if fails { fails Refusal.conflict }
+
+  var passage = span
+  for count, change in missed {
+    invariant keeps_text(span, passage, splices_in(missed[..count]))
+    invariant if span.size() > 0 { stays_as_hidden(span.from, passage.from, missed[..count]) }
+
+    // The writer may have relied on a passage around it, so whatever would stop typing there stops
+    // a release too.
+    _ = cursor_past(passage.from, change.value)
+    spec earlier = passage
+    for index, splice in change.value {
+      invariant keeps_text(earlier, passage, change.value[..index])
+
+      passage = range_to_release_past(passage, splice)
+    }
+
+    proof text_carries_on(span, earlier, passage, splices_in(missed[..count]), change.value)
+    proof if span.size() > 0 {
+      hiddenness_carries_on(span.from, earlier.from, passage.from, missed[..count + 1])
+    }
+  }
+
+  passage
+}
+
+fn range_to_release_past(span: Span, splice: Splice) -> Span {
+  // **Rule 4.** What's released is just what the writer saw, with nothing typed in it
+  // since.
+  claim if succeeds {
+    every screen: List<Symbol> {
+      if span.to <= screen.size and splice.applied_to(screen) is some(later) {
+        result.to <= later.size and later[result.from..result.to] == screen[span.from..span.to]
+      }
+    }
+  }
+
+  if span.to <= splice.at { return span }
+  if span.from < splice.end() { fail Refusal.conflict }
+  Span { from: splice.shift(span.from), to: splice.shift(span.to) }
+}
+
+// ## Following symbols
+
+// Some symbols of a view, wherever changes have moved them. Nothing that's added ever joins them.
+data Selection {
+  spans: List<Span>,
+  is_whole: Bool = true,  // None of them has been removed.
+}
+
+fn Selection.follow(edit self, change: [Splice]) {
+  spec was = old self
+  claim keeps_choice(was.spans, @spans, change)
+  claim @is_whole == (was.is_whole and all_stay(was.spans, change))
+
+  for index, splice in change {
+    invariant keeps_choice(was.spans, @spans, change[..index])
+    invariant @is_whole == (was.is_whole and all_stay(was.spans, change[..index]))
+
+    spec earlier = @spans
+    @is_whole = @is_whole and not spans.any_overlaps(@spans, splice.at, splice.end())
+    @spans = spans_past(@spans, splice)
+    proof one_splice(earlier, splice)
+    proof choice_carries_on(was.spans, earlier, @spans, change[..index], [splice])
+  }
+}
+
+fn spans_past(chosen: [Span], splice: Splice) -> List<Span> {
   claim every position: Position {
     any_has(result, position.index) == was_chosen(chosen, splice, position.index)
   }
 
   var moved = List<Span>()
+  moved.reserve(chosen.size + 1)
   for span in chosen {
     left = Span { from: min(span.from, splice.at), to: min(span.to, splice.at) }
     right = Span { from: splice.shift(span.from), to: splice.shift(span.to) }
@@ -357,33 +488,4 @@ spec fn was_chosen(chosen: [Span], splice: Splice, position: Int) -> Bool {
   if position < splice.at { return any_has(chosen, position) }
   position >= splice.at + splice.added.size
     and any_has(chosen, position - splice.added.size + splice.removed.size)
-}
-
-// What others have typed in the span, or at its edges, is hidden with it.
-fn hiding_past(span: Span, splice: Splice) -> Span {
-  claim if succeeds { keeps_span(span, result, [splice]) }
-
-  if span.to < splice.at { return span }
-  if splice.end() < span.from {
-    return Span { from: splice.shift(span.from), to: splice.shift(span.to) }
-  }
-
-  if not splice.has_only_letters() { fail Refusal.conflict }
-  Span { from: min(span.from, splice.at), to: splice.shift(span.to) }
-}
-
-fn release_past(span: Span, splice: Splice) -> Span {
-  // **Late releasing.** What's released is just what the writer saw, with nothing typed in it
-  // since.
-  claim if succeeds {
-    every screen: List<Symbol> {
-      if span.to <= screen.size and splice.applied_to(screen) is some(later) {
-        result.to <= later.size and later[result.from..result.to] == screen[span.from..span.to]
-      }
-    }
-  }
-
-  if span.to <= splice.at { return span }
-  if span.from < splice.end() { fail Refusal.conflict }
-  Span { from: splice.shift(span.from), to: splice.shift(span.to) }
 }

@@ -2,16 +2,12 @@
 // change of the right shape, that's enough.
 part of rebase
 
-spec fn is_passed(position: Int, splice: Splice) -> Bool {
-  position > splice.at or (position == splice.at and splice.added is [:open(_)])
-}
-
 spec fn passed_by(position: Int, splice: Splice) -> [Symbol] {
   splice.removed[..max(0, min(position - splice.at, splice.removed.size))]
 }
 
 spec fn cursor_after_one(position: Int, splice: Splice) -> Int {
-  if is_passed(position, splice) {
+  if position > splice.at {
     position - passed_by(position, splice).size + splice.added.size
   } else {
     position
@@ -19,7 +15,7 @@ spec fn cursor_after_one(position: Int, splice: Splice) -> Int {
 }
 
 spec fn gained_by_one(position: Int, splice: Splice) -> Int {
-  if is_passed(position, splice) {
+  if position > splice.at {
     nesting_of(splice.added) - nesting_of(passed_by(position, splice))
   } else {
     0
@@ -37,36 +33,69 @@ spec fn gained_by(at: Int, splices: [Splice]) -> Int {
   gained_by(at, rest) + gained_by_one(cursor_after(at, rest), last)
 }
 
-spec fn keeps_passages(late: Edit, moved: Edit, change: [Splice]) -> Bool {
-  at = landing_place(late) else return true
-  new_at = landing_place(moved) else return false
-  gained_by(at, change) >= 0
-    and (new_at == cursor_after(at, change) or origin(change, new_at) == at)
+// The place has lost no passage, and has moved either as a cursor or with the symbol after it.
+spec fn keeps_passages(at: Int, moved: Int, change: [Splice]) -> Bool {
+  gained_by(at, change) >= 0 and (moved == cursor_after(at, change) or origin(change, moved) == at)
 }
 
-proof fn hidden_after(screen: Screen, late: Edit, moved: Edit, change: [Splice]) {
-  require keeps_passages(late, moved, change)
+proof fn just_past_open_mark(at: Int, change: [Splice]) {
+  require change is [first, second]
+    and adds_just_marks(first, second)
+    and first.at <= at < second.at
 
-  claim if is_orderly(screen.symbols, as_runs(change))
-      and spliced(screen.symbols, change) is some(later) {
-    stays_hidden(screen.symbols, late, later, moved)
+  claim keeps_passages(at, at + 1, change) and keeps_sides(at, at + 1, change)
+  claim every screen: List<Symbol> {
+    if at <= screen.size and spliced(screen, change) is some(later) {
+      at + 1 <= later.size and nesting_of(later[..at + 1]) >= nesting_of(screen[..at])
+    }
+  } by {
+    two_splices(screen, at, at + 1, change)
+    if at <= screen.size and spliced(screen, change) is some(later) {
+      from = change[0].at
+      prove later[..at + 1] == screen[..from] + change[0].added + screen[from..at]
+      prove screen[..at] == screen[..from] + screen[from..at]
+    }
   }
 
-  text = screen.symbols
-  if is_orderly(text, as_runs(change))
-      and spliced(text, change) is some(later)
-      and landing_place(late) is some(at)
-      and landing_place(moved) is some(new_at) {
+  two_splices([], at, at + 1, change)
+}
+
+// The place is at `between` before the last of these changes, and at `moved` after it.
+proof fn hiddenness_carries_on(at: Int, between: Int, moved: Int, missed: [Change]) {
+  require missed.size > 0, stays_as_hidden(at, between, missed[..missed.size - 1])
+  require keeps_passages(between, moved, missed[missed.size - 1].value)
+
+  claim stays_as_hidden(at, moved, missed)
+
+  prove every screen: Screen {
+    if replayed(screen.symbols, missed) is some(later) {
+      is_as_hidden(screen.symbols, at, later, moved)
+    }
+  } by {
+    if replayed(screen.symbols, missed[..missed.size - 1]) is some(symbols) {
+      hidden_after(symbols, between, moved, missed[missed.size - 1].value)
+    }
+  }
+}
+
+proof fn hidden_after(text: [Symbol], at: Int, moved: Int, change: [Splice]) {
+  require keeps_passages(at, moved, change)
+
+  claim if is_orderly(text, as_runs(change)) and spliced(text, change) is some(later) {
+    is_as_hidden(text, at, later, moved)
+  }
+
+  if is_orderly(text, as_runs(change)) and spliced(text, change) is some(later) {
     prove every reader: Clearance {
-      if is_hidden_at(text, at, reader) { is_hidden_at(later, new_at, reader) }
+      if is_hidden_at(text, at, reader) { is_hidden_at(later, moved, reader) }
     } by {
       if patches.have_whole_passages(as_runs(change)) {
         cursor_keeps_depth(text, at, change, reader)
-        symbol_keeps_depth(text, new_at, change, reader)
+        symbol_keeps_depth(text, moved, change, reader)
       } else if patches.add_marks(text, as_runs(change)) {
-        hidden_after_marking(text, at, new_at, change, reader)
+        hidden_after_marking(text, at, moved, change, reader)
       } else {
-        hidden_after_unmarking(text, at, new_at, change, reader)
+        hidden_after_unmarking(text, at, moved, change, reader)
       }
     }
   }
@@ -109,7 +138,7 @@ proof fn splice_keeps_depth(screen: [Symbol], at: Int, splice: Splice, reader: C
   passed = passed_by(at, splice)
   symbols.nesting_joined(passed, splice.removed[passed.size..])
   if splice.applied_to(screen) is some(later) {
-    if is_passed(at, splice) and gained_by_one(at, splice) == 0 {
+    if at > splice.at and gained_by_one(at, splice) == 0 {
       rest = screen[splice.at + passed.size..at]
       trade_keeps_depth(screen[..splice.at], passed, splice.added, rest, reader)
     }

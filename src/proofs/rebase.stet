@@ -15,62 +15,92 @@ proof fn sides_carry_on(at: Int, between: Int, moved: Int, first: [Splice], seco
   }
 }
 
-proof fn meaning_carries_on(
-  late: Edit,
-  between: Edit,
-  moved: Edit,
+proof fn text_carries_on(
+  span: Span,
+  between: Span,
+  moved: Span,
   first: [Splice],
   second: [Splice],
 ) {
-  require means_the_same(late, between, first), means_the_same(between, moved, second)
+  require keeps_text(span, between, first), keeps_text(between, moved, second)
 
-  claim means_the_same(late, moved, first + second)
+  claim keeps_text(span, moved, first + second)
 
-  if (late, between, moved) is (:insert(at, _), :insert(next, _), :insert(last, _)) {
-    sides_carry_on(at, next, last, first, second)
+  prove every position in moved.from..moved.to {
+    origin(first + second, position) == position - moved.from + span.from
+  } by {
+    patches.origin_joined(first, second, position)
   }
 }
 
-spec fn removes_any(splice: Splice, chosen: [Span]) -> Bool {
-  any part in chosen {
-    max(part.from, splice.at) < min(part.to, splice.at + splice.removed.size)
+proof fn choice_carries_on(
+  chosen: [Span],
+  between: [Span],
+  moved: [Span],
+  first: [Splice],
+  second: [Splice],
+) {
+  require keeps_choice(chosen, between, first), keeps_choice(between, moved, second)
+
+  claim keeps_choice(chosen, moved, first + second)
+  claim all_stay(chosen, first + second) == (all_stay(chosen, first) and all_stay(between, second))
+
+  prove every position: Position {
+    any_has(moved, position.index)
+      == (origin(first + second, position.index) is some(earlier) and any_has(chosen, earlier))
+  } by {
+    patches.origin_joined(first, second, position.index)
   }
-}
 
-proof fn one_more_splice(span: Span, chosen: [Span], done: [Splice], splice: Splice) {
-  require keeps_choice([span], chosen, done), all_stay(span, done)
-
-  claim all_stay(span, done + [splice]) == not removes_any(splice, chosen)
-
-  prove every part in chosen {
-    if max(part.from, splice.at) < min(part.to, splice.at + splice.removed.size) {
-      not all_stay(span, done + [splice])
+  loss_is_final(chosen, first, first + second)
+  prove every position: Position {
+    if all_stay(chosen, first + second) and any_has(between, position.index) {
+      destination(second, position.index) is not none
     }
   } by {
-    removed = Position { index: max(part.from, splice.at) }
-    patches.destination_undoes_origin(done, removed.index)
-    prove origin(done, removed.index) is some(earlier)
-      and span.from <= earlier < span.to
-      and destination(done + [splice], earlier) is none
+    patches.destination_undoes_origin(first, position.index)
+    if origin(first, position.index) is some(earlier) {
+      prove any_has(chosen, Position { index: earlier }.index)
+      patches.destination_joined(first, second, earlier)
+    }
   }
 
-  prove every position in span.from..span.to {
-    removes_any(splice, chosen) or destination(done + [splice], position) is not none
+  prove every position: Position {
+    if all_stay(chosen, first) and all_stay(between, second) and any_has(chosen, position.index) {
+      destination(first + second, position.index) is not none
+    }
   } by {
-    patches.origin_undoes_destination(done, position)
+    patches.origin_undoes_destination(first, position.index)
+    patches.destination_joined(first, second, position.index)
+    if destination(first, position.index) is some(later) {
+      prove any_has(between, Position { index: later }.index)
+    }
+  }
+}
+
+proof fn one_splice(chosen: [Span], splice: Splice) {
+  spec end = splice.at + splice.removed.size
+  claim all_stay(chosen, [splice])
+    == every part in chosen { max(part.from, splice.at) >= min(part.to, end) }
+
+  prove every part in chosen {
+    if max(part.from, splice.at) < min(part.to, end) { not all_stay(chosen, [splice]) }
+  } by {
+    removed = Position { index: max(part.from, splice.at) }
+    prove any_has(chosen, removed.index) and destination([splice], removed.index) is none
   }
 }
 
 // A symbol that has been removed never comes back.
-proof fn loss_is_final(span: Span, done: [Splice], all: [Splice]) {
+proof fn loss_is_final(chosen: [Span], done: [Splice], all: [Splice]) {
   require done.is_prefix_of(all)
 
-  claim if all_stay(span, all) { all_stay(span, done) }
+  claim if all_stay(chosen, all) { all_stay(chosen, done) }
 
-  prove every position in span.from..span.to {
-    destination(all, position) is none or destination(done, position) is not none
+  prove every position: Position {
+    destination(all, position.index) is none or destination(done, position.index) is not none
   } by {
-    patches.destination_joined(done, all[done.size..], position)
+    patches.destination_joined(done, all[done.size..], position.index)
   }
 }
 
