@@ -203,7 +203,7 @@ pub fn Insiders.follow(edit self, file: Map<Text, Clearance>, now: Moment) {
       }
     }
 
-    if not file.has(name) { @dismiss(name, act) }
+    if not file.has(name) { @remove_person(name, act) }
   }
 
   listed = file.keys().sorted()
@@ -221,7 +221,8 @@ pub fn Insiders.follow(edit self, file: Map<Text, Clearance>, now: Moment) {
   }
 }
 
-fn Insiders.dismiss(edit self, name: Str, act: Act) {
+// Someone who has left the clearances file loses every label, and their rows stay in the lists.
+fn Insiders.remove_person(edit self, name: Str, act: Act) {
   claim @people.row(name) is none and @changes_only(old self, name)
   claim @keeps_lists(old self)
 

@@ -13,7 +13,7 @@ import server/listener
 import server/rules
 import server/saved_state
 import ./privacy
-import ./roster { Grants }
+import ./label_names { ClearancesFile }
 import ./seats { Seating, Seats }
 import ./state { database }
 import ./talk
@@ -29,22 +29,22 @@ data Options is cli.Cli {
 // writer how long that text is.
 const store_options: saved_state.Options = saved_state.Options { max_change_bytes: system.no_limit }
 
-fn read_grants(file: Path, tokens: config.Tokens) -> Grants {
-  grants = settings.json_file<Grants>(file)
+fn read_clearances(path: Path, tokens: config.Tokens) -> ClearancesFile {
+  file = settings.json_file<ClearancesFile>(path)
   for name in tokens.names() {
-    if not grants.has(name) {
+    if not file.has(name) {
       fail settings.invalid("--clearances", "doesn't list {name}, who has a token")
     }
   }
 
-  grants
+  file
 }
 
-fn read_stewards(option: Text?, grants: Grants) -> List<Text> {
+fn read_stewards(option: Text?, file: ClearancesFile) -> List<Text> {
   given = option else return []
   stewards = given.split(',').map(name => "{name}")
   for name in stewards {
-    if not grants.has(name) {
+    if not file.has(name) {
       fail settings.invalid("--stewards", "names {name}, who isn't in the clearances file")
     }
   }
@@ -54,8 +54,8 @@ fn read_stewards(option: Text?, grants: Grants) -> List<Text> {
 
 // The clearances file only takes effect once the server is listening, and before it accepts anyone.
 // A start that fails sooner may have had the wrong file, which would undo what stewards have done.
-fn on_listening(address: net.Address, port: Int, grants: Grants) {
-  _ = database.change(rules.no_caller(), (state, tx) => state.enroll(grants, tx.now)) catch e {
+fn on_listening(address: net.Address, port: Int, file: ClearancesFile) {
+  database.change(rules.no_caller(), (state, tx) => state.enroll(file, tx.now)) catch e {
     Log.line("{e}")
     tasks.quit(e.exit_code())
   }
@@ -63,12 +63,12 @@ fn on_listening(address: net.Address, port: Int, grants: Grants) {
   Console.line("listening on {address.line_with_port(port)}")
 }
 
-fn serve(address: net.Address, tokens: config.Tokens, grants: Grants, stewards: [Text]) {
+fn serve(address: net.Address, tokens: config.Tokens, file: ClearancesFile, stewards: [Text]) {
   has_listened = listener.serve(
     address.host,
     address.port,
     talk.options,
-    port => on_listening(address, port, grants),
+    port => on_listening(address, port, file),
     connection => talk.handle_connection(edit connection, tokens, stewards),
     talk.send_goodbye,
   )
@@ -84,10 +84,10 @@ fn main() {
   system.private_file_modes()  // so that this machine's other users can't read the report
   options = cli.read<Options>("redactions")
   tokens = config.tokens_from_env("TOKENS")
-  grants = read_grants(options.clearances.path(), tokens)
-  stewards = read_stewards(options.stewards, grants)
+  file = read_clearances(options.clearances.path(), tokens)
+  stewards = read_stewards(options.stewards, file)
   data: Path = options.data?.path() else "data"
   with saved_state.Store = database.open_in(data, store_options), Seats = Seating() {
-    database.upkeep().run(() => serve(options.listen, tokens, grants, stewards))
+    database.upkeep().run(() => serve(options.listen, tokens, file, stewards))
   }
 }

@@ -2,7 +2,7 @@
 // so the checks can follow it around. They use none of the code's ways of reading a report.
 import sim
 import ./edits { Edit }
-import ./notation { ample_room, insider }
+import ./notation { ample_room, insider, names, outsider, price }
 import ./redaction { Clearance }
 import ./spans { Span }
 import ./state { State }
@@ -17,8 +17,16 @@ data Screen {
   hidden_since: Set<Char> = Set(),
 }
 
-fn four_clearances() -> Map<Text, List<Text>> {
-  Map.of_pairs([("ann", ["price", "names"]), ("bob", ["price"]), ("cy", ["names"]), ("di", [])])
+const clearances: Map<Text, Clearance> =
+  Map.of_pairs([("ann", insider), ("bob", [price]), ("cy", [names]), ("di", outsider)])
+
+fn enrolled() -> State {
+  var saved = State.new()
+  saved.enroll(
+    Map.of_pairs([("ann", ["price", "names"]), ("bob", ["price"]), ("cy", ["names"]), ("di", [])]),
+    Moment.epoch(),
+  )
+  saved
 }
 
 // The labels of the passages around a position.
@@ -130,7 +138,7 @@ fn check_edit(screen: Screen, change: Edit, before: [Symbol], after: [Symbol]) {
 }
 
 // A preview is the person's copy, with anything that's hidden from the steward hidden again.
-fn check_preview(saved: State, clearances: Map<Text, Clearance>) {
+fn check_preview(saved: State) {
   (steward, person) = (sim.one_of(clearances.keys()), sim.one_of(clearances.keys()))
   theirs = expected_view(saved.view(insider), clearances[person])
   preview = saved.preview_for(steward, true, person)
@@ -139,9 +147,8 @@ fn check_preview(saved: State, clearances: Map<Text, Clearance>) {
 
 test "late edits from four clearances keep every rule" {
   simulate(() => {
-    var saved = State.new()
-    roster = saved.enroll(four_clearances(), Moment.epoch())
-    var screens = roster.clearances.values().map(clearance => Screen { clearance })
+    var saved = enrolled()
+    var screens = clearances.values().map(clearance => Screen { clearance })
     for turn in 0..60 {
       edit screen = screens[Sim.below(screens.size)]
       if Sim.below(2) == 0 { screen.catch_up(saved) }
@@ -161,7 +168,7 @@ test "late edits from four clearances keep every rule" {
 
       after = saved.view(insider)
       check_edit(screen, change, before, after)
-      check_preview(saved, roster.clearances)
+      check_preview(saved)
       screen.catch_up(saved)
       for edit other in screens {
         visible = letters_in(expected_view(after, other.clearance))
@@ -244,11 +251,10 @@ fn State.edit_at_random(edit self) -> Edit? {
 
 test "late typing lands at its cursor, in every passage that has hidden a neighbor, or is refused" {
   simulate(() => {
-    var saved = State.new()
-    clearances = saved.enroll(four_clearances(), Moment.epoch()).clearances.values()
+    var saved = enrolled()
     for _ in 0..20 {
       report = saved.view(insider)
-      clearance = sim.one_of(clearances)
+      clearance = sim.one_of(clearances.values())
       base = saved.feeds.revision(clearance)
       size = expected_view(report, clearance).size
       var typists = List.filled_by(size + 1, at => Typist(report, clearance, at))

@@ -8,7 +8,7 @@ import ./numbering { Number, Numbering }
 import ./patches { Splice }
 import ./redaction { Clearance }
 import ./refusal { Refusal }
-import ./roster { LabelNames }
+import ./label_names { LabelNames }
 import ./spans { Span }
 import ./state { Order }
 import ./symbols { Symbol }

@@ -11,7 +11,7 @@ import ./numbering { FreshNumber, Number, Numbering }
 import ./protocol { AccessRequest, EditRequest, Farewell, Request }
 import ./redaction { Clearance }
 import ./refusal { Refusal }
-import ./roster { LabelNames }
+import ./label_names { LabelNames }
 import ./state { database, Order, State }
 
 pub const max_request_size = 1 << 20

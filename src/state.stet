@@ -11,7 +11,7 @@ import ./patches { Patch }
 import ./rebase
 import ./redaction { Clearance, ends_in_passage_closed_to, hidden_from, view_of }
 import ./refusal { Refusal }
-import ./roster { Grants, LabelNames, Roster }
+import ./label_names { ClearancesFile, LabelNames }
 import ./symbols { balanced, Label, Symbol }
 
 // Typing stops at this size. It counts what the writer can see, and not the whole report, or being
@@ -50,25 +50,24 @@ pub const database = saved_state.Database<State>.new()
 
 pub fn State.new() -> State { State {} }
 
-// Call this at startup, before anyone signs in. No proof covers what's found on the disk, so it's
-// tested here.
-pub fn State.enroll(edit self, grants: Grants, now: Moment) -> Roster {
+// Applies the clearances file. Call this at startup, before anyone signs in. No proof covers what's
+// found on the disk, so it's tested here.
+pub fn State.enroll(edit self, file: ClearancesFile, now: Moment) {
   claim succeeds == (old self).is_valid()
   claim if succeeds { @is_valid() and @report() == (old self).report() }
-  claim if succeeds { result.follows(grants) and @labels == result.labels }
   claim if succeeds {
-    @insiders.has_followed((old self).insiders, result.clearances)
+    any filed: Map<Text, Clearance> {
+      @labels.translates(file, filed) and @insiders.has_followed((old self).insiders, filed)
+    }
   }
 
   if not (@blocks.is_intact() and symbols.is_balanced(@blocks.joined())) {
     fail error.failed("the saved report is damaged", :damaged, :app)
   }
 
-  roster = Roster(grants, @labels)
-  @labels = roster.labels
-  @insiders.follow(roster.clearances, now)
+  filed = @labels.translate(file)
+  @insiders.follow(filed, now)
   @feeds.open_for(@insiders.clearances())
-  roster
 }
 
 pub fn State.view(self, reader: Clearance) -> List<Symbol> {

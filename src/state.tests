@@ -4,7 +4,7 @@ import ./spans { Span }
 
 fn enrolled() -> State {
   var state = State.new()
-  _ = state.enroll(Map.of_pairs([("ann", ["price", "names"]), ("cy", [])]), Moment.epoch())
+  state.enroll(Map.of_pairs([("ann", ["price", "names"]), ("cy", [])]), Moment.epoch())
   state
 }
 

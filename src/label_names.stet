@@ -1,10 +1,11 @@
-// Who is cleared for which labels, and what the labels are called.
+// What the labels are called, in requests and in the clearances file. insiders.stet has who is
+// cleared for them.
 import server/store
 import ./redaction { Clearance }
 import ./symbols { Label }
 
-// The operator's file, which gives the names of each person's labels.
-pub type Grants = Map<Text, List<Text>>
+// The names of the labels that the operator gives each person. Stewards may have changed those.
+pub type ClearancesFile = Map<Text, List<Text>>
 
 // A label is the position of its name in this list. The saved report refers to labels that way, so
 // a name is never moved or removed, even when nobody is cleared for it any more.
@@ -35,7 +36,7 @@ pub fn LabelNames.find(self, name: Str, among: Clearance) -> Label? {
 pub fn LabelNames.name_of(self, label: Label) -> Str { @names[u32(label)] }
 
 // The clearance has a label for each of these names, and no other label.
-spec fn LabelNames.grants_just(self, clearance: Clearance, names: [Text]) -> Bool {
+spec fn LabelNames.are_called(self, clearance: Clearance, names: [Text]) -> Bool {
   (every label in clearance { @names.get(u32(label)) is some(name) and names.has(name) })
     and every name in names {
       any label in clearance { @names.get(u32(label)) == name }
@@ -46,7 +47,7 @@ spec fn LabelNames.grants_just(self, clearance: Clearance, names: [Text]) -> Boo
 // same clearance in any order.
 fn LabelNames.clearance_for(edit self, names: [Text]) -> Clearance {
   claim @extends(old self)
-  claim @grants_just(result, names)
+  claim @are_called(result, names)
 
   for done, name in names {
     invariant every earlier in names[..done] { @names.has(earlier) }
@@ -68,23 +69,18 @@ fn LabelNames.clearance_for(edit self, names: [Text]) -> Clearance {
   clearance
 }
 
-pub data Roster { clearances: Map<Text, Clearance>, labels: LabelNames }
-
-// Everyone is cleared for just what the file gives them.
-pub spec fn Roster.follows(self, grants: Grants) -> Bool {
-  (every person, _ in grants { @clearances.has(person) })
-    and every person, clearance in @clearances {
-      grants.get(person) is some(names) and @labels.grants_just(clearance, names)
-    }
+// These are the file's people, each with just the labels that it names for them.
+pub spec fn LabelNames.translates(self, file: ClearancesFile, filed: Map<Text, Clearance>) -> Bool {
+  (every person, _ in file { filed.has(person) }) and every person, clearance in filed {
+    file.get(person) is some(names) and @are_called(clearance, names)
+  }
 }
 
-pub fn Roster.new(grants: Grants, take labels: LabelNames) -> Roster {
-  claim result.follows(grants) and result.labels.extends(old labels)
+// Returns the labels that the file gives each person, and adds those that are new.
+pub fn LabelNames.translate(edit self, file: ClearancesFile) -> Map<Text, Clearance> {
+  claim @translates(file, result) and @extends(old self)
 
-  var roster = Roster { clearances: Map(), labels }
-  for person, names in grants {
-    roster.clearances[person] = roster.labels.clearance_for(names)
-  }
-
-  roster
+  var filed = Map<Text, Clearance>()
+  for person, names in file { filed[person] = @clearance_for(names) }
+  filed
 }

@@ -1,4 +1,4 @@
-// Changes of labels that meet other requests, slow clients and failures.
+// Grants and revokes that meet other requests, slow clients and failures.
 import tasks
 import server/scenarios { set_disk_fault, wait, write_bytes }
 import ./helpers { request, revocation, sign_in, with_deal }
