@@ -11,7 +11,7 @@ import ./refusal { Refusal }
 import ./label_names { LabelNames }
 import ./spans { Span }
 import ./state { Order }
-import ./symbols { Symbol }
+import ./symbols { Label, Symbol }
 
 // The characters that stand for symbols other than letters.
 const open_mark: Char = '⟦'
@@ -27,7 +27,8 @@ Greeting is Json { tag = :member("type") }
 // This is far past the end of any view, and leaves room to move a late edit forward.
 pub type Position = Int where 0 <= it < 1 << 32
 
-type Line =
+// What a line asks for, in the client's own terms.
+pub type Request =
   | insert(Insert)
   | delete(Range)
   | hide(Hide)
@@ -43,19 +44,41 @@ pub data Range { revision: Number, from: Position, to: Position }
 pub data Grant { revision: Number, name: Text, label: Text }
 pub data Revoke { name: Text, label: Text }
 pub data Listing { label: Text }
-data Subject { name: Text }
-Line is Json { tag = :member("type") }
+pub data Subject { name: Text }
+Request is Json { tag = :member("type") }
 
-// A line, sorted by whether it's about the report, about who may see it, or about someone's copy.
-pub type Request = editing(EditRequest) | managing(AccessRequest) | previewing(name: Text)
-pub type EditRequest = insert(Insert) | delete(Range) | hide(Hide) | release(Range)
-pub type AccessRequest = grant(Grant) | revoke(Revoke) | insiders(Listing)
+// What the state is asked for, with a feed's revision in place of a number and a label in place of
+// its name.
+pub type Command =
+  | editing(base: Revision, change: Edit)
+  | ordering(Order)
+  | listing(Label)
+  | previewing(name: Text)
 
-pub spec fn EditRequest.number(self) -> Number {
+pub spec fn Request.is_edit(self) -> Bool {
+  self is :insert(_) | :delete(_) | :hide(_) | :release(_)
+}
+
+pub spec fn Request.number(self) -> Number? {
   match self {
     :insert(insert) => insert.revision
     :hide(hide) => hide.revision
     :delete(range) | :release(range) => range.revision
+    :grant(grant) => grant.revision
+    :revoke(_) | :insiders(_) | :preview(_) => none
+  }
+}
+
+// It names a label, and that isn't one of the asker's.
+pub spec fn Request.lacks_label(self, asker: Clearance, names: LabelNames) -> Bool {
+  match self {
+    :hide(Hide { label: name, .. })
+      | :grant(Grant { label: name, .. })
+      | :revoke(Revoke { label: name, .. })
+      | :insiders(Listing { label: name }) => every label in asker {
+        not names.is_called(label, name)
+      }
+    :insert(_) | :delete(_) | :release(_) | :preview(_) => false
   }
 }
 
@@ -66,60 +89,76 @@ pub fn parse_hello(line: [u8]) -> Text {
   }
 }
 
-pub fn parse_request(line: [u8]) -> Request {
-  match json.decode_strict<Line>(line) {
-    :insert(insert) => :editing(:insert(insert))
-    :delete(range) => :editing(:delete(range))
-    :hide(hide) => :editing(:hide(hide))
-    :release(range) => :editing(:release(range))
-    :grant(grant) => :managing(:grant(grant))
-    :revoke(revoke) => :managing(:revoke(revoke))
-    :insiders(listing) => :managing(:insiders(listing))
+pub fn parse_request(line: [u8]) -> Request { json.decode_strict<Request>(line) }
+
+// The label is checked first, then the revision, and then the rest.
+pub fn Request.to_command(
+  self,
+  asker: Clearance,
+  names: LabelNames,
+  numbers: Numbering,
+) -> Command {
+  // **Rule 11.** A name that isn't one of the asker's labels is always refused in the same way,
+  // whether or not it exists, whoever else has it and whatever else is in the request.
+  claim (fails Refusal.not_cleared) == @lacks_label(asker, names)
+
+  claim if succeeds { @asks_for(result, names, numbers) }
+
+  match self {
+    :insert(insert) =>
+      :editing(numbers.revision_for(insert.revision), :insert(insert.at, letters_of(insert.text)))
+    :delete(range) =>
+      :editing(numbers.revision_for(range.revision), :delete([span_of(range.from, range.to)]))
+    :hide(hide) => {
+      label = own_label(hide.label, asker, names)
+      :editing(numbers.revision_for(hide.revision), :hide(span_of(hide.from, hide.to), label))
+    }
+    :release(range) =>
+      :editing(numbers.revision_for(range.revision), :release(span_of(range.from, range.to)))
+    :grant(grant) => {
+      label = own_label(grant.label, asker, names)
+      base = numbers.revision_for(grant.revision)
+      :ordering(Order { name: grant.name, label, action: :grant(base) })
+    }
+    :revoke(revoke) => {
+      label = own_label(revoke.label, asker, names)
+      :ordering(Order { name: revoke.name, label, action: :revoke })
+    }
+    :insiders(listing) => :listing(own_label(listing.label, asker, names))
     :preview(subject) => :previewing(subject.name)
   }
 }
 
-// Returns the edit, with the revision that its positions refer to. The label is checked first, then
-// the revision, and then the rest.
-pub fn EditRequest.to_edit(
-  self,
-  writer: Clearance,
-  names: LabelNames,
-  numbers: Numbering,
-) -> (Revision, Edit) {
-  // **Labels.** A name that isn't one of the writer's labels is always refused in the same way,
-  // whoever else has it and whatever else is in the request.
-  claim (fails Refusal.not_cleared)
-    == (self is :hide(hide) and every label in writer { not names.is_called(label, hide.label) })
-
-  claim if succeeds {
-    numbers.means(@number(), result.0) and @asks_for(result.1, names)
-  }
-
+spec fn Request.asks_for(self, command: Command, names: LabelNames, numbers: Numbering) -> Bool {
   match self {
-    :insert(insert) =>
-      (numbers.revision_for(insert.revision), :insert(insert.at, letters_of(insert.text)))
-    :delete(range) =>
-      (numbers.revision_for(range.revision), :delete([span_of(range.from, range.to)]))
-    :hide(hide) => {
-      label = names.find(hide.label, among: writer) else fail Refusal.not_cleared
-      (numbers.revision_for(hide.revision), :hide(span_of(hide.from, hide.to), label))
-    }
-    :release(range) =>
-      (numbers.revision_for(range.revision), :release(span_of(range.from, range.to)))
+    :insert(asked) => command is :editing(base, :insert(at, letters))
+      and numbers.means(asked.revision, base)
+      and at == asked.at
+      and letters == asked.text.char_list()
+    :delete(asked) => command is :editing(base, :delete([span]))
+      and numbers.means(asked.revision, base)
+      and (span.from, span.to) == (asked.from, asked.to)
+    :hide(asked) => command is :editing(base, :hide(span, label))
+      and numbers.means(asked.revision, base)
+      and (span.from, span.to) == (asked.from, asked.to)
+      and names.is_called(label, asked.label)
+    :release(asked) => command is :editing(base, :release(span))
+      and numbers.means(asked.revision, base)
+      and (span.from, span.to) == (asked.from, asked.to)
+    :grant(asked) => command is :ordering(Order { name, label, action: :grant(base) })
+      and numbers.means(asked.revision, base)
+      and name == asked.name
+      and names.is_called(label, asked.label)
+    :revoke(asked) => command is :ordering(Order { name, label, action: :revoke })
+      and name == asked.name
+      and names.is_called(label, asked.label)
+    :insiders(asked) => command is :listing(label) and names.is_called(label, asked.label)
+    :preview(asked) => command is :previewing(name) and name == asked.name
   }
 }
 
-spec fn EditRequest.asks_for(self, change: Edit, names: LabelNames) -> Bool {
-  match self {
-    :insert(asked) =>
-      change is :insert(at, letters) and at == asked.at and letters == asked.text.char_list()
-    :delete(asked) => change is :delete([span]) and (span.from, span.to) == (asked.from, asked.to)
-    :hide(asked) => change is :hide(span, label)
-      and (span.from, span.to) == (asked.from, asked.to)
-      and names.is_called(label, asked.label)
-    :release(asked) => change is :release(span) and (span.from, span.to) == (asked.from, asked.to)
-  }
+fn own_label(name: Str, asker: Clearance, names: LabelNames) -> Label {
+  names.find(name, among: asker) else fail Refusal.not_cleared
 }
 
 fn span_of(from: Size, to: Size) -> Span {
@@ -135,46 +174,6 @@ fn letters_of(text: Str) -> List<Char> {
   }
 
   letters
-}
-
-pub fn AccessRequest.label(self) -> Str {
-  match self {
-    :grant(grant) => grant.label
-    :revoke(revoke) => revoke.label
-    :insiders(listing) => listing.label
-  }
-}
-
-// As for an edit, the label is checked first, and then any revision.
-pub fn AccessRequest.to_order(
-  self,
-  asker: Clearance,
-  names: LabelNames,
-  numbers: Numbering,
-) -> Order {
-  // **Labels.** A name that isn't one of the asker's labels is refused alike, whether or not it
-  // exists.
-  claim (fails Refusal.not_cleared) == every label in asker { not names.is_called(label, @label()) }
-
-  claim if succeeds {
-    names.is_called(result.label, @label()) and match self {
-      :grant(asked) => result.action is :grant(name, base)
-        and name == asked.name
-        and numbers.means(asked.revision, base)
-      :revoke(asked) => result.action is :revoke(name) and name == asked.name
-      :insiders(_) => result.action is :list
-    }
-  }
-
-  label = names.find(@label(), among: asker) else fail Refusal.not_cleared
-  match self {
-    :grant(grant) => Order {
-      label,
-      action: :grant(grant.name, numbers.revision_for(grant.revision)),
-    }
-    :revoke(revoke) => Order { label, action: :revoke(revoke.name) }
-    :insiders(_) => Order { label, action: :list }
-  }
 }
 
 // ## To a client

@@ -4,15 +4,17 @@ import error
 import server/listener
 import server/rules
 import server/saved_state
+import ./edits { Edit }
 import ./feeds { Revision }
 import ./insiders { Access, Insiders }
 import ./memory
 import ./numbering { FreshNumber, Number, Numbering }
-import ./protocol { AccessRequest, EditRequest, Farewell, Request }
+import ./protocol { Farewell, Request }
 import ./redaction { Clearance }
 import ./refusal { Refusal }
 import ./label_names { LabelNames }
 import ./state { database, Order, State }
+import ./symbols { Label }
 
 pub const max_request_size = 1 << 20
 const view_memory = 32 << 20  // About what it takes to build and send a million characters.
@@ -42,6 +44,10 @@ pub fn run(edit connection: listener.Connection, name: Str, is_steward: Bool) {
   // **Stewards.** It gives orders, and reads lists and previews, only as that person and with their
   // rank.
   claim before State.permit(_, asker, as_steward, _) {
+    asker.name == name and as_steward == is_steward
+  }
+
+  claim before State.list_for(_, asker, as_steward, _) {
     asker.name == name and as_steward == is_steward
   }
 
@@ -80,6 +86,9 @@ pub fn run(edit connection: listener.Connection, name: Str, is_steward: Bool) {
     connection.mark_idle()
     line = connection.read_line_or(max_request_size, news.key, () => news.is_due()) else continue
     request = protocol.parse_request(line) catch _ { fail Farewell.bad_request }
+
+    // The request is judged by the labels that the person has now, and earlier screens are stale.
+    if session.is_outdated() { session.send_view(edit connection) }
     session.answer(edit connection, request)
   }
 }
@@ -130,75 +139,77 @@ fn Session.catch_up(edit self, edit connection: listener.Connection) {
   }
 }
 
+// An edit's outcome has the revision of its writer's view after it.
+type Outcome = edited(Revision) | done | refused(Refusal)
+
+// Every request ends here, with the changes so far and then its answer.
 fn Session.answer(edit self, edit connection: listener.Connection, request: Request) {
   claim @is_same_person(old self)
 
-  // **Saving.** Any request but for a list or a preview is only confirmed once the store has
+  // **Rule 6.** Any request but for a list or a preview is only confirmed once the store has
   // returned from it.
   claim before protocol.done(_) {
-    request is :managing(:insiders(_)) | :previewing(_) or saved_state.Database.change returned _
+    request is :insiders(_) | :preview(_) or saved_state.Database.change returned _
   }
 
-  // The request is judged by the labels that the person has now, and earlier screens are stale.
-  if @is_outdated() { @send_view(edit connection) }
-
-  @carry_out(edit connection, request) catch Refusal(reason) {
-    @catch_up(edit connection)
-    connection.send(protocol.refused(@numbering.for_answer(), reason))
-  }
-}
-
-fn Session.carry_out(edit self, edit connection: listener.Connection, request: Request) {
-  match request {
-    :editing(asked) => @make_edit(edit connection, asked)
-    :managing(asked) => @manage(edit connection, asked)
-    :previewing(name) => @send_preview(edit connection, name)
-  }
-}
-
-fn Session.make_edit(edit self, edit connection: listener.Connection, request: EditRequest) {
-  claim @is_same_person(old self)
+  // **Rule 13.** A preview saves nothing, and other sessions only hear of what's saved.
+  claim if request is :preview(_) { saved_state.Database.change never called }
 
   // Unless the writer's labels have changed, `done` comes after the check that they have the edit.
   claim before protocol.done(number) {
-    State.snapshot_for called or (last Numbering.for_done returned given and given == number)
+    not request.is_edit()
+      or State.snapshot_for called
+      or (last Numbering.for_done returned given and given == number)
   }
 
-  claim if succeeds and @access.version == old @access.version { Numbering.for_done called }
+  claim if succeeds and request.is_edit() and @access.version == old @access.version {
+    Numbering.for_done called or protocol.done never called
+  }
 
   version = @access.version
-  revision = @save(request)
+  outcome = @perform(edit connection, request) catch Refusal(reason) { :refused(reason) }
   @catch_up(edit connection)
+  message = match outcome {
+    :edited(revision) if @access.version == version => protocol.done(@numbering.for_done(revision))
 
-  // If their labels have changed since, the edit is in the new view, whose revisions are different.
-  number = if @access.version == version {
-    @numbering.for_done(revision)
-  } else {
-    @numbering.for_answer()
+    // If a writer's labels have changed since, the edit is in a new view, with other revisions.
+    :edited(_) | :done => protocol.done(@numbering.for_answer())
+    :refused(reason) => protocol.refused(@numbering.for_answer(), reason)
   }
 
-  connection.send(protocol.done(number))
+  connection.send(message)
 }
 
-fn Session.save(self, request: EditRequest) -> Revision {
-  claim before EditRequest.to_edit(_, writer, _) { writer == @access.clearance }
+// Saves or sends what was asked for, or fails with a refusal.
+fn Session.perform(self, edit connection: listener.Connection, request: Request) -> Outcome {
+  claim before Request.to_command(_, asker, _, _) { asker == @access.clearance }
 
-  // A label that the writer lacks comes before any other reason to refuse.
-  claim if request is :hide(hide)
-      and every label in @access.clearance { not @labels.is_called(label, hide.label) } {
-    fails Refusal.not_cleared
+  // **Rule 11.** A label that the asker lacks comes before any other reason to refuse.
+  claim if request.lacks_label(@access.clearance, @labels) { fails Refusal.not_cleared }
+
+  // **Rule 7.** An edit only reaches the report if it names a number that it may.
+  claim before State.apply(_, writer, base, _, _) {
+    writer == @access.clearance
+      and request.number() is some(number)
+      and @numbering.means(number, base)
   }
 
-  // **Waiting.** An edit only reaches the report if it names a number that it may.
-  claim before state.State.apply(_, writer, base, _, _) {
-    writer == @access.clearance and @numbering.means(request.number(), base)
-  }
-
-  claim if every base: Revision { not @numbering.means(request.number(), base) } {
+  claim if request.number() is some(number)
+      and every base: Revision { not @numbering.means(number, base) } {
     fails Refusal.stale or fails Refusal.not_cleared
   }
 
-  (base, change) = request.to_edit(@access.clearance, @labels, @numbering)
+  match request.to_command(@access.clearance, @labels, @numbering) {
+    :editing(base, change) => return :edited(@save_edit(base, change))
+    :ordering(order) => @save_order(order)
+    :listing(label) => @send_list(edit connection, label)
+    :previewing(name) => @send_preview(edit connection, name)
+  }
+
+  :done
+}
+
+fn Session.save_edit(self, base: Revision, change: Edit) -> Revision {
   measured = memory.measure()
   database.change(
     rules.no_caller(),
@@ -208,35 +219,24 @@ fn Session.save(self, request: EditRequest) -> Revision {
   }
 }
 
-fn Session.manage(edit self, edit connection: listener.Connection, request: AccessRequest) {
-  order = request.to_order(@access.clearance, @labels, @numbering)
-  if order.action is :list {
-    periods = database.state().list_for(@access, @is_steward, order.label)
-    connection.send(protocol.insider_list(request.label(), periods))
-  } else {
-    @save_order(order)
-  }
-
-  @catch_up(edit connection)
-  connection.send(protocol.done(@numbering.for_answer()))
-}
-
 fn Session.save_order(self, order: Order) {
   // The change checks this again, but these refusals come first even if the store is down.
   database.state().permit(@access, @is_steward, order)
   database.change(rules.no_caller(), (state, tx) => {
     // Typing can fill the disk or the memory, and that mustn't keep the typist in.
-    if order.action is :revoke(_) { tx.allow_when_full() }
+    if order.action is :revoke { tx.allow_when_full() }
     state.carry_out(@access, @is_steward, order, tx.now)
   }) catch error.Error(failure) {
     fail refusal_after(failure)
   }
 }
 
-fn Session.send_preview(edit self, edit connection: listener.Connection, name: Str) {
-  // **Rule 13.** Nothing is saved, and other sessions only hear of what's saved.
-  claim saved_state.Database.change never called
+fn Session.send_list(self, edit connection: listener.Connection, label: Label) {
+  periods = database.state().list_for(@access, @is_steward, label)
+  connection.send(protocol.insider_list(@labels.name_of(label), periods))
+}
 
+fn Session.send_preview(self, edit connection: listener.Connection, name: Str) {
   // **Rule 12.** What's sent is the preview that was just read, of the person who was named.
   claim before protocol.preview(named, clearance, symbols, _) {
     named == name
@@ -255,8 +255,6 @@ fn Session.send_preview(edit self, edit connection: listener.Connection, name: S
   }
 
   connection.send(message)
-  @catch_up(edit connection)
-  connection.send(protocol.done(@numbering.for_answer()))
 }
 
 // Ends the session instead if the change may have been saved.

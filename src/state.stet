@@ -308,36 +308,41 @@ fn State.check_cleared(self, name: Str, label: Label) {
   if not @insiders.access_of(name).clearance.has(label) { fail Refusal.not_cleared }
 }
 
-// ## Stewards' orders
+// ## Stewards' orders and lists
 
-pub data Order { label: Label, action: Action }
-pub type Action = grant(name: Text, base: Revision) | revoke(name: Text) | list
+// A change to whether the named person has a label.
+pub data Order { name: Text, label: Label, action: Action }
+pub type Action = grant(base: Revision) | revoke
 
 // Fails with the first refusal that applies.
 pub fn State.permit(self, asker: Access, is_steward: Bool, order: Order) {
   // **Rule 11.** A label that the asker lacks always gets the same answer, whoever has it.
   claim (fails Refusal.not_cleared) == not @insiders.has(asker.name, order.label)
 
-  claim if succeeds { is_steward and order.action != :revoke(asker.name) }
-  claim if succeeds and order.action is :grant(_, base) {
+  claim if succeeds {
+    is_steward and not (order.action is :revoke and order.name == asker.name)
+  }
+
+  claim if succeeds and order.action is :grant(base) {
     @insiders.gives(asker) and @feeds.missed(asker.clearance, base) is not none
   }
 
   // Nothing that has been typed stops a steward from revoking someone else's label.
   claim if is_steward
       and @insiders.has(asker.name, order.label)
-      and order.action is :revoke(name)
-      and name != asker.name
-      and @insiders.version_of(name) is not none {
+      and order.action is :revoke
+      and order.name != asker.name
+      and @insiders.version_of(order.name) is not none {
     succeeds
   }
 
   @check_cleared(asker.name, order.label)
-  if order.action is :grant(_, base) and @changes_for(asker, base) is none { fail Refusal.stale }
-  if not is_steward or order.action == :revoke(asker.name) { fail Refusal.not_allowed }
-  if order.action is :grant(name, _) | :revoke(name) and not @insiders.knows(name) {
-    fail Refusal.no_such_person
+  if order.action is :grant(base) and @changes_for(asker, base) is none { fail Refusal.stale }
+  if not is_steward or (order.action is :revoke and order.name == asker.name) {
+    fail Refusal.not_allowed
   }
+
+  if not @insiders.knows(order.name) { fail Refusal.no_such_person }
 }
 
 pub fn State.carry_out(edit self, asker: Access, is_steward: Bool, order: Order, now: Moment) {
@@ -352,29 +357,27 @@ pub fn State.carry_out(edit self, asker: Access, is_steward: Bool, order: Order,
   claim if succeeds { @insiders.has(asker.name, order.label) }
 
   claim if succeeds {
-    match order.action {
-      :grant(name, _) => @insiders.has_set(was.insiders, name, order.label, true)
-      :revoke(name) => @insiders.has_set(was.insiders, name, order.label, false)
-      :list => identical(self, was)
-    }
+    @insiders.has_set(was.insiders, order.name, order.label, order.action is :grant(_))
   }
 
   @permit(asker, is_steward, order)
   act = Act { at: now, by: asker.name }
   match order.action {
-    :grant(name, _) => @insiders.grant(name, order.label, act)
-    :revoke(name) => @insiders.revoke(name, order.label, act)
-    :list => return
+    :grant(_) => @insiders.grant(order.name, order.label, act)
+    :revoke => @insiders.revoke(order.name, order.label, act)
   }
 
   @feeds.open_for(@insiders.clearances())
 }
 
 pub fn State.list_for(self, asker: Access, is_steward: Bool, label: Label) -> List<Period> {
-  // **Rule 11.** A list is only for a steward who has its label now.
+  // **Rule 11.** A list is only for a steward who has its label now, and a label that the asker
+  // lacks always gets the same answer.
   claim succeeds == (is_steward and @insiders.has(asker.name, label))
+  claim (fails Refusal.not_cleared) == not @insiders.has(asker.name, label)
 
-  @permit(asker, is_steward, Order { label, action: :list })
+  @check_cleared(asker.name, label)
+  if not is_steward { fail Refusal.not_allowed }
   @insiders.list(label)
 }
 

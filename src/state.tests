@@ -67,27 +67,27 @@ test "the server doesn't start on a report in which a passage lacks a mark" {
   expect state.enroll(Map(), Moment.epoch()) fails error.Error { cause: :damaged, .. }
 }
 
-fn State.order(edit self, steward: Access, label: Label, action: Action) {
-  @carry_out(steward, true, Order { label, action }, Moment.epoch())
+fn State.order(edit self, steward: Access, name: Str, label: Label, action: Action) {
+  @carry_out(steward, true, Order { name, label, action }, Moment.epoch())
 }
 
 test "a request on its way is refused once its label is revoked, even if that's given back" {
   var state = enrolled()
   ann = state.insiders.access_of("ann")
-  state.order(ann, price, :grant("cy", 0))
+  state.order(ann, "cy", price, :grant(0))
   cy = state.insiders.access_of("cy")
   expect state.changes_for(cy, 0)?.size == 0 and not state.has_news_for(cy, 0)
 
-  state.order(ann, price, :revoke("cy"))
-  expect state.order(cy, price, :revoke("ann")) fails :not_cleared
+  state.order(ann, "cy", price, :revoke)
+  expect state.order(cy, "ann", price, :revoke) fails :not_cleared
   is_given_back = each(false, true)
-  if is_given_back { state.order(ann, price, :grant("cy", 0)) }
+  if is_given_back { state.order(ann, "cy", price, :grant(0)) }
 
   reason = if is_given_back { Refusal.stale } else { Refusal.not_cleared }
   expect state.changes_for(cy, 0) is none and state.has_news_for(cy, 0)
   expect state.apply_as(cy, 0, :insert(0, letters(1)), plenty) fails :stale
   expect state.apply_as(cy, 0, :hide(Span { from: 0, to: 0 }, price), plenty) fails reason
-  expect state.order(cy, price, :grant("ann", 0)) fails reason
+  expect state.order(cy, "ann", price, :grant(0)) fails reason
 }
 
 test "a grant is stale once its feed has dropped the changes that it missed, but a revoke isn't" {
@@ -98,10 +98,10 @@ test "a grant is stale once its feed has dropped the changes that it missed, but
   }
 
   ann = state.insiders.access_of("ann")
-  late = Order { label: price, action: :grant(each("cy", "zed"), 2) }
+  late = Order { name: each("cy", "zed"), label: price, action: :grant(2) }
   expect state.permit(ann, each(true, false), late) fails :stale
-  state.order(ann, price, :grant("cy", 3))
-  state.order(ann, price, :revoke("cy"))
+  state.order(ann, "cy", price, :grant(3))
+  state.order(ann, "cy", price, :revoke)
 }
 
 test "an edit is stale sooner if the report or anything else has taken the memory for changes" {
