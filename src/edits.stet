@@ -80,12 +80,12 @@ pub fn translate(report: [Symbol], writer: Clearance, change: Edit) -> Patch {
     result.fits(report) and result.is_contained() and result.is_simple()
   }
 
-  // **Refusals.** Whether it's refused, and why, depends only on the writer's view and labels.
+  // **Rule 1.** Whether it's refused, and why, depends only on the writer's view and labels.
   claim if balanced(report) {
     if refusal_for(screen, writer, change) is some(reason) { fails reason } else { succeeds }
   }
 
-  // **Effect.** The writer's view changes in just the way that they asked for.
+  // **Rule 4.** The writer's view changes in just the way that they asked for.
   claim if succeeds {
     view_of(result.applied_to(report), writer) == intended(screen, change)
   }
@@ -98,7 +98,7 @@ pub fn translate(report: [Symbol], writer: Clearance, change: Edit) -> Patch {
     result.after.size - result.before.size == intended(screen, change).size - screen.size
   }
 
-  // **Typing.** Words make no difference to anyone from whom their place is hidden.
+  // **Rule 3.** Words make no difference to anyone from whom their place is hidden.
   claim if succeeds and change is :insert(at, _) {
     at <= screen.size and every reader: Clearance {
       if is_hidden_at(screen, at, reader) {
@@ -107,7 +107,7 @@ pub fn translate(report: [Symbol], writer: Clearance, change: Edit) -> Patch {
     }
   }
 
-  // **Hidden text.** No edit changes anything behind the writer's placeholders.
+  // **Rule 2.** No edit changes anything behind the writer's placeholders.
   claim if succeeds {
     hidden_from(result.applied_to(report), writer, 0) == hidden_from(report, writer, 0)
   }
@@ -162,7 +162,7 @@ fn insert(report: [Symbol], writer: Clearance, at: Size, letters: [Char]) -> Pat
       and view_of(result.applied_to(report), writer) == screen[..at] + typed + screen[at..]
   }
 
-  // **Typing.** Words typed inside a passage make no difference to anyone who isn't cleared for it.
+  // **Rule 3.** Words typed inside a passage make no difference to anyone who isn't cleared for it.
   claim if succeeds {
     every reader: Clearance {
       if is_hidden_at(screen, at, reader) {
@@ -201,7 +201,8 @@ fn delete(report: [Symbol], writer: Clearance, chosen: [Span]) -> Patch {
   spec screen = view_of(report, writer)
   claim if succeeds { is_safe(result, report, writer) }
 
-  // **Deleting.** The chosen letters leave the writer's view, and every mark and placeholder stays.
+  // **Rule 2, Rule 4.** The chosen letters leave the writer's view, and every mark and placeholder
+  // stays.
   claim if balanced(report) {
     succeeds == every span in chosen { span.to <= screen.size }
   }

@@ -1,4 +1,4 @@
-// Crashes, bad disks and restarts.
+// Crashes, bad disks and restarts (rule 6).
 import tasks
 import server/scenarios { power_loss, set_disk_fault, wait }
 import ./helpers { ann_writes, restart, Setup, sign_in, with_server }

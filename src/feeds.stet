@@ -216,7 +216,7 @@ pub spec fn Feeds.leads(
 pub fn Feeds.publish(edit self, patch: Patch, report: [Symbol], room: Size) {
   proved require patch.fits(report) and patch.is_contained() and patch.is_simple()
 
-  // **Feeds.** Each feed gains just the change that its readers can see, if there is one.
+  // **Rule 1, Rule 5.** Each feed gains just the change that its readers can see, if there is one.
   spec was = old self
   claim every reader: Clearance {
     if was.serves(reader) {

@@ -66,7 +66,7 @@ spec fn Numbering.accepts_only(self, number: Number) -> Bool {
 // Each of these returns the number for a message that's about to be sent.
 
 pub fn Numbering.for_view(edit self, revision: Revision) -> Number {
-  // **Secrecy.** A view takes the next number, however many changes the client wasn't sent.
+  // **Rule 1.** A view takes the next number, however many changes the client wasn't sent.
   claim Int(result) == old @next and @next == old @next + 1
   claim @sent == revision and @accepts_only(result)
 
@@ -86,6 +86,7 @@ pub fn Numbering.for_change(edit self) -> Number {
 // A client that edits again without waiting for its answer has to guess at positions, and a wrong
 // guess could land outside a passage. It can't guess this number.
 pub fn Numbering.for_answer(edit self) -> Number {
+  // **Rule 7.** Once an answer has its number, no earlier one can be used.
   claim last FreshNumber.draw returned drawn and Int(result) == drawn
   claim @next == Int(result) + 1
   claim @sent == old @sent and @accepts_only(result)

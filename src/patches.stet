@@ -237,7 +237,7 @@ pub spec fn remove_marks(screen: [Symbol], runs: [Run]) -> Bool {
     and balanced(screen[first.at + 1..second.at + 1])
 }
 
-// **Secrecy.** A patch may run through a passage that's hidden from a reader before and after it.
+// **Rule 1.** A patch may run through a passage that's hidden from a reader before and after it.
 // What it finds or does in there makes no difference to the steps that they see.
 pub proof fn hidden_steps_are_unseen(
   left: [Step],
@@ -266,13 +266,13 @@ pub proof fn hidden_steps_are_unseen(
 pub fn Patch.change_for(self, report: [Symbol], clearance: Clearance) -> List<Splice> {
   proved require @fits(report) and @is_contained()
 
-  // **Screens.** The change turns the reader's old view into exactly their new one.
+  // **Rule 5.** The change turns the reader's old view into exactly their new one.
   claim spliced(view_of(report, clearance), result) == view_of(@applied_to(report), clearance)
 
-  // **Silence.** A reader whose view stays the same isn't sent anything.
+  // **Rule 1.** A reader whose view stays the same isn't sent anything.
   claim result.is_empty() == (view_of(report, clearance) == view_of(@applied_to(report), clearance))
 
-  // **Splices.** Even the way that it's cut up follows from just the steps that the reader can see.
+  // **Rule 1.** Even the way that it's cut up follows from just the steps that the reader can see.
   claim as_runs(result) == @seen_by(report, clearance)
 
   claim if @is_simple() { is_orderly(view_of(report, clearance), as_runs(result)) }

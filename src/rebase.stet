@@ -420,8 +420,7 @@ fn release_past(span: Span, missed: [Change]) -> Span {
 }
 
 fn range_to_release_past(span: Span, splice: Splice) -> Span {
-  // **Rule 4.** What's released is just what the writer saw, with nothing typed in it
-  // since.
+  // **Rule 4.** What's released is just what the writer saw, with nothing typed in it since.
   claim if succeeds {
     every screen: List<Symbol> {
       if span.to <= screen.size and splice.applied_to(screen) is some(later) {

@@ -131,7 +131,7 @@ pub spec fn passage(label: Label, inside: [Symbol]) -> [Symbol] {
   [Symbol.open(label)] + inside + [Symbol.close]
 }
 
-// **Secrecy.** Wherever a passage stands, and whatever it holds, a reader who isn't cleared for it
+// **Rule 1.** Wherever a passage stands, and whatever it holds, a reader who isn't cleared for it
 // sees the report as if it were one placeholder.
 pub proof fn passage_is_one_placeholder(
   before: [Symbol],

@@ -14,7 +14,7 @@ pub type Seating { taken: Map<Text, Set<Int>> = Map(), next_id: Int = 0 }
 pub fn Seating.new() -> Seating { Seating {} }
 
 pub fn Seating.take_for(edit self, name: Str) -> Seat? {
-  // Only a person's own connections can turn them away.
+  // **Rule 16.** Only a person's own connections can turn them away.
   claim (result is none) == ((old @taken).get(name) is some(ids) and ids.size == max_per_person)
   claim if result is some(seat) {
     seat.name == name and @taken.get(name) is some(ids) and ids.has(seat.id)

@@ -24,7 +24,7 @@ const view_memory = 32 << 20  // About what it takes to build and send a million
 type Session { access: Access, is_steward: Bool, labels: LabelNames, numbering: Numbering }
 
 pub fn run(edit connection: listener.Connection, name: Str, is_steward: Bool) {
-  // **Clearance.** A session reads and edits as its own person, and never another.
+  // **Rule 1, Rule 9.** A session reads and edits as its own person, and never another.
   claim before State.snapshot_for(_, reader) { reader == name }
   claim before State.changes_for(_, reader, _) { reader.name == name }
   claim before State.has_news_for(_, reader, _) { reader.name == name }
@@ -41,8 +41,8 @@ pub fn run(edit connection: listener.Connection, name: Str, is_steward: Bool) {
     State.apply_as,
   ]
 
-  // **Stewards.** It gives orders, and reads lists and previews, only as that person and with their
-  // rank.
+  // **Rule 9, Rule 11.** It gives orders, and reads lists and previews, only as that person and
+  // with their rank.
   claim before State.permit(_, asker, as_steward, _) {
     asker.name == name and as_steward == is_steward
   }
@@ -59,7 +59,7 @@ pub fn run(edit connection: listener.Connection, name: Str, is_steward: Bool) {
   claim never uses Insiders.grant except [State.carry_out]
   claim never uses Insiders.revoke except [State.carry_out]
 
-  // **Saving.** An edit is only confirmed with the revision that the store returned for it.
+  // **Rule 6.** An edit is only confirmed with the revision that the store returned for it.
   claim before Numbering.for_done(_, revision) {
     last saved_state.Database<state.State>.change<Revision>(_, _, _) returned saved
       and saved == revision
@@ -67,7 +67,7 @@ pub fn run(edit connection: listener.Connection, name: Str, is_steward: Bool) {
 
   claim never uses protocol.done except [Session.answer]
 
-  // **Waiting.** An answer's number is drawn after its edit is read, and before the next one is.
+  // **Rule 7.** An answer's number is drawn after its edit is read, and before the next one is.
   claim before protocol.done(number) { is_fresh(number) }
   claim before protocol.refused(number, _) { is_fresh(number) }
   claim before protocol.parse_request(_) { has_drawn_since_request() }

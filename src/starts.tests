@@ -1,4 +1,4 @@
-// Starts that fail, and starts with other settings.
+// Starts that fail (rule 14), and starts with other settings.
 import server/scenarios
 import ./helpers {
   ann_hides, ann_writes, Client, failed_start, led_by_ann, people, restart, Row, screen_of, Setup,

@@ -29,7 +29,7 @@ pub type State {
 pub State is store.Tables { may edit }
 
 pub State is saved_state.Stored {
-  // **The saved report.** Every change keeps it valid, including any that's added later, and none
+  // **Rule 1.** Every change keeps the report valid, including any that's added later, and none
   // gives a passage's label another name.
   fn rules(before: State, after: State, edit _tx: saved_state.Tx) {
     proved require if before.is_valid() { after.is_valid() }
@@ -179,7 +179,8 @@ pub fn State.apply(
 
   claim if was.is_valid() and fails Refusal.too_large { change is :insert(_, _) }
 
-  // **Answers.** An edit is refused just when it can't be moved, or is wrong for the writer's view.
+  // **Rule 1, Rule 4.** An edit is refused just when it can't be moved, or is wrong for the
+  // writer's view.
   claim if was.rebased(writer, base, change) fails reason { fails reason }
   claim if was.is_valid() and was.rebased(writer, base, change) returns moved {
     if refusal_for(view, writer, moved) is some(reason) {
@@ -248,7 +249,7 @@ fn outgrows_view(patch: Patch, report: [Symbol], writer: Clearance) -> Bool {
 pub data Snapshot { access: Access, revision: Revision, view: List<Symbol> }
 
 pub fn State.snapshot_for(self, name: Str) -> Snapshot {
-  // **Rules 9 and 10.** A view is for just the labels that its reader has in that same state.
+  // **Rule 9, Rule 10.** A view is for just the labels that its reader has in that same state.
   claim result.access.name == name and @insiders.gives(result.access)
   claim result.view == view_of(@report(), result.access.clearance)
   claim result.revision == @feeds.latest(result.access.clearance)
@@ -402,7 +403,7 @@ pub fn State.preview_for(self, asker: Str, is_steward: Bool, name: Str) -> Previ
     succeeds and result.view == view_of(@report(), result.clearance)
   }
 
-  // **Rules 11 and 12.** It names just the labels that both have in that same state.
+  // **Rule 11, Rule 12.** It names just the labels that both have in that same state.
   claim if succeeds {
     every label: Label {
       result.clearance.has(label) == (@insiders.has(asker, label) and @insiders.has(name, label))
@@ -415,8 +416,8 @@ pub fn State.preview_for(self, asker: Str, is_steward: Bool, name: Str) -> Previ
       == @insiders.access_of(asker).clearance.filter(label => @insiders.has(name, label))
   }
 
-  // **Rules 1 and 12.** It can be made from the copy of either one, so it has nothing that's hidden
-  // from either.
+  // **Rule 1, Rule 12.** It can be made from the copy of either one, so it has nothing that's
+  // hidden from either.
   claim every reader: Clearance {
     if succeeds and (@insiders.clears(asker, reader) or @insiders.clears(name, reader)) {
       result.view == view_of(view_of(@report(), reader), result.clearance)

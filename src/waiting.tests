@@ -1,4 +1,4 @@
-// Edits that are sent before the answer to the last one.
+// Edits that are sent before the answer to the last one (rule 7).
 import tasks
 import server/scenarios
 import ./helpers { ann_hides, ann_writes, Ask, Client, people, request, sign_in, with_server }
