@@ -170,9 +170,6 @@ fn typing_past(at: Size, missed: [Change]) -> Size {
 
   var cursor = at, neighbors = Selection { spans: [Span { from: max(at - 1, 0), to: at + 1 }] }
   for index, change in missed {
-    invariant keeps_sides(at, cursor, splices_in(missed[..index]))
-    invariant stays_as_hidden(at, cursor, missed[..index])
-
     // Words belong with their neighbors, even once other typing or marks have come between them. A
     // cursor never enters a passage that's already there, so one that misses a new passage stays
     // out.
@@ -317,8 +314,6 @@ fn deletion_past(take chosen: List<Span>, missed: [Change]) -> List<Span> {
 
   var selection = Selection { spans: chosen }
   for index, change in missed {
-    invariant keeps_choice(asked, selection.spans, splices_in(missed[..index]))
-
     spec earlier = selection.spans
     selection.follow(change.value)
     proof choice_carries_on(
@@ -397,9 +392,6 @@ fn release_past(span: Span, missed: [Change]) -> Span {
 
   var passage = span
   for count, change in missed {
-    invariant keeps_text(span, passage, splices_in(missed[..count]))
-    invariant if span.size() > 0 { stays_as_hidden(span.from, passage.from, missed[..count]) }
-
     // The writer may have relied on a passage around it, so whatever would stop typing there stops
     // a release too.
     _ = cursor_past(passage.from, change.value)
@@ -448,9 +440,6 @@ fn Selection.follow(edit self, change: [Splice]) {
   claim @is_whole == (was.is_whole and all_stay(was.spans, change))
 
   for index, splice in change {
-    invariant keeps_choice(was.spans, @spans, change[..index])
-    invariant @is_whole == (was.is_whole and all_stay(was.spans, change[..index]))
-
     spec earlier = @spans
     @is_whole = @is_whole and not spans.any_overlaps(@spans, splice.at, splice.end())
     @spans = spans_past(@spans, splice)

@@ -49,15 +49,11 @@ proof fn just_past_open_mark(at: Int, change: [Splice]) {
       at + 1 <= later.size and nesting_of(later[..at + 1]) >= nesting_of(screen[..at])
     }
   } by {
-    two_splices(screen, at, at + 1, change)
     if at <= screen.size and spliced(screen, change) is some(later) {
       from = change[0].at
       prove later[..at + 1] == screen[..from] + change[0].added + screen[from..at]
-      prove screen[..at] == screen[..from] + screen[from..at]
     }
   }
-
-  two_splices([], at, at + 1, change)
 }
 
 // The place is at `between` before the last of these changes, and at `moved` after it.

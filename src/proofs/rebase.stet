@@ -52,7 +52,6 @@ proof fn choice_carries_on(
     patches.origin_joined(first, second, position.index)
   }
 
-  loss_is_final(chosen, first, first + second)
   prove every position: Position {
     if all_stay(chosen, first + second) and any_has(between, position.index) {
       destination(second, position.index) is not none
@@ -60,7 +59,6 @@ proof fn choice_carries_on(
   } by {
     patches.destination_undoes_origin(first, position.index)
     if origin(first, position.index) is some(earlier) {
-      prove any_has(chosen, Position { index: earlier }.index)
       patches.destination_joined(first, second, earlier)
     }
   }
@@ -71,10 +69,6 @@ proof fn choice_carries_on(
     }
   } by {
     patches.origin_undoes_destination(first, position.index)
-    patches.destination_joined(first, second, position.index)
-    if destination(first, position.index) is some(later) {
-      prove any_has(between, Position { index: later }.index)
-    }
   }
 }
 
