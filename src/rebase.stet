@@ -232,6 +232,9 @@ fn cursor_past(at: Size, change: [Splice]) -> Size {
 
   claim if succeeds { keeps_sides(at, result, change) }
   claim if succeeds { keeps_passages(at, result, change) }
+  claim if succeeds {
+    result == if marks_from(at, change) { at + 1 } else { cursor_after(at, change) }
+  }
 
   claim if fails { fails Refusal.conflict and changes_marks(change) }
 

@@ -33,6 +33,14 @@ spec fn gained_by(at: Int, splices: [Splice]) -> Int {
   gained_by(at, rest) + gained_by_one(cursor_after(at, rest), last)
 }
 
+// The change puts marks around some text that begins at this position.
+spec fn marks_from(at: Int, change: [Splice]) -> Bool {
+  change is [Splice { at: from, removed: [], added: [:open(_)] }, last]
+    and from == at
+    and last is Splice { at: end, removed: [], added: [:close] }
+    and end > at + 1
+}
+
 // The place has lost no passage, and has moved either as a cursor or with the symbol after it.
 spec fn keeps_passages(at: Int, moved: Int, change: [Splice]) -> Bool {
   gained_by(at, change) >= 0 and (moved == cursor_after(at, change) or origin(change, moved) == at)
@@ -44,6 +52,7 @@ proof fn just_past_open_mark(at: Int, change: [Splice]) {
     and first.at <= at < second.at
 
   claim keeps_passages(at, at + 1, change) and keeps_sides(at, at + 1, change)
+  claim marks_from(at, change) or cursor_after(at, change) == at + 1
   claim every screen: List<Symbol> {
     if at <= screen.size and spliced(screen, change) is some(later) {
       at + 1 <= later.size and nesting_of(later[..at + 1]) >= nesting_of(screen[..at])
