@@ -57,11 +57,6 @@ proof fn just_past_open_mark(at: Int, change: [Splice]) {
     if at <= screen.size and spliced(screen, change) is some(later) {
       at + 1 <= later.size and nesting_of(later[..at + 1]) >= nesting_of(screen[..at])
     }
-  } by {
-    if at <= screen.size and spliced(screen, change) is some(later) {
-      from = change[0].at
-      prove later[..at + 1] == screen[..from] + change[0].added + screen[from..at]
-    }
   }
 }
 
